@@ -1,15 +1,47 @@
-// Who may do what. Handlers look inside rows only through these functions.
+// Who may do what. Handlers look inside a book's rows only through a Viewer.
+import error
 import server/http
 import server/private_rows { Private, Reader }
+import ./state { Role, State }
 
-pub check Viewer { reader: Reader }
+pub type Action = see_book | choose_people
 
-pub fn viewer_for(caller: http.SignedIn<Text>) -> Viewer {
-  claim result.reader.owner == caller.id
+table may(role: Role, action: Action) -> Bool {
+  :actuary | _         => true
+  _        | :see_book => true
+  _        | _         => false
+}
 
-  Viewer { reader: private_rows.read_as(caller.id) }
+// One of a book's people.
+pub check Viewer { reader: Reader, member: Text, role: Role }
+
+// An outsider gets 404, as if the book didn't exist.
+pub fn viewer_for(state: State, caller: http.SignedIn<Text>, book: Str, action: Action) -> Viewer {
+  claim if succeeds {
+    state.role(result.reader.owner, caller.id) is some(role) and may(role, action)
+  }
+
+  role = error.found(state.role(book, caller.id))
+  viewer = Viewer { reader: private_rows.read_as(book), member: caller.id, role }
+  viewer.permit(action)
+  viewer
+}
+
+pub fn Viewer.book(self) -> Str { @reader.owner }
+
+pub fn Viewer.own_role(self) -> Role { @role }
+
+fn Viewer.permit(self, action: Action) {
+  if not may(@role, action) {
+    fail error.forbidden("your role can't do that", code: "wrong_role")
+  }
+}
+
+// Anyone may leave a book.
+pub fn Viewer.permit_removing(self, member: Str) {
+  if member != @member { @permit(:choose_people) }
 }
 
 pub fn Viewer.open<T: Copy>(self, stored: Private<T>) -> T {
-  stored.read(@reader) else panic("a row is kept under its owner")
+  stored.read(@reader) else panic("a row is kept under its own book's id")
 }

@@ -7,24 +7,71 @@ pub type BookName = Text
   where not it.is_blank() and it.char_count() <= 200, "must be 1 to 200 characters"
 
 // A line of business whose claims are estimated together, such as "Motor liability".
-pub data Book { name: BookName }
+pub data Book { name: BookName, created_by: Text }
 
+pub data BookIndexes { creator: store.Index<Text> }
+
+pub BookIndexes is store.Indexes<Text, Private<Book>> {
+  fn add_keys(edit self, _id: Text, stored: Private<Book>) {
+    @creator.add(stored.read_for_index(@creator).created_by)
+  }
+}
+
+pub type Role = analyst | actuary | reviewer
+
+// A member's place in a book. Members can't change their names, so this one stays right.
+pub data Seat { name: Text, role: Role }
+
+pub data SeatIndexes { member: store.Index<Text> }
+
+pub SeatIndexes is store.Indexes<(Text, Text), Seat> {
+  fn add_keys(edit self, key: (Text, Text), _seat: Seat) { @member.add(key.1) }
+}
+
+// Every key begins with a book's id, and that book is the owner of each `Private` row.
 pub type State {
-  // By the member who made it, and its id.
-  pub books: store.Table<(Text, Text), Private<Book>> = store.Table(),
+  pub books: store.Table<Text, Private<Book>, store.InMemory, BookIndexes> = store.Table(),
+
+  // By book and member.
+  pub seats: store.Table<(Text, Text), Seat, store.InMemory, SeatIndexes> = store.Table(),
 }
 
 pub State is store.Tables
 
 pub const database = saved_state.Database<State>.new()
 
+pub fn State.role(self, book: Str, member: Str) -> Role? { @seats.get((book, member))?.role }
+
 pub State is saved_state.Stored {
   keeps_members = true
 
   fn rules(before: State, after: State, edit tx: Tx) {
-    State { books } = after  // A new table won't compile until it's listed here.
-
-    only_own_books = books.all_changes(before.books, ((owner, _), _, _) => owner == tx.user_id)
-    tx.guard_rule("a member can change only their own books", only_own_books)
+    State { books: _, seats: _ } = after  // A new table won't compile until it's listed here.
+    guard_books(before, after, edit tx)
   }
+}
+
+fn guard_books(before: State, after: State, edit tx: Tx) {
+  tx.guard_rule("a book is never changed", after.books.all_old_rows(before.books, _ => false))
+
+  by_an_actuary = after.seats.all_changes(before.seats, ((book, member), _, seat) => {
+    is_creating_or_leaving = member == tx.user_id and (seat is none or not before.books.has(book))
+    is_creating_or_leaving or before.role(book, tx.user_id) == :actuary
+  })
+
+  tx.guard_rule("only a book's actuaries choose its people", by_an_actuary)
+
+  // A request may break the rest, so each has a message, which is sent with a 409.
+  has_an_actuary = after.seats.all_changes(before.seats, ((book, _), _, _) => {
+    after.seats.all().under(book).values().any(seat => seat.role == :actuary)
+  })
+
+  tx.guard_rule("a book has an actuary", has_an_actuary, message: "A book needs an actuary.")
+
+  few_people =
+    after.seats.all_changes(before.seats, ((book, _), _, _) => after.seats.count_under(book) <= 200)
+  tx.guard_rule("people quota", few_people, message: "A book can have 200 people.")
+
+  few_books = after.books.count_by(it => it.creator, tx.user_id) <= 1_000
+  tx.guard_rule("book quota", few_books, message: "A member can create 1,000 books.")
 }

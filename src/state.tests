@@ -1,0 +1,52 @@
+// These tests break each rule in `State.rules` on purpose. The routes never do, so nothing else
+// would notice if a rule were weakened or removed.
+
+// Each of the book's people is named after their role.
+fn sample_state() -> State {
+  var state = State {}
+  add_book(edit state, "motor")
+  for role in Role.all { seat(edit state, role.name, role) }
+  state
+}
+
+fn add_book(edit state: State, id: Str) {
+  state.books.put(id, Private(id, Book { name: "Motor", created_by: "actuary" }))
+}
+
+fn seat(edit state: State, member: Str, role: Role) {
+  state.seats.put(("motor", member), Seat { name: member, role })
+}
+
+// Returns whether the rules let `member` make this edit to the sample.
+fn is_allowed(member: Str, make_edit: fn(edit State)) -> Bool {
+  before = sample_state()
+  var after = copy before, tx = saved_state.fake_tx(member, Moment.epoch())
+  make_edit(edit after)
+  saved_state.run_rules(before, after, edit tx)
+  tx.broken_rule is none
+}
+
+test "a book is never changed" {
+  expect not is_allowed("actuary", state => state.books.remove("motor"))
+}
+
+test "only a book's actuaries choose its people, but anyone may leave" {
+  member = each("analyst", "reviewer", "outsider")
+  expect is_allowed("actuary", state => seat(edit state, member, :actuary))
+  expect not is_allowed(member, state => seat(edit state, member, :actuary))
+  expect is_allowed(member, state => state.seats.remove(("motor", member)))
+}
+
+test "a book keeps an actuary" {
+  expect not is_allowed("actuary", state => seat(edit state, "actuary", :analyst))
+}
+
+test "a book has at most 200 people" {
+  expect is_allowed("actuary", state => for i in 3..200 { seat(edit state, "{i}", :analyst) })
+  expect not is_allowed("actuary", state => for i in 3..201 { seat(edit state, "{i}", :analyst) })
+}
+
+test "a member creates at most 1,000 books" {
+  expect is_allowed("actuary", state => for i in 1..1_000 { add_book(edit state, "{i}") })
+  expect not is_allowed("actuary", state => for i in 1..1_001 { add_book(edit state, "{i}") })
+}
