@@ -1,0 +1,94 @@
+// Reads a triangle as a spreadsheet exports it, with ages across the top and years down the side:
+//
+//     year,12,24
+//     2025,1000.00,1500.00
+//     2026,1100.00,
+import csv
+import error
+import ./triangle { Age, max_ages, max_years, Paid, Row, Triangle, Year }
+
+type Money = Decimal(2)
+
+pub fn parse(text: Str) -> Triangle {
+  var reader = csv.reader(text, ',')
+  reader.max_cells = 1_000
+  header = next_cells(edit reader) else fail bad_table("the table is empty")
+  ages = parse_ages(header)
+
+  var rows = List<Row>()
+  while next_cells(edit reader) is some(cells) {
+    row = parse_row(cells, reader.row_number)
+    if row.paid.size > ages.size {
+      fail bad_table("row {reader.row_number} has more amounts than there are ages")
+    }
+
+    if rows.any(other => other.year == row.year) { fail bad_table("{row.year} is listed twice") }
+    if rows.size == max_years { fail bad_table("a table can have {max_years} years") }
+    rows.push(row)
+  }
+
+  // Otherwise the allowance for later growth would start from an age that has no figures.
+  if not rows.any(row => row.paid.size == ages.size) {
+    fail bad_table("no year has an amount at the last age")
+  }
+
+  rows.sort_by(row => row.year)
+  Triangle { ages, rows }
+}
+
+fn bad_table(take why: error.Sentence) -> error.Error { error.bad_request(why, code: "bad_table") }
+
+// Returns the next row that isn't blank, without its trailing blank cells.
+fn next_cells(edit reader: csv.Reader) -> List<Text>? {
+  while (reader.next() catch e { fail error.with_code(e.error(), "bad_table") }) {
+    last = reader.row.find_last_where(cell => not cell.is_blank()) else continue
+    return reader.row[..last + 1].map(cell => Text(cell.trim()))
+  }
+
+  none
+}
+
+fn parse_ages(header: [Text]) -> List<Age> {
+  // Without this test, a table with no header could lose its first year's payments.
+  if header.size < 2 or header[0].to_int() is not none {
+    fail bad_table("the first row must be a label and then the ages, such as year,12,24")
+  }
+
+  if header.size - 1 > max_ages { fail bad_table("a table can have {max_ages} ages") }
+
+  var ages = List<Age>()
+  for cell in header[1..] {
+    age = parse_age(cell) else fail bad_table("each age must be 1 to 1200 months")
+    if ages.last() is some(before) and before >= age { fail bad_table("the ages must increase") }
+    ages.push(age)
+  }
+
+  ages
+}
+
+fn parse_row(cells: [Text], number: Int) -> Row {
+  year = parse_year(cells[0]) else fail bad_table("row {number} must begin with a year")
+  if cells.size < 2 { fail bad_table("row {number} has no amounts") }
+
+  var paid = List<Paid>()
+  for column in 1..cells.size {
+    amount = parse_amount(cells[column]) else fail bad_table(
+      "row {number}, column {column + 1} must be 0 to 10 trillion, in whole cents, as in 1234.50"
+    )
+    paid.push(amount)
+  }
+
+  Row { year, paid }
+}
+
+fn parse_age(cell: Str) -> Age? { Age.of(try cell.to_int()) }
+
+fn parse_year(cell: Str) -> Year? { Year.of(try cell.to_int()) }
+
+fn parse_amount(cell: Str) -> Paid? {
+  // A spreadsheet writes 1.23E+11 for an amount that's too wide, and that has lost its last digits.
+  if cell.has('e') or cell.has('E') { return none }
+
+  amount = try Money.read(cell)
+  Paid.of(amount.units)
+}

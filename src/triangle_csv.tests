@@ -1,0 +1,58 @@
+test "a spreadsheet's export is read in cents, with its years in order" {
+  table = parse("\u{feff}Year,12,24,\r\n2026, 1100 ,,\r\n,,,\r\n2025,1000.5,\"1500.25\",\r\n")
+  expect table.ages == [12, 24]
+  expect table.rows
+    == [Row { year: 2025, paid: [100_050, 150_025] }, Row { year: 2026, paid: [110_000] }]
+}
+
+fn refusal(text: Str) -> Text {
+  _ = parse(text) catch e {
+    expect e.status == 400 and e.code == "bad_table"
+    return e.public_message()
+  }
+
+  "accepted"
+}
+
+test "a table of the wrong shape is refused" {
+  expect refusal("") == "the table is empty"
+  expect refusal("2025,100,150\n2026,110,160").starts_with("the first row must be a label")
+  expect refusal("year,12,12\n2025,1,2") == "the ages must increase"
+  expect refusal("year,0\n2025,1") == "each age must be 1 to 1200 months"
+  expect refusal("year,12") == "no year has an amount at the last age"
+  expect refusal("year,12,24\n2025,1") == "no year has an amount at the last age"
+  expect refusal("year,12\n2025,1,2") == "row 2 has more amounts than there are ages"
+  expect refusal("year,12\n2025,1\n2025,2") == "2025 is listed twice"
+  expect refusal("year,12\n2025,1\n2026,") == "row 3 has no amounts"
+  expect refusal("year,12\nTotal,1") == "row 2 must begin with a year"
+  expect refusal("year,12\n2025,\"1") != "accepted"
+}
+
+test "an amount is never rounded or guessed" {
+  cell = each("", "1.005", "-1", "\"1,000\"", "1.23E+11", "n/a", "10000000000000.01")
+  expect refusal("year,12,24\n2025,{cell},5").starts_with("row 2, column 2 must be")
+}
+
+fn table_text(years: Int, ages: Int) -> Text {
+  var text = "year"
+  for age in 1..=ages { text.add(",{age}") }
+  for year in 1..=years { text.add("\n{year}" + ",10000000000000".repeat(ages)) }
+  text
+}
+
+test "a table can have 60 years and 240 ages" {
+  expect refusal(table_text(60, 240)) == "accepted"
+  expect refusal(table_text(61, 1)) == "a table can have 60 years"
+  expect refusal(table_text(1, 241)) == "a table can have 240 ages"
+}
+
+test "a table reads back as it was written" (first: Paid, later: List<Paid>) {
+  paid = [first] + later.first_items(max_ages - 1)
+  var header = "year", line = "2025"
+  for i, cents in paid {
+    header.add(",{i + 1}")
+    line.add(",{cents / 100}.{(cents % 100).zero_pad(2)}")
+  }
+
+  expect parse("{header}\n{line}").rows == [Row { year: 2025, paid }]
+}
