@@ -2,18 +2,19 @@
 import error
 import server/http
 import server/private_rows { Private, Reader }
-import ./state { Role, State }
+import ./state { Draft, Role, Seat, State }
 
-pub type Action = see_book | choose_people
+pub type Action = see_book | see_draft | load_table | discard | choose_people
 
 table may(role: Role, action: Action) -> Bool {
-  :actuary | _         => true
-  _        | :see_book => true
-  _        | _         => false
+  :actuary | _                         => true
+  :analyst | :see_draft or :load_table => true
+  _        | :see_book                 => true
+  _        | _                         => false
 }
 
 // One of a book's people.
-pub check Viewer { reader: Reader, member: Text, role: Role }
+pub check Viewer { reader: Reader, member: Text, name: Text, role: Role }
 
 // An outsider gets 404, as if the book didn't exist.
 pub fn viewer_for(state: State, caller: http.SignedIn<Text>, book: Str, action: Action) -> Viewer {
@@ -21,13 +22,15 @@ pub fn viewer_for(state: State, caller: http.SignedIn<Text>, book: Str, action: 
     state.role(result.reader.owner, caller.id) is some(role) and may(role, action)
   }
 
-  role = error.found(state.role(book, caller.id))
-  viewer = Viewer { reader: private_rows.read_as(book), member: caller.id, role }
+  Seat { name, role } = error.found(state.seats.get((book, caller.id)))
+  viewer = Viewer { reader: private_rows.read_as(book), member: caller.id, name, role }
   viewer.permit(action)
   viewer
 }
 
 pub fn Viewer.book(self) -> Str { @reader.owner }
+
+pub fn Viewer.own_name(self) -> Str { @name }
 
 pub fn Viewer.own_role(self) -> Role { @role }
 
@@ -44,4 +47,11 @@ pub fn Viewer.permit_removing(self, member: Str) {
 
 pub fn Viewer.open<T: Copy>(self, stored: Private<T>) -> T {
   stored.read(@reader) else panic("a row is kept under its own book's id")
+}
+
+// A reviewer isn't shown a quarter until it's signed.
+pub fn Viewer.draft(self, state: State) -> Draft? {
+  claim if result is not none { @role != :reviewer }
+
+  if may(@role, :see_draft) { @open(try state.drafts.get(@book())) } else { none }
 }

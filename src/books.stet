@@ -5,7 +5,7 @@ import server/http { Created, Reply, Request, Response, SignedIn }
 import server/private_rows { Private }
 import server/verbs { Verbs }
 import ./access { Viewer }
-import ./state { Book, BookName, database, Role, Seat, State }
+import ./state { Book, BookName, database, Quarter, Role, Seat, State }
 
 pub fn add_routes(edit router: http.Router<Text>) {
   router.write("POST /books", create)
@@ -48,7 +48,7 @@ fn list(caller: SignedIn<Text>, request: Request, cursor: Cursor) -> BookPage {
 }
 
 data Person is Json { id: Text, name: Text, role: Role }
-data BookDetail is Json { id: Text, name: Text, role: Role, people: List<Person> }
+data BookDetail is Json { id: Text, name: Text, role: Role, people: List<Person>, draft: Quarter? }
 
 fn show(caller: SignedIn<Text>, request: Request, book: Str) -> BookDetail {
   database.read(request, state => {
@@ -56,7 +56,7 @@ fn show(caller: SignedIn<Text>, request: Request, book: Str) -> BookDetail {
     BookSummary { id, name, role } = summary(state, viewer)
     seats = state.seats.all().under(book).to_list()
     people = seats.map(((key, seat)) => Person { id: key.1, name: seat.name, role: seat.role })
-    BookDetail { id, name, role, people }
+    BookDetail { id, name, role, people, draft: viewer.draft(state)?.quarter }
   })
 }
 

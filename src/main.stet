@@ -12,6 +12,7 @@ import server/saved_state
 import ./access
 import ./accounts
 import ./books
+import ./quarters
 import ./state { database }
 
 // Stored rows can only be read through access.stet.
@@ -20,6 +21,7 @@ claim never uses private_rows.read_as except [access.viewer_for]
 fn add_routes(edit router: http.Router<Text>) {
   accounts.add_routes(edit router)
   books.add_routes(edit router)
+  quarters.add_routes(edit router)
   router.health("/healthz", () => true)
 }
 

@@ -55,9 +55,48 @@ test "an actuary chooses a book's people, and outsiders can't see it" with scena
   })
 }
 
+// 2023's growth from 12 to 24 months is unusual.
+const table_2025 = """
+  year,12,24,36
+  2020,1000,1500,1650
+  2021,1000,1520,1672
+  2022,1000,1480,1665
+  2023,1000,3000,3300
+  2024,1000,1500
+  2025,1000
+  """
+
+fn Team.path(self, quarter: Str) -> Text { "{@book}/quarters/{quarter}" }
+
+fn Team.load(self, quarter: Str, table: Str) -> Reply {
+  @analyst.put("{@path(quarter)}/table", table, :text)
+}
+
+test "an analyst loads one quarter at a time, which reviewers can't see yet" with scenarios {
+  with_server(() => {
+    team = new_team()
+    path = team.path("2025Q4")
+    expect team.load("2025Q5", table_2025).status() == 404
+    expect team.load("2025Q4", "year,12\n2025,x").text_at("error") == "bad_table"
+    expect team.reviewer.put("{path}/table", table_2025, :text).status() == 403
+    expect team.load("2025Q4", table_2025).status() == 200
+    expect team.actuary.get("{path}/table").int_at("years.3.paid_cents.1") == 300_000
+    expect team.actuary.get(team.book).text_at("draft") == "2025Q4"
+    expect team.reviewer.get("{path}/table").status() == 404
+    expect not team.reviewer.get(team.book).contains("2025Q4")
+
+    expect team.load("2026Q1", table_2025).text_at("error") == "other_draft"
+    expect team.analyst.delete(path).status() == 403
+    expect team.actuary.delete(team.path("2026Q1")).status() == 404
+    expect team.actuary.delete(path).status() == 204
+    expect team.load("2026Q1", table_2025).status() == 200
+  })
+}
+
 fn set_up_customer(name: Str) -> Customer {
   (team, spare) = (new_team(name), sign_up("{name}-spare"))
   spare_id = give_role(team.actuary, team.book, spare.name, "actuary").text_at("id")
+  expect team.load("2025Q4", table_2025).status() == 200
   Customer {
     people: [team.actuary, team.analyst, team.reviewer],
     leavers: [(spare, team.actuary.new_request("DELETE", "{team.book}/people/{spare_id}", ""))],

@@ -2,6 +2,7 @@
 import server/private_rows { Private }
 import server/saved_state { Tx }
 import server/store
+import ./triangle { Triangle }
 
 pub type BookName = Text
   where not it.is_blank() and it.char_count() <= 200, "must be 1 to 200 characters"
@@ -28,12 +29,27 @@ pub SeatIndexes is store.Indexes<(Text, Text), Seat> {
   fn add_keys(edit self, key: (Text, Text), _seat: Seat) { @member.add(key.1) }
 }
 
+// Such as "2026Q4". Quarters in this form sort by time.
+pub type Quarter = Text where is_quarter(it), "must be a quarter, such as 2026Q4"
+
+fn is_quarter(text: Str) -> Bool {
+  text.size == 6
+    and text.bytes[..4].all(byte => byte.is_digit())
+    and text[4] == 'Q'
+    and text[5] is '1'..='4'
+}
+
+// The quarter that a book's people are working on. Each change to it gives it a new `version`.
+pub data Draft { quarter: Quarter, table: Triangle, loaded_by: Text, version: Text }
+
 // Every key begins with a book's id, and that book is the owner of each `Private` row.
 pub type State {
   pub books: store.Table<Text, Private<Book>, store.InMemory, BookIndexes> = store.Table(),
 
   // By book and member.
   pub seats: store.Table<(Text, Text), Seat, store.InMemory, SeatIndexes> = store.Table(),
+
+  pub drafts: store.Table<Text, Private<Draft>> = store.Table(),
 }
 
 pub State is store.Tables
@@ -46,8 +62,10 @@ pub State is saved_state.Stored {
   keeps_members = true
 
   fn rules(before: State, after: State, edit tx: Tx) {
-    State { books: _, seats: _ } = after  // A new table won't compile until it's listed here.
+    // A new table won't compile until it's listed here.
+    State { books: _, seats: _, drafts: _ } = after
     guard_books(before, after, edit tx)
+    guard_quarters(before, after, edit tx)
   }
 }
 
@@ -74,4 +92,12 @@ fn guard_books(before: State, after: State, edit tx: Tx) {
 
   few_books = after.books.count_by(it => it.creator, tx.user_id) <= 1_000
   tx.guard_rule("book quota", few_books, message: "A member can create 1,000 books.")
+}
+
+fn guard_quarters(before: State, after: State, edit tx: Tx) {
+  by_the_team = after.drafts.all_changes(before.drafts, (book, _, _) => {
+    before.role(book, tx.user_id) is some(:analyst | :actuary)
+  })
+
+  tx.guard_rule("only a book's analysts and actuaries change its draft", by_the_team)
 }

@@ -1,5 +1,6 @@
 // These tests break each rule in `State.rules` on purpose. The routes never do, so nothing else
 // would notice if a rule were weakened or removed.
+import ./triangle { Row }
 
 // Each of the book's people is named after their role.
 fn sample_state() -> State {
@@ -49,4 +50,18 @@ test "a book has at most 200 people" {
 test "a member creates at most 1,000 books" {
   expect is_allowed("actuary", state => for i in 1..1_000 { add_book(edit state, "{i}") })
   expect not is_allowed("actuary", state => for i in 1..1_001 { add_book(edit state, "{i}") })
+}
+
+fn sample_table() -> Triangle {
+  Triangle { ages: [12], rows: [Row { year: 2026, paid: [100] }] }
+}
+
+fn add_draft(edit state: State) {
+  draft = Draft { quarter: "2026Q4", table: sample_table(), loaded_by: "", version: "" }
+  state.drafts.put("motor", Private("motor", draft))
+}
+
+test "only a book's analysts and actuaries change its draft" {
+  expect is_allowed(each("analyst", "actuary"), state => add_draft(edit state))
+  expect not is_allowed(each("reviewer", "outsider"), state => add_draft(edit state))
 }
