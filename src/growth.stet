@@ -1,0 +1,117 @@
+// Growth ratios, their averages, and which of them look unusual.
+import ./triangle { Age, Paid, Row, Triangle, Year }
+
+type Millionths = Decimal(6)
+
+// Every ratio and factor is rounded to the six places that are shown, so that a reviewer can repeat
+// the arithmetic from a report.
+pub type Factor = Millionths where 0 <= it <= 1_000_000_000_000
+
+pub const no_growth: Factor = 1
+
+// A ratio, a factor or a forecast is beyond what its type can hold.
+pub data TooLarge {}
+
+pub fn factor_of(numerator: Int, denominator: Int) -> Factor {
+  require denominator >= 1
+
+  quotient = Millionths.from_ratio(numerator, denominator, :half_up) else fail TooLarge {}
+  Factor.of(quotient) else fail TooLarge {}
+}
+
+pub fn compound(first: Factor, second: Factor) -> Factor {
+  product = first.mul(second, :half_up) else fail TooLarge {}
+  Factor.of(product) else fail TooLarge {}
+}
+
+// Two neighboring ages.
+pub data Span { from: Age, to: Age }
+
+// How one year's payments grew over a span. Growth from zero has no ratio.
+pub data Ratio { year: Year, earlier: Paid, later: Paid, factor: Factor } where earlier >= 1
+
+// All of a span's ratios, oldest year first.
+pub data Step { span: Span, ratios: List<Ratio> }
+
+pub fn steps_of(table: Triangle) -> List<Step> {
+  claim if succeeds { result.size == table.ages.size - 1 }
+
+  var steps = List<Step>()
+  for at in 1..table.ages.size {
+    span = Span { from: table.ages[at - 1], to: table.ages[at] }
+    steps.push(Step { span, ratios: table.rows.filter_map(row => ratio_up_to(row, at)) })
+  }
+
+  steps
+}
+
+fn ratio_up_to(row: Row, at: Int) -> Ratio? {
+  require at >= 1
+
+  later = try row.paid.get(at)
+  earlier = row.paid[at - 1]
+  if earlier == 0 { return none }
+  Ratio { year: row.year, earlier, later, factor: factor_of(later, earlier) }
+}
+
+// `last_3` and `last_5` are weighted averages of the latest years' ratios.
+pub type Average = weighted | simple | median | last_3 | last_5
+
+// Returns none if there are no ratios.
+pub fn Average.over(self, ratios: [Ratio]) -> Factor? {
+  if ratios.is_empty() { return none }
+
+  match self {
+    :weighted => weighted_by_amount(ratios)
+    :simple => mean(ratios.map(ratio => ratio.factor))
+    :median => median(ratios.map(ratio => ratio.factor))
+    :last_3 => weighted_by_amount(ratios.last_items(3))
+    :last_5 => weighted_by_amount(ratios.last_items(5))
+  }
+}
+
+fn weighted_by_amount(ratios: [Ratio]) -> Factor {
+  factor_of(ratios.sum(ratio => ratio.later), ratios.sum(ratio => ratio.earlier))
+}
+
+fn mean(factors: [Factor]) -> Factor {
+  total = factors.sum(factor => i128(factor.units))
+  units = total.div_round(factors.size, :half_up) else panic("there's at least one factor")
+  Millionths.units(Int(units))
+}
+
+fn median(factors: [Factor]) -> Factor {
+  sorted = factors.sorted()
+  mean(sorted[(sorted.size - 1) / 2..sorted.size / 2 + 1])
+}
+
+pub type Oddity = payments_fell | far_from_others
+
+// The usual range of a step's ratios. It's built from medians, so that one wild ratio can't widen
+// it enough to hide itself.
+pub data Usual { median: Factor, median_distance: Factor }
+
+// With fewer than three ratios, there's no telling which is the odd one.
+pub fn Step.usual(self) -> Usual? {
+  if @ratios.size < 3 { return none }
+
+  middle = median(@ratios.map(ratio => ratio.factor))
+  distances = @ratios.map(ratio => distance(ratio.factor, middle))
+  Usual { median: middle, median_distance: median(distances) }
+}
+
+fn distance(a: Factor, b: Factor) -> Factor { max(a, b) - min(a, b) }
+
+// Late in a triangle most ratios are equal, and without this every speck of growth would stand out.
+const negligible_distance: Factor = 0.001
+
+pub fn Ratio.oddity(self, usual: Usual?) -> Oddity? {
+  if @later < @earlier { return :payments_fell }
+
+  Usual { median: middle, median_distance } = try usual
+  away = distance(@factor, middle)
+
+  // 4.5 median distances are about three standard deviations.
+  is_far = away > negligible_distance and 2 * i128(away.units) > 9 * i128(median_distance.units)
+  if is_far { :far_from_others } else { none }
+}
