@@ -1,7 +1,7 @@
 // Growth ratios, their averages, and which of them look unusual.
 import ./triangle { Age, Paid, Row, Triangle, Year }
 
-type Millionths = Decimal(6)
+pub type Millionths = Decimal(6)
 
 // Every ratio and factor is rounded to the six places that are shown, so that a reviewer can repeat
 // the arithmetic from a report.

@@ -1,0 +1,98 @@
+// The chain-ladder forecast: each year's payments so far, grown by the factors still ahead of it.
+//
+// Choices only ever reach the factors. What has been paid is read straight from the table.
+import ./choices { Choice, Choices, ratio_subject }
+import ./growth { Average, compound, Factor, no_growth, Ratio, Step, TooLarge }
+import ./triangle { Age, max_years, Paid, Row, Triangle, Year }
+
+// The ratios that go into a step's average.
+pub fn kept_ratios(step: Step, choices: Choices) -> List<Ratio> {
+  step.ratios.filter(ratio => choices.get(ratio_subject(ratio.year, step.span)) != :exclude)
+}
+
+// Returns none if the choice is an average and there's nothing to average. Until the actuary
+// chooses, it's the weighted average.
+pub fn chosen_factor(kept: [Ratio], choice: Choice?) -> Factor? {
+  match choice {
+    some(:factor(factor)) => factor
+    some(:average(average)) => average.over(kept)
+    else => Average.weighted.over(kept)
+  }
+}
+
+// A step with nothing to average adds no growth until the actuary gives it a factor.
+pub fn step_factor(step: Step, choices: Choices) -> Factor {
+  chosen_factor(kept_ratios(step, choices), choices.get(:average(step.span))) else no_growth
+}
+
+pub fn tail_factor(choices: Choices) -> Factor {
+  if choices.get(:tail) is some(:factor(factor)) { factor } else { no_growth }
+}
+
+// The growth from each of the table's ages to the next. The last one is the tail.
+pub fn factors_for(steps: [Step], choices: Choices) -> List<Factor> {
+  steps.map(step => step_factor(step, choices)) + [tail_factor(choices)]
+}
+
+// In cents. Every year of a table can have this much, and the total still fits in an Int.
+pub type Unpaid = Int where 0 <= it <= 100_000_000_000_000_000
+
+pub data YearForecast { year: Year, age: Age, paid: Paid, to_ultimate: Factor, unpaid: Unpaid }
+
+// All that the year's claims are forecast to cost.
+pub fn YearForecast.ultimate(self) -> Int { @paid + @unpaid }
+
+// `factors` and `to_ultimate` have an entry for each of the table's ages.
+pub data Forecast { factors: List<Factor>, to_ultimate: List<Factor>, years: List<YearForecast> }
+  where years.size <= max_years
+
+// The estimate of unpaid claims, in cents.
+pub fn Forecast.estimate(self) -> Int { @years.sum(year => year.unpaid) }
+
+pub fn Forecast.paid(self) -> Int { @years.sum(year => year.paid) }
+
+pub fn project(table: Triangle, take factors: List<Factor>) -> Forecast {
+  require factors.size == table.ages.size
+
+  // Whatever the factors are, every year keeps all of its payments, and costs at least that much.
+  claim if succeeds {
+    result.years.size == table.rows.size and every i in 0..table.rows.size {
+      result.years[i].year == table.rows[i].year
+        and table.rows[i].paid.last() == result.years[i].paid
+        and result.years[i].ultimate() >= result.years[i].paid
+    }
+  }
+
+  var to_ultimate = copy factors
+  for at in reverse 1..factors.size {
+    to_ultimate[at - 1] = compound(factors[at - 1], to_ultimate[at])
+  }
+
+  years = table.rows.map(row => {
+    at = row.paid.size - 1
+    project_year(row, table.ages[at], to_ultimate[at])
+  })
+
+  Forecast { factors, to_ultimate, years }
+}
+
+fn project_year(row: Row, age: Age, to_ultimate: Factor) -> YearForecast {
+  paid = row.paid_to_date()
+  YearForecast { year: row.year, age, paid, to_ultimate, unpaid: unpaid_on(paid, to_ultimate) }
+}
+
+// A factor below 1 would forecast less than has been paid, so it leaves nothing unpaid.
+pub fn unpaid_on(paid: Paid, to_ultimate: Factor) -> Unpaid {
+  // It's the growth still to come, to the nearest cent.
+  claim if succeeds and to_ultimate >= no_growth {
+    -500_000 <= result * 1_000_000 - paid * (to_ultimate.units - 1_000_000) <= 500_000
+  }
+
+  claim if to_ultimate <= no_growth { succeeds and result == 0 }
+  claim if to_ultimate <= 100 { succeeds }
+
+  if to_ultimate <= no_growth { return 0 }
+  growth = to_ultimate - no_growth
+  cents = paid.mul_div(growth.units, no_growth.units, :half_up) else fail TooLarge {}
+  Unpaid.of(cents) else fail TooLarge {}
+}

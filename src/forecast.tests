@@ -1,0 +1,88 @@
+import ./choices { Subject }
+import ./growth { steps_of }
+import ./samples { first_span, second_span, Sketch, table_2025 }
+import ./triangle_csv
+
+fn forecast_with(table: Triangle, choices: [(Subject, Choice)]) -> Forecast {
+  var chosen = Choices()
+  for (subject, choice) in choices { chosen[subject] = choice }
+  project(table, factors_for(steps_of(table), chosen))
+}
+
+test "with no choices, it's the weighted chain ladder" {
+  forecast = forecast_with(table_2025(), [])
+  expect forecast.factors == [1.8, 1.104933, 1]
+  expect forecast.to_ultimate == [1.988879, 1.104933, 1]
+  expect forecast.years.map(year => Int(year.unpaid)) == [0, 0, 0, 0, 15_740, 98_888]
+  expect forecast.estimate() == 114_628 and forecast.paid() == 1_078_700
+}
+
+test "exclusions, averages and the tail all reach the factors" {
+  forecast = forecast_with(table_2025(), [
+    (ratio_subject(2023, first_span), :exclude),
+    (ratio_subject(2021, first_span), :explain),
+    (:average(second_span), :average(:median)),
+    (:tail, :factor(1.05)),
+  ])
+  expect forecast.factors == [1.5, 1.1, 1.05]
+  expect forecast.years.map(year => Int(year.unpaid))
+    == [8_250, 8_360, 8_325, 16_500, 23_250, 73_250]
+}
+
+test "an exclusion that leaves only a fall in payments takes no paid money away" {
+  table = triangle_csv.parse("year,12,24\n2023,100,50\n2024,100,400\n2025,100")
+  forecast = forecast_with(table, [(ratio_subject(2024, first_span), :exclude)])
+  expect forecast.factors[0] == 0.5
+  expect forecast.years.map(year => year.ultimate()) == [5_000, 40_000, 10_000]
+}
+
+test "a forecast that's too large fails, and doesn't wrap" {
+  table = triangle_csv.parse("year,12,24\n2024,0.01,1000000\n2025,1000000000")
+  expect forecast_with(table, []) fails TooLarge {}
+}
+
+// The same forecast, in floats and straight from the table's cells.
+fn model_estimate(table: Triangle, is_excluded: fn(Year, Int) -> Bool) -> F64 {
+  var total = 0.0
+  for row in table.rows {
+    paid = F64(row.paid[row.paid.size - 1])
+    var ultimate = paid
+    for at in row.paid.size..table.ages.size {
+      var earlier = 0, later = 0
+      for other in table.rows {
+        if other.paid.size <= at or other.paid[at - 1] == 0 { continue }
+        if is_excluded(other.year, at) { continue }
+        earlier += other.paid[at - 1]
+        later += other.paid[at]
+      }
+
+      if earlier > 0 { ultimate *= F64(later) / F64(earlier) }
+    }
+
+    if ultimate > paid { total += ultimate - paid }
+  }
+
+  total
+}
+
+test "any exclusions agree with a plain model, and keep what was paid" (sketch: Sketch, bits: u32) {
+  table = sketch.table()
+  var choices = Choices()
+  for at, step in steps_of(table) {
+    for ratio in step.ratios {
+      if is_set(bits, ratio.year, at + 1) {
+        choices[ratio_subject(ratio.year, step.span)] = :exclude
+      }
+    }
+  }
+
+  forecast = project(table, factors_for(steps_of(table), choices))
+  expect forecast.paid() == table.rows.sum(row => row.paid[row.paid.size - 1])
+
+  // The model doesn't round. That's worth half a cent a year, and a few millionths of the total.
+  model = model_estimate(table, (year, at) => is_set(bits, year, at))
+  allowed = 3.0 + 0.000_01 * (model + F64(forecast.paid()))
+  expect (F64(forecast.estimate()) - model).abs() <= allowed
+}
+
+fn is_set(bits: u32, year: Year, at: Int) -> Bool { ((bits >> ((year - 2020) * 4 + at)) & 1) == 1 }
