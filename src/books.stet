@@ -5,7 +5,8 @@ import server/http { Created, Reply, Request, Response, SignedIn }
 import server/private_rows { Private }
 import server/verbs { Verbs }
 import ./access { Viewer }
-import ./state { Book, BookName, database, Quarter, Role, Seat, State }
+import ./calendar { Quarter }
+import ./state { Book, BookName, database, Role, Seat, State }
 
 pub fn add_routes(edit router: http.Router<Text>) {
   router.write("POST /books", create)

@@ -5,7 +5,8 @@ import server/http { Request, Response, SignedIn }
 import server/private_rows { Private }
 import server/verbs { Verbs }
 import ./access { Viewer }
-import ./state { database, Draft, Quarter, State }
+import ./calendar { Quarter }
+import ./state { database, Draft, State }
 import ./triangle { Age, Paid, Year }
 import ./triangle_csv
 

@@ -1,4 +1,6 @@
-// Tables for the tests.
+// Tables and decisions for the tests.
+import ./choices { Choice, Subject }
+import ./decisions { Decision, figures_for }
 import ./growth { Span }
 import ./triangle { Paid, Row, Triangle }
 import ./triangle_csv
@@ -36,4 +38,9 @@ pub fn Sketch.table(self) -> Triangle {
   }
 
   Triangle { ages: List.filled_by(width, i => 12 * (i + 1)), rows }
+}
+
+pub fn decide(table: Triangle, subject: Subject, choice: Choice) -> Decision {
+  figures = figures_for(table, subject) else panic("the table has that subject")
+  Decision { subject, choice, note: none, figures, by: "ann", at: Moment.epoch(), quarter: "2025Q4" }
 }

@@ -2,6 +2,7 @@
 import server/private_rows { Private }
 import server/saved_state { Tx }
 import server/store
+import ./calendar { Quarter }
 import ./triangle { Triangle }
 
 pub type BookName = Text
@@ -27,16 +28,6 @@ pub data SeatIndexes { member: store.Index<Text> }
 
 pub SeatIndexes is store.Indexes<(Text, Text), Seat> {
   fn add_keys(edit self, key: (Text, Text), _seat: Seat) { @member.add(key.1) }
-}
-
-// Such as "2026Q4". Quarters in this form sort by time.
-pub type Quarter = Text where is_quarter(it), "must be a quarter, such as 2026Q4"
-
-fn is_quarter(text: Str) -> Bool {
-  text.size == 6
-    and text.bytes[..4].all(byte => byte.is_digit())
-    and text[4] == 'Q'
-    and text[5] is '1'..='4'
 }
 
 // The quarter that a book's people are working on. Each change to it gives it a new `version`.

@@ -1,0 +1,9 @@
+// Such as "2026Q4". Quarters in this form sort by time.
+pub type Quarter = Text where is_quarter(it), "must be a quarter, such as 2026Q4"
+
+fn is_quarter(text: Str) -> Bool {
+  text.size == 6
+    and text.bytes[..4].all(byte => byte.is_digit())
+    and text[4] == 'Q'
+    and text[5] is '1'..='4'
+}

@@ -1,0 +1,88 @@
+// A decision records the figures that it concerned, and stands only while those are unchanged.
+import ./calendar { Quarter }
+import ./choices { Choice, Choices, Subject }
+import ./triangle { Age, Paid, Row, Triangle, Year }
+
+// One cell of a table.
+pub data Figure { year: Year, age: Age, paid_cents: Paid }
+
+pub type Note = Text where not it.is_blank() and it.size <= 2_000, "must be 1 to 2,000 bytes"
+
+pub data Decision {
+  subject: Subject,
+  choice: Choice,
+  note: Note?,
+  figures: List<Figure>,
+  by: Text,
+  at: Moment,
+  quarter: Quarter,
+} where choice.suits(subject)
+
+pub fn Decision.stands_in(self, table: Triangle) -> Bool {
+  figures_for(table, @subject) == @figures
+}
+
+pub fn choices_of(decisions: [Decision]) -> Choices {
+  claim every subject, choice in result {
+    any decision in decisions { decision.subject == subject and decision.choice == choice }
+  }
+
+  var choices = Choices()
+  for decision in decisions { choices[decision.subject] = decision.choice }
+  choices
+}
+
+pub spec fn is_in(table: Triangle, figure: Figure) -> Bool {
+  any row in table.rows {
+    row.year == figure.year and any at in 0..row.paid.size {
+      table.ages.get(at) == figure.age and row.paid[at] == figure.paid_cents
+    }
+  }
+}
+
+// Returns what a decision on `subject` concerns, or none if the table has no such subject:
+// - for a ratio, its two amounts
+// - for an average, the two amounts of every year that has both, so a new ratio is a change
+// - for the tail, the same for the table's last span, so a new last age is a change
+pub fn figures_for(table: Triangle, subject: Subject) -> List<Figure>? {
+  claim if result is some(figures) { every figure in figures { is_in(table, figure) } }
+  claim if subject is :ratio(id) and result is some(figures) {
+    figures is [earlier, later]
+      and (earlier.year, earlier.age) == (id.year, id.from)
+      and (later.year, later.age) == (id.year, id.to)
+  }
+
+  match subject {
+    :ratio(id) => {
+      at = try end_of_span(table, id.from, id.to)
+      row = try table.rows.first_where(row => row.year == id.year)
+      if row.paid.size <= at or row.paid[at - 1] == 0 { return none }
+      [figure_at(table, row, at - 1), figure_at(table, row, at)]
+    }
+    :average(span) => figures_ending_at(table, try end_of_span(table, span.from, span.to))
+    :tail => figures_ending_at(table, table.ages.size - 1)
+  }
+}
+
+// Returns the position of `to` among the ages, if `from` comes just before it.
+fn end_of_span(table: Triangle, from: Age, to: Age) -> Size? {
+  at = try table.ages.find(to)
+  if at >= 1 and table.ages[at - 1] == from { at } else { none }
+}
+
+fn figures_ending_at(table: Triangle, at: Size) -> List<Figure> {
+  claim every figure in result { is_in(table, figure) }
+
+  var figures = List<Figure>()
+  for row in table.rows {
+    if row.paid.size <= at { continue }
+    if at >= 1 { figures.push(figure_at(table, row, at - 1)) }
+    figures.push(figure_at(table, row, at))
+  }
+
+  figures
+}
+
+fn figure_at(table: Triangle, row: Row, at: Size) -> Figure {
+  Figure { year: row.year, age: table.ages[at], paid_cents: row.paid[at] }
+}

@@ -1,0 +1,57 @@
+import ./choices { ratio_subject }
+import ./growth { Span }
+import ./samples { csv_2025, decide, first_span, second_span, table_2025 }
+import ./triangle_csv
+
+fn sample_decisions() -> List<Decision> {
+  [
+    decide(table_2025(), ratio_subject(2023, first_span), :exclude),
+    decide(table_2025(), :average(first_span), :average(:median)),
+    decide(table_2025(), :average(second_span), :average(:simple)),
+    decide(table_2025(), :tail, :factor(1.05)),
+  ]
+}
+
+// Says which of the sample decisions stand after this edit to the table.
+fn standing_after(before: Str, after: Str) -> List<Bool> {
+  expect csv_2025.contains(before)
+  review = Review(triangle_csv.parse(csv_2025.replace(before, after)), sample_decisions())
+  expect review.decisions.size + review.lapsed.size == 4
+  sample_decisions().map(decision => review.choices.has(decision.subject))
+}
+
+test "decisions stand when only other figures change" {
+  expect standing_after("2025,1000", "2025,1200\n2026,900") == [true, true, true, true]
+}
+
+test "a cent's change in either amount ends a decision on their ratio" {
+  expect standing_after("2023,1000,", "2023,1000.01,") == [false, false, true, true]
+  expect standing_after(",3000,", ",2999.99,") == [false, false, false, false]
+}
+
+test "the same ratio from other amounts ends a decision" {
+  expect not standing_after("2023,1000,3000", "2023,2000,6000")[0]
+}
+
+test "a new or removed ratio ends the choice of its average, but not decisions on other ratios" {
+  expect standing_after("2025,1000", "2025,1000,1500") == [true, false, true, true]
+  expect standing_after("2020,1000,1500,1650\n", "") == [true, false, false, false]
+}
+
+test "a new last age ends the allowance for later growth" {
+  longer = standing_after("36\n2020,1000,1500,1650", "36,48\n2020,1000,1500,1650,1650")
+  expect longer == [true, true, true, false]
+  expect standing_after("24,36", "24,48") == [true, true, false, false]
+}
+
+test "a later decision replaces an earlier one" {
+  history = sample_decisions() + [decide(table_2025(), :tail, :factor(1.2))]
+  review = Review(table_2025(), history)
+  expect review.decisions.size == 4 and review.forecast.factors == [1.5, 1.10625, 1.2]
+}
+
+test "a subject that the table lacks has no figures" {
+  table = triangle_csv.parse("year,12,24,36\n2023,0,5,6\n2024,1")
+  expect figures_for(table, ratio_subject(each(2022, 2023, 2024), first_span)) is none
+  expect figures_for(table, :average(Span { from: 12, to: 36 })) is none
+}
