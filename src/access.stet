@@ -2,9 +2,10 @@
 import error
 import server/http
 import server/private_rows { Private, Reader }
+import ./decisions { Decision }
 import ./state { Draft, Role, Seat, State }
 
-pub type Action = see_book | see_draft | load_table | discard | choose_people
+pub type Action = see_book | see_draft | load_table | decide | discard | choose_people
 
 table may(role: Role, action: Action) -> Bool {
   :actuary | _                         => true
@@ -54,4 +55,9 @@ pub fn Viewer.draft(self, state: State) -> Draft? {
   claim if result is not none { @role != :reviewer }
 
   if may(@role, :see_draft) { @open(try state.drafts.get(@book())) } else { none }
+}
+
+pub fn Viewer.answers(self, state: State) -> List<Decision> {
+  @permit(:see_draft)
+  state.answers.all().under(@book()).map(row => @open(row.value()))
 }

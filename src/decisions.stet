@@ -45,7 +45,10 @@ pub spec fn is_in(table: Triangle, figure: Figure) -> Bool {
 // - for an average, the two amounts of every year that has both, so a new ratio is a change
 // - for the tail, the same for the table's last span, so a new last age is a change
 pub fn figures_for(table: Triangle, subject: Subject) -> List<Figure>? {
-  claim if result is some(figures) { every figure in figures { is_in(table, figure) } }
+  claim if result is some(figures) {
+    every figure in figures { is_in(table, figure) }
+  }
+
   claim if subject is :ratio(id) and result is some(figures) {
     figures is [earlier, later]
       and (earlier.year, earlier.age) == (id.year, id.from)

@@ -1,8 +1,10 @@
 // These tests run the real server on a simulated network, disk and clock.
 import json
+import tasks
 import server/access_test { Customer }
 import server/request_search
 import server/scenarios { Reply, TestClient, anonymous, as_user, kill, start }
+import ./samples { csv_2025 }
 
 fn with_server(scenario: fn()) { scenarios.run(main, scenario) }
 
@@ -55,17 +57,6 @@ test "an actuary chooses a book's people, and outsiders can't see it" with scena
   })
 }
 
-// 2023's growth from 12 to 24 months is unusual.
-const table_2025 = """
-  year,12,24,36
-  2020,1000,1500,1650
-  2021,1000,1520,1672
-  2022,1000,1480,1665
-  2023,1000,3000,3300
-  2024,1000,1500
-  2025,1000
-  """
-
 fn Team.path(self, quarter: Str) -> Text { "{@book}/quarters/{quarter}" }
 
 fn Team.load(self, quarter: Str, table: Str) -> Reply {
@@ -76,27 +67,107 @@ test "an analyst loads one quarter at a time, which reviewers can't see yet" wit
   with_server(() => {
     team = new_team()
     path = team.path("2025Q4")
-    expect team.load("2025Q5", table_2025).status() == 404
+    expect team.load("2025Q5", csv_2025).status() == 404
     expect team.load("2025Q4", "year,12\n2025,x").text_at("error") == "bad_table"
-    expect team.reviewer.put("{path}/table", table_2025, :text).status() == 403
-    expect team.load("2025Q4", table_2025).status() == 200
+    expect team.reviewer.put("{path}/table", csv_2025, :text).status() == 403
+    expect team.load("2025Q4", csv_2025).status() == 200
     expect team.actuary.get("{path}/table").int_at("years.3.paid_cents.1") == 300_000
     expect team.actuary.get(team.book).text_at("draft") == "2025Q4"
     expect team.reviewer.get("{path}/table").status() == 404
     expect not team.reviewer.get(team.book).contains("2025Q4")
 
-    expect team.load("2026Q1", table_2025).text_at("error") == "other_draft"
+    expect team.load("2026Q1", csv_2025).text_at("error") == "other_draft"
     expect team.analyst.delete(path).status() == 403
     expect team.actuary.delete(team.path("2026Q1")).status() == 404
     expect team.actuary.delete(path).status() == 204
-    expect team.load("2026Q1", table_2025).status() == 200
+    expect team.load("2026Q1", csv_2025).status() == 200
+  })
+}
+
+const odd_ratio = `{"kind":"ratio","year":2023,"from":12,"to":24}`
+const first_average = `{"kind":"average","from":12,"to":24}`
+const tail = `{"kind":"tail"}`
+
+fn answer_json(subject: Str, choice: Str) -> Text {
+  `{"subject":` + subject + `,"choice":` + choice + "}"
+}
+
+fn answers_json(version: Str, answers: [Text]) -> Text {
+  `{"version":"` + version + `","answers":[` + answers.join(",") + "]}"
+}
+
+// `seen` is a reply that has the draft's version.
+fn Team.answer(self, quarter: Str, seen: Reply, subject: Str, choice: Str) -> Reply {
+  body = answers_json(seen.text_at("version"), [answer_json(subject, choice)])
+  @actuary.post("{@path(quarter)}/answers", body)
+}
+
+test "an exclusion moves the estimate, and lapses while its figures differ" with scenarios {
+  with_server(() => {
+    team = new_team()
+    loaded = team.load("2025Q4", csv_2025)
+    expect loaded.int_at("estimate_cents") == 114_628
+    expect team.answer("2025Q4", loaded, odd_ratio, `"exclude"`).int_at("estimate_cents") == 81_480
+
+    sheet = team.analyst.get("{team.path("2025Q4")}/worksheet")
+    expect sheet.json_at("steps.0.ratios.3")
+      == `{"year":2023,"ratio":3.000000,"unusual":"far_from_others","choice":"exclude"}`
+    expect sheet.text_at("decisions.0.by") == "ann"
+
+    _ = team.load("2025Q4", csv_2025.replace("3000", "3000.01"))
+    restated = team.analyst.get("{team.path("2025Q4")}/worksheet")
+    expect restated.int_at("decisions.size") == 0 and restated.int_at("lapsed.size") == 1
+    expect team.load("2025Q4", csv_2025).int_at("estimate_cents") == 81_480
+
+    expect team.actuary.delete(team.path("2025Q4")).status() == 204
+    expect team.load("2025Q4", csv_2025).int_at("estimate_cents") == 114_628
+  })
+}
+
+test "a bad answer is refused, along with the others in its request" with scenarios {
+  with_server(() => {
+    team = new_team()
+    (path, version) = (team.path("2025Q4"), team.load("2025Q4", csv_2025).text_at("version"))
+    good = answer_json(odd_ratio, `"exclude"`)
+    expect team.analyst.post("{path}/answers", answers_json(version, [good])).status() == 403
+
+    refusals: List<(Text, Text)> = [
+      (answer_json(odd_ratio.replace("2023", "2025"), `"keep"`), "no_such_subject"),
+      (answer_json(odd_ratio, `"explain"`), "needs_note"),
+      (answer_json(odd_ratio, `{"factor":2}`), "wrong_choice"),
+      (answer_json(first_average, `"exclude"`), "wrong_choice"),
+      (answer_json(first_average, `{"factor":0}`), "wrong_choice"),
+      (answer_json(tail, `{"factor":0.05}`), "wrong_choice"),
+      (answer_json(tail, `{"factor":1000000000000}`), "too_large"),
+    ]
+    for (bad, code) in refusals {
+      reply = team.actuary.post("{path}/answers", answers_json(version, [good, bad]))
+      expect reply.status() == 422 and reply.text_at("error") == code
+    }
+
+    expect team.actuary.get("{path}/worksheet").int_at("decisions.size") == 0
+  })
+}
+
+test "an answer that races a new table is never tied to figures that weren't seen" with scenarios {
+  with_server(() => {
+    team = new_team()
+    seen = team.load("2025Q4", csv_2025)
+    statuses = simulate(only: [], () => tasks.map_index(2, i => match i {
+      0 => team.answer("2025Q4", seen, odd_ratio, `"exclude"`).status()
+      else => team.load("2025Q4", csv_2025.replace("3000", "1500")).status()
+    }))
+
+    sheet = team.actuary.get("{team.path("2025Q4")}/worksheet")
+    expect sheet.int_at("decisions.size") == 0
+    expect (statuses, sheet.int_at("lapsed.size")) is ([200, 200], 1) | ([409, 200], 0)
   })
 }
 
 fn set_up_customer(name: Str) -> Customer {
   (team, spare) = (new_team(name), sign_up("{name}-spare"))
   spare_id = give_role(team.actuary, team.book, spare.name, "actuary").text_at("id")
-  expect team.load("2025Q4", table_2025).status() == 200
+  expect team.answer("2025Q4", team.load("2025Q4", csv_2025), odd_ratio, `"keep"`).status() == 200
   Customer {
     people: [team.actuary, team.analyst, team.reviewer],
     leavers: [(spare, team.actuary.new_request("DELETE", "{team.book}/people/{spare_id}", ""))],

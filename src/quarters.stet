@@ -6,16 +6,26 @@ import server/private_rows { Private }
 import server/verbs { Verbs }
 import ./access { Viewer }
 import ./calendar { Quarter }
-import ./state { database, Draft, State }
-import ./triangle { Age, Paid, Year }
+import ./choices { Choice, Subject }
+import ./decisions { Decision, figures_for, Note }
+import ./growth { TooLarge }
+import ./review { Review }
+import ./state { answer_key, database, Draft, State }
 import ./triangle_csv
+import ./views { TableView, Worksheet }
 
 pub fn add_routes(edit router: http.Router<Text>) {
   router.with(http.Options { max_body: 1 << 20 }, group => {
     group.write("PUT /books/:book/quarters/:quarter/table", load_table)
     group.read("GET /books/:book/quarters/:quarter/table", show_table)
+    group.read("GET /books/:book/quarters/:quarter/worksheet", show_worksheet)
+    group.write("POST /books/:book/quarters/:quarter/answers", answer)
     group.write("DELETE /books/:book/quarters/:quarter", discard)
   })
+}
+
+fn too_large() -> error.Error {
+  error.new(422, "that makes a ratio or a forecast too large to work with", code: "too_large")
 }
 
 fn draft_of(state: State, viewer: Viewer, quarter: Quarter) -> Draft {
@@ -24,9 +34,30 @@ fn draft_of(state: State, viewer: Viewer, quarter: Quarter) -> Draft {
   draft
 }
 
-data Loaded is Json { version: Text }
+// An actuary's judgment is about what they saw, so it's refused if the draft has changed since.
+fn draft_as_seen(state: State, viewer: Viewer, quarter: Quarter, version: Str) -> Draft {
+  draft = draft_of(state, viewer, quarter)
+  if draft.version != version {
+    fail error.conflict("the draft has changed, so look at it again", code: "stale_version")
+  }
 
-// Opens the quarter, or replaces its table.
+  draft
+}
+
+fn review_of(state: State, viewer: Viewer, draft: Draft) -> Review {
+  Review(draft.table, viewer.answers(state)) catch TooLarge { fail too_large() }
+}
+
+data Progress is Json { version: Text, estimate_cents: Int }
+
+// This fails if the draft can't be forecast, and so such a draft is never saved.
+fn save_draft(edit state: State, viewer: Viewer, draft: Draft) -> Response {
+  state.drafts.put(viewer.book(), Private(viewer.book(), draft))
+  estimate_cents = review_of(state, viewer, draft).forecast.estimate()
+  http.json_of(200, Progress { version: draft.version, estimate_cents })
+}
+
+// Opens the quarter, or replaces its table. Answers are kept, and stand if their figures do.
 fn load_table(
   caller: SignedIn<Text>,
   request: Request,
@@ -43,26 +74,76 @@ fn load_table(
     }
 
     draft = Draft { quarter, table, loaded_by: viewer.own_name(), version: tx.new_id() }
-    state.drafts.put(book, Private(book, draft))
-    http.json_of(200, Loaded { version: draft.version })
+    save_draft(edit state, viewer, draft)
   })
 }
 
-data RowView is Json { year: Year, paid_cents: List<Paid> }
-data TableView is Json { ages: List<Age>, years: List<RowView> }
-
 fn show_table(caller: SignedIn<Text>, request: Request, book: Str, quarter: Quarter) -> TableView {
   database.read(request, state => {
-    table = draft_of(state, access.viewer_for(state, caller, book, :see_book), quarter).table
-    years = table.rows.map(row => RowView { year: row.year, paid_cents: row.paid })
-    TableView { ages: table.ages, years }
+    viewer = access.viewer_for(state, caller, book, :see_book)
+    views.table_view(draft_of(state, viewer, quarter).table)
   })
+}
+
+fn show_worksheet(
+  caller: SignedIn<Text>,
+  request: Request,
+  book: Str,
+  quarter: Quarter,
+) -> Worksheet {
+  database.read(request, state => {
+    viewer = access.viewer_for(state, caller, book, :see_book)
+    views.worksheet(review_of(state, viewer, draft_of(state, viewer, quarter)))
+  })
+}
+
+data Answer { subject: Subject, choice: Choice, note: Note? }
+type AnswerList = List<Answer> where 1 <= it.size <= 1_000, "must have 1 to 1,000 answers"
+data Answers is Json { version: Text, answers: AnswerList }
+
+fn answer(
+  caller: SignedIn<Text>,
+  request: Request,
+  book: Str,
+  quarter: Quarter,
+  body: Answers,
+) -> Response {
+  database.write(request, caller, (state, tx) => {
+    viewer = access.viewer_for(state, caller, book, :decide)
+    draft = draft_as_seen(state, viewer, quarter, body.version)
+    for given in body.answers {
+      decision = decision_from(given, draft, viewer.own_name(), tx.now)
+      state.answers.put(answer_key(book, decision.subject), Private(book, decision))
+    }
+
+    save_draft(edit state, viewer, Draft { ..draft, version: tx.new_id() })
+  })
+}
+
+fn decision_from(given: Answer, draft: Draft, by: Str, now: Moment) -> Decision {
+  Answer { subject, choice, note } = given
+  figures = figures_for(draft.table, subject)
+    else fail error.new(422, "the table has no such ratio or span", code: "no_such_subject")
+
+  if not choice.suits(subject) {
+    fail error.new(
+      422,
+      "a ratio takes keep, exclude or explain, a span an average or a factor over 0, and the tail a factor of at least 1",
+      code: "wrong_choice",
+    )
+  }
+
+  if choice == :explain and note is none {
+    fail error.new(422, "an explanation needs a note", code: "needs_note")
+  }
+
+  Decision { subject, choice, note, figures, by, at: now, quarter: draft.quarter }
 }
 
 fn discard(caller: SignedIn<Text>, request: Request, book: Str, quarter: Quarter) -> Response {
   database.write(request, caller, (state, _) => {
     _ = draft_of(state, access.viewer_for(state, caller, book, :discard), quarter)
-    state.drafts.remove(book)
+    state.remove_draft(book)
     http.empty(204)
   })
 }

@@ -42,5 +42,13 @@ pub fn Sketch.table(self) -> Triangle {
 
 pub fn decide(table: Triangle, subject: Subject, choice: Choice) -> Decision {
   figures = figures_for(table, subject) else panic("the table has that subject")
-  Decision { subject, choice, note: none, figures, by: "ann", at: Moment.epoch(), quarter: "2025Q4" }
+  Decision {
+    subject,
+    choice,
+    note: none,
+    figures,
+    by: "ann",
+    at: Moment.epoch(),
+    quarter: "2025Q4",
+  }
 }

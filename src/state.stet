@@ -3,6 +3,8 @@ import server/private_rows { Private }
 import server/saved_state { Tx }
 import server/store
 import ./calendar { Quarter }
+import ./choices { Subject }
+import ./decisions { Decision }
 import ./triangle { Triangle }
 
 pub type BookName = Text
@@ -33,6 +35,17 @@ pub SeatIndexes is store.Indexes<(Text, Text), Seat> {
 // The quarter that a book's people are working on. Each change to it gives it a new `version`.
 pub data Draft { quarter: Quarter, table: Triangle, loaded_by: Text, version: Text }
 
+// A book, and then a subject's year and ages, with 0 for those that it doesn't have.
+pub type AnswerKey = (Text, Int, Int, Int)
+
+pub fn answer_key(book: Str, subject: Subject) -> AnswerKey {
+  match subject {
+    :ratio(id) => (book, id.year, id.from, id.to)
+    :average(span) => (book, 0, span.from, span.to)
+    :tail => (book, 0, 0, 0)
+  }
+}
+
 // Every key begins with a book's id, and that book is the owner of each `Private` row.
 pub type State {
   pub books: store.Table<Text, Private<Book>, store.InMemory, BookIndexes> = store.Table(),
@@ -41,6 +54,9 @@ pub type State {
   pub seats: store.Table<(Text, Text), Seat, store.InMemory, SeatIndexes> = store.Table(),
 
   pub drafts: store.Table<Text, Private<Draft>> = store.Table(),
+
+  // The decisions that were made in each draft, including any that have since lapsed.
+  pub answers: store.Table<AnswerKey, Private<Decision>> = store.Table(),
 }
 
 pub State is store.Tables
@@ -49,12 +65,17 @@ pub const database = saved_state.Database<State>.new()
 
 pub fn State.role(self, book: Str, member: Str) -> Role? { @seats.get((book, member))?.role }
 
+pub fn State.remove_draft(edit self, book: Str) {
+  @drafts.remove(book)
+  _ = @answers.remove_range(:under(book))
+}
+
 pub State is saved_state.Stored {
   keeps_members = true
 
   fn rules(before: State, after: State, edit tx: Tx) {
     // A new table won't compile until it's listed here.
-    State { books: _, seats: _, drafts: _ } = after
+    State { books: _, seats: _, drafts: _, answers: _ } = after
     guard_books(before, after, edit tx)
     guard_quarters(before, after, edit tx)
   }
@@ -91,4 +112,17 @@ fn guard_quarters(before: State, after: State, edit tx: Tx) {
   })
 
   tx.guard_rule("only a book's analysts and actuaries change its draft", by_the_team)
+
+  by_an_actuary = after.answers.all_changes(before.answers, (key, _, _) => {
+    before.role(key.0, tx.user_id) == :actuary
+  })
+
+  tx.guard_rule("only a book's actuaries decide", by_an_actuary)
+
+  // A table has under 15,000 subjects, but each table that replaces it may have others.
+  few_answers = after.drafts.all_changes(
+    before.drafts,
+    (book, _, _) => after.answers.count_under(book) <= 20_000,
+  )
+  tx.guard_rule("answer quota", few_answers, message: "A draft can have 20,000 answers.")
 }

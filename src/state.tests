@@ -1,5 +1,6 @@
 // These tests break each rule in `State.rules` on purpose. The routes never do, so nothing else
 // would notice if a rule were weakened or removed.
+import ./samples { decide }
 import ./triangle { Row }
 
 // Each of the book's people is named after their role.
@@ -64,4 +65,24 @@ fn add_draft(edit state: State) {
 test "only a book's analysts and actuaries change its draft" {
   expect is_allowed(each("analyst", "actuary"), state => add_draft(edit state))
   expect not is_allowed(each("reviewer", "outsider"), state => add_draft(edit state))
+}
+
+fn add_answer(edit state: State, number: Int) {
+  decision = decide(sample_table(), :tail, :factor(1))
+  state.answers.put(("motor", number, 0, 0), Private("motor", decision))
+}
+
+test "only a book's actuaries decide" {
+  expect is_allowed("actuary", state => add_answer(edit state, 0))
+  expect not is_allowed(each("analyst", "reviewer"), state => add_answer(edit state, 0))
+}
+
+test "a draft has at most 20,000 answers" {
+  count = each(20_000, 20_001)
+  allowed = is_allowed("actuary", state => {
+    add_draft(edit state)
+    for number in 0..count { add_answer(edit state, number) }
+  })
+
+  expect allowed == (count == 20_000)
 }

@@ -1,0 +1,77 @@
+// What clients are shown. These have their own types, so that nothing stored is sent by accident.
+import json { Json }
+import ./calendar { Quarter }
+import ./choices { Choice, ratio_subject, Subject }
+import ./decisions { Decision, Figure, Note }
+import ./growth { Factor, Oddity, Step }
+import ./review { Review }
+import ./triangle { Age, Paid, Triangle, Year }
+
+pub data RowView is Json { year: Year, paid_cents: List<Paid> }
+pub data TableView is Json { ages: List<Age>, years: List<RowView> }
+
+pub fn table_view(table: Triangle) -> TableView {
+  years = table.rows.map(row => RowView { year: row.year, paid_cents: row.paid })
+  TableView { ages: table.ages, years }
+}
+
+pub data DecisionView is Json {
+  subject: Subject,
+  choice: Choice,
+  note: Note?,
+  figures: List<Figure>,
+  by: Text,
+  at: Moment,
+  decided_in: Quarter,
+}
+
+fn decision_view(decision: Decision) -> DecisionView {
+  Decision { subject, choice, note, figures, by, at, quarter } = decision
+  DecisionView { subject, choice, note, figures, by, at, decided_in: quarter }
+}
+
+pub data RatioView is Json { year: Year, ratio: Factor, unusual: Oddity?, choice: Choice? }
+
+pub data StepView is Json {
+  from: Age,
+  to: Age,
+  ratios: List<RatioView>,
+  choice: Choice?,
+  factor: Factor,
+}
+
+// The growth ratios, the factors that come of them, and the decisions so far.
+pub data Worksheet is Json {
+  estimate_cents: Int,
+  steps: List<StepView>,
+  tail_factor: Factor,
+  decisions: List<DecisionView>,
+  lapsed: List<DecisionView>,
+}
+
+pub fn worksheet(review: Review) -> Worksheet {
+  factors = review.forecast.factors
+  Worksheet {
+    estimate_cents: review.forecast.estimate(),
+    steps: List.filled_by(
+      review.steps.size,
+      at => step_view(review, review.steps[at], factors[at]),
+    ),
+    tail_factor: factors[review.steps.size],
+    decisions: review.decisions.map(decision => decision_view(decision)),
+    lapsed: review.lapsed.map(decision => decision_view(decision)),
+  }
+}
+
+fn step_view(review: Review, step: Step, factor: Factor) -> StepView {
+  usual = step.usual()
+  ratios = step.ratios.map(ratio => RatioView {
+    year: ratio.year,
+    ratio: ratio.factor,
+    unusual: ratio.oddity(usual),
+    choice: review.choices.get(ratio_subject(ratio.year, step.span)),
+  })
+
+  choice = review.choices.get(:average(step.span))
+  StepView { from: step.span.from, to: step.span.to, ratios, choice, factor }
+}
