@@ -46,8 +46,10 @@ pub fn YearForecast.ultimate(self) -> Int { @paid + @unpaid }
 pub data Forecast { factors: List<Factor>, to_ultimate: List<Factor>, years: List<YearForecast> }
   where years.size <= max_years
 
-// The estimate of unpaid claims, in cents.
-pub fn Forecast.estimate(self) -> Int { @years.sum(year => year.unpaid) }
+// All of the years' unpaid claims, in cents.
+pub type Estimate = Int where it >= 0
+
+pub fn Forecast.estimate(self) -> Estimate { @years.sum(year => year.unpaid) }
 
 pub fn Forecast.paid(self) -> Int { @years.sum(year => year.paid) }
 

@@ -1,0 +1,101 @@
+import ./decisions { Decision }
+import ./samples { csv_2025, decide, first_span, second_span, Sketch, table_2025 }
+import ./triangle_csv
+
+fn asked(review: Review) -> List<(Subject, Reason)> {
+  questions_for(review).map(question => (question.subject, question.reason))
+}
+
+test "unusual ratios come first, and each stage is in order of swing" {
+  questions = questions_for(Review(table_2025(), []))
+  expect questions.map(question => (question.subject, Int(question.swing))) == [
+    (ratio_subject(2023, first_span), 33_148),
+    (ratio_subject(2022, second_span), 1_628),
+    (:tail, 250_440),
+    (:average(first_span), 33_148),
+    (:average(second_span), 1_628),
+  ]
+}
+
+test "a wilder ratio waits if it would move the estimate less" {
+  table = triangle_csv.parse(
+    "year,12,24\n2020,1,9\n2021,100,150\n2022,100,151\n2023,100,149\n2024,100,200\n2025,100"
+  )
+  expect asked(Review(table, []))[..2] == [
+    (ratio_subject(2024, first_span), :far_from_others),
+    (ratio_subject(2020, first_span), :far_from_others),
+  ]
+}
+
+test "a lapsed decision is asked again, even if its ratio now looks usual" {
+  subject = ratio_subject(2023, first_span)
+  restated = triangle_csv.parse(csv_2025.replace("3000", "1500"))
+  questions = questions_for(Review(restated, [decide(table_2025(), subject, :exclude)]))
+  again = questions.first_where(question => question.subject == subject) else panic("not asked")
+  expect again.reason == :figures_changed and again.lapsed_choice == :exclude
+}
+
+test "a lapsed allowance is offered again, though the table suggests none" {
+  before = triangle_csv.parse("year,12,24\n2024,100,100")
+  after = triangle_csv.parse("year,12,24,36\n2024,100,100,100")
+  questions = questions_for(Review(after, [decide(before, :tail, :factor(1.1))]))
+  expect questions.map(question => (question.subject, Int(question.swing))) == [(:tail, 1_000)]
+}
+
+test "a quarterly step's growth is scaled to years for the tail" {
+  tail = questions_for(Review(triangle_csv.parse("year,3,6\n2025,100,101"), []))[0]
+  expect tail.outcomes.map(outcome => outcome.factor) == [1, 1.04, 1.08]
+}
+
+test "a step with every ratio excluded needs a factor, whichever average was chosen" {
+  table = triangle_csv.parse("year,12,24,36\n2024,100,200,220\n2025,100")
+  var history: List<Decision> = [decide(table, :tail, :factor(1))]
+  history.push(decide(table, ratio_subject(2024, first_span), :exclude))
+  history.push(decide(table, :average(first_span), :average(:simple)))
+  expect asked(Review(table, history)) == [(:average(first_span), :nothing_to_average)]
+  expect questions_for(Review(table, history))[0].outcomes.map(it => it.factor) == [1, 1.1]
+
+  history.push(decide(table, :average(first_span), :factor(1.5)))
+  expect asked(Review(table, history)).is_empty()
+}
+
+test "an answer that would be too large has no estimate, and its question comes first" {
+  table =
+    triangle_csv.parse("year,12,24\n2023,0.01,100000000\n2024,100000000,100000000\n2025,100000000")
+  first = questions_for(Review(table, []))[0]
+  expect first.subject == :average(first_span) and first.swing == beyond_range
+  expect first.outcomes.any(outcome => outcome.estimate is none)
+}
+
+test "each outcome is what that answer gives, and the questions run out" (
+  sketch: Sketch,
+  pick: u8,
+) {
+  table = sketch.table()
+  var history = List<Decision>()
+  loop {
+    review = Review(table, history)
+    questions = questions_for(review)
+    if questions.is_empty() { break }
+
+    for question in questions {
+      var furthest = 0
+      for outcome in question.outcomes {
+        expect outcome.choice.suits(question.subject)
+        answered = Review(table, history + [decide(table, question.subject, outcome.choice)])
+        expect outcome.estimate == answered.forecast.estimate()
+        furthest = max(furthest, (answered.forecast.estimate() - review.forecast.estimate()).abs())
+      }
+
+      expect question.swing == furthest
+    }
+
+    // Nothing is asked twice.
+    next = questions[0]
+    expect not review.choices.has(next.subject)
+    outcome = next.outcomes[(pick + history.size) % next.outcomes.size]
+    history.push(decide(table, next.subject, outcome.choice))
+  }
+
+  expect history.any(decision => decision.subject == :tail)
+}
