@@ -12,11 +12,10 @@ pub const no_growth: Factor = 1
 // A ratio, a factor or a forecast is beyond what its type can hold.
 pub data TooLarge {}
 
-pub fn factor_of(numerator: Int, denominator: Int) -> Factor {
-  require denominator >= 1
+fn factor_of(later: Int, earlier: Int) -> Factor? {
+  require earlier >= 1
 
-  quotient = Millionths.from_ratio(numerator, denominator, :half_up) else fail TooLarge {}
-  Factor.of(quotient) else fail TooLarge {}
+  Factor.of(try Millionths.from_ratio(later, earlier, :half_up))
 }
 
 pub fn compound(first: Factor, second: Factor) -> Factor {
@@ -51,7 +50,8 @@ fn ratio_up_to(row: Row, at: Int) -> Ratio? {
   later = try row.paid.get(at)
   earlier = row.paid[at - 1]
   if earlier == 0 { return none }
-  Ratio { year: row.year, earlier, later, factor: factor_of(later, earlier) }
+  factor = factor_of(later, earlier) else fail TooLarge {}
+  Ratio { year: row.year, earlier, later, factor }
 }
 
 // `last_3` and `last_5` are weighted averages of the latest years' ratios.
@@ -72,6 +72,7 @@ pub fn Average.over(self, ratios: [Ratio]) -> Factor? {
 
 fn weighted_by_amount(ratios: [Ratio]) -> Factor {
   factor_of(ratios.sum(ratio => ratio.later), ratios.sum(ratio => ratio.earlier))
+    else panic("an average is no larger than its largest ratio")
 }
 
 fn mean(factors: [Factor]) -> Factor {

@@ -164,6 +164,38 @@ test "an answer that races a new table is never tied to figures that weren't see
   })
 }
 
+// Takes the first option of each question, until there are none left.
+fn Team.answer_all(self, quarter: Str) -> Reply {
+  var progress = @actuary.get("{@path(quarter)}/next")
+  while progress.int_at("open_questions") > 0 {
+    (subject, choice) =
+      (progress.json_at("next.subject"), progress.json_at("next.options.0.choice"))
+    progress = @answer(quarter, progress, subject, choice)
+  }
+
+  progress
+}
+
+test "each reply has the next question, and what each answer would do" with scenarios {
+  with_server(() => {
+    team = new_team()
+    loaded = team.load("2025Q4", csv_2025)
+    expect loaded.int_at("open_questions") == 5 and loaded.json_at("next.subject") == odd_ratio
+    expect loaded.text_at("next.prompt").starts_with("2023's ratio from 12 to 24 months is far")
+    expect loaded.int_at("next.swing_cents") == 33_148
+    expect loaded.json_at("next.options.1")
+      == `{"choice":"exclude","factor":1.500000,"estimate_cents":81480,"change_cents":-33148}`
+
+    listed = team.analyst.get("{team.path("2025Q4")}/questions")
+    expect listed.int_at("questions.size") == 5
+    expect listed.json_at("questions.0") == loaded.json_at("next")
+
+    excluded = team.answer("2025Q4", loaded, odd_ratio, `"exclude"`)
+    expect excluded.int_at("next.subject.year") == 2022
+    expect team.answer_all("2025Q4").json_at("next") == "null"
+  })
+}
+
 fn set_up_customer(name: Str) -> Customer {
   (team, spare) = (new_team(name), sign_up("{name}-spare"))
   spare_id = give_role(team.actuary, team.book, spare.name, "actuary").text_at("id")

@@ -12,13 +12,15 @@ import ./growth { TooLarge }
 import ./review { Review }
 import ./state { answer_key, database, Draft, State }
 import ./triangle_csv
-import ./views { TableView, Worksheet }
+import ./views { Progress, QuestionList, TableView, Worksheet }
 
 pub fn add_routes(edit router: http.Router<Text>) {
   router.with(http.Options { max_body: 1 << 20 }, group => {
     group.write("PUT /books/:book/quarters/:quarter/table", load_table)
     group.read("GET /books/:book/quarters/:quarter/table", show_table)
     group.read("GET /books/:book/quarters/:quarter/worksheet", show_worksheet)
+    group.read("GET /books/:book/quarters/:quarter/next", show_next)
+    group.read("GET /books/:book/quarters/:quarter/questions", list_questions)
     group.write("POST /books/:book/quarters/:quarter/answers", answer)
     group.write("DELETE /books/:book/quarters/:quarter", discard)
   })
@@ -48,13 +50,10 @@ fn review_of(state: State, viewer: Viewer, draft: Draft) -> Review {
   Review(draft.table, viewer.answers(state)) catch TooLarge { fail too_large() }
 }
 
-data Progress is Json { version: Text, estimate_cents: Int }
-
 // This fails if the draft can't be forecast, and so such a draft is never saved.
 fn save_draft(edit state: State, viewer: Viewer, draft: Draft) -> Response {
   state.drafts.put(viewer.book(), Private(viewer.book(), draft))
-  estimate_cents = review_of(state, viewer, draft).forecast.estimate()
-  http.json_of(200, Progress { version: draft.version, estimate_cents })
+  http.json_of(200, views.progress(review_of(state, viewer, draft), draft.version))
 }
 
 // Opens the quarter, or replaces its table. Answers are kept, and stand if their figures do.
@@ -94,6 +93,27 @@ fn show_worksheet(
   database.read(request, state => {
     viewer = access.viewer_for(state, caller, book, :see_book)
     views.worksheet(review_of(state, viewer, draft_of(state, viewer, quarter)))
+  })
+}
+
+fn show_next(caller: SignedIn<Text>, request: Request, book: Str, quarter: Quarter) -> Progress {
+  database.read(request, state => {
+    viewer = access.viewer_for(state, caller, book, :see_draft)
+    draft = draft_of(state, viewer, quarter)
+    views.progress(review_of(state, viewer, draft), draft.version)
+  })
+}
+
+fn list_questions(
+  caller: SignedIn<Text>,
+  request: Request,
+  book: Str,
+  quarter: Quarter,
+) -> QuestionList {
+  database.read(request, state => {
+    viewer = access.viewer_for(state, caller, book, :see_draft)
+    draft = draft_of(state, viewer, quarter)
+    views.question_list(review_of(state, viewer, draft), draft.version)
   })
 }
 

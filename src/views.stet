@@ -2,10 +2,12 @@
 import json { Json }
 import ./calendar { Quarter }
 import ./choices { Choice, ratio_subject, Subject }
-import ./decisions { Decision, Figure, Note }
+import ./decisions { Decision, Figure, figures_for, Note }
 import ./growth { Factor, Oddity, Step }
+import ./questions { beyond_range, Question, questions_for, Reason }
 import ./review { Review }
 import ./triangle { Age, Paid, Triangle, Year }
+import ./wording
 
 pub data RowView is Json { year: Year, paid_cents: List<Paid> }
 pub data TableView is Json { ages: List<Age>, years: List<RowView> }
@@ -74,4 +76,61 @@ fn step_view(review: Review, step: Step, factor: Factor) -> StepView {
 
   choice = review.choices.get(:average(step.span))
   StepView { from: step.span.from, to: step.span.to, ratios, choice, factor }
+}
+
+// The amounts are left out if they're too large to work out.
+pub data OptionView is Json {
+  choice: Choice,
+  factor: Factor,
+  estimate_cents: Int?,
+  change_cents: Int?,
+}
+
+pub data QuestionView is Json {
+  subject: Subject,
+  reason: Reason,
+  prompt: Text,
+  swing_cents: Int?,
+  options: List<OptionView>,
+  lapsed_choice: Choice?,
+  figures: List<Figure>,
+}
+
+fn question_view(review: Review, question: Question) -> QuestionView {
+  present = review.forecast.estimate()
+  QuestionView {
+    subject: question.subject,
+    reason: question.reason,
+    prompt: wording.prompt(question),
+    swing_cents: if question.swing == beyond_range { none } else { question.swing },
+    options: question.outcomes.map(outcome => OptionView {
+      choice: outcome.choice,
+      factor: outcome.factor,
+      estimate_cents: outcome.estimate,
+      change_cents: outcome.estimate.map(estimate => estimate - present),
+    }),
+    lapsed_choice: question.lapsed_choice,
+    figures: figures_for(review.table, question.subject)
+      else panic("a question is about its table"),
+  }
+}
+
+pub data Progress { version: Text, estimate_cents: Int, open_questions: Int, next: QuestionView? }
+pub Progress is Json { writes_null = true }
+
+pub fn progress(review: Review, version: Str) -> Progress {
+  questions = questions_for(review)
+  Progress {
+    version,
+    estimate_cents: review.forecast.estimate(),
+    open_questions: questions.size,
+    next: questions.first().map(question => question_view(review, question)),
+  }
+}
+
+pub data QuestionList is Json { version: Text, estimate_cents: Int, questions: List<QuestionView> }
+
+pub fn question_list(review: Review, version: Str) -> QuestionList {
+  questions = questions_for(review).map(question => question_view(review, question))
+  QuestionList { version, estimate_cents: review.forecast.estimate(), questions }
 }
