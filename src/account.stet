@@ -1,0 +1,37 @@
+// An account of how an estimate moved, which always adds up.
+import ./choices { Choice, Subject }
+
+// A subject whose choice differs from last quarter's. None means that no decision stands.
+pub data Judgment { subject: Subject, before: Choice?, after: Choice? }
+
+pub type Cause =
+  | corrections
+  | dropped_years
+  | payments
+  | experience
+  | new_ratios
+  | new_years
+  | judgment(Judgment)
+
+pub data Movement { cause: Cause, cents: Int }
+
+pub type Account {
+  pub readonly opening: Int,
+  pub readonly movements: List<Movement>,
+  pub readonly closing: Int,
+}
+  claim @movements.sum(movement => movement.cents) == @closing - @opening
+
+pub fn Account.new(opening: Int) -> Account { Account { opening, movements: [], closing: opening } }
+
+// A movement is the difference between two estimates in whole cents, so nothing is lost to
+// rounding. One of zero is left out, unless it's a change of mind that a reviewer should see.
+pub fn Account.move_to(edit self, estimate: Int, take cause: Cause) {
+  claim @closing == estimate and @opening == old @opening
+
+  is_changed_choice = cause is :judgment(judgment) and judgment.before != judgment.after
+  if estimate == @closing and not is_changed_choice { return }
+
+  @movements.push(Movement { cause, cents: estimate - @closing })
+  @closing = estimate
+}

@@ -1,0 +1,136 @@
+import ./account { Cause }
+import ./choices { Choice }
+import ./decisions { Decision }
+import ./growth { Average }
+import ./samples { decide, first_span, Sketch }
+import ./triangle_csv
+
+fn baseline_of(review: Review) -> Baseline {
+  Baseline { table: review.table, choices: review.choices, estimate: review.forecast.estimate() }
+}
+
+fn listed(account: Account) -> List<(Cause, Int)> {
+  account.movements.map(movement => (movement.cause, movement.cents))
+}
+
+fn judged(subject: Subject, before: Choice?, after: Choice?) -> Cause {
+  :judgment(Judgment { subject, before, after })
+}
+
+// Its factors are 2 and 1.1, and it leaves 0, 20 and 120 unpaid.
+const old_csv = "year,12,24,36\n2023,100,200,220\n2024,100,200\n2025,100"
+
+fn movements_to(new_csv: Str) -> List<(Cause, Int)> {
+  before = Review(triangle_csv.parse(old_csv), [])
+  listed(account_for(baseline_of(before), Review(triangle_csv.parse(new_csv), [])))
+}
+
+test "an unchanged table has no movements" { expect movements_to(old_csv).is_empty() }
+
+test "payments that were expected only run the estimate down" {
+  as_expected = "year,12,24,36\n2023,100,200,220\n2024,100,200,220\n2025,100,200"
+  expect movements_to(as_expected) == [(:payments, -12_000)]
+}
+
+test "a corrected amount isn't a payment" {
+  expect movements_to(old_csv.replace("2025,100", "2025,110")) == [(:corrections, 1_200)]
+}
+
+test "a dropped year takes its unpaid claims with it" {
+  expect movements_to(old_csv.replace("\n2025,100", "")) == [(:dropped_years, -12_000)]
+}
+
+test "a new diagonal is split into payments, experience, ratios and new years" {
+  // 2023 pays 11 where none was expected. 2024 pays 40 for 20, and 2025 pays 200 for 100, which at
+  // 1.1 adds 110. The factors become 2.333333, 1.15 and 1.05.
+  later = "year,12,24,36,48\n2023,100,200,220,231\n2024,100,200,240\n2025,100,300\n2026,100"
+  expect movements_to(later) == [
+    (:payments, -25_100),
+    (:experience, 1_100 + 2_000 + 11_000),
+    (:new_ratios, 1_200 + 6_225 - 3_000),
+    (:new_years, 18_175),
+  ]
+}
+
+test "when the ages all shift, the change is put down to payments and new ratios" {
+  shifted = "year,15,27,39\n2023,110,210,231\n2024,110,210\n2025,110"
+  causes = movements_to(shifted).map(movement => movement.0)
+  expect causes == [:payments, :experience, :new_ratios]
+}
+
+test "a first quarter starts from zero, and shows each decision" {
+  table = triangle_csv.parse("year,12,24\n2023,100,150\n2024,100,250\n2025,100")
+  (usual, odd) = (ratio_subject(2023, first_span), ratio_subject(2024, first_span))
+  history = [
+    decide(table, :tail, :factor(1.1)),
+    decide(table, odd, :exclude),
+    decide(table, usual, :keep),
+  ]
+  expect listed(account_for(none, Review(table, history))) == [
+    (:new_years, 10_000),
+    (judged(usual, none, :keep), 0),
+    (judged(odd, none, :exclude), -5_000),
+    (judged(:tail, none, :factor(1.1)), 5_500),
+  ]
+}
+
+test "a lapsed decision is a movement of its own, until it's made again" {
+  old_table = triangle_csv.parse("year,12\n2025,100")
+  table = triangle_csv.parse("year,12\n2025,100\n2026,100")
+  carried = decide(old_table, :tail, :factor(1.1))
+  baseline = baseline_of(Review(old_table, [carried]))
+  expect listed(account_for(baseline, Review(table, [carried])))
+    == [(:new_years, 1_000), (judged(:tail, :factor(1.1), none), -2_000)]
+
+  again = decide(table, :tail, :factor(1.1))
+  expect listed(account_for(baseline, Review(table, [carried, again]))) == [(:new_years, 1_000)]
+}
+
+// Decides some of a table's subjects, as `picks` says.
+fn some_decisions(table: Triangle, picks: [u8]) -> List<Decision> {
+  var subjects: List<Subject> = [:tail]
+  for step in steps_of(table) {
+    subjects.push(:average(step.span))
+    for ratio in step.ratios { subjects.push(ratio_subject(ratio.year, step.span)) }
+  }
+
+  picks.map(pick => {
+    subject = subjects[pick % subjects.size]
+    choice: Choice = match subject {
+      :ratio(_) => if pick % 3 == 0 { :keep } else { :exclude }
+      :average(_) => if pick % 6 == 5 { :factor(1.25) } else { :average(Average.all[pick % 6]) }
+      :tail => :factor(if pick % 2 == 0 { 1.031 } else { 1.2 })
+    }
+
+    decide(table, subject, choice)
+  })
+}
+
+test "each choice's movement is what it alone changes in a whole new forecast" (
+  old_sketch: Sketch,
+  new_sketch: Sketch?,
+  old_picks: List<u8>,
+  new_picks: List<u8>,
+) {
+  (old_table, table) = (old_sketch.table(), (new_sketch else old_sketch).table())
+  before = Review(old_table, some_decisions(old_table, old_picks))
+  review = Review(table, before.decisions + some_decisions(table, new_picks))
+  account = account_for(baseline_of(before), review)
+
+  var choices = copy before.choices, running = Int(before.forecast.estimate())
+  for movement in account.movements {
+    running += movement.cents
+    :judgment(change) = movement.cause else {
+      expect table != old_table
+      continue
+    }
+
+    expect change.before != change.after and change.before == choices.get(change.subject)
+    _ = choices.swap_remove(change.subject)
+    if change.after is some(choice) { choices[change.subject] = choice }
+    expect running == project(table, factors_for(steps_of(table), choices)).estimate()
+  }
+
+  expect running == review.forecast.estimate()
+  for subject, choice in review.choices { expect choices.get(subject) == choice }
+}
