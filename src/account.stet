@@ -13,6 +13,18 @@ pub type Cause =
   | new_years
   | judgment(Judgment)
 
+pub fn Cause.label(self) -> Str {
+  match self {
+    :corrections => "corrections"
+    :dropped_years => "dropped_years"
+    :payments => "payments"
+    :experience => "experience"
+    :new_ratios => "new_ratios"
+    :new_years => "new_years"
+    :judgment(_) => "judgment"
+  }
+}
+
 pub data Movement { cause: Cause, cents: Int }
 
 pub type Account {

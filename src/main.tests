@@ -196,6 +196,25 @@ test "each reply has the next question, and what each answer would do" with scen
   })
 }
 
+test "a report lists each movement, with the estimate after it" with scenarios {
+  with_server(() => {
+    team = new_team()
+    _ = team.answer("2025Q4", team.load("2025Q4", csv_2025), odd_ratio, `"exclude"`)
+    report = team.actuary.get("{team.path("2025Q4")}/report")
+    expect report.int_at("previous_estimate_cents") == 0
+      and report.int_at("estimate_cents") == 81_480
+    expect report.int_at("paid_cents") == 1_078_700
+    expect report.int_at("movements.size") == 2
+      and report.text_at("movements.0.cause") == "new_years"
+    expect report.int_at("movements.1.amount_cents") == -33_148
+    expect report.int_at("movements.1.estimate_cents") == 81_480
+    expect report.text_at("movements.1.description")
+      == "For 2023's ratio from 12 to 24 months, no decision became a decision to exclude it."
+    expect report.json_at("years.5")
+      == `{"year":2025,"age":12,"paid_cents":100000,"to_ultimate":1.657400,"unpaid_cents":65740,"ultimate_cents":165740}`
+  })
+}
+
 fn set_up_customer(name: Str) -> Customer {
   (team, spare) = (new_team(name), sign_up("{name}-spare"))
   spare_id = give_role(team.actuary, team.book, spare.name, "actuary").text_at("id")

@@ -9,10 +9,11 @@ import ./calendar { Quarter }
 import ./choices { Choice, Subject }
 import ./decisions { Decision, figures_for, Note }
 import ./growth { TooLarge }
+import ./report { Report, report_on }
 import ./review { Review }
 import ./state { answer_key, database, Draft, State }
 import ./triangle_csv
-import ./views { Progress, QuestionList, TableView, Worksheet }
+import ./views { Progress, QuestionList, ReportView, TableView, Worksheet }
 
 pub fn add_routes(edit router: http.Router<Text>) {
   router.with(http.Options { max_body: 1 << 20 }, group => {
@@ -22,6 +23,7 @@ pub fn add_routes(edit router: http.Router<Text>) {
     group.read("GET /books/:book/quarters/:quarter/next", show_next)
     group.read("GET /books/:book/quarters/:quarter/questions", list_questions)
     group.write("POST /books/:book/quarters/:quarter/answers", answer)
+    group.read("GET /books/:book/quarters/:quarter/report", show_report)
     group.write("DELETE /books/:book/quarters/:quarter", discard)
   })
 }
@@ -158,6 +160,19 @@ fn decision_from(given: Answer, draft: Draft, by: Str, now: Moment) -> Decision 
   }
 
   Decision { subject, choice, note, figures, by, at: now, quarter: draft.quarter }
+}
+
+fn show_report(
+  caller: SignedIn<Text>,
+  request: Request,
+  book: Str,
+  quarter: Quarter,
+) -> ReportView {
+  database.read(request, state => {
+    viewer = access.viewer_for(state, caller, book, :see_book)
+    review = review_of(state, viewer, draft_of(state, viewer, quarter))
+    views.report_view(report_on(review, quarter, none) catch TooLarge { fail too_large() })
+  })
 }
 
 fn discard(caller: SignedIn<Text>, request: Request, book: Str, quarter: Quarter) -> Response {

@@ -1,10 +1,12 @@
 // What clients are shown. These have their own types, so that nothing stored is sent by accident.
 import json { Json }
+import ./account { Account, Judgment }
 import ./calendar { Quarter }
 import ./choices { Choice, ratio_subject, Subject }
 import ./decisions { Decision, Figure, figures_for, Note }
 import ./growth { Factor, Oddity, Step }
 import ./questions { beyond_range, Question, questions_for, Reason }
+import ./report { Report }
 import ./review { Review }
 import ./triangle { Age, Paid, Triangle, Year }
 import ./wording
@@ -133,4 +135,78 @@ pub data QuestionList is Json { version: Text, estimate_cents: Int, questions: L
 pub fn question_list(review: Review, version: Str) -> QuestionList {
   questions = questions_for(review).map(question => question_view(review, question))
   QuestionList { version, estimate_cents: review.forecast.estimate(), questions }
+}
+
+// `estimate_cents` is the estimate after this movement.
+pub data MovementView is Json {
+  cause: Text,
+  description: Text,
+  amount_cents: Int,
+  estimate_cents: Int,
+  judgment: Judgment?,
+}
+
+fn movement_views(account: Account) -> List<MovementView> {
+  claim result.sum(view => view.amount_cents) == account.closing - account.opening
+
+  var views = List<MovementView>(), running = account.opening
+  for at, movement in account.movements {
+    invariant views.sum(view => view.amount_cents) == account.movements[..at].sum(it => it.cents)
+
+    running += movement.cents
+    views.push(MovementView {
+      cause: movement.cause.label(),
+      description: wording.description(movement.cause),
+      amount_cents: movement.cents,
+      estimate_cents: running,
+      judgment: if movement.cause is :judgment(change) { change } else { none },
+    })
+  }
+
+  views
+}
+
+pub data YearView is Json {
+  year: Year,
+  age: Age,
+  paid_cents: Int,
+  to_ultimate: Factor,
+  unpaid_cents: Int,
+  ultimate_cents: Int,
+}
+
+pub data ReportView is Json {
+  quarter: Quarter,
+  since: Quarter?,
+  previous_estimate_cents: Int,
+  estimate_cents: Int,
+  paid_cents: Int,
+  movements: List<MovementView>,
+  years: List<YearView>,
+  decisions: List<DecisionView>,
+}
+
+pub fn report_view(report: Report) -> ReportView {
+  claim result.movements.sum(movement => movement.amount_cents)
+    == result.estimate_cents - result.previous_estimate_cents
+  claim result.estimate_cents == report.account.closing
+    and result.previous_estimate_cents == report.account.opening
+
+  ReportView {
+    quarter: report.quarter,
+    since: report.since,
+    previous_estimate_cents: report.account.opening,
+    estimate_cents: report.account.closing,
+    paid_cents: report.forecast.paid(),
+    movements: movement_views(report.account),
+    years: report.forecast.years.map(year => YearView {
+      year: year.year,
+      age: year.age,
+      paid_cents: year.paid,
+      to_ultimate: year.to_ultimate,
+      unpaid_cents: year.unpaid,
+      ultimate_cents: year.ultimate(),
+    }),
+    decisions: report.decisions.map(decision => decision_view(decision)),
+  }
 }

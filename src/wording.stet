@@ -1,5 +1,6 @@
 // The sentences that actuaries and reviewers read.
-import ./choices { Subject }
+import ./account { Cause }
+import ./choices { Choice, Subject }
 import ./questions { Question }
 
 fn subject_text(subject: Subject) -> Text {
@@ -29,4 +30,34 @@ pub fn prompt(question: Question) -> Text {
   }
 
   "{why} {request}"
+}
+
+pub fn description(cause: Cause) -> Text {
+  match cause {
+    :corrections => "Amounts in the last table were corrected."
+    :dropped_years => "Years were dropped from the table."
+    :payments => "Claims were paid."
+    :experience => "Payments differed from what the last factors expected."
+    :new_ratios => "The factors changed with the table's ratios."
+    :new_years => "Years were added to the table."
+    :judgment(change) => {
+      (before, after) = (choice_text(change.before), choice_text(change.after))
+      "For {subject_text(change.subject)}, {before} became {after}."
+    }
+  }
+}
+
+fn choice_text(choice: Choice?) -> Text {
+  match choice {
+    none => "no decision"
+    some(:keep) => "a decision to keep it"
+    some(:exclude) => "a decision to exclude it"
+    some(:explain) => "a decision to keep and explain it"
+    some(:average(:weighted)) => "the weighted average"
+    some(:average(:simple)) => "the simple average"
+    some(:average(:median)) => "the median"
+    some(:average(:last_3)) => "the weighted average of the last 3 years"
+    some(:average(:last_5)) => "the weighted average of the last 5 years"
+    some(:factor(factor)) => "a factor of {factor.text().without_trailing_zeros()}"
+  }
 }
