@@ -3,9 +3,9 @@ import error
 import server/http
 import server/private_rows { Private, Reader }
 import ./decisions { Decision }
-import ./state { Draft, Role, Seat, State }
+import ./state { Draft, Role, Seat, Signed, State }
 
-pub type Action = see_book | see_draft | load_table | decide | discard | choose_people
+pub type Action = see_book | see_draft | load_table | decide | sign | discard | choose_people
 
 table may(role: Role, action: Action) -> Bool {
   :actuary | _                         => true
@@ -60,4 +60,12 @@ pub fn Viewer.draft(self, state: State) -> Draft? {
 pub fn Viewer.answers(self, state: State) -> List<Decision> {
   @permit(:see_draft)
   state.answers.all().under(@book()).map(row => @open(row.value()))
+}
+
+pub fn Viewer.signed(self, state: State, quarter: Str) -> Signed? {
+  @open(try state.signed.get((@book(), quarter)))
+}
+
+pub fn Viewer.last_signed(self, state: State) -> Signed? {
+  @signed(state, try state.signed_quarters(@book()).last())
 }

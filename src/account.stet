@@ -1,4 +1,5 @@
 // An account of how an estimate moved, which always adds up.
+import server/store
 import ./choices { Choice, Subject }
 
 // A subject whose choice differs from last quarter's. None means that no decision stands.
@@ -33,6 +34,8 @@ pub type Account {
   pub readonly closing: Int,
 }
   claim @movements.sum(movement => movement.cents) == @closing - @opening
+
+pub Account is store.Row
 
 pub fn Account.new(opening: Int) -> Account { Account { opening, movements: [], closing: opening } }
 

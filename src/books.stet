@@ -49,7 +49,15 @@ fn list(caller: SignedIn<Text>, request: Request, cursor: Cursor) -> BookPage {
 }
 
 data Person is Json { id: Text, name: Text, role: Role }
-data BookDetail is Json { id: Text, name: Text, role: Role, people: List<Person>, draft: Quarter? }
+
+data BookDetail is Json {
+  id: Text,
+  name: Text,
+  role: Role,
+  people: List<Person>,
+  signed: List<Text>,
+  draft: Quarter?,
+}
 
 fn show(caller: SignedIn<Text>, request: Request, book: Str) -> BookDetail {
   database.read(request, state => {
@@ -57,7 +65,8 @@ fn show(caller: SignedIn<Text>, request: Request, book: Str) -> BookDetail {
     BookSummary { id, name, role } = summary(state, viewer)
     seats = state.seats.all().under(book).to_list()
     people = seats.map(((key, seat)) => Person { id: key.1, name: seat.name, role: seat.role })
-    BookDetail { id, name, role, people, draft: viewer.draft(state)?.quarter }
+    signed = state.signed_quarters(book)
+    BookDetail { id, name, role, people, signed, draft: viewer.draft(state)?.quarter }
   })
 }
 

@@ -215,12 +215,107 @@ test "a report lists each movement, with the estimate after it" with scenarios {
   })
 }
 
+fn Team.sign(self, quarter: Str, seen: Reply) -> Reply {
+  body = json.object().put("version", seen.text_at("version")).finish()
+  @actuary.post("{@path(quarter)}/signature", body)
+}
+
+// Signs 2025Q4, with the unusual ratio excluded, a median and a tail of 1.05.
+fn Team.sign_first_quarter(self) {
+  excluded = @answer("2025Q4", @load("2025Q4", csv_2025), odd_ratio, `"exclude"`)
+  averaged = @answer("2025Q4", excluded, first_average, `{"average":"median"}`)
+  _ = @answer("2025Q4", averaged, tail, `{"factor":1.05}`)
+  expect @sign("2025Q4", @answer_all("2025Q4")).status() == 201
+}
+
+test "a quarter is signed once its questions are answered, and is then final" with scenarios {
+  with_server(() => {
+    team = new_team()
+    (path, loaded) = (team.path("2025Q4"), team.load("2025Q4", csv_2025))
+    expect team.sign("2025Q4", loaded).text_at("error") == "open_questions"
+    done = team.answer_all("2025Q4")
+    expect team.sign("2025Q4", loaded).text_at("error") == "stale_version"
+    expect Team { ..team, actuary: team.analyst }.sign("2025Q4", done).status() == 403
+    expect team.reviewer.get("{path}/report").status() == 404
+    expect team.sign("2025Q4", done).status() == 201
+
+    report = team.reviewer.get("{path}/report")
+    expect report.text_at("signature.by") == "ann" and report.text_at("loaded_by") == "ann-al"
+    expect report.int_at("estimate_cents") == done.int_at("estimate_cents")
+    expect team.reviewer.get(team.book).json_at("signed") == `["2025Q4"]`
+    expect team.reviewer.get("{path}/table").int_at("years.size") == 6
+    expect team.reviewer.get("{path}/worksheet").int_at("estimate_cents") == 114_628
+
+    expect team.load("2025Q4", csv_2025).text_at("error") == "signed"
+    expect team.load("2025Q3", csv_2025).text_at("error") == "signed"
+    expect team.answer("2025Q4", done, odd_ratio, `"exclude"`).text_at("error") == "signed"
+    expect team.actuary.delete(path).text_at("error") == "signed"
+    expect team.load("2026Q1", csv_2025.replace("3000", "1500")).status() == 200
+    kill()
+    start([])
+    expect team.reviewer.get("{path}/report").body == report.body
+  })
+}
+
+test "decisions carry from quarter to quarter while their figures are unchanged" with scenarios {
+  with_server(() => {
+    team = new_team()
+    team.sign_first_quarter()
+    unchanged = team.load("2026Q1", csv_2025)
+    expect unchanged.int_at("open_questions") == 0
+      and team.sign("2026Q1", unchanged).status() == 201
+    quiet = team.reviewer.get("{team.path("2026Q1")}/report")
+    expect quiet.int_at("movements.size") == 0
+    expect quiet.text_at("decisions.0.decided_in") == "2025Q4"
+
+    // Only the average that gains a ratio is asked about again.
+    grown = team.load("2026Q4", csv_2025.replace("2025,1000", "2025,1000,1510\n2026,1200"))
+    expect grown.int_at("open_questions") == 1 and grown.json_at("next.subject") == first_average
+    expect grown.text_at("next.reason") == "figures_changed"
+    expect team.sign("2026Q4", team.answer_all("2026Q4")).status() == 201
+
+    report = team.reviewer.get("{team.path("2026Q4")}/report")
+    expect report.text_at("since") == "2026Q1"
+    expect report.int_at("previous_estimate_cents") == quiet.int_at("estimate_cents")
+    amounts = List.filled_by(
+      report.int_at("movements.size"),
+      i => report.int_at("movements.{i}.amount_cents"),
+    )
+    expect amounts[0] == -51_000
+    expect amounts.sum() == report.int_at("estimate_cents") - quiet.int_at("estimate_cents")
+  })
+}
+
+test "a decision that lapsed doesn't come back in a later quarter" with scenarios {
+  with_server(() => {
+    team = new_team()
+    team.sign_first_quarter()
+    _ = team.load("2026Q1", csv_2025.replace("2023,1000,3000,3300\n", ""))
+    expect team.sign("2026Q1", team.answer_all("2026Q1")).status() == 201
+    expect team.load("2026Q2", csv_2025).json_at("next.subject") == odd_ratio
+  })
+}
+
 fn set_up_customer(name: Str) -> Customer {
   (team, spare) = (new_team(name), sign_up("{name}-spare"))
   spare_id = give_role(team.actuary, team.book, spare.name, "actuary").text_at("id")
-  expect team.answer("2025Q4", team.load("2025Q4", csv_2025), odd_ratio, `"keep"`).status() == 200
+  team.sign_first_quarter()
+
+  // The next quarter is left as a draft, with an answer of each kind.
+  loaded = team.load("2026Q1", csv_2025)
+  answers = [
+    answer_json(odd_ratio, `"explain","note":"` + name + ` had one large claim"`),
+    answer_json(first_average, `{"average":"simple"}`),
+    answer_json(tail, `{"factor":1.1}`),
+  ]
+  body = answers_json(loaded.text_at("version"), answers)
+  expect team.actuary.post("{team.path("2026Q1")}/answers", body).status() == 200
   Customer {
     people: [team.actuary, team.analyst, team.reviewer],
+    refused: [
+      (team.reviewer, "POST PUT DELETE /books/:book/*"),
+      (team.analyst, "POST DELETE /books/:book/*"),
+    ],
     leavers: [(spare, team.actuary.new_request("DELETE", "{team.book}/people/{spare_id}", ""))],
   }
 }

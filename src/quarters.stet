@@ -9,9 +9,11 @@ import ./calendar { Quarter }
 import ./choices { Choice, Subject }
 import ./decisions { Decision, figures_for, Note }
 import ./growth { TooLarge }
+import ./questions { questions_for }
 import ./report { Report, report_on }
 import ./review { Review }
-import ./state { answer_key, database, Draft, State }
+import ./state { answer_key, database, Draft, Signature, Signed, State }
+import ./triangle { Triangle }
 import ./triangle_csv
 import ./views { Progress, QuestionList, ReportView, TableView, Worksheet }
 
@@ -24,6 +26,7 @@ pub fn add_routes(edit router: http.Router<Text>) {
     group.read("GET /books/:book/quarters/:quarter/questions", list_questions)
     group.write("POST /books/:book/quarters/:quarter/answers", answer)
     group.read("GET /books/:book/quarters/:quarter/report", show_report)
+    group.write("POST /books/:book/quarters/:quarter/signature", sign)
     group.write("DELETE /books/:book/quarters/:quarter", discard)
   })
 }
@@ -33,6 +36,10 @@ fn too_large() -> error.Error {
 }
 
 fn draft_of(state: State, viewer: Viewer, quarter: Quarter) -> Draft {
+  if state.signed.has((viewer.book(), quarter)) {
+    fail error.conflict("that quarter is signed", code: "signed")
+  }
+
   draft = error.found(viewer.draft(state))
   if draft.quarter != quarter { fail error.not_found() }
   draft
@@ -48,14 +55,27 @@ fn draft_as_seen(state: State, viewer: Viewer, quarter: Quarter, version: Str) -
   draft
 }
 
-fn review_of(state: State, viewer: Viewer, draft: Draft) -> Review {
-  Review(draft.table, viewer.answers(state)) catch TooLarge { fail too_large() }
+fn review_from(table: Triangle, history: [Decision]) -> Review {
+  Review(table, history) catch TooLarge { fail too_large() }
 }
 
-// This fails if the draft can't be forecast, and so such a draft is never saved.
+// Only the decisions that stood when the last quarter was signed can carry into this one.
+fn review_of(state: State, viewer: Viewer, draft: Draft) -> Review {
+  carried = viewer.last_signed(state)?.report.decisions else []
+  review_from(draft.table, carried + viewer.answers(state))
+}
+
+fn report_of(state: State, viewer: Viewer, draft: Draft, review: Review) -> Report {
+  last = viewer.last_signed(state)?.report
+  report_on(review, draft.quarter, last) catch TooLarge { fail too_large() }
+}
+
+// This fails if the draft's report can't be worked out, so a draft that's saved can always be read.
 fn save_draft(edit state: State, viewer: Viewer, draft: Draft) -> Response {
+  review = review_of(state, viewer, draft)
+  _ = report_of(state, viewer, draft, review)
   state.drafts.put(viewer.book(), Private(viewer.book(), draft))
-  http.json_of(200, views.progress(review_of(state, viewer, draft), draft.version))
+  http.json_of(200, views.progress(review, draft.version))
 }
 
 // Opens the quarter, or replaces its table. Answers are kept, and stand if their figures do.
@@ -74,6 +94,10 @@ fn load_table(
       fail error.conflict("another quarter has to be signed or discarded", code: "other_draft")
     }
 
+    if state.signed_quarters(book).any(signed => signed >= quarter) {
+      fail error.conflict("that quarter or a later one is signed", code: "signed")
+    }
+
     draft = Draft { quarter, table, loaded_by: viewer.own_name(), version: tx.new_id() }
     save_draft(edit state, viewer, draft)
   })
@@ -82,6 +106,10 @@ fn load_table(
 fn show_table(caller: SignedIn<Text>, request: Request, book: Str, quarter: Quarter) -> TableView {
   database.read(request, state => {
     viewer = access.viewer_for(state, caller, book, :see_book)
+    if viewer.signed(state, quarter) is some(signed) {
+      return views.table_view(signed.report.table)
+    }
+
     views.table_view(draft_of(state, viewer, quarter).table)
   })
 }
@@ -94,6 +122,10 @@ fn show_worksheet(
 ) -> Worksheet {
   database.read(request, state => {
     viewer = access.viewer_for(state, caller, book, :see_book)
+    if viewer.signed(state, quarter) is some(signed) {
+      return views.worksheet(review_from(signed.report.table, signed.report.decisions))
+    }
+
     views.worksheet(review_of(state, viewer, draft_of(state, viewer, quarter)))
   })
 }
@@ -170,8 +202,41 @@ fn show_report(
 ) -> ReportView {
   database.read(request, state => {
     viewer = access.viewer_for(state, caller, book, :see_book)
-    review = review_of(state, viewer, draft_of(state, viewer, quarter))
-    views.report_view(report_on(review, quarter, none) catch TooLarge { fail too_large() })
+    if viewer.signed(state, quarter) is some(signed) {
+      return views.report_view(signed.report, signed.loaded_by, signed.signature)
+    }
+
+    draft = draft_of(state, viewer, quarter)
+    report = report_of(state, viewer, draft, review_of(state, viewer, draft))
+    views.report_view(report, draft.loaded_by, none)
+  })
+}
+
+data Seen is Json { version: Text }
+data SignedReply is Json { quarter: Quarter, estimate_cents: Int, signature: Signature }
+
+fn sign(
+  caller: SignedIn<Text>,
+  request: Request,
+  book: Str,
+  quarter: Quarter,
+  seen: Seen,
+) -> Response {
+  database.write(request, caller, (state, tx) => {
+    viewer = access.viewer_for(state, caller, book, :sign)
+    draft = draft_as_seen(state, viewer, quarter, seen.version)
+    review = review_of(state, viewer, draft)
+    if not questions_for(review).is_empty() {
+      fail error.conflict("some questions are still open", code: "open_questions")
+    }
+
+    report = report_of(state, viewer, draft, review)
+    signature = Signature { by: viewer.own_name(), at: tx.now }
+    reply = SignedReply { quarter, estimate_cents: report.forecast.estimate(), signature }
+    signed = Signed { report, loaded_by: draft.loaded_by, signature }
+    state.signed.insert((book, quarter), Private(book, signed))
+    state.remove_draft(book)
+    http.json_of(201, reply)
   })
 }
 

@@ -5,6 +5,7 @@ import server/store
 import ./calendar { Quarter }
 import ./choices { Subject }
 import ./decisions { Decision }
+import ./report { Report }
 import ./triangle { Triangle }
 
 pub type BookName = Text
@@ -35,6 +36,9 @@ pub SeatIndexes is store.Indexes<(Text, Text), Seat> {
 // The quarter that a book's people are working on. Each change to it gives it a new `version`.
 pub data Draft { quarter: Quarter, table: Triangle, loaded_by: Text, version: Text }
 
+pub data Signature { by: Text, at: Moment }
+pub data Signed { report: Report, loaded_by: Text, signature: Signature }
+
 // A book, and then a subject's year and ages, with 0 for those that it doesn't have.
 pub type AnswerKey = (Text, Int, Int, Int)
 
@@ -57,6 +61,9 @@ pub type State {
 
   // The decisions that were made in each draft, including any that have since lapsed.
   pub answers: store.Table<AnswerKey, Private<Decision>> = store.Table(),
+
+  // By book and quarter.
+  pub signed: store.Table<(Text, Text), Private<Signed>> = store.Table(),
 }
 
 pub State is store.Tables
@@ -64,6 +71,11 @@ pub State is store.Tables
 pub const database = saved_state.Database<State>.new()
 
 pub fn State.role(self, book: Str, member: Str) -> Role? { @seats.get((book, member))?.role }
+
+// Oldest first.
+pub fn State.signed_quarters(self, book: Str) -> List<Text> {
+  @signed.all().under(book).keys().map(key => key.1)
+}
 
 pub fn State.remove_draft(edit self, book: Str) {
   @drafts.remove(book)
@@ -75,9 +87,10 @@ pub State is saved_state.Stored {
 
   fn rules(before: State, after: State, edit tx: Tx) {
     // A new table won't compile until it's listed here.
-    State { books: _, seats: _, drafts: _, answers: _ } = after
+    State { books: _, seats: _, drafts: _, answers: _, signed: _ } = after
     guard_books(before, after, edit tx)
-    guard_quarters(before, after, edit tx)
+    guard_drafts(before, after, edit tx)
+    guard_signed(before, after, edit tx)
   }
 }
 
@@ -106,7 +119,7 @@ fn guard_books(before: State, after: State, edit tx: Tx) {
   tx.guard_rule("book quota", few_books, message: "A member can create 1,000 books.")
 }
 
-fn guard_quarters(before: State, after: State, edit tx: Tx) {
+fn guard_drafts(before: State, after: State, edit tx: Tx) {
   by_the_team = after.drafts.all_changes(before.drafts, (book, _, _) => {
     before.role(book, tx.user_id) is some(:analyst | :actuary)
   })
@@ -125,4 +138,28 @@ fn guard_quarters(before: State, after: State, edit tx: Tx) {
     (book, _, _) => after.answers.count_under(book) <= 20_000,
   )
   tx.guard_rule("answer quota", few_answers, message: "A draft can have 20,000 answers.")
+}
+
+fn guard_signed(before: State, after: State, edit tx: Tx) {
+  is_final = after.signed.all_old_rows(before.signed, _ => false)
+  tx.guard_rule("a signed quarter never changes", is_final)
+
+  by_an_actuary = after.signed.all_changes(before.signed, ((book, _), _, _) => {
+    before.role(book, tx.user_id) == :actuary
+  })
+
+  tx.guard_rule("only a book's actuaries sign", by_an_actuary)
+
+  // Each report starts from the one before it, so none may be slipped in between.
+  in_order = after.signed.all_changes(before.signed, ((book, quarter), _, _) => {
+    before.signed_quarters(book).all(earlier => earlier < quarter)
+  })
+
+  tx.guard_rule("quarters are signed in order", in_order)
+
+  few_quarters = after.signed.all_changes(
+    before.signed,
+    ((book, _), _, _) => after.signed.count_under(book) <= 400,
+  )
+  tx.guard_rule("quarter quota", few_quarters, message: "A book can have 400 quarters.")
 }

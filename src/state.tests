@@ -1,5 +1,7 @@
 // These tests break each rule in `State.rules` on purpose. The routes never do, so nothing else
 // would notice if a rule were weakened or removed.
+import ./report { report_on }
+import ./review { Review }
 import ./samples { decide }
 import ./triangle { Row }
 
@@ -8,6 +10,7 @@ fn sample_state() -> State {
   var state = State {}
   add_book(edit state, "motor")
   for role in Role.all { seat(edit state, role.name, role) }
+  add_signed(edit state, "2026Q3")
   state
 }
 
@@ -85,4 +88,28 @@ test "a draft has at most 20,000 answers" {
   })
 
   expect allowed == (count == 20_000)
+}
+
+fn add_signed(edit state: State, quarter: Quarter, by: Str = "actuary") {
+  report = report_on(Review(sample_table(), []), quarter, none) catch _ { panic("it's small") }
+  signed = Signed { report, loaded_by: "", signature: Signature { by, at: Moment.epoch() } }
+  state.signed.put(("motor", quarter), Private("motor", signed))
+}
+
+test "only a book's actuaries sign, and in order" {
+  expect is_allowed("actuary", state => add_signed(edit state, "2026Q4"))
+  expect not is_allowed("actuary", state => add_signed(edit state, "2026Q2"))
+  expect not is_allowed(each("analyst", "reviewer"), state => add_signed(edit state, "2026Q4"))
+}
+
+test "a signed quarter never changes" {
+  expect not is_allowed("actuary", state => add_signed(edit state, "2026Q3", by: "another"))
+  expect not is_allowed("actuary", state => state.signed.remove(("motor", "2026Q3")))
+}
+
+test "a book has at most 400 quarters" {
+  count = each(400, 401)
+  allowed =
+    is_allowed("actuary", state => for i in 1..count { add_signed(edit state, "{3000 + i}Q1") })
+  expect allowed == (count == 400)
 }

@@ -8,6 +8,7 @@ import ./growth { Factor, Oddity, Step }
 import ./questions { beyond_range, Question, questions_for, Reason }
 import ./report { Report }
 import ./review { Review }
+import ./state { Signature }
 import ./triangle { Age, Paid, Triangle, Year }
 import ./wording
 
@@ -178,6 +179,8 @@ pub data YearView is Json {
 pub data ReportView is Json {
   quarter: Quarter,
   since: Quarter?,
+  loaded_by: Text,
+  signature: Signature?,
   previous_estimate_cents: Int,
   estimate_cents: Int,
   paid_cents: Int,
@@ -186,7 +189,7 @@ pub data ReportView is Json {
   decisions: List<DecisionView>,
 }
 
-pub fn report_view(report: Report) -> ReportView {
+pub fn report_view(report: Report, loaded_by: Str, signature: Signature?) -> ReportView {
   claim result.movements.sum(movement => movement.amount_cents)
     == result.estimate_cents - result.previous_estimate_cents
   claim result.estimate_cents == report.account.closing
@@ -195,6 +198,8 @@ pub fn report_view(report: Report) -> ReportView {
   ReportView {
     quarter: report.quarter,
     since: report.since,
+    loaded_by,
+    signature,
     previous_estimate_cents: report.account.opening,
     estimate_cents: report.account.closing,
     paid_cents: report.forecast.paid(),
