@@ -4,6 +4,7 @@ import tasks
 import server/access_test { Customer }
 import server/request_search
 import server/scenarios { Reply, TestClient, anonymous, as_user, kill, start }
+import server/two_worlds
 import ./samples { csv_2025 }
 
 fn with_server(scenario: fn()) { scenarios.run(main, scenario) }
@@ -296,6 +297,52 @@ test "a decision that lapsed doesn't come back in a later quarter" with scenario
   })
 }
 
+test "when a signature races an answer, only one is saved" with scenarios {
+  with_server(() => {
+    team = new_team()
+    _ = team.load("2025Q4", csv_2025)
+    seen = team.answer_all("2025Q4")
+    replies = simulate(only: [], () => tasks.map_index(2, i => match i {
+      0 => team.sign("2025Q4", seen)
+      else => team.answer("2025Q4", seen, tail, `{"factor":2}`)
+    }))
+
+    expect (replies[0].status(), replies[1].status()) is (201, 409) | (409, 200)
+    if replies[0].status() == 201 {
+      report = team.reviewer.get("{team.path("2025Q4")}/report")
+      expect report.int_at("estimate_cents") == seen.int_at("estimate_cents")
+    }
+  })
+}
+
+test "whatever fails, a quarter is either signed or still a whole draft" with scenarios {
+  with_server(() => {
+    team = new_team()
+    _ = team.answer("2025Q4", team.load("2025Q4", csv_2025), odd_ratio, `"exclude"`)
+    seen = team.answer_all("2025Q4")
+    reply = simulate(() => team.sign("2025Q4", seen))
+
+    is_signed = team.actuary.get(team.book).int_at("signed.size") == 1
+    if reply.end is :status(201) { expect is_signed }
+    expect team.sign("2025Q4", seen).status() == if is_signed { 409 } else { 201 }
+    expect team.reviewer.get("{team.path("2025Q4")}/report").int_at("estimate_cents") == 81_480
+    expect team.load("2026Q1", csv_2025).int_at("open_questions") == 0
+  })
+}
+
+// This tries each word of the scene in each route's inputs, so the scene is kept small.
+test "neither a reviewer nor an outsider can tell that there's a draft" with scenarios {
+  set_time_limit(5m)
+  two_worlds.run(with_server, worlds => {
+    (team, bo) = (new_team(), sign_up("bo"))
+    _ = worlds.secretly(
+      owner: team.analyst,
+      outsiders: [team.reviewer, bo, anonymous()],
+      () => team.load("2026Q1", "year,12\n2025,100"),
+    )
+  })
+}
+
 fn set_up_customer(name: Str) -> Customer {
   (team, spare) = (new_team(name), sign_up("{name}-spare"))
   spare_id = give_role(team.actuary, team.book, spare.name, "actuary").text_at("id")
@@ -328,5 +375,6 @@ test "each route keeps customers apart" with scenarios {
 }
 
 test "no sequence of requests breaks a rule" (seed: request_search.Seed) with scenarios {
+  set_time_limit(5m)
   request_search.run(with_server, seed, set_up_customer)
 }
