@@ -18,7 +18,8 @@ import ./triangle_csv
 import ./views { Progress, QuestionList, ReportView, TableView, Worksheet }
 
 pub fn add_routes(edit router: http.Router<Text>) {
-  router.with(http.Options { max_body: 1 << 20 }, group => {
+  // The largest table, with every question answered at length, takes about a quarter of a second.
+  router.with(http.Options { max_body: 1 << 20, cpu: 2s }, group => {
     group.write("PUT /books/:book/quarters/:quarter/table", load_table)
     group.read("GET /books/:book/quarters/:quarter/table", show_table)
     group.read("GET /books/:book/quarters/:quarter/worksheet", show_worksheet)

@@ -1,0 +1,107 @@
+// Takes the built server through two quarters of the largest table, in which every ratio is a
+// question and every answer has the longest note, and kills it in between.
+import exec
+import json { Json }
+import settings
+import web
+
+const years = 60
+const ages = 240
+const subjects = years * (ages - 1) + (ages - 1) + 1
+const answers_at_once = 450  // As many as fit in a request.
+
+data Joined is Json { token: Text }
+data Book is Json { id: Text }
+data Progress is Json { version: Text, estimate_cents: Int, open_questions: Int }
+data Movement is Json { amount_cents: Int }
+data Report is Json { previous_estimate_cents: Int, estimate_cents: Int, movements: List<Movement> }
+
+fn check(is_right: Bool, what: Literal) {
+  if not is_right { panic("expected that {what}") }
+}
+
+fn start() -> exec.Child {
+  program = settings.program("PROGRAM") else panic("PROGRAM isn't set")
+  options = exec.Start { output: :pipe, error: :inherit, overrides: exec.any_environment() }
+  :started(server) = exec.start(program, options) else panic("the server didn't start")
+  check(Exec.stream(server, :output)?.next() is not none, "the server starts")
+  server
+}
+
+// Every amount is less than the one before, so every ratio is unusual.
+fn largest_table(cents: Int) -> Text {
+  var text = "year"
+  for age in 1..=ages { text.add(",{3 * age}") }
+  for year in 1..=years {
+    text.add("\n{1960 + year}")
+    for age in 1..=ages {
+      text.add(",{9_999_999_999_999 - age * year * year * 1_000_000}.{cents}")
+    }
+  }
+
+  text
+}
+
+// The first year's ratios are kept, so that each step has one to average.
+fn all_answers(ratio_choice: Str) -> List<Text> {
+  note = `,"note":"` + "n".repeat(2_000) + `"}`
+  var answers: List<Text> = [`{"subject":{"kind":"tail"},"choice":{"factor":1.5}` + note]
+  for age in 1..ages {
+    span = "\"from\":{3 * age},\"to\":{3 * age + 3}"
+    answers.push(`{"subject":{"kind":"average",` + span + `},"choice":{"average":"median"}` + note)
+    for year in 1..=years {
+      choice = if year == 1 { "keep" } else { ratio_choice }
+      subject = "\{\"kind\":\"ratio\",\"year\":{1960 + year},{span}\}"
+      answers.push("\{\"subject\":{subject},\"choice\":\"{choice}\"{note}")
+    }
+  }
+
+  answers
+}
+
+fn call(api: web.Client, method: Str, path: Url, body: web.Body = :empty) -> web.Response {
+  began = Clock.monotonic()
+  response = api.request(path, web.Request { method, body, max_body: 100 << 20 })
+  Console.print("{method} {Str(path)}: {response.body.size} bytes in {Clock.monotonic() - began}")
+  response
+}
+
+fn review(api: web.Client, book: Str, quarter: Str, table: Str, ratio_choice: Str) -> Report {
+  path: Url = "/books/{book}/quarters/{quarter}"
+  var progress = call(api, "PUT", "{path}/table", :bytes("text/csv", table)).parse_json<Progress>()
+  check(progress.open_questions == subjects, "every subject is a question")
+  for page in ["table", "next", "questions", "worksheet", "report"] {
+    _ = call(api, "GET", "{path}/{page}")
+  }
+
+  for answers in all_answers(ratio_choice).chunks(answers_at_once) {
+    body = "\{\"version\":\"{progress.version}\",\"answers\":[{answers.join(",")}]\}"
+    reply = call(api, "POST", "{path}/answers", :bytes("application/json", body))
+    progress = reply.parse_json<Progress>()
+  }
+
+  for page in ["worksheet", "report"] { _ = call(api, "GET", "{path}/{page}") }
+  seen = json.object().put("version", progress.version).finish()
+  _ = call(api, "POST", "{path}/signature", :bytes("application/json", seen))
+
+  report = call(api, "GET", "{path}/report").parse_json<Report>()
+  change = report.estimate_cents - report.previous_estimate_cents
+  check(report.estimate_cents == progress.estimate_cents, "the estimate is the one that was signed")
+  check(report.movements.sum(movement => movement.amount_cents) == change, "the movements add up")
+  report
+}
+
+fn main() {
+  url = settings.url("URL") else panic("URL isn't set")
+  var api = web.Client { site: web.site(url), timeout: 2m }, server = start()
+  joined = api.post_json<Joined>("/join", `{"name":"ann","password":"a long password"}`)
+  api.auth = web.bearer_from_secret(copy joined.token, url)
+  book = api.post_json<Book>("/books", `{"name":"Largest"}`).id
+
+  first = review(api, book, "2026Q3", largest_table(11), "exclude")
+  _ = exec.stop(server, :kill, 0s)
+  server = start()
+  second = review(api, book, "2026Q4", largest_table(22), "explain")
+  check(second.previous_estimate_cents == first.estimate_cents, "a signed quarter outlasts a kill")
+  check(exec.stop(server, :term, 10s) is :exited(0), "the server stops cleanly")
+}
