@@ -40,6 +40,23 @@ pub spec fn is_in(table: Triangle, figure: Figure) -> Bool {
   }
 }
 
+// Whether `figures` has each year's amount at the age in position `at`, and its amount before that.
+spec fn covers(figures: [Figure], table: Triangle, at: Int) -> Bool {
+  every row in table.rows {
+    if 0 <= at < row.paid.size {
+      lists(figures, table, row, at) and (at == 0 or lists(figures, table, row, at - 1))
+    }
+  }
+}
+
+spec fn lists(figures: [Figure], table: Triangle, row: Row, at: Int) -> Bool {
+  any figure in figures {
+    figure.year == row.year
+      and table.ages.get(at) == figure.age
+      and row.paid.get(at) == figure.paid_cents
+  }
+}
+
 // Returns what a decision on `subject` concerns, or none if the table has no such subject:
 // - for a ratio, its two amounts
 // - for an average, the two amounts of every year that has both, so a new ratio is a change
@@ -53,6 +70,16 @@ pub fn figures_for(table: Triangle, subject: Subject) -> List<Figure>? {
     figures is [earlier, later]
       and (earlier.year, earlier.age) == (id.year, id.from)
       and (later.year, later.age) == (id.year, id.to)
+  }
+
+  claim if subject is :average(span) and result is some(figures) {
+    any at in 1..table.ages.size {
+      table.ages[at - 1] == span.from and table.ages[at] == span.to and covers(figures, table, at)
+    }
+  }
+
+  claim if subject is :tail {
+    result is some(figures) and covers(figures, table, table.ages.size - 1)
   }
 
   match subject {
@@ -75,6 +102,7 @@ fn end_of_span(table: Triangle, from: Age, to: Age) -> Size? {
 
 fn figures_ending_at(table: Triangle, at: Size) -> List<Figure> {
   claim every figure in result { is_in(table, figure) }
+  claim covers(result, table, at)
 
   var figures = List<Figure>()
   for row in table.rows {

@@ -27,9 +27,24 @@ pub type Review {
     any decision in @decisions { decision.subject == subject and decision.choice == choice }
   }
 
+  // Whatever has been excluded, the forecast has all of each year's payments, and adds to them.
+  claim @forecast.years.size == @table.rows.size and every i in 0..@table.rows.size {
+    @table.rows[i].paid.last() == @forecast.years[i].paid and @forecast.years[i].unpaid >= 0
+  }
+
 // `history` is oldest first, and a later decision replaces an earlier one on the same subject.
 pub fn Review.new(take table: Triangle, history: [Decision]) -> Review {
   claim if succeeds { result.table == old table }
+
+  // The latest decision on a subject does stand, if its figures are unchanged.
+  claim if succeeds {
+    every i in 0..history.size {
+      if is_latest(history, i)
+          and figures_for(old table, history[i].subject) == history[i].figures {
+        result.decisions.has(history[i])
+      }
+    }
+  }
 
   latest = latest_on_each_subject(history)
   decisions = latest.filter(decision => decision.stands_in(table))
@@ -40,8 +55,24 @@ pub fn Review.new(take table: Triangle, history: [Decision]) -> Review {
   Review { table, steps, decisions, lapsed, choices, forecast }
 }
 
+spec fn is_latest(history: [Decision], i: Int) -> Bool {
+  0 <= i < history.size
+    and every later in i + 1..history.size { history[later].subject != history[i].subject }
+}
+
 fn latest_on_each_subject(history: [Decision]) -> List<Decision> {
+  claim every i in 0..history.size {
+    if is_latest(history, i) { result.has(history[i]) }
+  }
+
   var latest = Map<Subject, Decision>()
-  for decision in history { latest[decision.subject] = decision }
+  for done, decision in history {
+    invariant every i in 0..done {
+      if is_latest(history, i) { latest.get(history[i].subject) == history[i] }
+    }
+
+    latest[decision.subject] = decision
+  }
+
   latest.values()
 }
