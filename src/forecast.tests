@@ -17,6 +17,27 @@ test "with no choices, it's the weighted chain ladder" {
   expect forecast.estimate() == 114_628 and forecast.paid() == 1_078_700
 }
 
+// Taylor and Ashe's triangle, whose chain-ladder reserve Mack (1993) gives as 18,680,856.
+const taylor_ashe = """
+  year,12,24,36,48,60,72,84,96,108,120
+  1,357848,1124788,1735330,2218270,2745596,3319994,3466336,3606286,3833515,3901463
+  2,352118,1236139,2170033,3353322,3799067,4120063,4647867,4914039,5339085
+  3,290507,1292306,2218525,3235179,3985995,4132918,4628910,4909315
+  4,310608,1418858,2195047,3757447,4029929,4381982,4588268
+  5,443160,1136350,2128333,2897821,3402672,3873311
+  6,396132,1333217,2180715,2985752,3691712
+  7,440832,1288463,2419861,3483130
+  8,359480,1421128,2864498
+  9,376686,1363294
+  10,344014
+  """
+
+test "it agrees with a published reserve, as far as factors of six places allow" {
+  forecast = forecast_with(triangle_csv.parse(taylor_ashe), [])
+  ultimate = forecast.estimate() + forecast.paid()
+  expect (forecast.estimate() - 1_868_085_600).abs() <= ultimate / 1_000_000
+}
+
 test "exclusions, averages and the tail all reach the factors" {
   forecast = forecast_with(table_2025(), [
     (ratio_subject(2023, first_span), :exclude),
