@@ -18,3 +18,35 @@
 4. The next question is the one of its stage that could move the estimate most.
 5. A quarter is signed only with every question answered, and never changes afterwards.
 6. Only a book's people see it, and only its actuaries decide and sign.
+
+## Other rules
+
+- A table has a header of ages in months, at any spacing, and a row for each year with no gaps. Some
+  year has to reach the last age. Ages aren't checked against the quarter's date.
+- An amount is 0 to 10 trillion, in whole cents, with no thousands separators or exponent.
+- Growth from zero has no ratio and is left out of every average. A year that has paid nothing is
+  forecast to cost nothing.
+- Ratios, factors and their running products are rounded to six places, and each year's unpaid
+  claims to the cent, with halves going up. `last_3` and `last_5` are weighted, over kept ratios.
+- A ratio is unusual if payments fell, or if its span has three or more ratios and it's over 4.5
+  median distances, and over 0.001, from their median. Exclusions don't change what's unusual.
+- Until it's decided, a ratio is kept, a span uses the weighted average, and the tail is 1.
+- A span isn't asked about if all its averages agree. One with no ratio left needs a factor, and
+  counts as 1 until then.
+- The tail's options are no growth, and one or two more years at the last span's pace.
+- A decision whose figures change *lapses*, within a quarter too, and is asked again if the table
+  still has its subject. It returns if the figures are put back before signing, but not after.
+- A choice of average concerns the table's figures, so it outlasts a change to the exclusions.
+- A book has one draft at a time, later than every signed quarter. Quarters may be skipped, and the
+  first starts from an estimate of zero.
+- A change to a cell that the last table had is a correction, and only a new cell is a payment.
+- A movement of zero isn't listed, unless it's a change of choice. A lapsed decision that's made the
+  same way again isn't a movement.
+- A table or an answer gets 422 `too_large` if a ratio or a factor would pass a trillion, or a year's
+  unpaid claims 1,000 trillion, at any step of the report. Writing 0 for a placeholder such as 0.01
+  avoids that. An option that's too large is shown with no estimate, and leads its stage.
+- Anyone may join, and be added to a book by name. A book keeps at least one actuary. Books and
+  accounts can't be deleted.
+- Quotas: 60 years and 240 ages in a table, 2,000 bytes in a note, 1,000 answers and 1 MiB in a
+  request, 20,000 answers in a draft, 400 quarters and 200 people in a book, and 1,000 books made by
+  one member.

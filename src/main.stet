@@ -1,4 +1,16 @@
 // A service that walks an actuary through the judgments behind a claims forecast.
+//
+// A triangle's growth ratios (growth.stet) and the decisions that stand (review.stet) give a
+// forecast. questions.stet finds what's left to decide, and movements.stet explains the change
+// since last quarter. books.stet and quarters.stet have the routes, and state.stet has the data.
+//
+// What must never happen, and what stops it:
+// - Movements don't add up to the change in the estimate. Account's claim, and `account_for`'s.
+// - An exclusion removes paid money. The claims of `project` and Review.
+// - A decision outlasts its figures. The claims of Review and `figures_for`.
+// - A smaller question comes before a larger one of its stage. The claims of `questions_for`.
+// - A quarter is signed with questions open, or changed later. `sign`, and `State.rules`.
+// - Someone sees or does more than their role allows. access.stet, and `State.rules`.
 
 import cores
 import settings
