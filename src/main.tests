@@ -210,7 +210,7 @@ test "a report lists each movement, with the estimate after it" with scenarios {
     expect report.int_at("movements.1.amount_cents") == -33_148
     expect report.int_at("movements.1.estimate_cents") == 81_480
     expect report.text_at("movements.1.description")
-      == "For 2023's ratio from 12 to 24 months, no decision became a decision to exclude it."
+      == "For 2023's ratio from 12 to 24 months, the actuary chose to exclude it."
     expect report.json_at("years.5")
       == `{"year":2025,"age":12,"paid_cents":100000,"to_ultimate":1.657400,"unpaid_cents":65740,"ultimate_cents":165740}`
   })

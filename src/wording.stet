@@ -1,5 +1,5 @@
 // The sentences that actuaries and reviewers read.
-import ./account { Cause }
+import ./account { Cause, Judgment }
 import ./choices { Choice, Subject }
 import ./questions { Question }
 
@@ -40,24 +40,31 @@ pub fn description(cause: Cause) -> Text {
     :experience => "Payments differed from what the last factors expected."
     :new_ratios => "The factors changed with the table's ratios."
     :new_years => "Years were added to the table."
-    :judgment(change) => {
-      (before, after) = (choice_text(change.before), choice_text(change.after))
-      "For {subject_text(change.subject)}, {before} became {after}."
-    }
+    :judgment(change) => judgment_text(change)
   }
 }
 
-fn choice_text(choice: Choice?) -> Text {
+fn judgment_text(change: Judgment) -> Text {
+  subject = subject_text(change.subject)
+  match (change.before, change.after) {
+    (none, some(after)) => "For {subject}, the actuary chose {choice_text(after)}."
+    (some(before), some(after)) => "For {subject}, the actuary chose {choice_text(after)}. The last choice was {choice_text(before)}."
+    (some(before), none) =>
+      "For {subject}, the last choice has lapsed. It was {choice_text(before)}."
+    (none, none) => "For {subject}, there's no decision."
+  }
+}
+
+fn choice_text(choice: Choice) -> Text {
   match choice {
-    none => "no decision"
-    some(:keep) => "a decision to keep it"
-    some(:exclude) => "a decision to exclude it"
-    some(:explain) => "a decision to keep and explain it"
-    some(:average(:weighted)) => "the weighted average"
-    some(:average(:simple)) => "the simple average"
-    some(:average(:median)) => "the median"
-    some(:average(:last_3)) => "the weighted average of the last 3 years"
-    some(:average(:last_5)) => "the weighted average of the last 5 years"
-    some(:factor(factor)) => "a factor of {factor.text().without_trailing_zeros()}"
+    :keep => "to keep it"
+    :exclude => "to exclude it"
+    :explain => "to keep and explain it"
+    :average(:weighted) => "the weighted average"
+    :average(:simple) => "the simple average"
+    :average(:median) => "the median"
+    :average(:last_3) => "the weighted average of the last 3 years"
+    :average(:last_5) => "the weighted average of the last 5 years"
+    :factor(factor) => "a factor of {factor.text().without_trailing_zeros()}"
   }
 }
