@@ -367,11 +367,57 @@ fn set_up_customer(name: Str) -> Customer {
   }
 }
 
+// This notes that some cases of an answer's `subject` and `choice` never worked. It makes those
+// requests up itself, and they're rightly refused: a version works once, and a choice has to suit a
+// subject that the table has. Either check alone causes the note, so the next test sends each case.
 test "each route keeps customers apart" with scenarios {
   set_time_limit(5m)
 
   // A member's name is how colleagues add them to a book, so it works for whoever knows it.
   access_test.run(with_server, set_up_customer, [:shared_input("POST /books/:book/people", "name")])
+}
+
+// Each choice, with the subjects that take it.
+const choice_cases: List<(Text, List<Text>)> = [
+  (`"keep"`, [odd_ratio]),
+  (`"exclude"`, [odd_ratio]),
+  (`"explain"`, [odd_ratio]),
+  (`{"average":"weighted"}`, [first_average]),
+  (`{"average":"simple"}`, [first_average]),
+  (`{"average":"median"}`, [first_average]),
+  (`{"average":"last_3"}`, [first_average]),
+  (`{"average":"last_5"}`, [first_average]),
+  (`{"factor":1.250000}`, [first_average, tail]),
+]
+
+test "every kind of answer is taken from the book's own actuary, and nobody else" with scenarios {
+  with_server(() => {
+    (team, rivals) = (new_team(), new_team("bo"))
+    (path, _) = (team.path("2025Q4"), team.load("2025Q4", csv_2025))
+    rivals_draft = rivals.load("2025Q4", csv_2025)
+    others = [(team.analyst, 403), (team.reviewer, 403), (rivals.actuary, 404), (anonymous(), 401)]
+    for (choice, takers) in choice_cases {
+      for subject in [Text(odd_ratio), first_average, tail] {
+        (seen, noted) = (team.actuary.get("{path}/next"), choice + `,"note":"Why"`)
+        for (client, status) in others {
+          refused = Team { ..team, actuary: client }.answer("2025Q4", seen, subject, noted)
+          expect refused.status() == status
+        }
+
+        expect team.actuary.get("{path}/next").body == seen.body
+        reply = team.answer("2025Q4", seen, subject, noted)
+        if takers.has(subject) {
+          expect reply.status() == 200
+          sheet = team.actuary.get("{path}/worksheet")
+          expect sheet.body.contains(`"subject":` + subject + `,"choice":` + noted)
+        } else {
+          expect reply.status() == 422 and reply.text_at("error") == "wrong_choice"
+        }
+      }
+    }
+
+    expect rivals.actuary.get("{rivals.path("2025Q4")}/next").body == rivals_draft.body
+  })
 }
 
 test "no sequence of requests breaks a rule" (seed: request_search.Seed) with scenarios {
