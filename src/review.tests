@@ -1,5 +1,8 @@
+import random
 import ./choices { ratio_subject }
 import ./growth { Span }
+import ./histories
+import ./model
 import ./samples { csv_2025, decide, first_span, second_span, table_2025 }
 import ./triangle_csv
 
@@ -54,4 +57,16 @@ test "a subject that the table lacks has no figures" {
   table = triangle_csv.parse("year,12,24,36\n2023,0,5,6\n2024,1")
   expect figures_for(table, ratio_subject(each(2022, 2023, 2024), first_span)) is none
   expect figures_for(table, :average(Span { from: 12, to: 36 })) is none
+}
+
+test "the decisions that stand, and their forecast, are exactly the plain model's" (seed: u64) {
+  var rng = random.new(seed)
+  for _ in 0..10 {
+    (table, answers) = histories.some_draft(edit rng)
+    review = Review(table, histories.decisions(answers))
+    chosen = model.choices(table, answers)
+    expect review.choices == chosen
+    expect review.forecast.factors.map(factor => factor.units) == model.factors(table, chosen)
+    expect review.forecast.years.map(year => Int(year.unpaid)) == model.unpaid(table, chosen)
+  }
 }

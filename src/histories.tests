@@ -1,0 +1,112 @@
+// Random books, whose tables change from quarter to quarter in every way that an analyst's can.
+// A Sketch (samples.tests) shrinks better, but is seldom large, or much like the one before it.
+import random { Rng }
+import ./choices { Choice, Subject }
+import ./decisions { Decision }
+import ./growth { Average, Factor }
+import ./model { Answer }
+import ./samples { decide }
+import ./triangle { Age, Paid, Row, Triangle }
+
+// In thousandths. Most are close together, so that the others are unusual.
+const growths = [1_500, 1_500, 1_490, 1_510, 1_523, 1_477, 1_501, 1_000, 3_100, 870, 0]
+
+fn next_amount(edit rng: Rng, paid: Paid) -> Paid {
+  if paid == 0 { return 10_000 + rng.below(3) * 3_333 }
+  paid * growths[rng.below(growths.size)] / 1_000
+}
+
+// As when it's read from CSV, the table ends at the last age that some year has reached.
+fn table_of(ages: [Age], take rows: List<Row>) -> Triangle {
+  width = rows.map(row => row.paid.size).max() else panic("there's a year")
+  var kept = copy ages.first_items(width)
+  while kept.size < width { kept.push(kept[kept.size - 1] + 12) }
+  Triangle { ages: kept, rows }
+}
+
+pub fn first_table(edit rng: Rng) -> Triangle {
+  (years, width) = (1 + rng.below(8), 1 + rng.below(4))
+  var rows = List<Row>()
+  for i in 0..years {
+    var paid: List<Paid> = [next_amount(edit rng, 0)]
+    while paid.size < min(years - i, width) {
+      paid.push(next_amount(edit rng, paid[paid.size - 1]))
+    }
+
+    rows.push(Row { year: 2010 + i, paid })
+  }
+
+  table_of([12], rows)
+}
+
+// One table in five is unchanged. In the others, any of these changes may meet.
+pub fn next_table(edit rng: Rng, table: Triangle) -> Triangle {
+  if rng.below(5) == 0 { return table }
+
+  var rows = table.rows.map(row => next_row(edit rng, row))
+  if rows.size > 1 and rng.below(2) == 0 { _ = rows.remove(rng.below(rows.size)) }
+  if rng.below(2) == 0 {
+    rows.push(Row { year: rows[rows.size - 1].year + 1, paid: [next_amount(edit rng, 0)] })
+  }
+
+  ages: List<Age> = match rng.below(12) {
+    0 => table.ages.map(age => age + 3)
+    1 if table.ages[0] > 3 => table.ages.map(age => age - 3)
+    2 => List.filled_by(table.ages.size, i => 6 * (i + 1))
+    else => table.ages
+  }
+
+  table_of(ages, rows)
+}
+
+// A year may have an amount corrected, and may gain a cell or lose one.
+fn next_row(edit rng: Rng, row: Row) -> Row {
+  var paid = copy row.paid
+  if rng.below(5) == 0 {
+    at = rng.below(paid.size)
+    paid[at] = if rng.below(2) == 0 { paid[at] + 1 } else { next_amount(edit rng, paid[at]) }
+  }
+
+  match rng.below(8) {
+    0..=2 if paid.size < 6 => paid.push(next_amount(edit rng, paid[paid.size - 1]))
+    3 if paid.size > 1 => _ = paid.pop()
+    else => {}
+  }
+
+  Row { year: row.year, paid }
+}
+
+const given_factors: [Factor] = [1, 1.031, 1.250_005, 0.9]
+
+pub fn some_choice(edit rng: Rng, subject: Subject) -> Choice {
+  match subject {
+    :ratio(_) => [Choice.keep, :explain, :exclude, :exclude][rng.below(4)]
+    :average(_) if rng.below(5) == 0 => :factor(given_factors[rng.below(4)])
+    :average(_) => :average(Average.all[rng.below(5)])
+    :tail => :factor(given_factors[rng.below(3)])
+  }
+}
+
+// Decides about a third of the table's subjects.
+pub fn some_answers(edit rng: Rng, table: Triangle) -> List<Answer> {
+  model.subjects(table).filter_map(subject => {
+    if rng.below(3) > 0 { return none }
+    Answer { subject, choice: some_choice(edit rng, subject), seen: table }
+  })
+}
+
+pub fn decisions(answers: [Answer]) -> List<Decision> {
+  answers.map(answer => decide(answer.seen, answer.subject, answer.choice))
+}
+
+// A table, with the answers that were given on it and on the two before it.
+pub fn some_draft(edit rng: Rng) -> (Triangle, List<Answer>) {
+  var table = first_table(edit rng), answers = List<Answer>()
+  for _ in 0..2 {
+    answers.append(some_answers(edit rng, table))
+    table = next_table(edit rng, table)
+  }
+
+  answers.append(some_answers(edit rng, table))
+  (table, answers)
+}

@@ -1,0 +1,136 @@
+// A slow, plain model of the rules in NOTES.md, in whole numbers and straight from a table's cells.
+// It takes only types from the code that it checks, so that one slip can't change both.
+import ./choices { Choice, Choices, RatioId, Subject }
+import ./growth { Average, Span }
+import ./triangle { Age, Triangle, Year }
+
+// Factors are in millionths.
+const one = 1_000_000
+
+// `a * b / c`, with halves going up.
+fn scaled(a: Int, b: Int, c: Int) -> Int { Int((2 * i128(a) * b + c) / (2 * i128(c))) }
+
+fn cell(table: Triangle, year: Year, age: Age) -> Int? {
+  row = try table.rows.first_where(row => row.year == year)
+  Int(try row.paid.get(try table.ages.find(age)))
+}
+
+fn spans(table: Triangle) -> List<Span> {
+  List.filled_by(table.ages.size - 1, i => Span { from: table.ages[i], to: table.ages[i + 1] })
+}
+
+// A year's amounts at both ends of a span.
+data Pair { year: Year, span: Span, earlier: Int, later: Int }
+
+fn Pair.subject(self) -> Subject {
+  :ratio(RatioId { year: @year, from: @span.from, to: @span.to })
+}
+
+fn Pair.ratio(self) -> Int { scaled(@later, one, @earlier) }
+
+fn pairs(table: Triangle, span: Span) -> List<Pair> {
+  table.rows.filter_map(row => Pair {
+    year: row.year,
+    span,
+    earlier: try cell(table, row.year, span.from),
+    later: try cell(table, row.year, span.to),
+  })
+}
+
+fn ratios(table: Triangle, span: Span) -> List<Pair> {
+  pairs(table, span).filter(pair => pair.earlier > 0)
+}
+
+// Everything in the table that can be decided, in the order that a report lists it.
+pub fn subjects(table: Triangle) -> List<Subject> {
+  spans(table).flat_map(span => ratios(table, span).map(pair => pair.subject()))
+    + spans(table).map(span => Subject.average(span))
+    + [Subject.tail]
+}
+
+// What an actuary chose, and the table that they were looking at.
+pub data Answer { subject: Subject, choice: Choice, seen: Triangle }
+
+fn concerned(table: Triangle, subject: Subject) -> List<Pair> {
+  match subject {
+    :ratio(id) =>
+      pairs(table, Span { from: id.from, to: id.to }).filter(pair => pair.year == id.year)
+    :average(span) => pairs(table, span)
+    :tail => {
+      last = table.ages.size - 1
+      pairs(table, Span { from: table.ages[max(last - 1, 0)], to: table.ages[last] })
+    }
+  }
+}
+
+fn Answer.stands_in(self, table: Triangle) -> Bool {
+  subjects(table).has(@subject) and concerned(table, @subject) == concerned(@seen, @subject)
+}
+
+// `answers` is oldest first.
+pub fn standing(table: Triangle, answers: [Answer]) -> List<Answer> {
+  var found = List<Answer>()
+  for answer in answers {
+    found.retain(earlier => earlier.subject != answer.subject)
+    if answer.stands_in(table) { found.push(answer) }
+  }
+
+  found
+}
+
+pub fn choices(table: Triangle, answers: [Answer]) -> Choices {
+  Map.of(standing(table, answers), answer => (answer.subject, answer.choice))
+}
+
+fn median(numbers: [Int]) -> Int {
+  (sorted, half) = (numbers.sorted(), numbers.size / 2)
+  if numbers.size % 2 == 1 { sorted[half] } else { scaled(sorted[half - 1] + sorted[half], 1, 2) }
+}
+
+fn average(kind: Average, kept: [Pair]) -> Int {
+  years = match kind {
+    :simple => return scaled(kept.sum(pair => pair.ratio()), 1, kept.size)
+    :median => return median(kept.map(pair => pair.ratio()))
+    :weighted => kept.size
+    :last_3 => 3
+    :last_5 => 5
+  }
+
+  latest = kept.filter(pair => kept.count(other => other.year > pair.year) < years)
+  scaled(latest.sum(pair => pair.later), one, latest.sum(pair => pair.earlier))
+}
+
+fn kept_ratios(table: Triangle, span: Span, chosen: Choices) -> List<Pair> {
+  ratios(table, span).filter(pair => chosen.get(pair.subject()) != :exclude)
+}
+
+// The growth from each age to the next, and then the tail.
+pub fn factors(table: Triangle, chosen: Choices) -> List<Int> {
+  var found = spans(table).map(span => {
+    kept = kept_ratios(table, span, chosen)
+    match chosen.get(:average(span)) {
+      some(:factor(factor)) => factor.units
+      _ if kept.is_empty() => one
+      some(:average(kind)) => average(kind, kept)
+      else => average(:weighted, kept)
+    }
+  })
+
+  found.push(if chosen.get(:tail) is some(:factor(factor)) { factor.units } else { one })
+  found
+}
+
+// What's still to come on `paid`, at the age in position `at`.
+fn to_come(paid: Int, at: Int, growth: [Int]) -> Int {
+  var product = one
+  for factor in growth[at..].reversed() { product = scaled(product, factor, one) }
+  scaled(paid, max(product - one, 0), one)
+}
+
+// Each year's unpaid claims.
+pub fn unpaid(table: Triangle, chosen: Choices) -> List<Int> {
+  growth = factors(table, chosen)
+  table.rows.map(row => to_come(row.paid[row.paid.size - 1], row.paid.size - 1, growth))
+}
+
+pub fn estimate(table: Triangle, chosen: Choices) -> Int { unpaid(table, chosen).sum() }
