@@ -54,12 +54,15 @@ fn add_old_years(edit account: Account, last: Baseline, table: Triangle, unjudge
   account.move_to(years.sum(year => year.now.unpaid), :new_ratios)
 }
 
-// Returns the old table, with the new one's amount in each cell that both have.
+// Returns the old table, with the new one's amount in each cell that both have. A year that now
+// ends at one of its old cells loses those after it, or taking them out would count as a payment.
 fn with_corrections(old_table: Triangle, new_table: Triangle) -> Triangle {
   new_positions = old_table.ages.map(age => new_table.ages.find(age))
   rows = old_table.rows.map(row => {
     new_row = new_table.rows.first_where(other => other.year == row.year) else return row
     var paid = copy row.paid
+    latest_age = new_table.ages[new_row.paid.size - 1]
+    if old_table.ages.find(latest_age) is some(end) { paid.truncate(end + 1) }
     for at in 0..paid.size {
       if new_positions[at] is some(new_at) and new_at < new_row.paid.size {
         paid[at] = new_row.paid[new_at]

@@ -36,6 +36,12 @@ test "a corrected amount isn't a payment" {
   expect movements_to(old_csv.replace("2025,100", "2025,110")) == [(:corrections, 1_200)]
 }
 
+test "an amount that's taken out of the table is a correction, and not a payment" {
+  expect movements_to(old_csv.replace("2024,100,200", "2024,100")) == [(:corrections, 10_000)]
+  expect movements_to("year,12,24\n2023,100,200\n2024,100,200\n2025,100")
+    == [(:corrections, -4_000)]
+}
+
 test "a dropped year takes its unpaid claims with it" {
   expect movements_to(old_csv.replace("\n2025,100", "")) == [(:dropped_years, -12_000)]
 }
