@@ -1,8 +1,9 @@
 // A slow, plain model of the rules in NOTES.md, in whole numbers and straight from a table's cells.
 // It takes only types from the code that it checks, so that one slip can't change both.
+import ./account { Cause, Judgment }
 import ./choices { Choice, Choices, RatioId, Subject }
 import ./growth { Average, Span }
-import ./triangle { Age, Triangle, Year }
+import ./triangle { Age, Paid, Row, Triangle, Year }
 
 // Factors are in millionths.
 const one = 1_000_000
@@ -134,3 +135,88 @@ pub fn unpaid(table: Triangle, chosen: Choices) -> List<Int> {
 }
 
 pub fn estimate(table: Triangle, chosen: Choices) -> Int { unpaid(table, chosen).sum() }
+
+fn latest_age(table: Triangle, year: Year) -> Age? {
+  try table.ages.last_where(age => cell(table, year, age) is not none)
+}
+
+// The last table, as it should have been.
+fn restated(last: Triangle, table: Triangle) -> Triangle {
+  rows = last.rows.map(row => {
+    var paid = List<Paid>()
+    for age in last.ages[..row.paid.size] {
+      paid.push(cell(table, row.year, age) else cell(last, row.year, age) else panic("it's there"))
+      if age == latest_age(table, row.year) { break }
+    }
+
+    Row { year: row.year, paid }
+  })
+
+  Triangle { ages: last.ages, rows }
+}
+
+// Each amount is added up a year at a time, and none is what's left over from the others.
+fn changes_in_figures(last: Triangle, chosen: Choices, table: Triangle) -> List<(Cause, Int)> {
+  corrected = restated(last, table)
+  (old_unpaid, new_unpaid) = (unpaid(corrected, chosen), unpaid(table, chosen))
+  var dropped = 0, paid = 0, experience = 0, from_ratios = 0, added = 0
+  for i, row in corrected.rows {
+    j = table.rows.find_where(other => other.year == row.year) else {
+      dropped += old_unpaid[i]
+      continue
+    }
+
+    now = table.rows[j].paid
+    (paid_before, paid_now) = (row.paid[row.paid.size - 1], now[now.size - 1])
+    old_cost = paid_before + old_unpaid[i]
+
+    // The old factors only speak of the old table's ages, and of those past its end.
+    age = table.ages[now.size - 1]
+    at = if last.ages.all(it => it < age) { last.ages.size - 1 } else { last.ages.find(age) }
+    cost = at.map(it => paid_now + to_come(paid_now, it, factors(corrected, chosen))) else old_cost
+
+    paid += paid_now - paid_before
+    experience += cost - old_cost
+    from_ratios += paid_now + new_unpaid[j] - cost
+  }
+
+  for j, row in table.rows {
+    if latest_age(last, row.year) is none { added += new_unpaid[j] }
+  }
+
+  [
+    (:corrections, estimate(corrected, chosen) - estimate(last, chosen)),
+    (:dropped_years, -dropped),
+    (:payments, -paid),
+    (:experience, experience),
+    (:new_ratios, from_ratios),
+    (:new_years, added),
+  ]
+}
+
+// All that a report lists, from one quarter's table and choices to the next's.
+pub fn movements(
+  last: Triangle?,
+  old_choices: Choices,
+  table: Triangle,
+  new_choices: Choices,
+) -> List<(Cause, Int)> {
+  var listed: List<(Cause, Int)> = match last {
+    some(before) => changes_in_figures(before, old_choices, table)
+    none => [(:new_years, estimate(table, old_choices))]
+  }
+
+  listed.retain(((_, cents)) => cents != 0)
+  var chosen = copy old_choices
+  for subject in subjects(table) {
+    (before, after) = (old_choices.get(subject), new_choices.get(subject))
+    if before == after { continue }
+
+    was = estimate(table, chosen)
+    _ = chosen.swap_remove(subject)
+    if after is some(choice) { chosen[subject] = choice }
+    listed.push((:judgment(Judgment { subject, before, after }), estimate(table, chosen) - was))
+  }
+
+  listed
+}

@@ -1,7 +1,10 @@
+import random { Rng }
 import ./account { Cause }
 import ./choices { Choice }
 import ./decisions { Decision }
 import ./growth { Average }
+import ./histories
+import ./model
 import ./samples { decide, first_span, Sketch }
 import ./triangle_csv
 
@@ -139,4 +142,53 @@ test "each choice's movement is what it alone changes in a whole new forecast" (
 
   expect running == review.forecast.estimate()
   for subject, choice in review.choices { expect choices.get(subject) == choice }
+}
+
+// Checks the movements between two random quarters. Returns whether all six causes met, with one of
+// the earlier quarter's exclusions in force.
+fn check_against_model(edit rng: Rng) -> Bool {
+  (last, old_answers) = histories.some_draft(edit rng)
+  table = histories.next_table(edit rng, last)
+  answers = model.standing(last, old_answers) + histories.some_answers(edit rng, table)
+
+  before = Review(last, histories.decisions(old_answers))
+  found = listed(account_for(baseline_of(before), Review(table, histories.decisions(answers))))
+  old_choices = model.choices(last, old_answers)
+  expect found == model.movements(last, old_choices, table, model.choices(table, answers))
+
+  found.count(((cause, _)) => cause is not :judgment(_)) == 6
+    and model.subjects(table).any(subject => old_choices.get(subject) == :exclude)
+}
+
+test "each movement's cause and amount is exactly the plain model's" (seed: u64) {
+  var rng = random.new(seed)
+  for _ in 0..5 { _ = check_against_model(edit rng) }
+}
+
+test "that holds where corrections, dropped years, payments and old exclusions all meet" {
+  var rng = random.new(2026), meetings = 0
+  for _ in 0..1_000 {
+    if check_against_model(edit rng) { meetings += 1 }
+  }
+
+  expect meetings >= 20
+}
+
+test "a quarter in which they all meet agrees with working by hand" {
+  // With 2023's first ratio excluded, the factors are 2 and 1.1, which leaves 0, 30, 20 and 120.
+  last = triangle_csv.parse("year,12,24,36\n2022,100,200,220\n2023,100,300\n2024,100,200\n2025,100")
+  excluded = [decide(last, ratio_subject(2023, first_span), :exclude)]
+
+  // 2022 is corrected, which makes the first factor 2.1. 2024 is dropped, 2023 pays 82 and 2025
+  // pays 180. The factors become 2.5 and 1.2.
+  table =
+    triangle_csv.parse("year,12,24,36\n2022,100,220,242\n2023,100,300,382\n2025,100,280\n2026,100")
+  expect listed(account_for(baseline_of(Review(last, excluded)), Review(table, excluded))) == [
+    (:corrections, 13_100 - 12_000),
+    (:dropped_years, -2_000),
+    (:payments, -8_200 - 18_000),
+    (:experience, (38_200 - 33_000) + (30_800 - 23_100)),
+    (:new_ratios, 5_600 - 2_800),
+    (:new_years, 20_000),
+  ]
 }
