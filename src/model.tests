@@ -3,6 +3,7 @@
 import ./account { Cause, Judgment }
 import ./choices { Choice, Choices, RatioId, Subject }
 import ./growth { Average, Span }
+import ./questions { Reason }
 import ./triangle { Age, Paid, Row, Triangle, Year }
 
 // Factors are in millionths.
@@ -219,4 +220,44 @@ pub fn movements(
   }
 
   listed
+}
+
+fn oddity(pair: Pair, all: [Pair]) -> Reason? {
+  if pair.later < pair.earlier { return :payments_fell }
+
+  middle = median(all.map(it => it.ratio()))
+  spread = median(all.map(it => (it.ratio() - middle).abs()))
+  away = (pair.ratio() - middle).abs()
+  if all.size >= 3 and away > 1_000 and 10 * away > 45 * spread { :far_from_others } else { none }
+}
+
+// Why each open question is asked.
+pub fn questions(table: Triangle, answers: [Answer]) -> Map<Subject, Reason> {
+  chosen = choices(table, answers)
+  var open = Map<Subject, Reason>()
+  open[:tail] = :later_growth
+  for span in spans(table) {
+    for pair in ratios(table, span) {
+      if oddity(pair, ratios(table, span)) is some(reason) { open[pair.subject()] = reason }
+    }
+
+    kept = kept_ratios(table, span, chosen)
+    if kept.size > 0 and Set.of(Average.all.map(kind => average(kind, kept))).size > 1 {
+      open[:average(span)] = :averages_differ
+    }
+  }
+
+  for answer in answers {
+    if subjects(table).has(answer.subject) { open[answer.subject] = :figures_changed }
+  }
+
+  open.retain((subject, _) => not chosen.has(subject))
+  for span in spans(table) {
+    has_factor = chosen.get(:average(span)) is some(:factor(_))
+    if kept_ratios(table, span, chosen).is_empty() and not has_factor {
+      open[:average(span)] = :nothing_to_average
+    }
+  }
+
+  open
 }

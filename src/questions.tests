@@ -1,4 +1,7 @@
+import random
 import ./decisions { Decision }
+import ./histories
+import ./model
 import ./samples { csv_2025, decide, first_span, second_span, Sketch, table_2025 }
 import ./triangle_csv
 
@@ -98,4 +101,35 @@ test "each outcome is what that answer gives, and the questions run out" (
   }
 
   expect history.any(decision => decision.subject == :tail)
+}
+
+test "the questions, and what each answer would do, are exactly the plain model's" (seed: u64) {
+  var rng = random.new(seed)
+  for _ in 0..5 {
+    (table, answers) = histories.some_draft(edit rng)
+    questions = questions_for(Review(table, histories.decisions(answers)))
+    expected = model.questions(table, answers)
+    expect Map.of(questions, question => (question.subject, question.reason)) == expected
+    expect questions.size == expected.size
+
+    chosen = model.choices(table, answers)
+    for question in questions {
+      var changes = List<Int>()
+      for outcome in question.outcomes {
+        var answered = copy chosen
+        answered[question.subject] = outcome.choice
+        expect outcome.estimate == model.estimate(table, answered)
+        changes.push((model.estimate(table, answered) - model.estimate(table, chosen)).abs())
+      }
+
+      expect changes.max() == question.swing
+
+      // An option that was left out wouldn't count toward the swing.
+      offered = question.outcomes.map(outcome => outcome.choice)
+      if question.subject is :ratio(_) { expect offered == [:keep, :exclude, :explain] }
+      if question.subject is :average(_) and question.reason != :nothing_to_average {
+        expect Average.all.all(average => offered.has(:average(average)))
+      }
+    }
+  }
 }
