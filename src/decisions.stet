@@ -22,7 +22,17 @@ pub fn Decision.stands_in(self, table: Triangle) -> Bool {
   figures_for(table, @subject) == @figures
 }
 
+// Whether no subject has two different decisions.
+pub spec fn has_one_each(decisions: [Decision]) -> Bool {
+  every one in decisions {
+    every other in decisions {
+      if one.subject == other.subject { one == other }
+    }
+  }
+}
+
 pub fn choices_of(decisions: [Decision]) -> Choices {
+  claim every decision in decisions { result.has(decision.subject) }
   claim every subject, choice in result {
     any decision in decisions { decision.subject == subject and decision.choice == choice }
   }

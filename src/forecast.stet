@@ -29,8 +29,27 @@ pub fn tail_factor(choices: Choices) -> Factor {
   if choices.get(:tail) is some(:factor(factor)) { factor } else { no_growth }
 }
 
+// Whether each factor is the one that was given, or else the chosen average of the ratios that are
+// kept. It doesn't call the functions above, so that one slip can't change both.
+pub spec fn follows(factors: [Factor], steps: [Step], choices: Choices) -> Bool {
+  factors.size == steps.size + 1
+    and every at in 0..steps.size { is_step_factor(factors[at], steps[at], choices) }
+    and factors[steps.size] == if choices.get(:tail) is some(:factor(given)) { given } else { 1 }
+}
+
+spec fn is_step_factor(factor: Factor, step: Step, choices: Choices) -> Bool {
+  choice = choices.get(:average(step.span))
+  if choice is some(:factor(given)) { return factor == given }
+
+  kept = step.ratios.filter(ratio => choices.get(ratio_subject(ratio.year, step.span)) != :exclude)
+  average: Average = if choice is some(:average(chosen)) { chosen } else { :weighted }
+  factor == (average.over(kept) else 1)
+}
+
 // The growth from each of the table's ages to the next. The last one is the tail.
 pub fn factors_for(steps: [Step], choices: Choices) -> List<Factor> {
+  claim follows(result, steps, choices)
+
   steps.map(step => step_factor(step, choices)) + [tail_factor(choices)]
 }
 
@@ -53,8 +72,34 @@ pub fn Forecast.estimate(self) -> Estimate { @years.sum(year => year.unpaid) }
 
 pub fn Forecast.paid(self) -> Int { @years.sum(year => year.paid) }
 
+// Whether each year's unpaid claims come from its payments and the factors still ahead of it.
+pub spec fn Forecast.grows_from(self, table: Triangle) -> Bool {
+  last = table.ages.size - 1
+  @factors.size == last + 1
+    and @to_ultimate.size == last + 1
+    and @to_ultimate[last] == @factors[last]
+    and every at in 0..last {
+      is_product(@to_ultimate[at], @factors[at], @to_ultimate[at + 1])
+    }
+    and @years.size == table.rows.size
+    and every i, year in @years {
+      @to_ultimate.get(table.rows[i].paid.size - 1) == year.to_ultimate
+        and is_rounded(year.unpaid, year.paid * max(year.to_ultimate.units - 1_000_000, 0))
+    }
+}
+
+spec fn is_product(product: Factor, first: Factor, second: Factor) -> Bool {
+  is_rounded(product.units, first.units * second.units)
+}
+
+// To the nearest whole number, with halves going up.
+spec fn is_rounded(whole: Int, millionths: Int) -> Bool {
+  -500_000 < whole * 1_000_000 - millionths <= 500_000
+}
+
 pub fn project(table: Triangle, take factors: List<Factor>) -> Forecast {
   require factors.size == table.ages.size
+  claim if succeeds { result.factors == old factors and result.grows_from(table) }
 
   // Whatever the factors are, every year keeps all of its payments, and costs at least that much.
   claim if succeeds {

@@ -32,8 +32,37 @@ pub data Ratio { year: Year, earlier: Paid, later: Paid, factor: Factor } where 
 // All of a span's ratios, oldest year first.
 pub data Step { span: Span, ratios: List<Ratio> }
 
+// Whether there's a step for each span, which has all of the table's ratios there and no others.
+pub spec fn are_steps_of(steps: [Step], table: Triangle) -> Bool {
+  steps.size == table.ages.size - 1 and every at, step in steps {
+    step.span.from == table.ages[at]
+      and step.span.to == table.ages[at + 1]
+      and are_ratios_up_to(step.ratios, table.rows, at + 1)
+  }
+}
+
+spec fn are_ratios_up_to(ratios: [Ratio], rows: [Row], at: Int) -> Bool {
+  every i in 1..ratios.size { ratios[i - 1].year < ratios[i].year }
+    and every ratio in ratios {
+      any row in rows { is_ratio_of(ratio, row, at) }
+    }
+    and every row in rows {
+      if 1 <= at < row.paid.size and row.paid[at - 1] > 0 {
+        any ratio in ratios { is_ratio_of(ratio, row, at) }
+      }
+    }
+}
+
+spec fn is_ratio_of(ratio: Ratio, row: Row, at: Int) -> Bool {
+  ratio.year == row.year
+    and row.paid.get(at - 1) == ratio.earlier
+    and row.paid.get(at) == ratio.later
+    and 2 * (ratio.factor.units * ratio.earlier - ratio.later * 1_000_000).abs() <= ratio.earlier
+}
+
 pub fn steps_of(table: Triangle) -> List<Step> {
   claim if succeeds { result.size == table.ages.size - 1 }
+  claim if succeeds { are_steps_of(result, table) }
 
   var steps = List<Step>()
   for at in 1..table.ages.size {
