@@ -88,6 +88,8 @@ pub type Average = weighted | simple | median | last_3 | last_5
 
 // Returns none if there are no ratios.
 pub fn Average.over(self, ratios: [Ratio]) -> Factor? {
+  claim (result is none) == ratios.is_empty()
+
   if ratios.is_empty() { return none }
 
   match self {

@@ -1,8 +1,8 @@
 // What the actuary still has to decide, and how far each answer could move the estimate.
 import ./choices { Choice, Choices, ratio_subject, Subject }
-import ./decisions { choices_of }
+import ./decisions { choices_of, Decision, figures_for }
 import ./forecast { chosen_factor, Estimate, kept_ratios, project }
-import ./growth { Average, Factor, no_growth, Ratio, TooLarge }
+import ./growth { Average, Factor, no_growth, Ratio, Step, TooLarge, Usual }
 import ./review { Review }
 
 pub type Reason =
@@ -30,8 +30,79 @@ pub data Question {
 // The swing of a question that has an outcome with no estimate.
 pub const beyond_range = Int.max_value()
 
+// Whether the actuary still has to decide on `subject`.
+pub spec fn is_open(review: Review, subject: Subject) -> Bool {
+  match subject {
+    :ratio(_) => any step in review.steps { is_open_ratio(review, step, subject) }
+    :average(span) => any step in review.steps {
+      step.span == span and is_open_average(review, step)
+    }
+    :tail => not review.choices.has(:tail)
+  }
+}
+
+spec fn is_open_ratio(review: Review, step: Step, subject: Subject) -> Bool {
+  not review.choices.has(subject) and any ratio in step.ratios {
+    ratio_subject(ratio.year, step.span) == subject
+      and (ratio.oddity(step.usual()) is not none or has_lapsed(review, subject))
+  }
+}
+
+spec fn is_open_average(review: Review, step: Step) -> Bool {
+  subject = Subject.average(step.span)
+  kept = kept_ratios(step, review.choices)
+  if kept.is_empty() { return review.choices.get(subject) is not some(:factor(_)) }
+
+  averages_differ = any average in Average.all { average.over(kept) != Average.weighted.over(kept) }
+  not review.choices.has(subject) and (averages_differ or has_lapsed(review, subject))
+}
+
+spec fn has_lapsed(review: Review, subject: Subject) -> Bool {
+  any decision in review.lapsed { decision.subject == subject }
+}
+
+spec fn are_lapsed(lapsed: Choices, review: Review) -> Bool {
+  every subject: Subject { lapsed.has(subject) == has_lapsed(review, subject) }
+}
+
+// Whether `swing` is the furthest that any outcome is from the present estimate.
+spec fn is_furthest(swing: Swing, present: Estimate, outcomes: [Outcome]) -> Bool {
+  if outcomes.any(outcome => outcome.estimate is none) { return swing == beyond_range }
+
+  every outcome in outcomes { distance(outcome, present) <= swing }
+    and (swing == 0 or any outcome in outcomes { distance(outcome, present) == swing })
+}
+
+spec fn distance(outcome: Outcome, present: Estimate) -> Int {
+  ((outcome.estimate else present) - present).abs()
+}
+
+spec fn is_measured(question: Question, review: Review) -> Bool {
+  is_furthest(question.swing, review.forecast.estimate(), question.outcomes)
+}
+
+spec fn asks(questions: [Question], subject: Subject) -> Bool {
+  any question in questions { question.subject == subject }
+}
+
+// A decision never lapses unnoticed: it's open again, if the table still has its subject.
+pub proof fn lapsed_is_open(review: Review, decision: Decision) {
+  require review.lapsed.has(decision) and figures_for(review.table, decision.subject) is not none
+  claim is_open(review, decision.subject)
+}
+
 // Returns the open questions, in the order that they're asked.
 pub fn questions_for(review: Review) -> List<Question> {
+  // Everything that's open is asked about, and nothing else is.
+  claim every subject: Subject {
+    if is_open(review, subject) { asks(result, subject) }
+  }
+
+  claim every question in result { is_open(review, question.subject) }
+
+  // Each swing is the furthest that one of its question's answers would move the estimate.
+  claim every question in result { is_measured(question, review) }
+
   // Ratios come first, since an exclusion changes the averages.
   claim if succeeds {
     every i in 0..result.size {
@@ -55,6 +126,20 @@ pub fn questions_for(review: Review) -> List<Question> {
   lapsed = choices_of(review.lapsed)
   var questions = List<Question>()
   for at in 0..review.steps.size {
+    invariant every question in questions { is_open(review, question.subject) }
+    invariant every question in questions { is_measured(question, review) }
+    invariant every i in 0..at {
+      every subject: Subject {
+        if is_open_ratio(review, review.steps[i], subject) { asks(questions, subject) }
+      }
+    }
+
+    invariant every i in 0..at {
+      if is_open_average(review, review.steps[i]) {
+        asks(questions, :average(review.steps[i].span))
+      }
+    }
+
     kept = kept_ratios(review.steps[at], review.choices)
     questions.append(ratio_questions(review, at, kept, lapsed))
     if average_question(review, at, kept, lapsed) is some(question) { questions.push(question) }
@@ -66,31 +151,63 @@ pub fn questions_for(review: Review) -> List<Question> {
   questions
 }
 
-// A ratio whose decision has lapsed is asked about even if it no longer looks unusual.
 fn ratio_questions(review: Review, at: Size, kept: [Ratio], lapsed: Choices) -> List<Question> {
+  proved require at < review.steps.size and are_lapsed(lapsed, review)
+  claim every subject: Subject {
+    if is_open_ratio(review, review.steps[at], subject) { asks(result, subject) }
+  }
+
+  claim every question in result {
+    is_open_ratio(review, review.steps[at], question.subject) and is_measured(question, review)
+  }
+
   step = review.steps[at]
-  (usual, average) = (step.usual(), review.choices.get(:average(step.span)))
-  step.ratios.filter_map(ratio => {
-    subject = ratio_subject(ratio.year, step.span)
-    if review.choices.has(subject) { return none }
+  usual = step.usual()
+  step.ratios.filter_map(ratio => ratio_question(review, at, ratio, usual, kept, lapsed))
+}
 
-    reason: Reason = match ratio.oddity(usual) {
-      _ if lapsed.has(subject) => :figures_changed
-      some(:payments_fell) => :payments_fell
-      some(:far_from_others) => :far_from_others
-      none => return none
-    }
+// A ratio whose decision has lapsed is asked about even if it no longer looks unusual.
+fn ratio_question(
+  review: Review,
+  at: Size,
+  ratio: Ratio,
+  usual: Usual?,
+  kept: [Ratio],
+  lapsed: Choices,
+) -> Question? {
+  require at < review.steps.size
+  spec asked = ratio_subject(ratio.year, review.steps[at].span)
+  claim (result is not none)
+    == (not review.choices.has(asked) and (ratio.oddity(usual) is not none or lapsed.has(asked)))
+  claim if result is some(question) { question.subject == asked and is_measured(question, review) }
 
-    with_it = review.forecast.factors[at]
-    without_it =
-      chosen_factor(kept.filter(other => other.year != ratio.year), average) else no_growth
-    offers: [Offer; 3] = [(:keep, with_it), (:exclude, without_it), (:explain, with_it)]
-    ask(review, at, subject, reason, lapsed.get(subject), offers)
-  })
+  span = review.steps[at].span
+  subject = ratio_subject(ratio.year, span)
+  if review.choices.has(subject) { return none }
+
+  reason: Reason = match ratio.oddity(usual) {
+    _ if lapsed.has(subject) => :figures_changed
+    some(:payments_fell) => :payments_fell
+    some(:far_from_others) => :far_from_others
+    none => return none
+  }
+
+  with_it = review.forecast.factors[at]
+  others = kept.filter(other => other.year != ratio.year)
+  without_it = chosen_factor(others, review.choices.get(:average(span))) else no_growth
+  offers: [Offer; 3] = [(:keep, with_it), (:exclude, without_it), (:explain, with_it)]
+  ask(review, at, subject, reason, lapsed.get(subject), offers)
 }
 
 // Where every average gives the same factor, there's nothing to choose between.
 fn average_question(review: Review, at: Size, kept: [Ratio], lapsed: Choices) -> Question? {
+  proved require at < review.steps.size and are_lapsed(lapsed, review)
+  proved require kept == kept_ratios(review.steps[at], review.choices)
+  claim (result is not none) == is_open_average(review, review.steps[at])
+  claim if result is some(question) {
+    question.subject == :average(review.steps[at].span) and is_measured(question, review)
+  }
+
   subject = Subject.average(review.steps[at].span)
   choice = review.choices.get(subject)
   if choice is not none and chosen_factor(kept, choice) is not none { return none }
@@ -101,7 +218,24 @@ fn average_question(review: Review, at: Size, kept: [Ratio], lapsed: Choices) ->
     Average.all.map(it => Choice.average(it))
   }
 
+  prove if not kept.is_empty() {
+    every average in Average.all { suggested.has(:average(average)) }
+  }
+
   offers = offers_of(suggested, lapsed.get(subject), kept)
+  prove lapsed.has(subject) == has_lapsed(review, subject)
+  prove if not kept.is_empty() {
+    every average in Average.all {
+      chosen_factor(kept, :average(average)) is some(factor) and average.over(kept) == factor
+    }
+  }
+
+  prove if not kept.is_empty() {
+    every average in Average.all {
+      any offer in offers { average.over(kept) == offer.1 }
+    }
+  }
+
   reason: Reason = if kept.is_empty() {
     :nothing_to_average
   } else if lapsed.has(subject) {
@@ -128,6 +262,8 @@ fn neighbors_factors(review: Review, at: Size) -> List<Choice> {
 
 // Suggests no more growth, or one or two more years of it at the last step's pace.
 fn tail_question(review: Review, lapsed: Choice?) -> Question {
+  claim result.subject == :tail and is_measured(result, review)
+
   var suggested: List<Choice> = [:factor(no_growth)]
   if review.steps.last() is some(last) {
     growth = review.forecast.factors[review.steps.size - 1] - no_growth
@@ -147,6 +283,16 @@ type Offer = (Choice, Factor)
 
 // A lapsed choice is offered again, so that what it was worth counts toward the swing.
 fn offers_of(take suggested: List<Choice>, lapsed: Choice?, kept: [Ratio]) -> List<Offer> {
+  claim every choice in old suggested {
+    if chosen_factor(kept, choice) is some(factor) {
+      any offer in result { offer.1 == factor }
+    }
+  }
+
+  claim every offer in result {
+    chosen_factor(kept, offer.0) == offer.1 and ((old suggested).has(offer.0) or lapsed == offer.0)
+  }
+
   if lapsed is some(choice) { suggested.push_unique(choice) }
   suggested.filter_map(choice => (choice, try chosen_factor(kept, choice)))
 }
@@ -160,6 +306,8 @@ fn ask(
   lapsed_choice: Choice?,
   offers: [Offer],
 ) -> Question {
+  claim result.subject == subject and is_measured(result, review)
+
   outcomes = offers.map(((choice, factor)) => {
     Outcome { choice, factor, estimate: estimate_with(review, at, factor) }
   })
@@ -177,17 +325,7 @@ fn estimate_with(review: Review, at: Size, factor: Factor) -> Estimate? {
 }
 
 fn swing_from(present: Estimate, outcomes: [Outcome]) -> Swing {
-  claim every outcome in outcomes {
-    if outcome.estimate is some(estimate) {
-      present - result <= estimate <= present + result
-    } else {
-      result == beyond_range
-    }
-  }
-
-  claim result == 0 or any outcome in outcomes {
-    if outcome.estimate is some(estimate) { result == (estimate - present).abs() } else { true }
-  }
+  claim is_furthest(result, present, outcomes)
 
   var swing = 0
   for outcome in outcomes {

@@ -5,7 +5,7 @@ import ./calendar { Quarter }
 import ./choices { Choice, ratio_subject, Subject }
 import ./decisions { Decision, Figure, figures_for, Note }
 import ./growth { Factor, Oddity, Step }
-import ./questions { beyond_range, Question, questions_for, Reason }
+import ./questions { beyond_range, is_open, Question, questions_for, Reason }
 import ./report { Report }
 import ./review { Review }
 import ./state { Signature }
@@ -122,6 +122,13 @@ pub data Progress { version: Text, estimate_cents: Int, open_questions: Int, nex
 pub Progress is Json { writes_null = true }
 
 pub fn progress(review: Review, version: Str) -> Progress {
+  // The next question is the first in order, and there's one for as long as anything is open.
+  claim result.open_questions == questions_for(review).size
+  claim result.next?.subject == questions_for(review).first()?.subject
+  claim if result.next is none {
+    every subject: Subject { not is_open(review, subject) }
+  }
+
   questions = questions_for(review)
   Progress {
     version,
@@ -134,6 +141,8 @@ pub fn progress(review: Review, version: Str) -> Progress {
 pub data QuestionList is Json { version: Text, estimate_cents: Int, questions: List<QuestionView> }
 
 pub fn question_list(review: Review, version: Str) -> QuestionList {
+  claim result.questions.map(it => it.subject) == questions_for(review).map(it => it.subject)
+
   questions = questions_for(review).map(question => question_view(review, question))
   QuestionList { version, estimate_cents: review.forecast.estimate(), questions }
 }
