@@ -147,3 +147,14 @@ pub fn Ratio.oddity(self, usual: Usual?) -> Oddity? {
   is_far = away > negligible_distance and 2 * i128(away.units) > 9 * i128(median_distance.units)
   if is_far { :far_from_others } else { none }
 }
+
+// A step's ratios as a worksheet shows them.
+pub data RatedStep { span: Span, ratios: List<RatedRatio> }
+pub data RatedRatio { year: Year, factor: Factor, oddity: Oddity? }
+
+pub fn Step.rated(self) -> RatedStep {
+  usual = @usual()
+  ratios =
+    @ratios.map(it => RatedRatio { year: it.year, factor: it.factor, oddity: it.oddity(usual) })
+  RatedStep { span: @span, ratios }
+}

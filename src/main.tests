@@ -258,6 +258,21 @@ test "a quarter is signed once its questions are answered, and is then final" wi
   })
 }
 
+test "a signed worksheet is the one that the actuary last saw" with scenarios {
+  with_server(() => {
+    team = new_team()
+    path = "{team.path("2025Q4")}/worksheet"
+    _ = team.answer("2025Q4", team.load("2025Q4", csv_2025), odd_ratio, `"exclude"`)
+    (done, seen) = (team.answer_all("2025Q4"), team.actuary.get(path))
+    expect team.sign("2025Q4", done).status() == 201
+    expect team.load("2026Q1", csv_2025.replace("3000", "1500")).status() == 200
+
+    kill()
+    start([])
+    expect team.reviewer.get(path).body == seen.body
+  })
+}
+
 test "decisions carry from quarter to quarter while their figures are unchanged" with scenarios {
   with_server(() => {
     team = new_team()

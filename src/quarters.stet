@@ -13,7 +13,6 @@ import ./questions { questions_for }
 import ./report { Report, report_on }
 import ./review { Review }
 import ./state { answer_key, database, Draft, Signature, Signed, State }
-import ./triangle { Triangle }
 import ./triangle_csv
 import ./views { Progress, QuestionList, ReportView, TableView, Worksheet }
 
@@ -56,14 +55,10 @@ fn draft_as_seen(state: State, viewer: Viewer, quarter: Quarter, version: Str) -
   draft
 }
 
-fn review_from(table: Triangle, history: [Decision]) -> Review {
-  Review(table, history) catch TooLarge { fail too_large() }
-}
-
 // Only the decisions that stood when the last quarter was signed can carry into this one.
 fn review_of(state: State, viewer: Viewer, draft: Draft) -> Review {
   carried = viewer.last_signed(state)?.report.decisions else []
-  review_from(draft.table, carried + viewer.answers(state))
+  Review(draft.table, carried + viewer.answers(state)) catch TooLarge { fail too_large() }
 }
 
 fn report_of(state: State, viewer: Viewer, draft: Draft, review: Review) -> Report {
@@ -122,13 +117,17 @@ fn show_worksheet(
   quarter: Quarter,
 ) -> Worksheet {
   database.read(request, state => {
-    viewer = access.viewer_for(state, caller, book, :see_book)
-    if viewer.signed(state, quarter) is some(signed) {
-      return views.worksheet(review_from(signed.report.table, signed.report.decisions))
-    }
-
-    views.worksheet(review_of(state, viewer, draft_of(state, viewer, quarter)))
+    worksheet_of(state, access.viewer_for(state, caller, book, :see_book), quarter)
   })
+}
+
+fn worksheet_of(state: State, viewer: Viewer, quarter: Quarter) -> Worksheet {
+  claim if viewer.signed(state, quarter) is some(signed) {
+    succeeds and result == views.signed_worksheet(signed)
+  }
+
+  if viewer.signed(state, quarter) is some(signed) { return views.signed_worksheet(signed) }
+  views.draft_worksheet(review_of(state, viewer, draft_of(state, viewer, quarter)))
 }
 
 fn show_next(caller: SignedIn<Text>, request: Request, book: Str, quarter: Quarter) -> Progress {
@@ -234,7 +233,8 @@ fn sign(
     report = report_of(state, viewer, draft, review)
     signature = Signature { by: viewer.own_name(), at: tx.now }
     reply = SignedReply { quarter, estimate_cents: report.forecast.estimate(), signature }
-    signed = Signed { report, loaded_by: draft.loaded_by, signature }
+    steps = review.steps.map(step => step.rated())
+    signed = Signed { report, steps, loaded_by: draft.loaded_by, signature }
     state.signed.insert((book, quarter), Private(book, signed))
     state.remove_draft(book)
     http.json_of(201, reply)

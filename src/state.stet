@@ -5,6 +5,7 @@ import server/store
 import ./calendar { Quarter }
 import ./choices { Subject }
 import ./decisions { Decision }
+import ./growth { RatedStep }
 import ./report { Report }
 import ./triangle { Triangle }
 
@@ -37,7 +38,10 @@ pub SeatIndexes is store.Indexes<(Text, Text), Seat> {
 pub data Draft { quarter: Quarter, table: Triangle, loaded_by: Text, version: Text }
 
 pub data Signature { by: Text, at: Moment }
-pub data Signed { report: Report, loaded_by: Text, signature: Signature }
+
+// `steps` is the part of the worksheet that the report doesn't have. The first release didn't save
+// it.
+pub data Signed { report: Report, steps: List<RatedStep>?, loaded_by: Text, signature: Signature }
 
 // A book, and then a subject's year and ages, with 0 for those that it doesn't have.
 pub type AnswerKey = (Text, Int, Int, Int)

@@ -92,7 +92,13 @@ test "a draft has at most 20,000 answers" {
 
 fn add_signed(edit state: State, quarter: Quarter, by: Str = "actuary") {
   report = report_on(Review(sample_table(), []), quarter, none) catch _ { panic("it's small") }
-  signed = Signed { report, loaded_by: "", signature: Signature { by, at: Moment.epoch() } }
+  signed = Signed {
+    report,
+    steps: [],
+    loaded_by: "",
+    signature: Signature { by, at: Moment.epoch() },
+  }
+
   state.signed.put(("motor", quarter), Private("motor", signed))
 }
 

@@ -2,13 +2,14 @@
 import json { Json }
 import ./account { Account, Judgment }
 import ./calendar { Quarter }
-import ./choices { Choice, ratio_subject, Subject }
-import ./decisions { Decision, Figure, figures_for, Note }
-import ./growth { Factor, Oddity, Step }
+import ./choices { Choice, Choices, ratio_subject, Subject }
+import ./decisions { choices_of, Decision, Figure, figures_for, Note }
+import ./forecast { Forecast }
+import ./growth { Factor, Oddity, RatedStep, steps_of, TooLarge }
 import ./questions { beyond_range, is_open, Question, questions_for, Reason }
 import ./report { Report }
 import ./review { Review }
-import ./state { Signature }
+import ./state { Signature, Signed }
 import ./triangle { Age, Paid, Triangle, Year }
 import ./wording
 
@@ -54,30 +55,61 @@ pub data Worksheet is Json {
   lapsed: List<DecisionView>,
 }
 
-pub fn worksheet(review: Review) -> Worksheet {
-  factors = review.forecast.factors
-  Worksheet {
-    estimate_cents: review.forecast.estimate(),
-    steps: List.filled_by(
-      review.steps.size,
-      at => step_view(review, review.steps[at], factors[at]),
-    ),
-    tail_factor: factors[review.steps.size],
-    decisions: review.decisions.map(decision => decision_view(decision)),
-    lapsed: review.lapsed.map(decision => decision_view(decision)),
+pub fn draft_worksheet(review: Review) -> Worksheet {
+  steps = review.steps.map(step => step.rated())
+  worksheet(steps, review.forecast, review.decisions, review.lapsed)
+}
+
+// This shows what was saved, so that a later change to the arithmetic can't alter it.
+pub fn signed_worksheet(signed: Signed) -> Worksheet {
+  claim result.estimate_cents == signed.report.forecast.estimate()
+  claim result.steps.map(step => step.factor) + [result.tail_factor]
+    == signed.report.forecast.factors
+  claim if signed.steps is some(steps) { shows_ratios(result, steps) }
+
+  report = signed.report
+  if signed.steps is some(steps) {
+    return worksheet(steps, report.forecast, report.decisions, [])
+  }
+
+  steps = steps_of(report.table) catch TooLarge { panic("a signed table's ratios fit") }
+  worksheet(steps.map(step => step.rated()), report.forecast, report.decisions, [])
+}
+
+spec fn shows_ratios(sheet: Worksheet, steps: [RatedStep]) -> Bool {
+  sheet.steps.size == steps.size and every at, step in steps {
+    sheet.steps[at].ratios.map(it => (it.year, it.ratio, it.unusual))
+      == step.ratios.map(it => (it.year, it.factor, it.oddity))
   }
 }
 
-fn step_view(review: Review, step: Step, factor: Factor) -> StepView {
-  usual = step.usual()
+fn worksheet(
+  steps: [RatedStep],
+  forecast: Forecast,
+  decisions: [Decision],
+  lapsed: [Decision],
+) -> Worksheet {
+  require forecast.factors.size == steps.size + 1
+
+  choices = choices_of(decisions)
+  Worksheet {
+    estimate_cents: forecast.estimate(),
+    steps: List.filled_by(steps.size, at => step_view(steps[at], choices, forecast.factors[at])),
+    tail_factor: forecast.factors[steps.size],
+    decisions: decisions.map(decision => decision_view(decision)),
+    lapsed: lapsed.map(decision => decision_view(decision)),
+  }
+}
+
+fn step_view(step: RatedStep, choices: Choices, factor: Factor) -> StepView {
   ratios = step.ratios.map(ratio => RatioView {
     year: ratio.year,
     ratio: ratio.factor,
-    unusual: ratio.oddity(usual),
-    choice: review.choices.get(ratio_subject(ratio.year, step.span)),
+    unusual: ratio.oddity,
+    choice: choices.get(ratio_subject(ratio.year, step.span)),
   })
 
-  choice = review.choices.get(:average(step.span))
+  choice = choices.get(:average(step.span))
   StepView { from: step.span.from, to: step.span.to, ratios, choice, factor }
 }
 
