@@ -13,6 +13,7 @@ import ./questions { questions_for }
 import ./report { Report, report_on }
 import ./review { Review }
 import ./state { answer_key, database, Draft, Signature, Signed, State }
+import ./triangle { Triangle }
 import ./triangle_csv
 import ./views { Progress, QuestionList, ReportView, TableView, Worksheet }
 
@@ -101,13 +102,13 @@ fn load_table(
 
 fn show_table(caller: SignedIn<Text>, request: Request, book: Str, quarter: Quarter) -> TableView {
   database.read(request, state => {
-    viewer = access.viewer_for(state, caller, book, :see_book)
-    if viewer.signed(state, quarter) is some(signed) {
-      return views.table_view(signed.report.table)
-    }
-
-    views.table_view(draft_of(state, viewer, quarter).table)
+    views.table_view(table_of(state, access.viewer_for(state, caller, book, :see_book), quarter))
   })
+}
+
+fn table_of(state: State, viewer: Viewer, quarter: Quarter) -> Triangle {
+  if viewer.signed(state, quarter) is some(signed) { return signed.report.table }
+  draft_of(state, viewer, quarter).table
 }
 
 fn show_worksheet(
@@ -201,15 +202,27 @@ fn show_report(
   quarter: Quarter,
 ) -> ReportView {
   database.read(request, state => {
-    viewer = access.viewer_for(state, caller, book, :see_book)
-    if viewer.signed(state, quarter) is some(signed) {
-      return views.report_view(signed.report, signed.loaded_by, signed.signature)
-    }
-
-    draft = draft_of(state, viewer, quarter)
-    report = report_of(state, viewer, draft, review_of(state, viewer, draft))
-    views.report_view(report, draft.loaded_by, none)
+    report_view_of(state, access.viewer_for(state, caller, book, :see_book), quarter)
   })
+}
+
+fn report_view_of(state: State, viewer: Viewer, quarter: Quarter) -> ReportView {
+  claim if succeeds {
+    result.adds_up() and result.keeps_paid(table_of(state, viewer, quarter))
+  }
+
+  // A signed report is always there to read, and starts where it did when it was signed.
+  claim if viewer.signed(state, quarter) is some(signed) {
+    succeeds and result.previous_estimate_cents == signed.report.account.opening
+  }
+
+  if viewer.signed(state, quarter) is some(signed) {
+    return views.report_view(signed.report, signed.loaded_by, signed.signature)
+  }
+
+  draft = draft_of(state, viewer, quarter)
+  report = report_of(state, viewer, draft, review_of(state, viewer, draft))
+  views.report_view(report, draft.loaded_by, none)
 }
 
 data Seen is Json { version: Text }

@@ -1,5 +1,6 @@
 // All that a reviewer receives for a quarter. It's stored whole when the quarter is signed, so a
 // later change to the arithmetic can't alter it.
+import server/store
 import ./account { Account }
 import ./calendar { Quarter }
 import ./decisions { choices_of, Decision }
@@ -8,20 +9,38 @@ import ./movements { account_for, Baseline }
 import ./review { Review }
 import ./triangle { Triangle }
 
-pub data Report {
-  quarter: Quarter,
-  since: Quarter?,
-  table: Triangle,
-  decisions: List<Decision>,
-  forecast: Forecast,
-  account: Account,
+// A saved report is tested against these claims as it's read, so they mustn't use the arithmetic.
+pub type Report {
+  pub readonly quarter: Quarter,
+  pub readonly since: Quarter?,
+  pub readonly table: Triangle,
+  pub readonly decisions: List<Decision>,
+  pub readonly forecast: Forecast,
+  pub readonly account: Account,
 }
+  // The movements end at the total of the years' unpaid claims.
+  claim @account.closing == @forecast.years.sum(year => year.unpaid)
+
+  // Whatever was excluded, each year has all of its payments.
+  claim @forecast.years.size == @table.rows.size and every i, row in @table.rows {
+    @forecast.years[i].year == row.year and row.paid.last() == @forecast.years[i].paid
+  }
+
+pub Report is store.Row
 
 pub fn report_on(review: Review, quarter: Quarter, last: Report?) -> Report {
   claim if succeeds {
     result.account.closing == result.forecast.estimate()
       and result.account.opening
         == if last is some(before) { before.forecast.estimate() } else { 0 }
+  }
+
+  claim if succeeds {
+    result.quarter == quarter
+      and result.since == last?.quarter
+      and result.table == review.table
+      and result.decisions == review.decisions
+      and result.forecast == review.forecast
   }
 
   baseline = last.map(before => Baseline {

@@ -37,7 +37,9 @@ pub type Review {
 
   // Whatever has been excluded, the forecast has all of each year's payments, and adds to them.
   claim @forecast.years.size == @table.rows.size and every i in 0..@table.rows.size {
-    @table.rows[i].paid.last() == @forecast.years[i].paid and @forecast.years[i].unpaid >= 0
+    @table.rows[i].year == @forecast.years[i].year
+      and @table.rows[i].paid.last() == @forecast.years[i].paid
+      and @forecast.years[i].unpaid >= 0
   }
 
 // `history` is oldest first, and a later decision replaces an earlier one on the same subject.

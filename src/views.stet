@@ -191,9 +191,16 @@ pub data MovementView is Json {
 fn movement_views(account: Account) -> List<MovementView> {
   claim result.sum(view => view.amount_cents) == account.closing - account.opening
 
+  // Each shows its own amount, and the estimate that it leads to.
+  claim result.size == account.movements.size and every i, view in result {
+    view.amount_cents == account.movements[i].cents
+      and view.estimate_cents == account.opening + account.movements[..i + 1].sum(it => it.cents)
+  }
+
   var views = List<MovementView>(), running = account.opening
   for at, movement in account.movements {
     invariant views.sum(view => view.amount_cents) == account.movements[..at].sum(it => it.cents)
+    invariant running == account.opening + account.movements[..at].sum(it => it.cents)
 
     running += movement.cents
     views.push(MovementView {
@@ -230,9 +237,27 @@ pub data ReportView is Json {
   decisions: List<DecisionView>,
 }
 
+// Whether the movements lead from the previous estimate to this one, which is the years' total.
+pub spec fn ReportView.adds_up(self) -> Bool {
+  @movements.sum(movement => movement.amount_cents) == @estimate_cents - @previous_estimate_cents
+    and @years.sum(year => year.unpaid_cents) == @estimate_cents
+}
+
+// Whether each year shows all that the table says it has paid, and is forecast to cost that or
+// more.
+pub spec fn ReportView.keeps_paid(self, table: Triangle) -> Bool {
+  @paid_cents == @years.sum(year => year.paid_cents)
+    and @years.size == table.rows.size
+    and every i, year in @years {
+      year.year == table.rows[i].year
+        and table.rows[i].paid.last() == year.paid_cents
+        and year.unpaid_cents >= 0
+        and year.ultimate_cents == year.paid_cents + year.unpaid_cents
+    }
+}
+
 pub fn report_view(report: Report, loaded_by: Str, signature: Signature?) -> ReportView {
-  claim result.movements.sum(movement => movement.amount_cents)
-    == result.estimate_cents - result.previous_estimate_cents
+  claim result.adds_up() and result.keeps_paid(report.table)
   claim result.estimate_cents == report.account.closing
     and result.previous_estimate_cents == report.account.opening
 
