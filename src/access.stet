@@ -2,6 +2,7 @@
 import error
 import server/http
 import server/private_rows { Private, Reader }
+import server/saved_state { Tx }
 import ./decisions { Decision }
 import ./state { Draft, Role, Seat, Signed, State }
 
@@ -17,14 +18,27 @@ table may(role: Role, action: Action) -> Bool {
 // One of a book's people.
 pub check Viewer { reader: Reader, member: Text, name: Text, role: Role }
 
-// An outsider gets 404, as if the book didn't exist.
 pub fn viewer_for(state: State, caller: http.SignedIn<Text>, book: Str, action: Action) -> Viewer {
   claim if succeeds {
     state.role(result.reader.owner, caller.id) is some(role) and may(role, action)
   }
 
-  Seat { name, role } = error.found(state.seats.get((book, caller.id)))
-  viewer = Viewer { reader: private_rows.read_as(book), member: caller.id, name, role }
+  admit(state, caller.id, book, action)
+}
+
+// A change uses this, since the store's rules are about `tx.user_id`.
+pub fn writer_for(state: State, tx: Tx, book: Str, action: Action) -> Viewer {
+  claim if succeeds {
+    state.role(result.reader.owner, tx.user_id) is some(role) and may(role, action)
+  }
+
+  admit(state, tx.user_id, book, action)
+}
+
+// An outsider gets 404, as if the book didn't exist.
+fn admit(state: State, member: Str, book: Str, action: Action) -> Viewer {
+  Seat { name, role } = error.found(state.seats.get((book, member)))
+  viewer = Viewer { reader: private_rows.read_as(book), member, name, role }
   viewer.permit(action)
   viewer
 }

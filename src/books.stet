@@ -75,7 +75,7 @@ data NewRole is Json { name: Text, role: Role }
 // Adds a member to the book, or changes their role in it.
 fn give_role(caller: SignedIn<Text>, request: Request, book: Str, new: NewRole) -> Response {
   database.write(request, caller, (state, tx) => {
-    _ = access.viewer_for(state, caller, book, :choose_people)
+    _ = access.writer_for(state, tx, book, :choose_people)
     member = tx.members.by_name(new.name)
       else fail error.new(422, "nobody has joined with that name", code: "no_such_member")
 
@@ -90,7 +90,7 @@ fn give_role(caller: SignedIn<Text>, request: Request, book: Str, new: NewRole) 
 
 fn remove_person(caller: SignedIn<Text>, request: Request, book: Str, member: Str) -> Response {
   database.write(request, caller, (state, tx) => {
-    access.viewer_for(state, caller, book, :see_book).permit_removing(member)
+    access.writer_for(state, tx, book, :see_book).permit_removing(member)
     _ = error.found(state.role(book, member))
     state.seats.remove((book, member))
     tx.withhold_stored_responses(member)

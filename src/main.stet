@@ -28,7 +28,7 @@ import ./quarters
 import ./state { database }
 
 // Stored rows can only be read through access.stet.
-claim never uses private_rows.read_as except [access.viewer_for]
+claim never uses private_rows.read_as except [access.viewer_for, access.writer_for]
 
 fn add_routes(edit router: http.Router<Text>) {
   accounts.add_routes(edit router)

@@ -75,6 +75,12 @@ fn save_draft(edit state: State, viewer: Viewer, draft: Draft) -> Response {
   http.json_of(200, views.progress(review, draft.version))
 }
 
+fn check_is_newest(state: State, book: Str, quarter: Quarter) {
+  if not state.signed_quarters(book).all(signed => signed < quarter) {
+    fail error.conflict("that quarter or a later one is signed", code: "signed")
+  }
+}
+
 // Opens the quarter, or replaces its table. Answers are kept, and stand if their figures do.
 fn load_table(
   caller: SignedIn<Text>,
@@ -86,15 +92,12 @@ fn load_table(
   text = body.bytes.utf8() else fail error.bad_request("the table isn't UTF-8", code: "bad_table")
   table = triangle_csv.parse(text)
   database.write(request, caller, (state, tx) => {
-    viewer = access.viewer_for(state, caller, book, :load_table)
+    viewer = access.writer_for(state, tx, book, :load_table)
     if viewer.draft(state) is some(open) and open.quarter != quarter {
       fail error.conflict("another quarter has to be signed or discarded", code: "other_draft")
     }
 
-    if state.signed_quarters(book).any(signed => signed >= quarter) {
-      fail error.conflict("that quarter or a later one is signed", code: "signed")
-    }
-
+    check_is_newest(state, book, quarter)
     draft = Draft { quarter, table, loaded_by: viewer.own_name(), version: tx.new_id() }
     save_draft(edit state, viewer, draft)
   })
@@ -164,7 +167,7 @@ fn answer(
   body: Answers,
 ) -> Response {
   database.write(request, caller, (state, tx) => {
-    viewer = access.viewer_for(state, caller, book, :decide)
+    viewer = access.writer_for(state, tx, book, :decide)
     draft = draft_as_seen(state, viewer, quarter, body.version)
     for given in body.answers {
       decision = decision_from(given, draft, viewer.own_name(), tx.now)
@@ -236,8 +239,9 @@ fn sign(
   seen: Seen,
 ) -> Response {
   database.write(request, caller, (state, tx) => {
-    viewer = access.viewer_for(state, caller, book, :sign)
+    viewer = access.writer_for(state, tx, book, :sign)
     draft = draft_as_seen(state, viewer, quarter, seen.version)
+    check_is_newest(state, book, quarter)
     review = review_of(state, viewer, draft)
     if not questions_for(review).is_empty() {
       fail error.conflict("some questions are still open", code: "open_questions")
@@ -255,8 +259,8 @@ fn sign(
 }
 
 fn discard(caller: SignedIn<Text>, request: Request, book: Str, quarter: Quarter) -> Response {
-  database.write(request, caller, (state, _) => {
-    _ = draft_of(state, access.viewer_for(state, caller, book, :discard), quarter)
+  database.write(request, caller, (state, tx) => {
+    _ = draft_of(state, access.writer_for(state, tx, book, :discard), quarter)
     state.remove_draft(book)
     http.empty(204)
   })

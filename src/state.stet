@@ -78,6 +78,12 @@ pub fn State.role(self, book: Str, member: Str) -> Role? { @seats.get((book, mem
 
 // Oldest first.
 pub fn State.signed_quarters(self, book: Str) -> List<Text> {
+  claim every quarter: Text {
+    result.has(quarter) == (@signed.row((book, quarter)) is not none)
+  }
+
+  claim every i in 1..result.size { result[i - 1] < result[i] }
+
   @signed.all().under(book).keys().map(key => key.1)
 }
 
@@ -91,24 +97,64 @@ pub State is saved_state.Stored {
 
   fn rules(before: State, after: State, edit tx: Tx) {
     // A new table won't compile until it's listed here.
-    State { books: _, seats: _, drafts: _, answers: _, signed: _ } = after
-    guard_books(before, after, edit tx)
-    guard_drafts(before, after, edit tx)
-    guard_signed(before, after, edit tx)
+    State { books, seats: _, drafts, answers, signed } = after
+
+    // These are proved of every route, and checked as well.
+    kept_books =
+      tx.keeps_rule("a book is never changed", books.all_old_rows(before.books, _ => false))
+    proved require kept_books
+
+    by_an_actuary = may_choose_people(before, after, tx.user_id)
+    kept_people = tx.keeps_rule("only a book's actuaries choose its people", by_an_actuary)
+    proved require kept_people
+
+    by_the_team = drafts.all_changes(before.drafts, (book, _, _) => {
+      before.role(book, tx.user_id) is some(:analyst | :actuary)
+    })
+
+    kept_drafts =
+      tx.keeps_rule("only a book's analysts and actuaries change its draft", by_the_team)
+    proved require kept_drafts
+
+    may_decide = answers.all_changes(before.answers, (key, _, _) => {
+      before.role(key.0, tx.user_id) == :actuary
+    })
+
+    kept_answers = tx.keeps_rule("only a book's actuaries decide", may_decide)
+    proved require kept_answers
+
+    may_sign = signed.all_changes(before.signed, ((book, _), _, _) => {
+      before.role(book, tx.user_id) == :actuary
+    })
+
+    kept_signers = tx.keeps_rule("only a book's actuaries sign", may_sign)
+    proved require kept_signers
+
+    is_final = signed.all_old_rows(before.signed, _ => false)
+    kept_final = tx.keeps_rule("a signed quarter never changes", is_final)
+    proved require kept_final
+
+    // Each report starts from the one before it, so none may be slipped in between.
+    in_order = signed.all_changes(before.signed, ((book, quarter), _, _) => {
+      before.signed_quarters(book).all(earlier => earlier < quarter)
+    })
+
+    kept_order = tx.keeps_rule("quarters are signed in order", in_order)
+    proved require kept_order
+
+    guard_limits(before, after, edit tx)
   }
 }
 
-fn guard_books(before: State, after: State, edit tx: Tx) {
-  tx.guard_rule("a book is never changed", after.books.all_old_rows(before.books, _ => false))
-
-  by_an_actuary = after.seats.all_changes(before.seats, ((book, member), _, seat) => {
-    is_creating_or_leaving = member == tx.user_id and (seat is none or not before.books.has(book))
-    is_creating_or_leaving or before.role(book, tx.user_id) == :actuary
+fn may_choose_people(before: State, after: State, user: Str) -> Bool {
+  after.seats.all_changes(before.seats, ((book, member), _, seat) => {
+    is_creating_or_leaving = member == user and (seat is none or not before.books.has(book))
+    is_creating_or_leaving or before.role(book, user) == :actuary
   })
+}
 
-  tx.guard_rule("only a book's actuaries choose its people", by_an_actuary)
-
-  // A request may break the rest, so each has a message, which is sent with a 409.
+// A request may break these, so each has a message, which is sent with a 409.
+fn guard_limits(before: State, after: State, edit tx: Tx) {
   has_an_actuary = after.seats.all_changes(before.seats, ((book, _), _, _) => {
     after.seats.all().under(book).values().any(seat => seat.role == :actuary)
   })
@@ -121,20 +167,6 @@ fn guard_books(before: State, after: State, edit tx: Tx) {
 
   few_books = after.books.count_by(it => it.creator, tx.user_id) <= 1_000
   tx.guard_rule("book quota", few_books, message: "A member can create 1,000 books.")
-}
-
-fn guard_drafts(before: State, after: State, edit tx: Tx) {
-  by_the_team = after.drafts.all_changes(before.drafts, (book, _, _) => {
-    before.role(book, tx.user_id) is some(:analyst | :actuary)
-  })
-
-  tx.guard_rule("only a book's analysts and actuaries change its draft", by_the_team)
-
-  by_an_actuary = after.answers.all_changes(before.answers, (key, _, _) => {
-    before.role(key.0, tx.user_id) == :actuary
-  })
-
-  tx.guard_rule("only a book's actuaries decide", by_an_actuary)
 
   // A table has under 15,000 subjects, but each table that replaces it may have others.
   few_answers = after.drafts.all_changes(
@@ -142,24 +174,6 @@ fn guard_drafts(before: State, after: State, edit tx: Tx) {
     (book, _, _) => after.answers.count_under(book) <= 20_000,
   )
   tx.guard_rule("answer quota", few_answers, message: "A draft can have 20,000 answers.")
-}
-
-fn guard_signed(before: State, after: State, edit tx: Tx) {
-  is_final = after.signed.all_old_rows(before.signed, _ => false)
-  tx.guard_rule("a signed quarter never changes", is_final)
-
-  by_an_actuary = after.signed.all_changes(before.signed, ((book, _), _, _) => {
-    before.role(book, tx.user_id) == :actuary
-  })
-
-  tx.guard_rule("only a book's actuaries sign", by_an_actuary)
-
-  // Each report starts from the one before it, so none may be slipped in between.
-  in_order = after.signed.all_changes(before.signed, ((book, quarter), _, _) => {
-    before.signed_quarters(book).all(earlier => earlier < quarter)
-  })
-
-  tx.guard_rule("quarters are signed in order", in_order)
 
   few_quarters = after.signed.all_changes(
     before.signed,
