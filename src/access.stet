@@ -4,6 +4,7 @@ import server/http
 import server/private_rows { Private, Reader }
 import server/saved_state { Tx }
 import ./decisions { Decision }
+import ./report { Report }
 import ./state { Draft, Role, Seat, Signed, State }
 
 pub type Action = see_book | see_draft | load_table | decide | sign | discard | choose_people
@@ -81,5 +82,9 @@ pub fn Viewer.signed(self, state: State, quarter: Str) -> Signed? {
 }
 
 pub fn Viewer.last_signed(self, state: State) -> Signed? {
-  @signed(state, try state.signed_quarters(@book()).last())
+  @signed(state, try state.last_quarter(@book()))
+}
+
+pub spec fn Viewer.leads_to(self, state: State, report: Report) -> Bool {
+  state.leads_to(report, @reader)
 }

@@ -27,8 +27,12 @@ import ./books
 import ./quarters
 import ./state { database }
 
-// Stored rows can only be read through access.stet.
-claim never uses private_rows.read_as except [access.viewer_for, access.writer_for]
+// Stored rows can only be read through access.stet, or by the store's rules, which show nothing.
+claim never uses private_rows.read_as except [
+  access.viewer_for,
+  access.writer_for,
+  state.State.rules,
+]
 
 fn add_routes(edit router: http.Router<Text>) {
   accounts.add_routes(edit router)

@@ -63,6 +63,10 @@ fn review_of(state: State, viewer: Viewer, draft: Draft) -> Review {
 }
 
 fn report_of(state: State, viewer: Viewer, draft: Draft, review: Review) -> Report {
+  claim if succeeds {
+    result.quarter == draft.quarter and viewer.leads_to(state, result)
+  }
+
   last = viewer.last_signed(state)?.report
   report_on(review, draft.quarter, last) catch TooLarge { fail too_large() }
 }

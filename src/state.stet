@@ -1,5 +1,5 @@
 // The stored data, and the rules that every change to it has to follow.
-import server/private_rows { Private }
+import server/private_rows { Private, Reader }
 import server/saved_state { Tx }
 import server/store
 import ./calendar { Quarter }
@@ -76,15 +76,35 @@ pub const database = saved_state.Database<State>.new()
 
 pub fn State.role(self, book: Str, member: Str) -> Role? { @seats.get((book, member))?.role }
 
+spec fn State.is_signed(self, book: Str, quarter: Str) -> Bool {
+  @signed.row((book, quarter)) is not none
+}
+
 // Oldest first.
 pub fn State.signed_quarters(self, book: Str) -> List<Text> {
-  claim every quarter: Text {
-    result.has(quarter) == (@signed.row((book, quarter)) is not none)
-  }
+  claim every quarter: Text { result.has(quarter) == @is_signed(book, quarter) }
 
   claim every i in 1..result.size { result[i - 1] < result[i] }
 
   @signed.all().under(book).keys().map(key => key.1)
+}
+
+pub fn State.last_quarter(self, book: Str) -> Text? {
+  claim if result is some(last) { @is_signed(book, last) }
+  claim every other: Text {
+    if @is_signed(book, other) { result is some(last) and other <= last }
+  }
+
+  @signed_quarters(book).last()
+}
+
+// Whether `report` starts where the last one of the reader's book ended, or at zero if there's
+// none.
+pub fn State.leads_to(self, report: Report, reader: Reader) -> Bool {
+  quarter =
+    @last_quarter(reader.owner) else return report.since is none and report.account.opening == 0
+  last = @signed.get((reader.owner, quarter))?.read(reader)?.report else return false
+  report.since == last.quarter and report.account.opening == last.account.closing
 }
 
 pub fn State.remove_draft(edit self, book: Str) {
@@ -142,6 +162,14 @@ pub State is saved_state.Stored {
     kept_order = tx.keeps_rule("quarters are signed in order", in_order)
     proved require kept_order
 
+    follows_on = signed.all_changes(before.signed, ((book, quarter), _, row) => {
+      is_one_more = signed.count_under(book) == before.signed.count_under(book) + 1
+      is_one_more and row is some(stored) and follows_last(before, book, quarter, stored)
+    })
+
+    kept_chain = tx.keeps_rule("a report opens at the book's last signed estimate", follows_on)
+    proved require kept_chain
+
     guard_limits(before, after, edit tx)
   }
 }
@@ -151,6 +179,12 @@ fn may_choose_people(before: State, after: State, user: Str) -> Bool {
     is_creating_or_leaving = member == user and (seat is none or not before.books.has(book))
     is_creating_or_leaving or before.role(book, user) == :actuary
   })
+}
+
+fn follows_last(before: State, book: Str, quarter: Str, stored: Private<Signed>) -> Bool {
+  reader = private_rows.read_as(book)
+  report = stored.read(reader)?.report else return false
+  report.quarter == quarter and before.leads_to(report, reader)
 }
 
 // A request may break these, so each has a message, which is sent with a 409.

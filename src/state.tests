@@ -1,5 +1,6 @@
 // These tests break each rule in `State.rules` on purpose. The routes never do, so nothing else
 // would notice if a rule were weakened or removed.
+import ./growth { Factor }
 import ./report { report_on }
 import ./review { Review }
 import ./samples { decide }
@@ -10,7 +11,7 @@ fn sample_state() -> State {
   var state = State {}
   add_book(edit state, "motor")
   for role in Role.all { seat(edit state, role.name, role) }
-  add_signed(edit state, "2026Q3")
+  put_signed(edit state, "2026Q3", first_report())
   state
 }
 
@@ -24,7 +25,10 @@ fn seat(edit state: State, member: Str, role: Role) {
 
 // Returns whether the rules let `member` make this edit to the sample.
 fn is_allowed(member: Str, make_edit: fn(edit State)) -> Bool {
-  before = sample_state()
+  is_allowed_from(sample_state(), member, make_edit)
+}
+
+fn is_allowed_from(before: State, member: Str, make_edit: fn(edit State)) -> Bool {
   var after = copy before, tx = saved_state.fake_tx(member, Moment.epoch())
   make_edit(edit after)
   saved_state.run_rules(before, after, edit tx)
@@ -90,16 +94,22 @@ test "a draft has at most 20,000 answers" {
   expect allowed == (count == 20_000)
 }
 
-fn add_signed(edit state: State, quarter: Quarter, by: Str = "actuary") {
-  report = report_on(Review(sample_table(), []), quarter, none) catch _ { panic("it's small") }
-  signed = Signed {
-    report,
-    steps: [],
-    loaded_by: "",
-    signature: Signature { by, at: Moment.epoch() },
-  }
+// Its estimate is `tail` less 1, in dollars.
+fn sample_report(quarter: Quarter, last: Report?, tail: Factor = 1.1) -> Report {
+  history = [decide(sample_table(), :tail, :factor(tail))]
+  report_on(Review(sample_table(), history), quarter, last) catch _ { panic("it's small") }
+}
 
+fn put_signed(edit state: State, quarter: Quarter, take report: Report, by: Str = "actuary") {
+  signature = Signature { by, at: Moment.epoch() }
+  signed = Signed { report, steps: [], loaded_by: "", signature }
   state.signed.put(("motor", quarter), Private("motor", signed))
+}
+
+fn first_report() -> Report { sample_report("2026Q3", none) }
+
+fn add_signed(edit state: State, quarter: Quarter) {
+  put_signed(edit state, quarter, sample_report(quarter, first_report()))
 }
 
 test "only a book's actuaries sign, and in order" {
@@ -109,13 +119,46 @@ test "only a book's actuaries sign, and in order" {
 }
 
 test "a signed quarter never changes" {
-  expect not is_allowed("actuary", state => add_signed(edit state, "2026Q3", by: "another"))
+  expect not is_allowed(
+    "actuary",
+    state => put_signed(edit state, "2026Q3", first_report(), by: "another"),
+  )
   expect not is_allowed("actuary", state => state.signed.remove(("motor", "2026Q3")))
+}
+
+test "a report opens at the book's last signed estimate" {
+  other_estimate = sample_report("2026Q3", none, tail: 1.2)
+  other_quarter = sample_report("2026Q2", none)
+  last = each(some(first_report()), some(other_estimate), some(other_quarter), none)
+  allowed =
+    is_allowed("actuary", state => put_signed(edit state, "2026Q4", sample_report("2026Q4", last)))
+  expect allowed == (last == first_report())
+
+  expect not is_allowed("actuary", state => {
+    add_signed(edit state, "2026Q4")
+    add_signed(edit state, "2027Q1")
+  })
+
+  misfiled = sample_report("2027Q1", first_report())
+  expect not is_allowed("actuary", state => put_signed(edit state, "2026Q4", misfiled))
+}
+
+test "a book's first report opens at zero" {
+  var before = sample_state()
+  before.signed.remove(("motor", "2026Q3"))
+  last = each(none, some(first_report()))
+  allowed = is_allowed_from(
+    before,
+    "actuary",
+    state => put_signed(edit state, "2026Q4", sample_report("2026Q4", last)),
+  )
+  expect allowed == (last is none)
 }
 
 test "a book has at most 400 quarters" {
   count = each(400, 401)
-  allowed =
-    is_allowed("actuary", state => for i in 1..count { add_signed(edit state, "{3000 + i}Q1") })
+  var before = sample_state()
+  for i in 2..count { add_signed(edit before, "{1000 + i}Q1") }
+  allowed = is_allowed_from(before, "actuary", state => add_signed(edit state, "2026Q4"))
   expect allowed == (count == 400)
 }
