@@ -12,7 +12,7 @@ import ./growth { TooLarge }
 import ./questions { questions_for }
 import ./report { Report, report_on }
 import ./review { Review }
-import ./state { answer_key, database, Draft, Signature, Signed, State }
+import ./state { answer_key, database, Draft, Signature, State }
 import ./triangle { Triangle }
 import ./triangle_csv
 import ./views { Progress, QuestionList, ReportView, TableView, Worksheet }
@@ -56,15 +56,24 @@ fn draft_as_seen(state: State, viewer: Viewer, quarter: Quarter, version: Str) -
   draft
 }
 
-// Only the decisions that stood when the last quarter was signed can carry into this one.
 fn review_of(state: State, viewer: Viewer, draft: Draft) -> Review {
+  claim if succeeds { result.table == draft.table }
+
+  // Only the decisions that stood when the last quarter was signed can carry into this one.
+  claim if succeeds {
+    every decision in result.decisions {
+      viewer.answers(state).has(decision)
+        or (viewer.last_signed(state) is some(last) and last.report.decisions.has(decision))
+    }
+  }
+
   carried = viewer.last_signed(state)?.report.decisions else []
   Review(draft.table, carried + viewer.answers(state)) catch TooLarge { fail too_large() }
 }
 
 fn report_of(state: State, viewer: Viewer, draft: Draft, review: Review) -> Report {
   claim if succeeds {
-    result.quarter == draft.quarter and viewer.leads_to(state, result)
+    result.quarter == draft.quarter and result.is_of(review) and viewer.leads_to(state, result)
   }
 
   last = viewer.last_signed(state)?.report
@@ -254,10 +263,7 @@ fn sign(
     report = report_of(state, viewer, draft, review)
     signature = Signature { by: viewer.own_name(), at: tx.now }
     reply = SignedReply { quarter, estimate_cents: report.forecast.estimate(), signature }
-    steps = review.steps.map(step => step.rated())
-    signed = Signed { report, steps, loaded_by: draft.loaded_by, signature }
-    state.signed.insert((book, quarter), Private(book, signed))
-    state.remove_draft(book)
+    state.sign(book, review, report, draft.loaded_by, signature)
     http.json_of(201, reply)
   })
 }

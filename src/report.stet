@@ -28,6 +28,10 @@ pub type Report {
 
 pub Report is store.Row
 
+pub spec fn Report.is_of(self, review: Review) -> Bool {
+  @table == review.table and @decisions == review.decisions and @forecast == review.forecast
+}
+
 pub fn report_on(review: Review, quarter: Quarter, last: Report?) -> Report {
   claim if succeeds {
     result.account.closing == result.forecast.estimate()
@@ -36,11 +40,7 @@ pub fn report_on(review: Review, quarter: Quarter, last: Report?) -> Report {
   }
 
   claim if succeeds {
-    result.quarter == quarter
-      and result.since == last?.quarter
-      and result.table == review.table
-      and result.decisions == review.decisions
-      and result.forecast == review.forecast
+    result.quarter == quarter and result.since == last?.quarter and result.is_of(review)
   }
 
   baseline = last.map(before => Baseline {

@@ -6,7 +6,9 @@ import ./calendar { Quarter }
 import ./choices { Subject }
 import ./decisions { Decision }
 import ./growth { RatedStep }
+import ./questions { is_open }
 import ./report { Report }
+import ./review { Review }
 import ./triangle { Triangle }
 
 pub type BookName = Text
@@ -66,8 +68,8 @@ pub type State {
   // The decisions that were made in each draft, including any that have since lapsed.
   pub answers: store.Table<AnswerKey, Private<Decision>> = store.Table(),
 
-  // By book and quarter.
-  pub signed: store.Table<(Text, Text), Private<Signed>> = store.Table(),
+  // By book and quarter. Other modules can only add to it through `sign`.
+  pub readonly signed: store.Table<(Text, Text), Private<Signed>> = store.Table(),
 }
 
 pub State is store.Tables
@@ -105,6 +107,24 @@ pub fn State.leads_to(self, report: Report, reader: Reader) -> Bool {
     @last_quarter(reader.owner) else return report.since is none and report.account.opening == 0
   last = @signed.get((reader.owner, quarter))?.read(reader)?.report else return false
   report.since == last.quarter and report.account.opening == last.account.closing
+}
+
+// Makes the book's draft final.
+pub fn State.sign(
+  edit self,
+  book: Str,
+  review: Review,
+  take report: Report,
+  loaded_by: Str,
+  take signature: Signature,
+) {
+  // Nothing is signed with a question open.
+  proved require report.is_of(review) and every subject: Subject { not is_open(review, subject) }
+
+  key = (Text(book), Text(report.quarter))
+  steps = review.steps.map(step => step.rated())
+  @signed.insert(key, Private(book, Signed { report, steps, loaded_by, signature }))
+  @remove_draft(book)
 }
 
 pub fn State.remove_draft(edit self, book: Str) {
