@@ -39,10 +39,17 @@ pub Account is store.Row
 
 pub fn Account.new(opening: Int) -> Account { Account { opening, movements: [], closing: opening } }
 
+// All that the account lists under payments.
+pub spec fn Account.payments(self) -> Int {
+  @movements.sum(movement => if movement.cause is :payments { movement.cents } else { 0 })
+}
+
 // A movement is the difference between two estimates in whole cents, so nothing is lost to
 // rounding. One of zero is left out, unless it's a change of mind that a reviewer should see.
 pub fn Account.move_to(edit self, estimate: Int, take cause: Cause) {
   claim @closing == estimate and @opening == old @opening
+  claim @payments()
+    == (old self).payments() + if old cause is :payments { estimate - old @closing } else { 0 }
 
   is_changed_choice = cause is :judgment(judgment) and judgment.before != judgment.after
   if estimate == @closing and not is_changed_choice { return }

@@ -5,10 +5,20 @@ import ./choices { Choices, ratio_subject, Subject }
 import ./forecast { Estimate, factors_for, Forecast, project, step_factor, unpaid_on, YearForecast }
 import ./growth { steps_of }
 import ./review { Review }
-import ./triangle { Row, Triangle }
+import ./triangle { Age, Paid, Row, Triangle, Year }
 
 // The last signed quarter.
 pub data Baseline { table: Triangle, choices: Choices, estimate: Estimate }
+
+// All that has been paid since `before`, for the years that are still in the table.
+spec fn paid_since(before: Triangle, table: Triangle) -> Int {
+  before.rows.sum(row => paid_in_year_since(row, table))
+}
+
+spec fn paid_in_year_since(before: Row, table: Triangle) -> Int {
+  now = table.rows.first_where(row => row.year == before.year) else return 0
+  now.paid[now.paid.size - 1] - before.paid[before.paid.size - 1]
+}
 
 // A book's first quarter has no baseline, and starts from zero.
 pub fn account_for(baseline: Baseline?, review: Review) -> Account {
@@ -17,6 +27,16 @@ pub fn account_for(baseline: Baseline?, review: Review) -> Account {
       and result.closing == review.forecast.estimate()
       and result.movements.sum(movement => movement.cents)
         == review.forecast.estimate() - (baseline?.estimate else 0)
+  }
+
+  // What's listed as payments is the money that was paid, whatever was decided in either quarter.
+  claim if succeeds {
+    result.payments()
+      == if baseline is some(last) {
+        -paid_since(with_corrections(last.table, review.table), review.table)
+      } else {
+        0
+      }
   }
 
   var account = Account(baseline?.estimate else 0)
@@ -35,15 +55,32 @@ data Continued { before: YearForecast, now: YearForecast }
 
 // Ends at what `unjudged` forecasts for the years that are in both quarters.
 fn add_old_years(edit account: Account, last: Baseline, table: Triangle, unjudged: Forecast) {
+  proved require unjudged.keeps_paid(table)
   claim account.opening == old account.opening
+  claim if succeeds {
+    account.payments()
+      == (old account).payments() - paid_since(with_corrections(last.table, table), table)
+  }
 
   corrected_table = with_corrections(last.table, table)
   corrected = project(corrected_table, factors_for(steps_of(corrected_table), last.choices))
   account.move_to(corrected.estimate(), :corrections)
 
-  years = corrected.years.filter_map(before => {
-    Continued { before, now: try unjudged.years.first_where(now => now.year == before.year) }
-  })
+  var years = List<Continued>()
+  for i, before in corrected.years {
+    invariant years.sum(year => year.now.paid - year.before.paid)
+      == corrected_table.rows[..i].sum(row => paid_in_year_since(row, table))
+
+    prove unjudged.years.find_where(now => now.year == before.year)
+      == table.rows.find_where(row => row.year == before.year)
+    now = unjudged.years.first_where(now => now.year == before.year) else {
+      prove paid_in_year_since(corrected_table.rows[i], table) == 0
+      continue
+    }
+
+    prove paid_in_year_since(corrected_table.rows[i], table) == now.paid - before.paid
+    years.push(Continued { before, now })
+  }
 
   account.move_to(years.sum(year => year.before.unpaid), :dropped_years)
   account.move_to(years.sum(year => unpaid_at_old_cost(year)), :payments)
@@ -57,22 +94,73 @@ fn add_old_years(edit account: Account, last: Baseline, table: Triangle, unjudge
 // Returns the old table, with the new one's amount in each cell that both have. A year that now
 // ends at one of its old cells loses those after it, or taking them out would count as a payment.
 fn with_corrections(old_table: Triangle, new_table: Triangle) -> Triangle {
+  claim result.rows.size == old_table.rows.size
+    and every i, row in old_table.rows { is_corrected(result.rows[i], row, old_table, new_table) }
+
   new_positions = old_table.ages.map(age => new_table.ages.find(age))
-  rows = old_table.rows.map(row => {
-    new_row = new_table.rows.first_where(other => other.year == row.year) else return row
-    var paid = copy row.paid
-    latest_age = new_table.ages[new_row.paid.size - 1]
-    if old_table.ages.find(latest_age) is some(end) { paid.truncate(end + 1) }
-    for at in 0..paid.size {
-      if new_positions[at] is some(new_at) and new_at < new_row.paid.size {
-        paid[at] = new_row.paid[new_at]
+  rows = old_table.rows.map(row => corrected_row(row, old_table, new_table, new_positions))
+  Triangle { ages: old_table.ages, rows }
+}
+
+// `new_positions` says where each of the old table's ages is in the new one.
+fn corrected_row(row: Row, old_table: Triangle, new_table: Triangle, new_positions: [Int?]) -> Row {
+  claim result.year == row.year and result.paid.size <= row.paid.size
+  claim if new_positions == old_table.ages.map(age => new_table.ages.find(age)) {
+    is_corrected(result, row, old_table, new_table)
+  }
+
+  new_row = new_table.rows.first_where(other => other.year == row.year) else return row
+  var paid = copy row.paid
+  latest_age = new_table.ages[new_row.paid.size - 1]
+  prove new_table.ages.find(latest_age) == new_row.paid.size - 1
+  if old_table.ages.find(latest_age) is some(end) { paid.truncate(end + 1) }
+  prove if ends_at_old_cell(row, old_table, new_table) {
+    old_table.ages.get(paid.size - 1) == latest_age
+  }
+
+  spec size = paid.size
+  for at in 0..paid.size {
+    invariant paid.size == size
+    invariant every i in at..size { paid[i] == row.paid[i] }
+    invariant every i in 0..at {
+      if new_positions[i] is some(n) and n < new_row.paid.size {
+        paid[i] == new_row.paid[n]
+      } else {
+        paid[i] == row.paid[i]
       }
     }
 
-    Row { year: row.year, paid }
-  })
+    if new_positions[at] is some(new_at) and new_at < new_row.paid.size {
+      paid[at] = new_row.paid[new_at]
+    }
+  }
 
-  Triangle { ages: old_table.ages, rows }
+  Row { year: row.year, paid }
+}
+
+// A year whose latest cell isn't new has paid nothing since, and no other year loses a cell.
+spec fn is_corrected(corrected: Row, row: Row, old_table: Triangle, new_table: Triangle) -> Bool {
+  has_new_amounts = every at, cents in corrected.paid {
+    (amount_at(new_table, row.year, old_table.ages.get(at)) else row.paid.get(at)) == cents
+  }
+
+  corrected.year == row.year
+    and has_new_amounts
+    and if ends_at_old_cell(row, old_table, new_table) {
+      paid_in_year_since(corrected, new_table) == 0
+    } else {
+      corrected.paid.size == row.paid.size
+    }
+}
+
+spec fn amount_at(table: Triangle, year: Year, age: Age?) -> Paid? {
+  row = try table.rows.first_where(row => row.year == year)
+  row.paid.get(try table.ages.find(try age))
+}
+
+spec fn ends_at_old_cell(row: Row, old_table: Triangle, new_table: Triangle) -> Bool {
+  now = new_table.rows.first_where(other => other.year == row.year) else return false
+  any at in 0..row.paid.size { old_table.ages.get(at) == new_table.ages[now.paid.size - 1] }
 }
 
 // What would be left to pay if the year's forecast cost hadn't changed.
@@ -89,6 +177,7 @@ fn unpaid_at_old_factors(year: Continued, old_table: Triangle, corrected: Foreca
 // Changes the choices in the order that they're asked for: ratios, averages, and then the tail.
 fn add_judgments(edit account: Account, old_choices: Choices, unjudged: Forecast, review: Review) {
   claim account.opening == old account.opening
+  claim account.payments() == (old account).payments()
   claim if succeeds { account.closing == review.forecast.estimate() }
 
   var choices = copy old_choices, factors = copy unjudged.factors
