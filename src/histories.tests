@@ -64,7 +64,8 @@ fn next_row(edit rng: Rng, row: Row) -> Row {
   var paid = copy row.paid
   if rng.below(5) == 0 {
     at = rng.below(paid.size)
-    paid[at] = if rng.below(2) == 0 { paid[at] + 1 } else { next_amount(edit rng, paid[at]) }
+    is_a_cent = paid[at] > 0 and rng.below(2) == 0
+    paid[at] = if is_a_cent { paid[at] + 1 } else { next_amount(edit rng, paid[at]) }
   }
 
   match rng.below(8) {
@@ -93,6 +94,17 @@ pub fn some_answers(edit rng: Rng, table: Triangle) -> List<Answer> {
     if rng.below(3) > 0 { return none }
     Answer { subject, choice: some_choice(edit rng, subject), seen: table }
   })
+}
+
+pub fn csv_of(table: Triangle) -> Text {
+  var text = "year"
+  for age in table.ages { text.add(",{age}") }
+  for row in table.rows {
+    text.add("\n{row.year}")
+    for cents in row.paid { text.add(",{cents / 100}.{(cents % 100).zero_pad(2)}") }
+  }
+
+  text
 }
 
 pub fn decisions(answers: [Answer]) -> List<Decision> {

@@ -1,11 +1,16 @@
 // These tests run the real server on a simulated network, disk and clock.
 import json
+import random { Rng }
 import tasks
 import server/access_test { Customer }
 import server/request_search
 import server/scenarios { Reply, TestClient, anonymous, as_user, kill, start }
 import server/two_worlds
+import ./choices { Choices }
+import ./histories
+import ./model { Answer }
 import ./samples { csv_2025 }
+import ./triangle { Triangle }
 
 fn with_server(scenario: fn()) { scenarios.run(main, scenario) }
 
@@ -342,6 +347,120 @@ test "whatever fails, a quarter is either signed or still a whole draft" with sc
     expect team.sign("2025Q4", seen).status() == if is_signed { 409 } else { 201 }
     expect team.reviewer.get("{team.path("2025Q4")}/report").int_at("estimate_cents") == 81_480
     expect team.load("2026Q1", csv_2025).int_at("open_questions") == 0
+  })
+}
+
+// What the server should hold for one book. `answers` begins with those that were carried.
+data ModelBook {
+  last: Triangle? = none,
+  carried: List<Answer> = [],
+  table: Triangle,
+  answers: List<Answer> = [],
+  signed_pages: List<(Text, Text)> = [],
+  year: Int = 2030,
+}
+
+fn ModelBook.quarter(self) -> Text { "{@year}Q4" }
+
+fn ModelBook.load(edit self, team: Team, take table: Triangle) {
+  expect team.load(@quarter(), histories.csv_of(table)).status() == 200
+  @table = table
+}
+
+fn ModelBook.answer(edit self, team: Team, take answers: List<Answer>) {
+  if answers.is_empty() { return }
+
+  path = team.path(@quarter())
+  sent = answers.map(it => {
+    answer_json(json.encode(it.subject), json.encode(it.choice) + `,"note":"Why"`)
+  })
+
+  body = answers_json(team.actuary.get("{path}/next").text_at("version"), sent)
+  expect team.actuary.post("{path}/answers", body).status() == 200
+  @answers.append(answers)
+}
+
+// It's refused just when the model has a question open. Otherwise the next quarter is opened.
+fn ModelBook.sign(edit self, team: Team) {
+  path = team.path(@quarter())
+  reply = team.sign(@quarter(), team.actuary.get("{path}/next"))
+  if not model.questions(@table, @answers).is_empty() {
+    expect reply.text_at("error") == "open_questions"
+    return
+  }
+
+  expect reply.status() == 201
+  @check_report(team.reviewer.get("{path}/report"))
+  for page in ["report", "worksheet", "table"] {
+    @signed_pages.push(("{path}/{page}", team.reviewer.get("{path}/{page}").body))
+  }
+
+  (@last, @carried) = (@table, model.standing(@table, @answers))
+  (@answers, @year) = (@carried, @year + 1)
+  @load(team, @table)
+}
+
+fn ModelBook.check_report(self, report: Reply) {
+  old_choices = @last.map(last => model.choices(last, @carried)) else Choices()
+  chosen = model.choices(@table, @answers)
+  opening = @last.map(last => model.estimate(last, old_choices)) else 0
+  expect report.int_at("previous_estimate_cents") == opening
+  expect report.int_at("estimate_cents") == model.estimate(@table, chosen)
+  expect report.int_at("decisions.size") == chosen.size
+
+  movements = model.movements(@last, old_choices, @table, chosen)
+  expect report.int_at("movements.size") == movements.size
+  for i, (cause, cents) in movements {
+    expect report.text_at("movements.{i}.cause") == cause.label()
+    expect report.int_at("movements.{i}.amount_cents") == cents
+  }
+
+  for i, unpaid in model.unpaid(@table, chosen) {
+    expect report.int_at("years.{i}.ultimate_cents") - unpaid == @table.rows[i].paid.last()
+  }
+}
+
+fn ModelBook.take_step(edit self, team: Team, edit rng: Rng) {
+  match rng.below(11) {
+    0..=2 => @load(team, histories.next_table(edit rng, @table))
+    3 => @load(team, @last else @table)
+    4 => @answer(team, histories.some_answers(edit rng, @table))
+    5..=7 => {
+      open = model.questions(@table, @answers).keys()
+      @answer(team, open.map(subject => {
+        Answer { subject, choice: histories.some_choice(edit rng, subject), seen: @table }
+      }))
+
+      @sign(team)
+    }
+    8 => @sign(team)
+    9 => {
+      expect team.actuary.delete(team.path(@quarter())).status() == 204
+      @answers = @carried
+      @load(team, @table)
+    }
+    else => {
+      kill()
+      start([])
+    }
+  }
+}
+
+test "quarter after quarter, the server agrees with the plain model" (seed: u64) with scenarios {
+  set_time_limit(2m)
+  with_server(() => {
+    team = new_team()
+    var rng = random.new(seed), book = ModelBook { table: histories.first_table(edit rng) }
+    book.load(team, book.table)
+    for _ in 0..30 {
+      book.take_step(team, edit rng)
+      path = team.path(book.quarter())
+      book.check_report(team.analyst.get("{path}/report"))
+      expect team.analyst.get("{path}/next").int_at("open_questions")
+        == model.questions(book.table, book.answers).size
+    }
+
+    for (path, body) in book.signed_pages { expect team.reviewer.get(path).body == body }
   })
 }
 

@@ -166,12 +166,14 @@ test "each movement's cause and amount is exactly the plain model's" (seed: u64)
 }
 
 test "that holds where corrections, dropped years, payments and old exclusions all meet" {
+  // About one pair of quarters in 60 has them all.
   var rng = random.new(2026), meetings = 0
-  for _ in 0..1_000 {
+  for _ in 0..5_000 {
     if check_against_model(edit rng) { meetings += 1 }
+    if meetings == 20 { break }
   }
 
-  expect meetings >= 20
+  expect meetings == 20
 }
 
 test "a quarter in which they all meet agrees with working by hand" {
