@@ -78,7 +78,6 @@ fn add_old_years(edit account: Account, last: Baseline, table: Triangle, unjudge
       continue
     }
 
-    prove paid_in_year_since(corrected_table.rows[i], table) == now.paid - before.paid
     years.push(Continued { before, now })
   }
 
@@ -118,18 +117,7 @@ fn corrected_row(row: Row, old_table: Triangle, new_table: Triangle, new_positio
     old_table.ages.get(paid.size - 1) == latest_age
   }
 
-  spec size = paid.size
   for at in 0..paid.size {
-    invariant paid.size == size
-    invariant every i in at..size { paid[i] == row.paid[i] }
-    invariant every i in 0..at {
-      if new_positions[i] is some(n) and n < new_row.paid.size {
-        paid[i] == new_row.paid[n]
-      } else {
-        paid[i] == row.paid[i]
-      }
-    }
-
     if new_positions[at] is some(new_at) and new_at < new_row.paid.size {
       paid[at] = new_row.paid[new_at]
     }

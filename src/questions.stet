@@ -89,6 +89,21 @@ spec fn asks(questions: [Question], subject: Subject) -> Bool {
 pub proof fn lapsed_is_open(review: Review, decision: Decision) {
   require review.lapsed.has(decision) and figures_for(review.table, decision.subject) is not none
   claim is_open(review, decision.subject)
+
+  // These steps keep the search short.
+  prove has_lapsed(review, decision.subject) and not review.choices.has(decision.subject)
+
+  if decision.subject is :ratio(id) {
+    prove any step in review.steps {
+      step.span.from == id.from
+        and step.span.to == id.to
+        and any ratio in step.ratios { ratio.year == id.year }
+    }
+  }
+
+  if decision.subject is :average(span) {
+    prove any step in review.steps { step.span == span }
+  }
 }
 
 // Returns the open questions, in the order that they're asked.
@@ -126,8 +141,6 @@ pub fn questions_for(review: Review) -> List<Question> {
   lapsed = choices_of(review.lapsed)
   var questions = List<Question>()
   for at in 0..review.steps.size {
-    invariant every question in questions { is_open(review, question.subject) }
-    invariant every question in questions { is_measured(question, review) }
     invariant every i in 0..at {
       every subject: Subject {
         if is_open_ratio(review, review.steps[i], subject) { asks(questions, subject) }

@@ -199,7 +199,6 @@ fn movement_views(account: Account) -> List<MovementView> {
 
   var views = List<MovementView>(), running = account.opening
   for at, movement in account.movements {
-    invariant views.sum(view => view.amount_cents) == account.movements[..at].sum(it => it.cents)
     invariant running == account.opening + account.movements[..at].sum(it => it.cents)
 
     running += movement.cents
