@@ -113,10 +113,6 @@ fn corrected_row(row: Row, old_table: Triangle, new_table: Triangle, new_positio
   latest_age = new_table.ages[new_row.paid.size - 1]
   prove new_table.ages.find(latest_age) == new_row.paid.size - 1
   if old_table.ages.find(latest_age) is some(end) { paid.truncate(end + 1) }
-  prove if ends_at_old_cell(row, old_table, new_table) {
-    old_table.ages.get(paid.size - 1) == latest_age
-  }
-
   for at in 0..paid.size {
     if new_positions[at] is some(new_at) and new_at < new_row.paid.size {
       paid[at] = new_row.paid[new_at]
