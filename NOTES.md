@@ -12,11 +12,13 @@
 
 ## Rules that must always hold
 
-1. The listed movements add up exactly to the change in the estimate, in cents.
+1. The listed movements add up exactly to the change in the estimate, in cents, since the book's
+   last signed quarter.
 2. Excluding a growth ratio never removes money actually paid.
 3. A decision carries into the next quarter only while the figures it concerned are unchanged.
 4. The next question is the one of its stage that could move the estimate most.
-5. A quarter is signed only with every question answered, and never changes afterwards.
+5. A quarter is signed only with every question answered, and its table, worksheet and report never
+   change afterwards.
 6. Only a book's people see it, and only its actuaries decide and sign.
 
 ## Other rules
@@ -35,7 +37,8 @@
   counts as 1 until then.
 - The tail's options are no growth, and one or two more years at the last span's pace.
 - A decision whose figures change *lapses*, within a quarter too, and is asked again if the table
-  still has its subject. It returns if the figures are put back before signing, but not after.
+  still has its subject. It returns if the figures are put back before it's answered again or the
+  quarter is signed, but not after.
 - A choice of average concerns the table's figures, so it outlasts a change to the exclusions.
 - A book has one draft at a time, later than every signed quarter. Quarters may be skipped, and the
   first starts from an estimate of zero.

@@ -72,22 +72,45 @@ each choice that differs from last quarter's.
 
 Proved for every table and set of decisions that isn't refused as too large:
 
-- **A report's movements add up exactly** to its estimate less that of the earlier report that it's
-  built on. Finding the right earlier report, and which cause gets which amount, are only tested.
-- **No exclusion removes paid money.** Each year's forecast has all of its payments to date, and its
-  unpaid claims are never negative.
+- **A report's movements add up exactly** to its estimate less the previous one, and its estimate is
+  the total of its years' unpaid claims. What's listed as payments is the money paid since the
+  earlier table, as corrected. Handing over that table, the other causes' amounts and the words for
+  each are only tested.
+- **No exclusion removes paid money.** In the report that a reviewer receives, each year has the
+  table's latest payments, its unpaid claims aren't negative, and its ultimate is their sum.
 - **A decision stands only while its figures are unchanged,** and the latest one on a subject does
   stand if they are. Those figures are a ratio's two amounts, every pair of amounts in an average's
-  span, or those in the last span for the tail. Fetching last quarter's decisions, and turning
-  decisions into factors, are only tested.
-- **Questions are in order:** ratios first, and within each stage the largest swing first. A swing
-  is the furthest that an option's estimate is from the present one. Which questions are asked, and
-  the estimates that their swings come from, are only tested.
-- A book's name, tables, decisions and reports are opened only for one of its people.
+  span, or those in the last span for the tail. Only a draft's own answers and the last signed
+  report's decisions can stand in it. That all of those are fetched, in order, is only tested.
+- **The estimate follows the decisions that stand, and no others.** Each factor is the one that was
+  given, or the chosen average of the table's ratios that aren't excluded, and each year's unpaid
+  claims come from those factors. Working out an average is only tested.
+- **Everything that's open is asked about, and nothing else is.** That's each unusual ratio, span
+  whose averages differ, lapsed subject and tail that has no decision, and each span that needs a
+  factor. Which ratios are unusual is only tested.
+- **The next question is the first in order:** ratios first, and within each stage the largest swing
+  first. A swing is the furthest that an option's estimate is from the present one. Which options
+  are offered, and their estimates, are only tested.
+- **A signed worksheet shows the ratios, factors and estimate that were saved.** That they're the
+  ones that the actuary saw is only tested. The first release saved no ratios, so for its quarters
+  those are worked out afresh.
 
-Checked on every change to the store: a signed quarter never changes, quarters are signed in order,
-and only actuaries decide and sign.
+Proved of every route, and also checked on every change to the store:
 
-Only tested: reading CSV, the averages and the forecast (against a plain model and a published
-reserve), that signing waits for every answer, that reviewers can't tell there's a draft, races,
-crashes and disk faults, and the largest table, through the built server.
+- **A signed report opens at the estimate of the book's last signed one,** or at zero if it's the
+  first. Quarters are signed in order, and a signed one never changes.
+- Only a book's actuaries decide, sign and choose its people, though anyone may leave. Only they and
+  its analysts change its draft.
+
+It's also proved that no route signs a quarter with a question open, and that a book's name, tables,
+decisions and reports are opened only for one of its people, or by the store's own rules. The proofs
+about routes take the store's library on trust, and stop before a reply is written as JSON.
+
+Checked on every change, but not proved: a book keeps an actuary, and the quotas on books, people,
+answers and quarters.
+
+Only tested, besides what's named above: reading CSV, that valid requests are accepted, that
+reviewers can't tell there's a draft, races, crashes and disk faults, and the largest table, through
+the built server. The forecast, the questions and every movement are compared to the cent with a
+plain model (src/model.tests), on random books, both directly and through the server. The forecast
+is also compared with a published reserve.

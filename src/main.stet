@@ -5,11 +5,12 @@
 // since last quarter. books.stet and quarters.stet have the routes, and state.stet has the data.
 //
 // What must never happen, and what stops it:
-// - Movements don't add up to the change in the estimate. Account's claim, and `account_for`'s.
-// - An exclusion removes paid money. The claims of `project` and Review.
-// - A decision outlasts its figures. The claims of Review and `figures_for`.
-// - A smaller question comes before a larger one of its stage. The claims of `questions_for`.
-// - A quarter is signed with questions open, or changed later. `sign`, and `State.rules`.
+// - Movements don't add up to the change in the estimate. Account's claim, and `report_view_of`'s.
+// - A report doesn't start from the last signed one. `State.rules`.
+// - An exclusion removes paid money. The claims of Review, Report and `report_view_of`.
+// - A decision counts after its figures change. The claims of Review and `figures_for`.
+// - A question is left out, or is asked out of order. `questions_for`'s claims.
+// - A quarter is signed with questions open, or changed later. `State.sign`, and `State.rules`.
 // - Someone sees or does more than their role allows. access.stet, and `State.rules`.
 
 import cores
