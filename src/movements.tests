@@ -45,6 +45,15 @@ test "an amount that's taken out of the table is a correction, and not a payment
     == [(:corrections, -4_000)]
 }
 
+test "a year that now ends at an earlier age has paid nothing, though that age is new" {
+  // 2024's amount at 24 months is taken out, and one at 18 is put in.
+  finer = "year,12,18,24,36\n2023,100,150,200,220\n2024,100,150\n2025,100"
+  expect movements_to(finer).all(((cause, _)) => cause is :corrections | :new_ratios)
+
+  younger = "year,9,21,33\n2023,90,190,210\n2024,90,190\n2025,90"
+  expect movements_to(younger).all(((cause, _)) => cause is :corrections | :new_ratios)
+}
+
 test "a dropped year takes its unpaid claims with it" {
   expect movements_to(old_csv.replace("\n2025,100", "")) == [(:dropped_years, -12_000)]
 }
