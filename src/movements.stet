@@ -39,6 +39,13 @@ pub fn account_for(baseline: Baseline?, review: Review) -> Account {
       }
   }
 
+  // Only time brings payments, however the table is laid out.
+  claim if succeeds and baseline is some(last) {
+    if last.table.rows.all(row => not has_aged(row, last.table, review.table)) {
+      result.payments() == 0
+    }
+  }
+
   var account = Account(baseline?.estimate else 0)
 
   // Lapsed choices are still used here, so that one that's made again shows no movement.
@@ -122,19 +129,29 @@ fn corrected_row(row: Row, old_table: Triangle, new_table: Triangle, new_positio
   Row { year: row.year, paid }
 }
 
-// A year whose latest cell isn't new has paid nothing since, and no other year loses a cell.
+// A year that's no older has paid nothing since, and loses only the cells after its present age.
+// No other year loses a cell.
 spec fn is_corrected(corrected: Row, row: Row, old_table: Triangle, new_table: Triangle) -> Bool {
-  has_new_amounts = every at, cents in corrected.paid {
-    (amount_at(new_table, row.year, old_table.ages.get(at)) else row.paid.get(at)) == cents
-  }
-
+  end = corrected.paid.size - 1
   corrected.year == row.year
-    and has_new_amounts
-    and if ends_at_old_cell(row, old_table, new_table) {
+    and every at in 0..end { has_new_amount(corrected, row, at, old_table, new_table) }
+    and if age_in(new_table, row.year) is some(age) and not has_aged(row, old_table, new_table) {
       paid_in_year_since(corrected, new_table) == 0
+        and old_table.ages.find_where(old_age => old_age >= age) == end
     } else {
-      corrected.paid.size == row.paid.size
+      end == row.paid.size - 1 and has_new_amount(corrected, row, end, old_table, new_table)
     }
+}
+
+spec fn has_new_amount(
+  corrected: Row,
+  row: Row,
+  at: Int,
+  old_table: Triangle,
+  new_table: Triangle,
+) -> Bool {
+  (amount_at(new_table, row.year, old_table.ages.get(at)) else row.paid.get(at))
+    == corrected.paid.get(at)
 }
 
 spec fn amount_at(table: Triangle, year: Year, age: Age?) -> Paid? {
@@ -142,9 +159,14 @@ spec fn amount_at(table: Triangle, year: Year, age: Age?) -> Paid? {
   row.paid.get(try table.ages.find(try age))
 }
 
-spec fn ends_at_old_cell(row: Row, old_table: Triangle, new_table: Triangle) -> Bool {
-  now = new_table.rows.first_where(other => other.year == row.year) else return false
-  any at in 0..row.paid.size { old_table.ages.get(at) == new_table.ages[now.paid.size - 1] }
+spec fn age_in(table: Triangle, year: Year) -> Age? {
+  row = try table.rows.first_where(row => row.year == year)
+  table.ages.get(row.paid.size - 1)
+}
+
+spec fn has_aged(row: Row, old_table: Triangle, new_table: Triangle) -> Bool {
+  now = age_in(new_table, row.year) else return false
+  old_table.ages.get(row.paid.size - 1) is some(before) and before < now
 }
 
 // What would be left to pay if the year's forecast cost hadn't changed.
