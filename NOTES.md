@@ -42,8 +42,9 @@
 - A choice of average concerns the table's figures, so it outlasts a change to the exclusions.
 - A book has one draft at a time, later than every signed quarter. Quarters may be skipped, and the
   first starts from an estimate of zero.
-- A change to a cell that the last table had is a correction, and so is taking cells off the end of
-  a year. Only a new cell is a payment.
+- A change to a cell that the last table had is a correction, and so is any change to a year that's
+  no older than it was. Only a year that has aged has payments. They're net of recoveries, so
+  `payments` can raise the estimate.
 - A movement of zero isn't listed, unless it's a change of choice. A lapsed decision that's made the
   same way again isn't a movement.
 - A table or an answer gets 422 `too_large` if a ratio or a factor would pass a trillion, or a year's

@@ -146,8 +146,12 @@ fn restated(last: Triangle, table: Triangle) -> Triangle {
   rows = last.rows.map(row => {
     var paid = List<Paid>()
     for age in last.ages[..row.paid.size] {
+      if latest_age(table, row.year) is some(latest) and latest <= age {
+        paid.push(cell(table, row.year, latest) else panic("it's there"))
+        break
+      }
+
       paid.push(cell(table, row.year, age) else cell(last, row.year, age) else panic("it's there"))
-      if age == latest_age(table, row.year) { break }
     }
 
     Row { year: row.year, paid }

@@ -41,9 +41,7 @@ pub fn account_for(baseline: Baseline?, review: Review) -> Account {
 
   // Only time brings payments, however the table is laid out.
   claim if succeeds and baseline is some(last) {
-    if last.table.rows.all(row => not has_aged(row, last.table, review.table)) {
-      result.payments() == 0
-    }
+    if no_year_has_aged(last.table, review.table) { result.payments() == 0 }
   }
 
   var account = Account(baseline?.estimate else 0)
@@ -97,11 +95,14 @@ fn add_old_years(edit account: Account, last: Baseline, table: Triangle, unjudge
   account.move_to(years.sum(year => year.now.unpaid), :new_ratios)
 }
 
-// Returns the old table, with the new one's amount in each cell that both have. A year that now
-// ends at one of its old cells loses those after it, or taking them out would count as a payment.
+// Returns the old table, with the new one's amount in each cell that both have. A year that's no
+// older than it was is cut back to its latest amount, or the difference would count as a payment.
 fn with_corrections(old_table: Triangle, new_table: Triangle) -> Triangle {
   claim result.rows.size == old_table.rows.size
     and every i, row in old_table.rows { is_corrected(result.rows[i], row, old_table, new_table) }
+  claim if no_year_has_aged(old_table, new_table) { paid_since(result, new_table) == 0 } by {
+    prove every row in result.rows { paid_in_year_since(row, new_table) == 0 }
+  }
 
   new_positions = old_table.ages.map(age => new_table.ages.find(age))
   rows = old_table.rows.map(row => corrected_row(row, old_table, new_table, new_positions))
@@ -117,13 +118,16 @@ fn corrected_row(row: Row, old_table: Triangle, new_table: Triangle, new_positio
 
   new_row = new_table.rows.first_where(other => other.year == row.year) else return row
   var paid = copy row.paid
-  latest_age = new_table.ages[new_row.paid.size - 1]
-  prove new_table.ages.find(latest_age) == new_row.paid.size - 1
-  if old_table.ages.find(latest_age) is some(end) { paid.truncate(end + 1) }
   for at in 0..paid.size {
     if new_positions[at] is some(new_at) and new_at < new_row.paid.size {
       paid[at] = new_row.paid[new_at]
     }
+  }
+
+  latest_age = new_table.ages[new_row.paid.size - 1]
+  if old_table.ages.find_where(age => age >= latest_age) is some(end) and end < paid.size {
+    paid.truncate(end + 1)
+    paid[end] = new_row.paid_to_date()
   }
 
   Row { year: row.year, paid }
@@ -167,6 +171,10 @@ spec fn age_in(table: Triangle, year: Year) -> Age? {
 spec fn has_aged(row: Row, old_table: Triangle, new_table: Triangle) -> Bool {
   now = age_in(new_table, row.year) else return false
   old_table.ages.get(row.paid.size - 1) is some(before) and before < now
+}
+
+spec fn no_year_has_aged(old_table: Triangle, new_table: Triangle) -> Bool {
+  every row in old_table.rows { not has_aged(row, old_table, new_table) }
 }
 
 // What would be left to pay if the year's forecast cost hadn't changed.
