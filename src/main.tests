@@ -75,6 +75,7 @@ test "an analyst loads one quarter at a time, which reviewers can't see yet" wit
     path = team.path("2025Q4")
     expect team.load("2025Q5", csv_2025).status() == 404
     expect team.load("2025Q4", "year,12\n2025,x").text_at("error") == "bad_table"
+    expect team.load("2025Q4", "year,12\n2025,\"1").text_at("error") == "bad_table"
     expect team.reviewer.put("{path}/table", csv_2025, :text).status() == 403
     expect team.load("2025Q4", csv_2025).status() == 200
     expect team.actuary.get("{path}/table").int_at("years.3.paid_cents.1") == 300_000

@@ -7,7 +7,7 @@ test "a spreadsheet's export is read in cents, with its years in order" {
 
 fn refusal(text: Str) -> Text {
   _ = parse(text) catch e {
-    expect e.status == 400 and e.code == "bad_table"
+    expect e.status == 400 and e.client_code() == "bad_table"
     return e.public_message()
   }
 
@@ -55,4 +55,13 @@ test "a table reads back as it was written" (first: Paid, later: List<Paid>) {
   }
 
   expect parse("{header}\n{line}").rows == [Row { year: 2025, paid }]
+}
+
+// Few characters, so that some texts get past the header.
+type Mark = Int where 0 <= it <= 9
+
+test "any text is read or refused as a bad table" (has_header: Bool, marks: List<Mark>) {
+  var text = if has_header { "year,12,24\n" } else { "" }
+  for mark in marks { text.push("12,,\n\r\". x"[mark]) }
+  _ = refusal(text)
 }
