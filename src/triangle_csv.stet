@@ -40,7 +40,7 @@ fn bad_table(take why: error.Sentence) -> error.Error { error.bad_request(why, c
 
 // Returns the next row that isn't blank, without its trailing blank cells.
 fn next_cells(edit reader: csv.Reader) -> List<Text>? {
-  while (reader.next() catch e { fail error.with_code(e.error(), "bad_table") }) {
+  while (reader.next() catch e { fail bad_table("{e.kind.message()}, on line {e.line}") }) {
     last = reader.row.find_last_where(cell => not cell.is_blank()) else continue
     return reader.row[..last + 1].map(cell => Text(cell.trim()))
   }
