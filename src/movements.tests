@@ -104,6 +104,28 @@ test "a lapsed decision is a movement of its own, until it's made again" {
   expect listed(account_for(baseline, Review(table, [carried, again]))) == [(:new_years, 1_000)]
 }
 
+// The movements from `old_csv`, with these decisions, to a table that they don't stand in.
+fn movements_after(decided: [(Subject, Choice)], new_csv: Str) -> List<(Cause, Int)> {
+  old_table = triangle_csv.parse(old_csv)
+  carried = decided.map(((subject, choice)) => decide(old_table, subject, choice))
+  review = Review(triangle_csv.parse(new_csv), carried)
+  listed(account_for(baseline_of(Review(old_table, carried)), review))
+}
+
+test "a decision that's lost when the ages shift is a movement, and not a change in the ratios" {
+  // The ratios are still 2 and 1.1. A factor of 3 had added 110 to 2025.
+  expect movements_after(
+    [(:average(first_span), :factor(3))],
+    old_csv.replace("12,24,36", "15,27,36"),
+  ) == [(judged(:average(first_span), :factor(3), none), -11_000)]
+}
+
+test "a decision that goes with its year is listed, and moves nothing" {
+  subject = ratio_subject(2024, first_span)
+  expect movements_after([(subject, :exclude)], old_csv.replace("\n2024,100,200", ""))
+    == [(:dropped_years, -2_000), (judged(subject, :exclude, none), 0)]
+}
+
 // Decides some of a table's subjects, as `picks` says.
 fn some_decisions(table: Triangle, picks: [u8]) -> List<Decision> {
   var subjects: List<Subject> = [:tail]
