@@ -44,6 +44,10 @@ pub spec fn Account.payments(self) -> Int {
   @movements.sum(movement => if movement.cause is :payments { movement.cents } else { 0 })
 }
 
+pub spec fn Account.lists(self, change: Judgment) -> Bool {
+  any movement in @movements { movement.cause == :judgment(change) }
+}
+
 // A movement is the difference between two estimates in whole cents, so nothing is lost to
 // rounding. One of zero is left out, unless it's a change of mind that a reviewer should see.
 pub fn Account.move_to(edit self, estimate: Int, take cause: Cause) {

@@ -20,6 +20,16 @@ spec fn paid_in_year_since(before: Row, table: Triangle) -> Int {
   now.paid[now.paid.size - 1] - before.paid[before.paid.size - 1]
 }
 
+spec fn tells_of(
+  account: Account,
+  subject: Subject,
+  old_choices: Choices,
+  choices: Choices,
+) -> Bool {
+  (before, after) = (old_choices.get(subject), choices.get(subject))
+  before == after or account.lists(Judgment { subject, before, after })
+}
+
 // A book's first quarter has no baseline, and starts from zero.
 pub fn account_for(baseline: Baseline?, review: Review) -> Account {
   claim if succeeds {
@@ -42,6 +52,13 @@ pub fn account_for(baseline: Baseline?, review: Review) -> Account {
   // Only time brings payments, however the table is laid out.
   claim if succeeds and baseline is some(last) {
     if no_year_has_aged(last.table, review.table) { result.payments() == 0 }
+  }
+
+  // The reviewer is told of every choice that was made, changed or lost.
+  claim if succeeds {
+    every subject: Subject {
+      tells_of(result, subject, baseline?.choices else Choices(), review.choices)
+    }
   }
 
   var account = Account(baseline?.estimate else 0)
