@@ -47,6 +47,8 @@
   `payments` can raise the estimate.
 - A movement of zero isn't listed, unless it's a change of choice. A lapsed decision that's made the
   same way again isn't a movement.
+- A choice whose subject has left the table is measured on the last table. Its movement is zero if
+  it's about a dropped year's ratio, or is too large to work out.
 - A table or an answer gets 422 `too_large` if a ratio or a factor would pass a trillion, or a year's
   unpaid claims 1,000 trillion, at any step of the report. Writing 0 for a placeholder such as 0.01
   avoids that. An option that's too large is shown with no estimate, and leads its stage.

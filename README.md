@@ -65,8 +65,9 @@ takes a `factor` of at least 1. An actuary may answer in any order, change an an
 something that wasn't asked.
 
 A report's movements come in this order: `corrections` to old figures, `dropped_years`, `payments`,
-`experience` (payments against what was expected), `new_ratios`, `new_years`, and one `judgment` for
-each choice that differs from last quarter's.
+`experience` (payments against what was expected), a `judgment` for each of last quarter's choices
+whose subject has left the table, `new_ratios`, `new_years`, and a `judgment` for each other choice
+that differs from last quarter's.
 
 ## What's proved, and what's tested
 

@@ -48,12 +48,20 @@ pub spec fn Account.lists(self, change: Judgment) -> Bool {
   any movement in @movements { movement.cause == :judgment(change) }
 }
 
+pub spec fn Account.keeps_listing(self, earlier: Account) -> Bool {
+  every change: Judgment {
+    if earlier.lists(change) { @lists(change) }
+  }
+}
+
 // A movement is the difference between two estimates in whole cents, so nothing is lost to
 // rounding. One of zero is left out, unless it's a change of mind that a reviewer should see.
 pub fn Account.move_to(edit self, estimate: Int, take cause: Cause) {
   claim @closing == estimate and @opening == old @opening
   claim @payments()
     == (old self).payments() + if old cause is :payments { estimate - old @closing } else { 0 }
+  claim @keeps_listing(old self)
+  claim if old cause is :judgment(change) and change.before != change.after { @lists(change) }
 
   is_changed_choice = cause is :judgment(judgment) and judgment.before != judgment.after
   if estimate == @closing and not is_changed_choice { return }

@@ -13,6 +13,18 @@ pub fn ratio_subject(year: Year, span: Span) -> Subject {
   :ratio(RatioId { year, from: span.from, to: span.to })
 }
 
+pub fn Subject.span(self) -> Span? {
+  match self {
+    :ratio(id) => Span { from: id.from, to: id.to }
+    :average(span) => span
+    :tail => none
+  }
+}
+
+pub fn Subject.year(self) -> Year? {
+  if self is :ratio(id) { id.year } else { none }
+}
+
 // To explain a ratio is to keep it, and say why it's unusual.
 pub type Choice = keep | exclude | explain | average(Average) | factor(Factor)
 pub Choice is Json

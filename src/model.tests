@@ -160,11 +160,29 @@ fn restated(last: Triangle, table: Triangle) -> Triangle {
   Triangle { ages: last.ages, rows }
 }
 
+// What the years in both tables would cost in all, by the factors of the earlier one.
+fn cost_at_old_factors(corrected: Triangle, chosen: Choices, table: Triangle) -> Int {
+  (growth, old_unpaid) = (factors(corrected, chosen), unpaid(corrected, chosen))
+  var cost = 0
+  for i, row in corrected.rows {
+    age = latest_age(table, row.year) else continue
+    paid = cell(table, row.year, age) else panic("it's there")
+
+    // The old factors only speak of the old table's ages, and of those past its end.
+    ages = corrected.ages
+    at = if ages.all(it => it < age) { ages.size - 1 } else { ages.find(age) }
+    cost += at.map(it => paid + to_come(paid, it, growth))
+      else (row.paid[row.paid.size - 1] + old_unpaid[i])
+  }
+
+  cost
+}
+
 // Each amount is added up a year at a time, and none is what's left over from the others.
 fn changes_in_figures(last: Triangle, chosen: Choices, table: Triangle) -> List<(Cause, Int)> {
   corrected = restated(last, table)
   (old_unpaid, new_unpaid) = (unpaid(corrected, chosen), unpaid(table, chosen))
-  var dropped = 0, paid = 0, experience = 0, from_ratios = 0, added = 0
+  var dropped = 0, paid = 0, old_cost = 0, new_cost = 0, added = 0
   for i, row in corrected.rows {
     j = table.rows.find_where(other => other.year == row.year) else {
       dropped += old_unpaid[i]
@@ -173,30 +191,35 @@ fn changes_in_figures(last: Triangle, chosen: Choices, table: Triangle) -> List<
 
     now = table.rows[j].paid
     (paid_before, paid_now) = (row.paid[row.paid.size - 1], now[now.size - 1])
-    old_cost = paid_before + old_unpaid[i]
-
-    // The old factors only speak of the old table's ages, and of those past its end.
-    age = table.ages[now.size - 1]
-    at = if last.ages.all(it => it < age) { last.ages.size - 1 } else { last.ages.find(age) }
-    cost = at.map(it => paid_now + to_come(paid_now, it, factors(corrected, chosen))) else old_cost
-
     paid += paid_now - paid_before
-    experience += cost - old_cost
-    from_ratios += paid_now + new_unpaid[j] - cost
+    old_cost += paid_before + old_unpaid[i]
+    new_cost += paid_now + new_unpaid[j]
   }
 
   for j, row in table.rows {
     if latest_age(last, row.year) is none { added += new_unpaid[j] }
   }
 
-  [
+  var listed: List<(Cause, Int)> = [
     (:corrections, estimate(corrected, chosen) - estimate(last, chosen)),
     (:dropped_years, -dropped),
     (:payments, -paid),
-    (:experience, experience),
-    (:new_ratios, from_ratios),
-    (:new_years, added),
+    (:experience, cost_at_old_factors(corrected, chosen, table) - old_cost),
   ]
+
+  var left = copy chosen
+  gone = subjects(last).filter(subject => chosen.has(subject) and not subjects(table).has(subject))
+  for subject in gone.filter(it => it is :average(_)) + gone.filter(it => it is :ratio(_)) {
+    was = cost_at_old_factors(corrected, left, table)
+    is_of_dropped_year = subject is :ratio(id) and latest_age(table, id.year) is none
+    if not is_of_dropped_year { _ = left.swap_remove(subject) }
+    lost = Judgment { subject, before: chosen.get(subject), after: none }
+    listed.push((:judgment(lost), cost_at_old_factors(corrected, left, table) - was))
+  }
+
+  listed.push((:new_ratios, new_cost - cost_at_old_factors(corrected, left, table)))
+  listed.push((:new_years, added))
+  listed
 }
 
 // All that a report lists, from one quarter's table and choices to the next's.
@@ -211,7 +234,7 @@ pub fn movements(
     none => [(:new_years, estimate(table, old_choices))]
   }
 
-  listed.retain(((_, cents)) => cents != 0)
+  listed.retain(((cause, cents)) => cents != 0 or cause is :judgment(_))
   var chosen = copy old_choices
   for subject in subjects(table) {
     (before, after) = (old_choices.get(subject), new_choices.get(subject))

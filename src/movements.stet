@@ -2,8 +2,9 @@
 // at a time: first the figures, under the old choices, and then each choice.
 import ./account { Account, Judgment }
 import ./choices { Choices, ratio_subject, Subject }
+import ./decisions { figures_for }
 import ./forecast { Estimate, factors_for, Forecast, project, step_factor, unpaid_on, YearForecast }
-import ./growth { steps_of }
+import ./growth { Step, steps_of, TooLarge }
 import ./review { Review }
 import ./triangle { Age, Paid, Row, Triangle, Year }
 
@@ -28,6 +29,14 @@ spec fn tells_of(
 ) -> Bool {
   (before, after) = (old_choices.get(subject), choices.get(subject))
   before == after or account.lists(Judgment { subject, before, after })
+}
+
+spec fn tells_of_lost(account: Account, old_choices: Choices, table: Triangle) -> Bool {
+  every subject: Subject {
+    if old_choices.has(subject) and figures_for(table, subject) is none {
+      account.lists(Judgment { subject, before: old_choices.get(subject), after: none })
+    }
+  }
 }
 
 // A book's first quarter has no baseline, and starts from zero.
@@ -69,11 +78,16 @@ pub fn account_for(baseline: Baseline?, review: Review) -> Account {
   if baseline is some(last) { add_old_years(edit account, last, review.table, unjudged) }
   account.move_to(unjudged.estimate(), :new_years)
   add_judgments(edit account, old_choices, unjudged, review)
+  prove every subject: Subject { tells_of(account, subject, old_choices, review.choices) } by {
+    steps_have_subject(review, subject)
+  }
+
   account
 }
 
-// A year that's in both quarters.
-data Continued { before: YearForecast, now: YearForecast }
+// A year that's in both quarters. `old_row` and `old_column` say where it is in the old table, at
+// its present age.
+data Continued { before: YearForecast, now: YearForecast, old_row: Size, old_column: Size? }
 
 // Ends at what `unjudged` forecasts for the years that are in both quarters.
 fn add_old_years(edit account: Account, last: Baseline, table: Triangle, unjudged: Forecast) {
@@ -83,6 +97,12 @@ fn add_old_years(edit account: Account, last: Baseline, table: Triangle, unjudge
     account.payments()
       == (old account).payments() - paid_since(with_corrections(last.table, table), table)
   }
+
+  claim if succeeds and no_year_has_aged(last.table, table) {
+    account.payments() == (old account).payments()
+  }
+
+  claim if succeeds { tells_of_lost(account, last.choices, table) }
 
   corrected_table = with_corrections(last.table, table)
   corrected = project(corrected_table, factors_for(steps_of(corrected_table), last.choices))
@@ -100,15 +120,13 @@ fn add_old_years(edit account: Account, last: Baseline, table: Triangle, unjudge
       continue
     }
 
-    years.push(Continued { before, now })
+    years.push(Continued { before, now, old_row: i, old_column: column_for(now.age, last.table) })
   }
 
   account.move_to(years.sum(year => year.before.unpaid), :dropped_years)
   account.move_to(years.sum(year => unpaid_at_old_cost(year)), :payments)
-  account.move_to(
-    years.sum(year => unpaid_at_old_factors(year, last.table, corrected)),
-    :experience,
-  )
+  account.move_to(unpaid_at_old_factors(years, corrected), :experience)
+  add_lost_choices(edit account, last.choices, corrected_table, table, years)
   account.move_to(years.sum(year => year.now.unpaid), :new_ratios)
 }
 
@@ -197,12 +215,61 @@ spec fn no_year_has_aged(old_table: Triangle, new_table: Triangle) -> Bool {
 // What would be left to pay if the year's forecast cost hadn't changed.
 fn unpaid_at_old_cost(year: Continued) -> Int { year.before.ultimate() - year.now.paid }
 
-// What the old factors make of the year's new payments. Past the old table's end they're its tail,
-// and they say nothing about any other age that it didn't have.
-fn unpaid_at_old_factors(year: Continued, old_table: Triangle, corrected: Forecast) -> Int {
-  age = min(year.now.age, old_table.ages[old_table.ages.size - 1])
-  at = old_table.ages.find(age) else return unpaid_at_old_cost(year)
-  unpaid_on(year.now.paid, corrected.to_ultimate[at])
+// Past the old table's end its factors are its tail, and they say nothing about any other age that
+// it didn't have.
+fn column_for(age: Age, old_table: Triangle) -> Size? {
+  old_table.ages.find(min(age, old_table.ages[old_table.ages.size - 1]))
+}
+
+// What a forecast of the old table makes of the years' new payments.
+fn unpaid_at_old_factors(years: [Continued], expected: Forecast) -> Int {
+  years.sum(year => match year.old_column {
+    some(at) => unpaid_on(year.now.paid, expected.to_ultimate[at])
+    none => expected.years[year.old_row].ultimate() - year.now.paid
+  })
+}
+
+// Takes away each old choice whose subject `table` no longer has. Its worth can only be measured on
+// the old table. Averages go before ratios, so that this mirrors `add_judgments`.
+fn add_lost_choices(
+  edit account: Account,
+  old_choices: Choices,
+  old_table: Triangle,
+  table: Triangle,
+  years: [Continued],
+) {
+  claim account.opening == old account.opening
+  claim account.payments() == (old account).payments()
+  claim if succeeds { tells_of_lost(account, old_choices, table) }
+
+  var lost = old_choices.keys().filter(subject => figures_for(table, subject) is none)
+  lost.sort_by(
+    subject => (subject is :ratio(_), subject.span()?.from else 0, subject.year() else 0)
+  )
+
+  steps = steps_of(old_table)
+  var choices = copy old_choices, factors = factors_for(steps, old_choices)
+  for done, subject in lost {
+    invariant every i in 0..done {
+      account.lists(Judgment { subject: lost[i], before: old_choices.get(lost[i]), after: none })
+    }
+
+    // A dropped year's ratio doesn't come back into the average, so its choice moves nothing.
+    is_dropped = subject.year() is some(year) and not table.rows.any(row => row.year == year)
+    if not is_dropped { _ = choices.swap_remove(subject) }
+
+    at = steps.find_where(step => step.span == subject.span())
+      else panic("a signed decision is about its own table")
+    factors[at] = step_factor(steps[at], choices)
+
+    // The analyst can't mend the old table, so this step is no reason to refuse the new one.
+    estimate = unpaid_at_old_factors(years, project(old_table, copy factors)) catch TooLarge {
+      account.closing
+    }
+
+    change = Judgment { subject, before: old_choices.get(subject), after: none }
+    account.move_to(estimate, :judgment(change))
+  }
 }
 
 // Changes the choices in the order that they're asked for: ratios, averages, and then the tail.
@@ -210,10 +277,32 @@ fn add_judgments(edit account: Account, old_choices: Choices, unjudged: Forecast
   claim account.opening == old account.opening
   claim account.payments() == (old account).payments()
   claim if succeeds { account.closing == review.forecast.estimate() }
+  claim account.keeps_listing(old account)
+  claim if succeeds {
+    every subject: Subject {
+      if has_subject(review.steps, subject) {
+        tells_of(account, subject, old_choices, review.choices)
+      }
+    }
+  }
 
   var choices = copy old_choices, factors = copy unjudged.factors
   for at, step in review.steps {
-    for ratio in step.ratios {
+    invariant account.keeps_listing(old account)
+    invariant tells_of_ratios(account, review.steps[..at], old_choices, review.choices)
+
+    for done, ratio in step.ratios {
+      invariant account.keeps_listing(old account)
+      invariant tells_of_ratios(account, review.steps[..at], old_choices, review.choices)
+      invariant every i in 0..done {
+        tells_of(
+          account,
+          ratio_subject(step.ratios[i].year, step.span),
+          old_choices,
+          review.choices,
+        )
+      }
+
       change = judgment_on(ratio_subject(ratio.year, step.span), old_choices, review)
       if change.before == change.after { continue }
 
@@ -224,6 +313,12 @@ fn add_judgments(edit account: Account, old_choices: Choices, unjudged: Forecast
   }
 
   for at, step in review.steps {
+    invariant account.keeps_listing(old account)
+    invariant tells_of_ratios(account, review.steps, old_choices, review.choices)
+    invariant every i in 0..at {
+      tells_of(account, :average(review.steps[i].span), old_choices, review.choices)
+    }
+
     factors[at] = review.forecast.factors[at]
     change = judgment_on(:average(step.span), old_choices, review)
     account.move_to(project(review.table, copy factors).estimate(), :judgment(change))
@@ -235,4 +330,43 @@ fn add_judgments(edit account: Account, old_choices: Choices, unjudged: Forecast
 
 fn judgment_on(subject: Subject, old_choices: Choices, review: Review) -> Judgment {
   Judgment { subject, before: old_choices.get(subject), after: review.choices.get(subject) }
+}
+
+spec fn tells_of_ratios(
+  account: Account,
+  steps: [Step],
+  old_choices: Choices,
+  choices: Choices,
+) -> Bool {
+  every step in steps {
+    every ratio in step.ratios {
+      tells_of(account, ratio_subject(ratio.year, step.span), old_choices, choices)
+    }
+  }
+}
+
+spec fn has_subject(steps: [Step], subject: Subject) -> Bool {
+  match subject {
+    :ratio(_) => any step in steps {
+      any ratio in step.ratios { ratio_subject(ratio.year, step.span) == subject }
+    }
+    :average(span) => any step in steps { step.span == span }
+    :tail => true
+  }
+}
+
+proof fn steps_have_subject(review: Review, subject: Subject) {
+  claim if figures_for(review.table, subject) is none {
+    not review.choices.has(subject)
+  } else {
+    has_subject(review.steps, subject)
+  }
+
+  if subject is :ratio(id) and figures_for(review.table, subject) is not none {
+    prove any step in review.steps {
+      step.span.from == id.from
+        and step.span.to == id.to
+        and any ratio in step.ratios { ratio.year == id.year }
+    }
+  }
 }

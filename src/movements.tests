@@ -2,7 +2,7 @@ import random { Rng }
 import ./account { Cause }
 import ./choices { Choice }
 import ./decisions { Decision }
-import ./growth { Average }
+import ./growth { Average, Span }
 import ./histories
 import ./model
 import ./samples { decide, first_span, Sketch }
@@ -126,6 +126,23 @@ test "a decision that goes with its year is listed, and moves nothing" {
     == [(:dropped_years, -2_000), (judged(subject, :exclude, none), 0)]
 }
 
+test "an exclusion that's made again at shifted ages is two movements that cancel" {
+  last = triangle_csv.parse("year,12,24\n2023,100,150\n2024,100,250\n2025,100")
+  table = triangle_csv.parse("year,15,27\n2023,100,150\n2024,100,250\n2025,100")
+  (was, now) = (ratio_subject(2024, first_span), ratio_subject(2024, Span { from: 15, to: 27 }))
+  baseline = baseline_of(Review(last, [decide(last, was, :exclude)]))
+  expect listed(account_for(baseline, Review(table, [decide(table, now, :exclude)])))
+    == [(judged(was, :exclude, none), 5_000), (judged(now, none, :exclude), -5_000)]
+}
+
+test "a lost choice whose worth is too large to work out doesn't stop the quarter" {
+  last = triangle_csv.parse("year,12,24\n2024,0.01,1000000\n2025,1000000000")
+  baseline = baseline_of(Review(last, [decide(last, :average(first_span), :factor(2))]))
+  review = Review(triangle_csv.parse("year,15,27\n2024,500000,1000000\n2025,1000000000"), [])
+  expect listed(account_for(baseline, review))
+    == [(judged(:average(first_span), :factor(2), none), 0)]
+}
+
 // Decides some of a table's subjects, as `picks` says.
 fn some_decisions(table: Triangle, picks: [u8]) -> List<Decision> {
   var subjects: List<Subject> = [:tail]
@@ -168,11 +185,14 @@ test "each choice's movement is what it alone changes in a whole new forecast" (
     expect change.before != change.after and change.before == choices.get(change.subject)
     _ = choices.swap_remove(change.subject)
     if change.after is some(choice) { choices[change.subject] = choice }
+
+    // A choice whose subject has gone is measured on the old table, which the model checks below.
+    if figures_for(table, change.subject) is none { continue }
     expect running == project(table, factors_for(steps_of(table), choices)).estimate()
   }
 
   expect running == review.forecast.estimate()
-  for subject, choice in review.choices { expect choices.get(subject) == choice }
+  expect choices == review.choices
 }
 
 // Checks the movements between two random quarters. Returns whether all six causes met, with one of

@@ -1,5 +1,5 @@
-// Takes the built server through two quarters of the largest table, in which every ratio is a
-// question and every answer has the longest note, and kills it in between.
+// Takes the built server through three quarters of the largest table, in which every ratio is a
+// question and every answer has the longest note, and kills it after the first.
 import exec
 import json { Json }
 import settings
@@ -29,9 +29,9 @@ fn start() -> exec.Child {
 }
 
 // Every amount is less than the one before, so every ratio is unusual.
-fn largest_table(cents: Int) -> Text {
+fn largest_table(cents: Int, shift: Int) -> Text {
   var text = "year"
-  for age in 1..=ages { text.add(",{3 * age}") }
+  for age in 1..=ages { text.add(",{3 * age + shift}") }
   for year in 1..=years {
     text.add("\n{1960 + year}")
     for age in 1..=ages {
@@ -43,11 +43,11 @@ fn largest_table(cents: Int) -> Text {
 }
 
 // The first year's ratios are kept, so that each step has one to average.
-fn all_answers(ratio_choice: Str) -> List<Text> {
+fn all_answers(ratio_choice: Str, shift: Int) -> List<Text> {
   note = `,"note":"` + "n".repeat(2_000) + `"}`
   var answers: List<Text> = [`{"subject":{"kind":"tail"},"choice":{"factor":1.5}` + note]
   for age in 1..ages {
-    span = "\"from\":{3 * age},\"to\":{3 * age + 3}"
+    span = "\"from\":{3 * age + shift},\"to\":{3 * age + shift + 3}"
     answers.push(`{"subject":{"kind":"average",` + span + `},"choice":{"average":"median"}` + note)
     for year in 1..=years {
       choice = if year == 1 { "keep" } else { ratio_choice }
@@ -66,7 +66,16 @@ fn call(api: web.Client, method: Str, path: Url, body: web.Body = :empty) -> web
   response
 }
 
-fn review(api: web.Client, book: Str, quarter: Str, table: Str, ratio_choice: Str) -> Report {
+// `shift` is added to every age.
+fn review(
+  api: web.Client,
+  book: Str,
+  quarter: Str,
+  cents: Int,
+  shift: Int,
+  ratio_choice: Str,
+) -> Report {
+  table = largest_table(cents, shift)
   path: Url = "/books/{book}/quarters/{quarter}"
   var progress = call(api, "PUT", "{path}/table", :bytes("text/csv", table)).parse_json<Progress>()
   check(progress.open_questions == subjects, "every subject is a question")
@@ -74,7 +83,7 @@ fn review(api: web.Client, book: Str, quarter: Str, table: Str, ratio_choice: St
     _ = call(api, "GET", "{path}/{page}")
   }
 
-  for answers in all_answers(ratio_choice).chunks(answers_at_once) {
+  for answers in all_answers(ratio_choice, shift).chunks(answers_at_once) {
     body = "\{\"version\":\"{progress.version}\",\"answers\":[{answers.join(",")}]\}"
     reply = call(api, "POST", "{path}/answers", :bytes("application/json", body))
     progress = reply.parse_json<Progress>()
@@ -98,10 +107,12 @@ fn main() {
   api.auth = web.bearer_from_secret(copy joined.token, url)
   book = api.post_json<Book>("/books", `{"name":"Largest"}`).id
 
-  first = review(api, book, "2026Q3", largest_table(11), "exclude")
+  first = review(api, book, "2026Q3", cents: 11, shift: 0, ratio_choice: "exclude")
   _ = exec.stop(server, :kill, 0s)
   server = start()
-  second = review(api, book, "2026Q4", largest_table(22), "explain")
+  second = review(api, book, "2026Q4", cents: 22, shift: 0, ratio_choice: "explain")
   check(second.previous_estimate_cents == first.estimate_cents, "a signed quarter outlasts a kill")
+  third = review(api, book, "2027Q1", cents: 33, shift: 1, ratio_choice: "exclude")
+  check(third.movements.size >= 2 * subjects - 2, "every lost choice is listed, and every new one")
   check(exec.stop(server, :term, 10s) is :exited(0), "the server stops cleanly")
 }
