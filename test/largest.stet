@@ -1,5 +1,7 @@
 // Takes the built server through three quarters of the largest table, in which every ratio is a
-// question and every answer has the longest note, and kills it after the first.
+// question and every answer has the longest note, and kills it after the first. Then it tries to
+// fill the server by signing that table again and again.
+import error
 import exec
 import json { Json }
 import settings
@@ -100,11 +102,35 @@ fn review(
   report
 }
 
+fn join(url: Url, name: Str) -> web.Client {
+  var api = web.Client { site: web.site(url), timeout: 2m }
+  body = json.object().put("name", name).put("password", "a long password").finish()
+  api.auth = web.bearer_from_secret(api.post_json<Joined>("/join", body).token, url)
+  api
+}
+
+// Signs an unchanged table, which saves every carried note again. Returns false if that's refused.
+fn signs_again(api: web.Client, book: Str, year: Int) -> Bool {
+  path: Url = "/books/{book}/quarters/{year}Q4"
+  table = largest_table(33, 1)
+  progress = call(api, "PUT", "{path}/table", :bytes("text/csv", table)).parse_json<Progress>()
+  seen = json.object().put("version", progress.version).finish()
+  _ = call(
+    api,
+    "POST",
+    "{path}/signature",
+    :bytes("application/json", seen),
+  ) catch error.Error { status: 409, .. } {
+    return false
+  }
+
+  true
+}
+
 fn main() {
   url = settings.url("URL") else panic("URL isn't set")
-  var api = web.Client { site: web.site(url), timeout: 2m }, server = start()
-  joined = api.post_json<Joined>("/join", `{"name":"ann","password":"a long password"}`)
-  api.auth = web.bearer_from_secret(copy joined.token, url)
+  var server = start()
+  api = join(url, "ann")
   book = api.post_json<Book>("/books", `{"name":"Largest"}`).id
 
   first = review(api, book, "2026Q3", cents: 11, shift: 0, ratio_choice: "exclude")
@@ -114,5 +140,16 @@ fn main() {
   check(second.previous_estimate_cents == first.estimate_cents, "a signed quarter outlasts a kill")
   third = review(api, book, "2027Q1", cents: 33, shift: 1, ratio_choice: "exclude")
   check(third.movements.size >= 2 * subjects - 2, "every lost choice is listed, and every new one")
+
+  // Each of these quarters takes over 30 MB.
+  var year = 2028
+  while signs_again(api, book, year) {
+    year += 1
+    check(year < 2028 + 15, "one member can't go on storing quarters")
+  }
+
+  colleague = join(url, "bo")
+  _ = api.post_json<Book>("/books/{book}/people", `{"name":"bo","role":"actuary"}`)
+  check(signs_again(colleague, book, year), "another actuary can still sign")
   check(exec.stop(server, :term, 10s) is :exited(0), "the server stops cleanly")
 }
