@@ -1,9 +1,10 @@
 // These tests break each rule in `State.rules` on purpose. The routes never do, so nothing else
 // would notice if a rule were weakened or removed.
-import ./growth { Factor }
+import ./decisions { Figure }
+import ./growth { Factor, RatedRatio }
 import ./report { report_on }
 import ./review { Review }
-import ./samples { decide }
+import ./samples { decide, first_span }
 import ./triangle { Row }
 
 // Each of the book's people is named after their role.
@@ -161,4 +162,48 @@ test "a book has at most 400 quarters" {
   for i in 2..count { add_signed(edit before, "{1000 + i}Q1") }
   allowed = is_allowed_from(before, "actuary", state => add_signed(edit state, "2026Q4"))
   expect allowed == (count == 400)
+}
+
+// Each way of storing something that a request's size doesn't limit.
+type Bulk = in_answer | in_signed
+
+// Adds about 50 MB to a book of its own, in the name of `by`.
+fn add_bulk(edit state: State, book: Str, bulk: Bulk, by: Str) {
+  count = 50_000_000 / 24
+  match bulk {
+    :in_answer => {
+      figures = List.filled(count, Figure { year: 2026, age: 12, paid_cents: 100 })
+      decision = Decision { ..decide(sample_table(), :tail, :factor(1)), figures, by }
+      state.answers.put(answer_key(book, :tail), Private(book, decision))
+    }
+    :in_signed => {
+      ratios = List.filled(count, RatedRatio { year: 2026, factor: 1, oddity: none })
+      steps: List<RatedStep> = [RatedStep { span: first_span, ratios }]
+      signature = Signature { by, at: Moment.epoch() }
+      signed = Signed { report: first_report(), steps, loaded_by: "", signature }
+      state.signed.put((book, "2026Q3"), Private(book, signed))
+    }
+  }
+}
+
+test "a member stores at most 512 MiB, in whatever rows and books" {
+  set_time_limit(2m)
+  var state = State {}
+  for i in 0..=10 {
+    add_book(edit state, "{i}")
+    for name in ["ann", "bo"] {
+      state.seats.put(("{i}", name), Seat { name, role: :actuary })
+    }
+  }
+
+  for i in 0..10 { add_bulk(edit state, "{i}", Bulk.all[i % 2], "ann") }
+  for bulk in Bulk.all {
+    expect not is_allowed_from(state, "ann", after => add_bulk(edit after, "10", bulk, "ann"))
+    expect is_allowed_from(state, "bo", after => add_bulk(edit after, "10", bulk, "bo"))
+  }
+
+  // Someone who's already over it can still discard a draft.
+  add_bulk(edit state, "10", :in_signed, "ann")
+  add_bulk(edit state, "10", :in_answer, "ann")
+  expect is_allowed_from(state, "ann", after => after.remove_draft("10"))
 }
