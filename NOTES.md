@@ -56,4 +56,5 @@
   accounts can't be deleted.
 - Quotas: 60 years and 240 ages in a table, 2,000 bytes in a note, 1,000 answers and 1 MiB in a
   request, 20,000 answers in a draft, 400 quarters and 200 people in a book, and 1,000 books made by
-  one member.
+  one member. What one member has answered or signed may take 640 MiB, and past that another actuary
+  has to decide and sign. A note that's carried counts again in each quarter.

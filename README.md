@@ -108,7 +108,7 @@ decisions and reports are opened only for one of its people, or by the store's o
 about routes take the store's library on trust, and stop before a reply is written as JSON.
 
 Checked on every change, but not proved: a book keeps an actuary, and the quotas on books, people,
-answers and quarters.
+answers, quarters and bytes.
 
 Only tested, besides what's named above: reading CSV, that valid requests are accepted, that
 reviewers can't tell there's a draft, races, crashes and disk faults, and the largest table, through

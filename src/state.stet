@@ -1,4 +1,5 @@
 // The stored data, and the rules that every change to it has to follow.
+import bytes
 import server/private_rows { Private, Reader }
 import server/saved_state { Tx }
 import server/store
@@ -56,6 +57,29 @@ pub fn answer_key(book: Str, subject: Subject) -> AnswerKey {
   }
 }
 
+// These add up the bytes that each member has stored, by their name.
+pub data AnswerIndexes { decider: store.Index<Text> }
+pub data SignedIndexes { signer: store.Index<Text> }
+
+pub AnswerIndexes is store.Indexes<AnswerKey, Private<Decision>> {
+  fn add_keys(edit self, _key: AnswerKey, stored: Private<Decision>) {
+    decision = stored.read_for_index(@decider)
+    @decider.add_amount(decision.by, size_of(decision))
+  }
+}
+
+pub SignedIndexes is store.Indexes<(Text, Text), Private<Signed>> {
+  fn add_keys(edit self, _key: (Text, Text), stored: Private<Signed>) {
+    signed = stored.read_for_index(@signer)
+    @signer.add_amount(signed.signature.by, size_of(signed))
+  }
+}
+
+fn size_of<T: Owned>(row: T) -> Size { bytes.memory_size(row) else panic("a row is plain data") }
+
+// Enough to sign all 400 of a book's quarters, with the largest table and every span decided.
+const max_bytes_per_member = 640 << 20
+
 // Every key begins with a book's id, and that book is the owner of each `Private` row.
 pub type State {
   pub books: store.Table<Text, Private<Book>, store.InMemory, BookIndexes> = store.Table(),
@@ -66,10 +90,12 @@ pub type State {
   pub drafts: store.Table<Text, Private<Draft>> = store.Table(),
 
   // The decisions that were made in each draft, including any that have since lapsed.
-  pub answers: store.Table<AnswerKey, Private<Decision>> = store.Table(),
+  pub answers: store.Table<AnswerKey, Private<Decision>, store.InMemory, AnswerIndexes> =
+    store.Table(),
 
   // By book and quarter. Other modules can only add to it through `sign`.
-  pub readonly signed: store.Table<(Text, Text), Private<Signed>> = store.Table(),
+  pub readonly signed: store.Table<(Text, Text), Private<Signed>, store.InMemory, SignedIndexes> =
+    store.Table(),
 }
 
 pub State is store.Tables
@@ -234,4 +260,26 @@ fn guard_limits(before: State, after: State, edit tx: Tx) {
     ((book, _), _, _) => after.signed.count_under(book) <= 400,
   )
   tx.guard_rule("quarter quota", few_quarters, message: "A book can have 400 quarters.")
+
+  // Counting rows isn't enough, since each signed quarter saves every carried decision again.
+  tx.guard_rule(
+    "storage quota",
+    has_room(before, after),
+    message: "A member's answers and signed quarters can take 640 MiB.",
+  )
+}
+
+// Whether each member who adds an answer or a signed quarter is within their quota.
+fn has_room(before: State, after: State) -> Bool {
+  after.answers.all_changes(before.answers, (key, _, row) => {
+    after.is_within_quota(row?.read(private_rows.read_as(key.0))?.by else return true)
+  })
+    and after.signed.all_changes(before.signed, ((book, _), _, row) => {
+      after.is_within_quota(row?.read(private_rows.read_as(book))?.signature.by else return true)
+    })
+}
+
+fn State.is_within_quota(self, name: Str) -> Bool {
+  @answers.sum_by(it => it.decider, name) + @signed.sum_by(it => it.signer, name)
+    <= max_bytes_per_member
 }

@@ -1,11 +1,11 @@
 // These tests break each rule in `State.rules` on purpose. The routes never do, so nothing else
 // would notice if a rule were weakened or removed.
 import ./decisions { Figure }
-import ./growth { Factor, RatedRatio }
+import ./growth { Factor, RatedRatio, steps_of }
 import ./report { report_on }
 import ./review { Review }
 import ./samples { decide, first_span }
-import ./triangle { Row }
+import ./triangle { Age, max_ages, max_years, Row }
 
 // Each of the book's people is named after their role.
 fn sample_state() -> State {
@@ -167,9 +167,9 @@ test "a book has at most 400 quarters" {
 // Each way of storing something that a request's size doesn't limit.
 type Bulk = in_answer | in_signed
 
-// Adds about 50 MB to a book of its own, in the name of `by`.
+// Adds about 65 MB to a book of its own, in the name of `by`.
 fn add_bulk(edit state: State, book: Str, bulk: Bulk, by: Str) {
-  count = 50_000_000 / 24
+  count = 65_000_000 / 24
   match bulk {
     :in_answer => {
       figures = List.filled(count, Figure { year: 2026, age: 12, paid_cents: 100 })
@@ -186,7 +186,7 @@ fn add_bulk(edit state: State, book: Str, bulk: Bulk, by: Str) {
   }
 }
 
-test "a member stores at most 512 MiB, in whatever rows and books" {
+test "a member stores at most 640 MiB, in whatever rows and books" {
   set_time_limit(2m)
   var state = State {}
   for i in 0..=10 {
@@ -206,4 +206,20 @@ test "a member stores at most 512 MiB, in whatever rows and books" {
   add_bulk(edit state, "10", :in_signed, "ann")
   add_bulk(edit state, "10", :in_answer, "ann")
   expect is_allowed_from(state, "ann", after => after.remove_draft("10"))
+}
+
+test "that's enough for all of a book's quarters, with the largest table and every span decided" {
+  ages = List.filled_by(max_ages, i => Age(3 * i + 3))
+  rows = List.filled_by(max_years, i => Row { year: 1967 + i, paid: List.filled(max_ages, 100) })
+  table = Triangle { ages, rows }
+  history = steps_of(table).map(step => decide(table, :average(step.span), :average(:median)))
+  review = Review(table, history.map(decision => Decision { ..decision, note: "n".repeat(200) }))
+  signed = Signed {
+    report: report_on(review, "2026Q4", none),
+    steps: review.steps.map(step => step.rated()),
+    loaded_by: "analyst",
+    signature: Signature { by: "actuary", at: Moment.epoch() },
+  }
+
+  expect 400 * size_of(signed) <= max_bytes_per_member
 }

@@ -1,7 +1,6 @@
 // Takes the built server through three quarters of the largest table, in which every ratio is a
 // question and every answer has the longest note, and kills it after the first. Then it tries to
 // fill the server by signing that table again and again.
-import error
 import exec
 import json { Json }
 import settings
@@ -115,16 +114,11 @@ fn signs_again(api: web.Client, book: Str, year: Int) -> Bool {
   table = largest_table(33, 1)
   progress = call(api, "PUT", "{path}/table", :bytes("text/csv", table)).parse_json<Progress>()
   seen = json.object().put("version", progress.version).finish()
-  _ = call(
-    api,
-    "POST",
-    "{path}/signature",
-    :bytes("application/json", seen),
-  ) catch error.Error { status: 409, .. } {
-    return false
-  }
-
-  true
+  request = web.Request { method: "POST", body: :bytes("application/json", seen) }
+  :response(reply) = api.send("{path}/signature", request) else panic("the server didn't reply")
+  if reply.status == 201 { return true }
+  check(reply.status == 409 and reply.body.contains("640 MiB"), "it's refused for the quota")
+  false
 }
 
 fn main() {
@@ -145,7 +139,7 @@ fn main() {
   var year = 2028
   while signs_again(api, book, year) {
     year += 1
-    check(year < 2028 + 15, "one member can't go on storing quarters")
+    check(year < 2028 + 19, "one member can't go on storing quarters")
   }
 
   colleague = join(url, "bo")
