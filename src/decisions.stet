@@ -1,6 +1,7 @@
 // A decision records the figures that it concerned, and stands only while those are unchanged.
 import ./calendar { Quarter }
 import ./choices { Choice, Choices, Subject }
+import ./growth { Span }
 import ./triangle { Age, Paid, Row, Triangle, Year }
 
 // One cell of a table.
@@ -59,6 +60,14 @@ spec fn covers(figures: [Figure], table: Triangle, at: Int) -> Bool {
   }
 }
 
+// Whether each of `figures` is one of the amounts that `covers` asks for.
+spec fn stays_within(figures: [Figure], table: Triangle, at: Int) -> Bool {
+  every figure in figures {
+    (table.ages.get(at) == figure.age or table.ages.get(at - 1) == figure.age)
+      and any row in table.rows { row.year == figure.year and at < row.paid.size }
+  }
+}
+
 spec fn lists(figures: [Figure], table: Triangle, row: Row, at: Int) -> Bool {
   any figure in figures {
     figure.year == row.year
@@ -84,12 +93,29 @@ pub fn figures_for(table: Triangle, subject: Subject) -> List<Figure>? {
 
   claim if subject is :average(span) and result is some(figures) {
     any at in 1..table.ages.size {
-      table.ages[at - 1] == span.from and table.ages[at] == span.to and covers(figures, table, at)
+      table.ages[at - 1] == span.from
+        and table.ages[at] == span.to
+        and covers(figures, table, at)
+        and stays_within(figures, table, at)
+    }
+  }
+
+  // A ratio or a span that the table has is never treated as gone.
+  claim every at in 1..table.ages.size {
+    if subject.span() == Span { from: table.ages[at - 1], to: table.ages[at] } {
+      if subject is :average(_)
+          or table.rows.any(
+            row => subject.year() == row.year and at < row.paid.size and row.paid[at - 1] > 0
+          ) {
+        result is not none
+      }
     }
   }
 
   claim if subject is :tail {
-    result is some(figures) and covers(figures, table, table.ages.size - 1)
+    result is some(figures)
+      and covers(figures, table, table.ages.size - 1)
+      and stays_within(figures, table, table.ages.size - 1)
   }
 
   match subject {
@@ -112,7 +138,7 @@ fn end_of_span(table: Triangle, from: Age, to: Age) -> Size? {
 
 fn figures_ending_at(table: Triangle, at: Size) -> List<Figure> {
   claim every figure in result { is_in(table, figure) }
-  claim covers(result, table, at)
+  claim covers(result, table, at) and stays_within(result, table, at)
 
   var figures = List<Figure>()
   for row in table.rows {
