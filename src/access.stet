@@ -21,7 +21,9 @@ pub check Viewer { reader: Reader, member: Text, name: Text, role: Role }
 
 pub fn viewer_for(state: State, caller: http.SignedIn<Text>, book: Str, action: Action) -> Viewer {
   claim if succeeds {
-    state.role(result.reader.owner, caller.id) is some(role) and may(role, action)
+    result.book() == book
+      and state.role(book, caller.id) == result.role
+      and may(result.role, action)
   }
 
   admit(state, caller.id, book, action)
@@ -30,7 +32,9 @@ pub fn viewer_for(state: State, caller: http.SignedIn<Text>, book: Str, action: 
 // A change uses this, since the store's rules are about `tx.user_id`.
 pub fn writer_for(state: State, tx: Tx, book: Str, action: Action) -> Viewer {
   claim if succeeds {
-    state.role(result.reader.owner, tx.user_id) is some(role) and may(role, action)
+    result.book() == book
+      and state.role(book, tx.user_id) == result.role
+      and may(result.role, action)
   }
 
   admit(state, tx.user_id, book, action)
