@@ -9,6 +9,21 @@
   the allowance. So unusual ratios come first, largest first, and then the rest, largest first.
 - **Does the reviewer approve anything?** The spec only has them receive the account. So the
   actuary's signature is final, and a mistake is corrected in the next quarter.
+- **Should a quarter that hasn't begun be refused?** Any quarter can be signed. So signing 2062Q4 for
+  2026Q4 closes the book to every earlier quarter, for good. A check against the date would stop
+  that, but would also refuse trial books, and financial years that are named for their end.
+- **Who may join?** Anyone who can reach the service, under any free name, and people are added to a
+  book by that name. So a stranger can take a colleague's name first, or get round the quota on
+  storage with more accounts. The alternative is accounts by invitation.
+- **What was expected at an age that the last table didn't have?** An annual table's ages shift every
+  quarter, and nothing is assumed between ages. So such a year has no `experience`, and a surprise in
+  its payments is listed under `new_ratios`. The alternative is to interpolate the old factors.
+- **Should growth from zero be asked about?** It has no ratio, so it's left out of every average, and
+  a year that has paid nothing is forecast to cost nothing. Neither is a question, though both can
+  understate a book whose claims are slow to start.
+- **Should a change of method be a movement of its own?** If a release changes the arithmetic, the
+  next report lists the effect under `corrections`. It would also reach the ratios in worksheets that
+  the first release signed, and new wording would reach every signed report's descriptions.
 
 ## Rules that must always hold
 
@@ -26,8 +41,6 @@
 - A table has a header of ages in months, at any spacing, and a row for each year with no gaps. Some
   year has to reach the last age. Ages aren't checked against the quarter's date.
 - An amount is 0 to 10 trillion, in whole cents, with no thousands separators or exponent.
-- Growth from zero has no ratio and is left out of every average. A year that has paid nothing is
-  forecast to cost nothing.
 - Ratios, factors and their running products are rounded to six places, and each year's unpaid
   claims to the cent, with halves going up. `last_3` and `last_5` are weighted, over kept ratios.
 - A ratio is unusual if payments fell, or if its span has three or more ratios and it's over 4.5
@@ -45,6 +58,8 @@
 - A change to a cell that the last table had is a correction, and so is any change to a year that's
   no older than it was. Only a year that has aged has payments. They're net of recoveries, so
   `payments` can raise the estimate.
+- Each judgment is measured after those listed before it, so its amount can differ from the one that
+  its question showed.
 - A movement of zero isn't listed, unless it's a change of choice. A lapsed decision that's made the
   same way again isn't a movement.
 - A choice whose subject has left the table is measured on the last table. Its movement is zero if
@@ -52,8 +67,7 @@
 - A table or an answer gets 422 `too_large` if a ratio or a factor would pass a trillion, or a year's
   unpaid claims 1,000 trillion, at any step of the report. Writing 0 for a placeholder such as 0.01
   avoids that. An option that's too large is shown with no estimate, and leads its stage.
-- Anyone may join, and be added to a book by name. A book keeps at least one actuary. Books and
-  accounts can't be deleted.
+- A book keeps at least one actuary. Books and accounts can't be deleted.
 - Quotas: 60 years and 240 ages in a table, 2,000 bytes in a note, 1,000 answers and 1 MiB in a
   request, 20,000 answers in a draft, 400 quarters and 200 people in a book, and 1,000 books made by
   one member. What one member has answered or signed may take 640 MiB, and past that another actuary

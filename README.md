@@ -11,7 +11,9 @@ reviewer gets the estimate and an account of its movement since the last signed 
     stet build && tmp/main
 
 It listens on `HOST` and `PORT` (127.0.0.1:8080), and keeps its data in `DATA` (data/). Set `HOSTS`
-to its public names if you deploy it. This takes one small quarter from start to end:
+to its public names if you deploy it. All of the data is held in memory, and one member may store
+640 MiB, so give it several times that (`STET_MEMORY`). This takes one small quarter from start
+to end:
 
 ```sh
 U=http://127.0.0.1:8080
@@ -75,8 +77,9 @@ Proved for every table and set of decisions that isn't refused as too large:
 
 - **A report's movements add up exactly** to its estimate less the previous one, and its estimate is
   the total of its years' unpaid claims. What's listed as payments is the money paid since the
-  earlier table, as corrected. Handing over that table, the other causes' amounts and the words for
-  each are only tested.
+  earlier table, as corrected, and only by years that have aged. Every choice that differs from the
+  earlier ones is listed. Handing over that table and those choices, the other causes' amounts and
+  the words for each are only tested.
 - **No exclusion removes paid money.** In the report that a reviewer receives, each year has the
   table's latest payments, its unpaid claims aren't negative, and its ultimate is their sum.
 - **A decision stands only while its figures are unchanged,** and the latest one on a subject does
@@ -103,9 +106,10 @@ Proved of every route, and also checked on every change to the store:
 - Only a book's actuaries decide, sign and choose its people, though anyone may leave. Only they and
   its analysts change its draft.
 
-It's also proved that no route signs a quarter with a question open, and that a book's name, tables,
-decisions and reports are opened only for one of its people, or by the store's own rules. The proofs
-about routes take the store's library on trust, and stop before a reply is written as JSON.
+It's also proved that no route signs a report with a question open. That it's the report of the draft
+that the actuary saw is only tested. And a book's name, tables, decisions and reports are opened only
+for one of its people, or by the store's own rules and indexes. The proofs about routes take the
+store's library on trust, and stop before a reply is written as JSON.
 
 Checked on every change, but not proved: a book keeps an actuary, and the quotas on books, people,
 answers, quarters and bytes.

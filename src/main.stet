@@ -6,12 +6,14 @@
 //
 // What must never happen, and what stops it:
 // - Movements don't add up to the change in the estimate. Account's claim, and `report_view_of`'s.
+// - A report hides a change of choice, or lists a correction as paid. `account_for`'s claims.
 // - A report doesn't start from the last signed one. `State.rules`.
 // - An exclusion removes paid money. The claims of Review, Report and `report_view_of`.
 // - A decision counts after its figures change. The claims of Review and `figures_for`.
 // - A question is left out, or is asked out of order. `questions_for`'s claims.
 // - A quarter is signed with questions open, or changed later. `State.sign`, and `State.rules`.
 // - Someone sees or does more than their role allows. access.stet, and `State.rules`.
+// - One member fills the server. The quotas in `State.rules`.
 
 import cores
 import settings
@@ -28,7 +30,7 @@ import ./books
 import ./quarters
 import ./state { database }
 
-// Stored rows can only be read through access.stet, or by the store's rules, which show nothing.
+// Stored rows can only be read through access.stet, or by the store's rules and indexes.
 claim never uses private_rows.read_as except [
   access.viewer_for,
   access.writer_for,

@@ -21,6 +21,7 @@ spec fn paid_in_year_since(before: Row, table: Triangle) -> Int {
   now.paid[now.paid.size - 1] - before.paid[before.paid.size - 1]
 }
 
+// Whether the account lists the change in `subject`'s choice, if there was one.
 spec fn tells_of(
   account: Account,
   subject: Subject,
