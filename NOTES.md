@@ -9,21 +9,22 @@
   the allowance. So unusual ratios come first, largest first, and then the rest, largest first.
 - **Does the reviewer approve anything?** The spec only has them receive the account. So the
   actuary's signature is final, and a mistake is corrected in the next quarter.
-- **Should a quarter that hasn't begun be refused?** Any quarter can be signed. So signing 2062Q4 for
-  2026Q4 closes the book to every earlier quarter, for good. A check against the date would stop
+- **Should a quarter that hasn't begun be refused?** Any quarter can be signed. So signing 2062Q4
+  for 2026Q4 closes the book to every earlier quarter, for good. A check against the date would stop
   that, but would also refuse trial books, and financial years that are named for their end.
 - **Who may join?** Anyone who can reach the service, under any free name, and people are added to a
   book by that name. So a stranger can take a colleague's name first, or get round the quota on
   storage with more accounts. The alternative is accounts by invitation.
-- **What was expected at an age that the last table didn't have?** An annual table's ages shift every
-  quarter, and nothing is assumed between ages. So such a year has no `experience`, and a surprise in
-  its payments is listed under `new_ratios`. The alternative is to interpolate the old factors.
-- **Should growth from zero be asked about?** It has no ratio, so it's left out of every average, and
-  a year that has paid nothing is forecast to cost nothing. Neither is a question, though both can
-  understate a book whose claims are slow to start.
+- **What was expected at an age that the last table didn't have?** An annual table's ages shift
+  every quarter, and nothing is assumed between ages. So such a year has no `experience`, and a
+  surprise in its payments is listed under `new_ratios`. The alternative is to interpolate the old
+  factors.
+- **Should growth from zero be asked about?** It has no ratio, so it's left out of every average,
+  and a year that has paid nothing is forecast to cost nothing. Neither is a question, though both
+  can understate a book whose claims are slow to start.
 - **Should a change of method be a movement of its own?** If a release changes the arithmetic, the
-  next report lists the effect under `corrections`. It would also reach the ratios in worksheets that
-  the first release signed, and new wording would reach every signed report's descriptions.
+  next report lists the effect under `corrections`. It would also reach the ratios in worksheets
+  that the first release signed, and new wording would reach every signed report's descriptions.
 
 ## Rules that must always hold
 
@@ -64,9 +65,9 @@
   same way again isn't a movement.
 - A choice whose subject has left the table is measured on the last table. Its movement is zero if
   it's about a dropped year's ratio, or is too large to work out.
-- A table or an answer gets 422 `too_large` if a ratio or a factor would pass a trillion, or a year's
-  unpaid claims 1,000 trillion, at any step of the report. Writing 0 for a placeholder such as 0.01
-  avoids that. An option that's too large is shown with no estimate, and leads its stage.
+- A table or an answer gets 422 `too_large` if a ratio or a factor would pass a trillion, or a
+  year's unpaid claims 1,000 trillion, at any step of the report. Writing 0 for a placeholder such
+  as 0.01 avoids that. An option that's too large is shown with no estimate, and leads its stage.
 - A book keeps at least one actuary. Books and accounts can't be deleted.
 - Quotas: 60 years and 240 ages in a table, 2,000 bytes in a note, 1,000 answers and 1 MiB in a
   request, 20,000 answers in a draft, 400 quarters and 200 people in a book, and 1,000 books made by
