@@ -136,9 +136,7 @@ fn add_old_years(edit account: Account, last: Baseline, table: Triangle, unjudge
 fn with_corrections(old_table: Triangle, new_table: Triangle) -> Triangle {
   claim result.rows.size == old_table.rows.size
     and every i, row in old_table.rows { is_corrected(result.rows[i], row, old_table, new_table) }
-  claim if no_year_has_aged(old_table, new_table) { paid_since(result, new_table) == 0 } by {
-    prove every row in result.rows { paid_in_year_since(row, new_table) == 0 }
-  }
+  claim if no_year_has_aged(old_table, new_table) { paid_since(result, new_table) == 0 }
 
   new_positions = old_table.ages.map(age => new_table.ages.find(age))
   rows = old_table.rows.map(row => corrected_row(row, old_table, new_table, new_positions))
