@@ -2,29 +2,12 @@
 
 ## Open questions for the owner
 
-- **May a year's unpaid claims be negative?** With factors below 1 (recoveries), the usual method
-  forecasts less than has been paid, so an exclusion could take away paid money. The spec forbids
-  that, so each year's unpaid claims stop at zero. A book that expects net recoveries is overstated.
-- **Does the largest question always come first?** The spec also says ratios, *then* averages and
-  the allowance. So unusual ratios come first, largest first, and then the rest, largest first.
-- **Does the reviewer approve anything?** The spec only has them receive the account. So the
-  actuary's signature is final, and a mistake is corrected in the next quarter.
 - **Should a quarter that hasn't begun be refused?** Any quarter can be signed. So signing 2062Q4
   for 2026Q4 closes the book to every earlier quarter, for good. A check against the date would stop
   that, but would also refuse trial books, and financial years that are named for their end.
 - **Who may join?** Anyone who can reach the service, under any free name, and people are added to a
   book by that name. So a stranger can take a colleague's name first, or get round the quota on
   storage with more accounts. The alternative is accounts by invitation.
-- **What was expected at an age that the last table didn't have?** An annual table's ages shift
-  every quarter, and nothing is assumed between ages. So such a year has no `experience`, and a
-  surprise in its payments is listed under `new_ratios`. The alternative is to interpolate the old
-  factors.
-- **Should growth from zero be asked about?** It has no ratio, so it's left out of every average,
-  and a year that has paid nothing is forecast to cost nothing. Neither is a question, though both
-  can understate a book whose claims are slow to start.
-- **Should a change of method be a movement of its own?** If a release changes the arithmetic, the
-  next report lists the effect under `corrections`. It would also reach the ratios in worksheets
-  that the first release signed, and new wording would reach every signed report's descriptions.
 
 ## Rules that must always hold
 
@@ -44,8 +27,12 @@
 - An amount is 0 to 10 trillion, in whole cents, with no thousands separators or exponent.
 - Ratios, factors and their running products are rounded to six places, and each year's unpaid
   claims to the cent, with halves going up. `last_3` and `last_5` are weighted, over kept ratios.
+- A year's unpaid claims stop at zero, even if its factors are below 1. So a book that expects net
+  recoveries is overstated.
+- Growth from zero has no ratio, so it's in no average and isn't asked about as one.
 - A ratio is unusual if payments fell, or if its span has three or more ratios and it's over 4.5
   median distances, and over 0.001, from their median. Exclusions don't change what's unusual.
+- Questions on ratios come first, and then the rest, largest first within each stage.
 - Until it's decided, a ratio is kept, a span uses the weighted average, and the tail is 1.
 - A span isn't asked about if all its averages agree. One with no ratio left needs a factor, and
   counts as 1 until then.
@@ -56,9 +43,14 @@
 - A choice of average concerns the table's figures, so it outlasts a change to the exclusions.
 - A book has one draft at a time, later than every signed quarter. Quarters may be skipped, and the
   first starts from an estimate of zero.
+- The reviewer only reads. A signature is final, and a mistake is corrected in the next quarter.
 - A change to a cell that the last table had is a correction, and so is any change to a year that's
   no older than it was. Only a year that has aged has payments. They're net of recoveries, so
   `payments` can raise the estimate.
+- Nothing is assumed between ages. A year that's now at an age between the last table's has no
+  `experience`, and a surprise in its payments shows under `new_ratios`.
+- A change of method shows under `corrections`, in the first report after a release that changes the
+  arithmetic.
 - Each judgment is measured after those listed before it, so its amount can differ from the one that
   its question showed.
 - A movement of zero isn't listed, unless it's a change of choice. A lapsed decision that's made the

@@ -71,6 +71,15 @@ A report's movements come in this order: `corrections` to old figures, `dropped_
 whose subject has left the table, `new_ratios`, `new_years`, and a `judgment` for each other choice
 that differs from last quarter's.
 
+## Limits of the method
+
+- **Give a table a column for every third month.** Nothing is assumed between ages. So when a
+  table's ages shift each quarter (12, 24, 36 and then 15, 27, 39), its decisions on ratios and
+  spans lapse, and surprises in payments show under `new_ratios` and not `experience`.
+- **Growth from zero has no ratio,** so it's left out of every average, which can understate a book
+  whose claims are slow to start. The actuary can give the span a `factor`. Whatever the factors
+  are, a year that has paid nothing is forecast to cost nothing.
+
 ## What's proved, and what's tested
 
 Proved for every table and set of decisions that isn't refused as too large:
