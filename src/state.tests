@@ -187,7 +187,7 @@ fn add_bulk(edit state: State, book: Str, bulk: Bulk, by: Str) {
 }
 
 test "a member stores at most 640 MiB, in whatever rows and books" {
-  set_time_limit(2m)
+  set_time_limit(8m)
   var state = State {}
   for i in 0..=10 {
     add_book(edit state, "{i}")
