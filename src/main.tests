@@ -2,9 +2,12 @@
 import json
 import random { Rng }
 import tasks
+import time
 import server/access_test { Customer }
 import server/request_search
-import server/scenarios { Reply, TestClient, anonymous, as_user, kill, start }
+import server/scenarios {
+  Reply, TestClient, anonymous, as_user, checkpoint, kill, move_clock, start,
+}
 import server/two_worlds
 import ./choices { Choices }
 import ./histories
@@ -16,6 +19,11 @@ fn with_server(scenario: fn()) { scenarios.run(main, scenario) }
 
 fn sign_up(name: Str) -> TestClient {
   as_user(name).with_login(anonymous().post("/join", "name={name}&password={name}+password", :form))
+}
+
+fn log_in(name: Str) -> TestClient {
+  as_user(name)
+    .with_login(anonymous().post("/login", "name={name}&password={name}+password", :form))
 }
 
 // A book, by its path, with one person in each role.
@@ -558,4 +566,98 @@ test "every kind of answer is taken from the book's own actuary, and nobody else
 test "no sequence of requests breaks a rule" (seed: request_search.Seed) with scenarios {
   set_time_limit(5m)
   request_search.run(with_server, seed, set_up_customer)
+}
+
+const small_csv = "year,12,24\n2024,1000,1500\n2025,1000"
+
+fn moment(text: Str) -> Moment { time.parse(text) else panic("that's a time") }
+
+fn set_clock(to: Str) { move_clock(moment(to) - Moment.from_ms(checkpoint().at)) }
+
+fn refusal(reply: Reply) -> (Int, Text) { (reply.status(), reply.text_at("error")) }
+
+fn Team.load_and_sign(self, quarter: Str, table: Str) {
+  expect @load(quarter, table).status() == 200
+  expect @sign(quarter, @answer_all(quarter)).status() == 201
+}
+
+test "a mistyped quarter is refused, and the book goes on" with scenarios {
+  with_server(() => {
+    set_clock("2027-01-09T12:00:00Z")
+    (team, bo) = (new_team(), sign_up("bo"))
+    team.load_and_sign("2026Q3", small_csv)
+    before = team.actuary.get(team.book)
+    for quarter in ["2062Q4", "2027Q4", "2027Q2"] {
+      expect refusal(team.load(quarter, small_csv)) == (422, "future_quarter")
+      expect team.actuary.get(team.book).body == before.body
+      expect Team { ..team, analyst: team.reviewer }.load(quarter, small_csv).status() == 403
+      expect Team { ..team, analyst: bo }.load(quarter, small_csv).status() == 404
+    }
+
+    team.load_and_sign("2026Q4", small_csv)
+    team.load_and_sign("2027Q1", small_csv)
+  })
+}
+
+test "a quarter begins at midnight in UTC" with scenarios {
+  with_server(() => {
+    set_clock("2027-03-31T23:00:00Z")
+    team = new_team()
+    set_clock("2027-03-31T23:59:59.999Z")
+    expect refusal(team.load("2027Q2", small_csv)) == (422, "future_quarter")
+    set_clock("2027-04-01T00:00:00.000Z")
+    team.load_and_sign("2027Q2", small_csv)
+  })
+}
+
+// Earlier releases stored drafts of any quarter. A clock that's set back leaves the same rows.
+fn Team.store_draft_of_2062(edit self) {
+  now = Moment.from_ms(checkpoint().at)
+  set_clock("2062-10-01T00:00:00Z")
+  @analyst = log_in(@analyst.name)
+  expect @load("2062Q4", small_csv).status() == 200
+  set_clock("{now}")
+  (@actuary, @analyst) = (log_in(@actuary.name), log_in(@analyst.name))
+}
+
+test "a stored draft of a future quarter can be answered and discarded, but not signed"
+    with scenarios {
+  with_server(() => {
+    set_clock("2027-01-09T12:00:00Z")
+    var team = new_team()
+    team.store_draft_of_2062()
+    (path, done) = (team.path("2062Q4"), team.answer_all("2062Q4"))
+    report = team.actuary.get("{path}/report")
+    expect report.status() == 200 and report.int_at("decisions.size") == 1
+
+    expect refusal(team.sign("2062Q4", done)) == (422, "future_quarter")
+    expect refusal(team.load("2062Q4", csv_2025)) == (422, "future_quarter")
+    expect team.actuary.get("{path}/next").body == done.body
+    expect team.actuary.get("{path}/report").body == report.body
+
+    expect team.actuary.delete(path).status() == 204
+    expect team.load("2026Q4", small_csv).status() == 200
+  })
+}
+
+test "any other refusal comes before that of a future quarter" with scenarios {
+  with_server(() => {
+    var team = new_team()
+    expect refusal(team.load("2062Q4", "year,12\n2025,x")) == (400, "bad_table")
+    huge = "year,12,24\n2024,0.01,10000000000000\n2025,1"
+    expect refusal(team.load("2062Q4", huge)) == (422, "too_large")
+
+    for i in 0..400 {
+      team.load_and_sign("{1900 + i / 4}Q{i % 4 + 1}", "year,12\n1900,1")
+    }
+
+    team.store_draft_of_2062()
+    expect refusal(team.load("2063Q1", small_csv)) == (409, "other_draft")
+    open = team.actuary.get("{team.path("2062Q4")}/next")
+    expect refusal(team.sign("2062Q4", open)) == (409, "open_questions")
+    done = team.answer_all("2062Q4")
+    expect refusal(team.sign("2062Q4", open)) == (409, "stale_version")
+    over_quota = team.sign("2062Q4", done)
+    expect over_quota.status() == 409 and over_quota.contains("400 quarters")
+  })
 }
