@@ -1,3 +1,5 @@
+import time
+
 // Such as "2026Q4". Quarters in this form sort by time.
 pub type Quarter = Text where is_quarter(it), "must be a quarter, such as 2026Q4"
 
@@ -6,4 +8,10 @@ fn is_quarter(text: Str) -> Bool {
     and text.bytes[..4].all(byte => byte.is_digit())
     and text[4] == 'Q'
     and text[5] is '1'..='4'
+}
+
+// Quarters are calendar quarters, in UTC.
+pub fn has_begun(quarter: Str, now: Moment) -> Bool {
+  today = time.date(now)
+  quarter <= "{today.year.zero_pad(4)}Q{today.month.ceil_div(3)}"
 }

@@ -366,7 +366,7 @@ data ModelBook {
   table: Triangle,
   answers: List<Answer> = [],
   signed_pages: List<(Text, Text)> = [],
-  year: Int = 2030,
+  year: Int = 1990,
 }
 
 fn ModelBook.quarter(self) -> Text { "{@year}Q4" }

@@ -3,7 +3,7 @@ import bytes
 import server/private_rows { Private, Reader }
 import server/saved_state { Tx }
 import server/store
-import ./calendar { Quarter }
+import ./calendar { has_begun, Quarter }
 import ./choices { Subject }
 import ./decisions { Decision }
 import ./growth { RatedStep }
@@ -207,6 +207,11 @@ pub State is saved_state.Stored {
 
     kept_order = tx.keeps_rule("quarters are signed in order", in_order)
     proved require kept_order
+
+    // So one that's in the future would shut out every quarter until then.
+    in_time = signed.all_changes(before.signed, ((_, quarter), _, _) => has_begun(quarter, tx.now))
+    kept_time = tx.keeps_rule("no quarter is signed before it has begun", in_time)
+    proved require kept_time
 
     follows_on = signed.all_changes(before.signed, ((book, quarter), _, row) => {
       is_one_more = signed.count_under(book) == before.signed.count_under(book) + 1

@@ -1,5 +1,6 @@
 // These tests break each rule in `State.rules` on purpose. The routes never do, so nothing else
 // would notice if a rule were weakened or removed.
+import time
 import ./decisions { Figure }
 import ./growth { Factor, RatedRatio, steps_of }
 import ./report { report_on }
@@ -30,7 +31,8 @@ fn is_allowed(member: Str, make_edit: fn(edit State)) -> Bool {
 }
 
 fn is_allowed_from(before: State, member: Str, make_edit: fn(edit State)) -> Bool {
-  var after = copy before, tx = saved_state.fake_tx(member, Moment.epoch())
+  now = time.Date { year: 2027, month: 1, day: 9 }.start_of_day()
+  var after = copy before, tx = saved_state.fake_tx(member, now)
   make_edit(edit after)
   saved_state.run_rules(before, after, edit tx)
   tx.broken_rule is none
@@ -117,6 +119,11 @@ test "only a book's actuaries sign, and in order" {
   expect is_allowed("actuary", state => add_signed(edit state, "2026Q4"))
   expect not is_allowed("actuary", state => add_signed(edit state, "2026Q2"))
   expect not is_allowed(each("analyst", "reviewer"), state => add_signed(edit state, "2026Q4"))
+}
+
+test "no quarter is signed before it has begun" {
+  expect is_allowed("actuary", state => add_signed(edit state, "2027Q1"))
+  expect not is_allowed("actuary", state => add_signed(edit state, each("2027Q2", "2062Q4")))
 }
 
 test "a signed quarter never changes" {

@@ -127,19 +127,19 @@ fn main() {
   api = join(url, "ann")
   book = api.post_json<Book>("/books", `{"name":"Largest"}`).id
 
-  first = review(api, book, "2026Q3", cents: 11, shift: 0, ratio_choice: "exclude")
+  first = review(api, book, "2000Q2", cents: 11, shift: 0, ratio_choice: "exclude")
   _ = exec.stop(server, :kill, 0s)
   server = start()
-  second = review(api, book, "2026Q4", cents: 22, shift: 0, ratio_choice: "explain")
+  second = review(api, book, "2000Q3", cents: 22, shift: 0, ratio_choice: "explain")
   check(second.previous_estimate_cents == first.estimate_cents, "a signed quarter outlasts a kill")
-  third = review(api, book, "2027Q1", cents: 33, shift: 1, ratio_choice: "exclude")
+  third = review(api, book, "2000Q4", cents: 33, shift: 1, ratio_choice: "exclude")
   check(third.movements.size >= 2 * subjects - 2, "every lost choice is listed, and every new one")
 
   // Each of these quarters takes over 30 MB.
-  var year = 2028
+  var year = 2001
   while signs_again(api, book, year) {
     year += 1
-    check(year < 2028 + 19, "one member can't go on storing quarters")
+    check(year < 2001 + 19, "one member can't go on storing quarters")
   }
 
   colleague = join(url, "bo")
