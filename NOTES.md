@@ -2,9 +2,6 @@
 
 ## Open questions for the owner
 
-- **Should a quarter that hasn't begun be refused?** Any quarter can be signed. So signing 2062Q4
-  for 2026Q4 closes the book to every earlier quarter, for good. A check against the date would stop
-  that, but would also refuse trial books, and financial years that are named for their end.
 - **Who may join?** Anyone who can reach the service, under any free name, and people are added to a
   book by that name. So a stranger can take a colleague's name first, or get round the quota on
   storage with more accounts. The alternative is accounts by invitation.
@@ -19,6 +16,7 @@
 5. A quarter is signed only with every question answered, and its table, worksheet and report never
    change afterwards.
 6. Only a book's people see it, and only its actuaries decide and sign.
+7. No quarter is signed before it has begun.
 
 ## Other rules
 
@@ -43,6 +41,9 @@
 - A choice of average concerns the table's figures, so it outlasts a change to the exclusions.
 - A book has one draft at a time, later than every signed quarter. Quarters may be skipped, and the
   first starts from an estimate of zero.
+- `future_quarter` comes after every other refusal, even a quota's. A future draft that's already
+  stored can be read, answered and discarded. A future quarter that's already signed stays signed,
+  so its book takes only later ones.
 - The reviewer only reads. A signature is final, and a mistake is corrected in the next quarter.
 - A change to a cell that the last table had is a correction, and so is any change to a year that's
   no older than it was. Only a year that has aged has payments. They're net of recoveries, so

@@ -60,6 +60,9 @@ whole cents, and an error has an `error` code and a `message`. `Q` is `/books/:b
 | `GET Q/table`, `Q/worksheet` | its people | The figures; the ratios, factors and decisions |
 | `GET Q/report` | its people | The estimate, its movements, each year's forecast and the decisions |
 
+Quarters are calendar quarters. Loading or signing one that hasn't begun, by the server's clock in
+UTC, gets 422 `future_quarter`.
+
 Answers and signatures send the `version` that the actuary last saw, and get 409 if it's out of date.
 A ratio takes `"keep"`, `"exclude"` or `"explain"`, which keeps it and needs a `note`. A span of ages
 takes a `factor`, or an `average`: `weighted`, `simple`, `median`, `last_3` or `last_5`. The tail
@@ -112,6 +115,8 @@ Proved of every route, and also checked on every change to the store:
 
 - **A signed report opens at the estimate of the book's last signed one,** or at zero if it's the
   first. Quarters are signed in order, and a signed one never changes.
+- **No quarter is signed before it has begun.** Working out which quarter it is from the clock, and
+  refusing to load a later one, are only tested.
 - Only a book's actuaries decide, sign and choose its people, though anyone may leave. Only they and
   its analysts change its draft.
 

@@ -12,6 +12,7 @@
 // - A decision counts after its figures change. The claims of Review and `figures_for`.
 // - A question is left out, or is asked out of order. `questions_for`'s claims.
 // - A quarter is signed with questions open, or changed later. `State.sign`, and `State.rules`.
+// - A quarter is signed before it has begun. `State.rules`.
 // - Someone sees or does more than their role allows. access.stet, and `State.rules`.
 // - One member fills the server. The quotas in `State.rules`.
 

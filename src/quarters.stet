@@ -5,7 +5,7 @@ import server/http { Request, Response, SignedIn }
 import server/private_rows { Private }
 import server/verbs { Verbs }
 import ./access { Viewer }
-import ./calendar { Quarter }
+import ./calendar { has_begun, Quarter }
 import ./choices { Choice, Subject }
 import ./decisions { Decision, figures_for, Note }
 import ./growth { TooLarge }
@@ -94,6 +94,13 @@ fn check_is_newest(state: State, book: Str, quarter: Quarter) {
   }
 }
 
+// Any other refusal comes first, so this is a change's last step. Failing discards its edits.
+fn check_has_begun(quarter: Quarter, now: Moment) {
+  if not has_begun(quarter, now) {
+    fail error.new(422, "that quarter hasn't begun", code: "future_quarter")
+  }
+}
+
 // Opens the quarter, or replaces its table. Answers are kept, and stand if their figures do.
 fn load_table(
   caller: SignedIn<Text>,
@@ -112,7 +119,9 @@ fn load_table(
 
     check_is_newest(state, book, quarter)
     draft = Draft { quarter, table, loaded_by: viewer.own_name(), version: tx.new_id() }
-    save_draft(edit state, viewer, draft)
+    reply = save_draft(edit state, viewer, draft)
+    check_has_begun(quarter, tx.now)
+    reply
   })
 }
 
@@ -264,6 +273,8 @@ fn sign(
     signature = Signature { by: viewer.own_name(), at: tx.now }
     reply = SignedReply { quarter, estimate_cents: report.forecast.estimate(), signature }
     state.sign(book, review, report, draft.loaded_by, signature)
+    state.check_signing_quotas(book, viewer.own_name(), edit tx)
+    check_has_begun(quarter, tx.now)
     http.json_of(201, reply)
   })
 }

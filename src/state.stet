@@ -208,7 +208,7 @@ pub State is saved_state.Stored {
     kept_order = tx.keeps_rule("quarters are signed in order", in_order)
     proved require kept_order
 
-    // So one that's in the future would shut out every quarter until then.
+    // Since they're in order, one from the future would shut out every quarter until then.
     in_time = signed.all_changes(before.signed, ((_, quarter), _, _) => has_begun(quarter, tx.now))
     kept_time = tx.keeps_rule("no quarter is signed before it has begun", in_time)
     proved require kept_time
@@ -260,19 +260,29 @@ fn guard_limits(before: State, after: State, edit tx: Tx) {
   )
   tx.guard_rule("answer quota", few_answers, message: "A draft can have 20,000 answers.")
 
-  few_quarters = after.signed.all_changes(
-    before.signed,
-    ((book, _), _, _) => after.signed.count_under(book) <= 400,
-  )
+  few_quarters =
+    after.signed.all_changes(before.signed, ((book, _), _, _) => after.has_few_quarters(book))
+  guard_signing_quotas(few_quarters, has_room(before, after), edit tx)
+}
+
+fn guard_signing_quotas(few_quarters: Bool, few_bytes: Bool, edit tx: Tx) {
   tx.guard_rule("quarter quota", few_quarters, message: "A book can have 400 quarters.")
 
   // Counting rows isn't enough, since each signed quarter saves every carried decision again.
   tx.guard_rule(
     "storage quota",
-    has_room(before, after),
+    few_bytes,
     message: "A member's answers and signed quarters can take 640 MiB.",
   )
 }
+
+// Refuses a new signature now, as the rules would when the change ends.
+pub fn State.check_signing_quotas(self, book: Str, signer: Str, edit tx: Tx) {
+  guard_signing_quotas(@has_few_quarters(book), @is_within_quota(signer), edit tx)
+  if tx.broken_rule is some(refusal) { fail refusal }
+}
+
+fn State.has_few_quarters(self, book: Str) -> Bool { @signed.count_under(book) <= 400 }
 
 // Whether each member who adds an answer or a signed quarter is within their quota.
 fn has_room(before: State, after: State) -> Bool {
