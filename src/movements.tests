@@ -143,6 +143,51 @@ test "a lost choice whose worth is too large to work out doesn't stop the quarte
     == [(judged(:average(first_span), :factor(2), none), 0)]
 }
 
+// With a factor of this, a year that has paid over $1,000,000 is too large to forecast.
+const mistyped: Choice = :factor(1_000_000_001)
+
+fn movements_from(last_csv: Str, decided: Subject, csv: Str) -> List<(Cause, Int)> {
+  last = triangle_csv.parse(last_csv)
+  carried = [decide(last, decided, mistyped)]
+  listed(account_for(baseline_of(Review(last, carried)), Review(triangle_csv.parse(csv), carried)))
+}
+
+test "a correction that's too large to work out falls past the payments, to experience" {
+  // 2025 is corrected, and then pays $100,000. It's now past the span that had the factor.
+  subject = Subject.average(first_span)
+  expect movements_from(
+    "year,12,24\n2024,100,100\n2025,1000000",
+    subject,
+    "year,12,24\n2024,100,100\n2025,1100000,1200000",
+  )
+    == [
+      (:payments, -10_000_000),
+      (:experience, 10_000_000 - 100_000_000_000_000_000),
+      (judged(subject, mistyped, none), 0),
+    ]
+}
+
+test "a new year that's too large to work out doesn't hide what the old years did" {
+  // The first factor goes from 1 to 2, and 2025 is forecast to cost twice as much.
+  expect movements_from(
+    "year,12,24\n2024,1,1\n2025,1",
+    :tail,
+    "year,12,24\n2023,1,3\n2024,1,1\n2025,1\n2026,2000000",
+  )
+    == [
+      (:new_ratios, 100_000_000_100),
+      (judged(:tail, mistyped, none), 200_000_100 - 300_000_000_100),
+    ]
+}
+
+test "a ratio that's too large only in the corrected table doesn't stop the quarter" {
+  // The corrected table would go from the new 0.01 to the old amount at 24 months.
+  last = Review(triangle_csv.parse("year,12,24\n2025,10000000000000,10000000000000"), [])
+  review = Review(triangle_csv.parse("year,12,36\n2025,0.01,1"), [])
+  expect listed(account_for(baseline_of(last), review))
+    == [(:payments, 999_999_999_999_900), (:new_ratios, -999_999_999_999_900)]
+}
+
 // Decides some of a table's subjects, as `picks` says.
 fn some_decisions(table: Triangle, picks: [u8]) -> List<Decision> {
   var subjects: List<Subject> = [:tail]
