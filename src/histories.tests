@@ -96,6 +96,27 @@ pub fn some_answers(edit rng: Rng, table: Triangle) -> List<Answer> {
   })
 }
 
+// These leave room for `next_table` to grow them.
+const mistyped_amounts: [Paid] = [1, 100_000_000, 100_000_000_000, 100_000_000_000_000]
+const mistyped_factors: [Factor] = [1_000, 1_000_000, 999_999_999, 1_000_000_000_000]
+
+pub fn mistype_amounts(edit rng: Rng, table: Triangle) -> Triangle {
+  rows = table.rows.map(row => {
+    paid =
+      row.paid.map(cents => if rng.below(12) == 0 { mistyped_amounts[rng.below(4)] } else { cents })
+    Row { year: row.year, paid }
+  })
+
+  Triangle { ages: table.ages, rows }
+}
+
+pub fn mistyped_answers(edit rng: Rng, table: Triangle) -> List<Answer> {
+  some_answers(edit rng, table).map(answer => {
+    if answer.subject is :ratio(_) or rng.below(2) == 0 { return answer }
+    Answer { ..answer, choice: :factor(mistyped_factors[rng.below(4)]) }
+  })
+}
+
 pub fn csv_of(table: Triangle) -> Text {
   var text = "year"
   for age in table.ages { text.add(",{age}") }

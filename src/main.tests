@@ -417,7 +417,7 @@ fn ModelBook.check_report(self, report: Reply) {
   expect report.int_at("estimate_cents") == model.estimate(@table, chosen)
   expect report.int_at("decisions.size") == chosen.size
 
-  movements = model.movements(@last, old_choices, @table, chosen)
+  movements = model.walk(@last, old_choices, @table, chosen).movements()
   expect report.int_at("movements.size") == movements.size
   for i, (cause, cents) in movements {
     expect report.text_at("movements.{i}.cause") == cause.label()

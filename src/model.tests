@@ -9,8 +9,17 @@ import ./triangle { Age, Paid, Row, Triangle, Year }
 // Factors are in millionths.
 const one = 1_000_000
 
+const max_factor = 1_000_000_000_000 * one
+const max_unpaid = 1_000_000_000_000_000 * 100
+
+pub data PastLimits {}
+
 // `a * b / c`, with halves going up.
-fn scaled(a: Int, b: Int, c: Int) -> Int { Int((2 * i128(a) * b + c) / (2 * i128(c))) }
+fn scaled(a: Int, b: Int, c: Int, limit: Int = Int.max_value()) -> Int {
+  exact = (2 * i128(a) * b + c) / (2 * i128(c))
+  if exact > limit { fail PastLimits {} }
+  Int(exact)
+}
 
 fn cell(table: Triangle, year: Year, age: Age) -> Int? {
   row = try table.rows.first_where(row => row.year == year)
@@ -28,7 +37,7 @@ fn Pair.subject(self) -> Subject {
   :ratio(RatioId { year: @year, from: @span.from, to: @span.to })
 }
 
-fn Pair.ratio(self) -> Int { scaled(@later, one, @earlier) }
+fn Pair.ratio(self) -> Int { scaled(@later, one, @earlier, max_factor) }
 
 fn pairs(table: Triangle, span: Span) -> List<Pair> {
   table.rows.filter_map(row => Pair {
@@ -109,6 +118,7 @@ fn kept_ratios(table: Triangle, span: Span, chosen: Choices) -> List<Pair> {
 // The growth from each age to the next, and then the tail.
 pub fn factors(table: Triangle, chosen: Choices) -> List<Int> {
   var found = spans(table).map(span => {
+    for pair in ratios(table, span) { _ = pair.ratio() }  // Even an unused one has to fit.
     kept = kept_ratios(table, span, chosen)
     match chosen.get(:average(span)) {
       some(:factor(factor)) => factor.units
@@ -119,14 +129,19 @@ pub fn factors(table: Triangle, chosen: Choices) -> List<Int> {
   })
 
   found.push(if chosen.get(:tail) is some(:factor(factor)) { factor.units } else { one })
+  _ = product(found)  // So does each running product.
   found
+}
+
+fn product(growth: [Int]) -> Int {
+  var running = one
+  for factor in growth.reversed() { running = scaled(running, factor, one, max_factor) }
+  running
 }
 
 // What's still to come on `paid`, at the age in position `at`.
 fn to_come(paid: Int, at: Int, growth: [Int]) -> Int {
-  var product = one
-  for factor in growth[at..].reversed() { product = scaled(product, factor, one) }
-  scaled(paid, max(product - one, 0), one)
+  scaled(paid, max(product(growth[at..]) - one, 0), one, max_unpaid)
 }
 
 // Each year's unpaid claims.
@@ -160,93 +175,98 @@ fn restated(last: Triangle, table: Triangle) -> Triangle {
   Triangle { ages: last.ages, rows }
 }
 
-// What the years in both tables would cost in all, by the factors of the earlier one.
-fn cost_at_old_factors(corrected: Triangle, chosen: Choices, table: Triangle) -> Int {
-  (growth, old_unpaid) = (factors(corrected, chosen), unpaid(corrected, chosen))
-  var cost = 0
-  for i, row in corrected.rows {
+// The unpaid claims of those years of `table` that `other` has too.
+fn unpaid_in_both(table: Triangle, chosen: Choices, other: Triangle) -> Int {
+  growth = factors(table, chosen)
+  both = table.rows.filter(row => latest_age(other, row.year) is not none)
+  both.sum(row => to_come(row.paid[row.paid.size - 1], row.paid.size - 1, growth))
+}
+
+fn paid_to_date(table: Triangle, year: Year) -> Int? {
+  cell(table, year, try latest_age(table, year))
+}
+
+// What the years in both tables would have left to pay, by the factors of the earlier one.
+fn unpaid_at_old_factors(corrected: Triangle, chosen: Choices, table: Triangle) -> Int {
+  growth = factors(corrected, chosen)
+  var total = 0
+  for row in corrected.rows {
     age = latest_age(table, row.year) else continue
     paid = cell(table, row.year, age) else panic("it's there")
 
     // The old factors only speak of the old table's ages, and of those past its end.
-    ages = corrected.ages
+    (ages, end) = (corrected.ages, row.paid.size - 1)
     at = if ages.all(it => it < age) { ages.size - 1 } else { ages.find(age) }
-    cost += at.map(it => paid + to_come(paid, it, growth))
-      else (row.paid[row.paid.size - 1] + old_unpaid[i])
+    total += at.map(it => to_come(paid, it, growth))
+      else (row.paid[end] + to_come(row.paid[end], end, growth) - paid)
   }
 
-  cost
+  total
 }
 
-// Each amount is added up a year at a time, and none is what's left over from the others.
-fn changes_in_figures(last: Triangle, chosen: Choices, table: Triangle) -> List<(Cause, Int)> {
+// Each step of a report, with its amount. That's none if the step is too large to work out.
+pub data Walk { estimate: Int = 0, steps: List<(Cause, Int?)> = [] }
+
+fn Walk.add(edit self, take cause: Cause, cents: Int?) {
+  @steps.push((cause, cents))
+  @estimate += cents else 0
+}
+
+fn Walk.step(edit self, take cause: Cause, estimate_after: fn() -> Int fails PastLimits) {
+  after = estimate_after() catch PastLimits { return @add(cause, none) }
+  @add(cause, after - @estimate)
+}
+
+fn Walk.change_old_years(edit self, last: Triangle, chosen: Choices, table: Triangle) {
   corrected = restated(last, table)
-  (old_unpaid, new_unpaid) = (unpaid(corrected, chosen), unpaid(table, chosen))
-  var dropped = 0, paid = 0, old_cost = 0, new_cost = 0, added = 0
-  for i, row in corrected.rows {
-    j = table.rows.find_where(other => other.year == row.year) else {
-      dropped += old_unpaid[i]
-      continue
-    }
+  @step(:corrections, () => estimate(corrected, chosen))
+  @step(:dropped_years, () => unpaid_in_both(corrected, chosen, table))
+  @add(:payments, -corrected.rows.sum(row => {
+    (paid_to_date(table, row.year) else return 0) - row.paid[row.paid.size - 1]
+  }))
 
-    now = table.rows[j].paid
-    (paid_before, paid_now) = (row.paid[row.paid.size - 1], now[now.size - 1])
-    paid += paid_now - paid_before
-    old_cost += paid_before + old_unpaid[i]
-    new_cost += paid_now + new_unpaid[j]
-  }
-
-  for j, row in table.rows {
-    if latest_age(last, row.year) is none { added += new_unpaid[j] }
-  }
-
-  var listed: List<(Cause, Int)> = [
-    (:corrections, estimate(corrected, chosen) - estimate(last, chosen)),
-    (:dropped_years, -dropped),
-    (:payments, -paid),
-    (:experience, cost_at_old_factors(corrected, chosen, table) - old_cost),
-  ]
+  @step(:experience, () => unpaid_at_old_factors(corrected, chosen, table))
 
   var left = copy chosen
   gone = subjects(last).filter(subject => chosen.has(subject) and not subjects(table).has(subject))
   for subject in gone.filter(it => it is :average(_)) + gone.filter(it => it is :ratio(_)) {
-    was = cost_at_old_factors(corrected, left, table)
     is_of_dropped_year = subject is :ratio(id) and latest_age(table, id.year) is none
     if not is_of_dropped_year { _ = left.swap_remove(subject) }
-    lost = Judgment { subject, before: chosen.get(subject), after: none }
-    listed.push((:judgment(lost), cost_at_old_factors(corrected, left, table) - was))
+    @step(:judgment(Judgment { subject, before: chosen.get(subject), after: none }), () => {
+      _ = estimate(corrected, left)  // It's measured on the last table, so all of that has to fit.
+      unpaid_at_old_factors(corrected, left, table)
+    })
   }
 
-  listed.push((:new_ratios, new_cost - cost_at_old_factors(corrected, left, table)))
-  listed.push((:new_years, added))
-  listed
+  @step(:new_ratios, () => unpaid_in_both(table, chosen, last))
 }
 
-// All that a report lists, from one quarter's table and choices to the next's.
-pub fn movements(
-  last: Triangle?,
-  old_choices: Choices,
-  table: Triangle,
-  new_choices: Choices,
-) -> List<(Cause, Int)> {
-  var listed: List<(Cause, Int)> = match last {
-    some(before) => changes_in_figures(before, old_choices, table)
-    none => [(:new_years, estimate(table, old_choices))]
+// Goes from one quarter's table and choices to the next's.
+pub fn walk(last: Triangle?, old_choices: Choices, table: Triangle, new_choices: Choices) -> Walk {
+  var so_far = Walk {}
+  if last is some(before) {
+    so_far.estimate = estimate(before, old_choices)
+    so_far.change_old_years(before, old_choices, table)
   }
 
-  listed.retain(((cause, cents)) => cents != 0 or cause is :judgment(_))
+  so_far.step(:new_years, () => estimate(table, old_choices))
   var chosen = copy old_choices
   for subject in subjects(table) {
     (before, after) = (old_choices.get(subject), new_choices.get(subject))
     if before == after { continue }
 
-    was = estimate(table, chosen)
     _ = chosen.swap_remove(subject)
     if after is some(choice) { chosen[subject] = choice }
-    listed.push((:judgment(Judgment { subject, before, after }), estimate(table, chosen) - was))
+    so_far.step(:judgment(Judgment { subject, before, after }), () => estimate(table, chosen))
   }
 
-  listed
+  so_far
+}
+
+// All that a report lists.
+pub fn Walk.movements(self) -> List<(Cause, Int)> {
+  all = @steps.map(((cause, cents)) => (cause, cents else 0))
+  all.filter(((cause, cents)) => cents != 0 or cause is :judgment(_))
 }
 
 fn oddity(pair: Pair, all: [Pair]) -> Reason? {

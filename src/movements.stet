@@ -42,6 +42,9 @@ spec fn tells_of_lost(account: Account, old_choices: Choices, table: Triangle) -
 
 // A book's first quarter has no baseline, and starts from zero.
 pub fn account_for(baseline: Baseline?, review: Review) -> Account {
+  // A table that can be forecast always has an account, whatever was signed before it.
+  claim succeeds
+
   claim if succeeds {
     result.opening == (baseline?.estimate else 0)
       and result.closing == review.forecast.estimate()

@@ -2,7 +2,7 @@ import random { Rng }
 import ./account { Cause }
 import ./choices { Choice }
 import ./decisions { Decision }
-import ./growth { Average, Span }
+import ./growth { Average, Span, TooLarge }
 import ./histories
 import ./model
 import ./samples { decide, first_span, Sketch }
@@ -250,7 +250,7 @@ fn check_against_model(edit rng: Rng) -> Bool {
   before = Review(last, histories.decisions(old_answers))
   found = listed(account_for(baseline_of(before), Review(table, histories.decisions(answers))))
   old_choices = model.choices(last, old_answers)
-  expect found == model.movements(last, old_choices, table, model.choices(table, answers))
+  expect found == model.walk(last, old_choices, table, model.choices(table, answers)).movements()
 
   found.count(((cause, _)) => cause is not :judgment(_)) == 6
     and model.subjects(table).any(subject => old_choices.get(subject) == :exclude)
@@ -270,6 +270,47 @@ test "that holds where corrections, dropped years, payments and old exclusions a
   }
 
   expect meetings == 20
+}
+
+// Returns none if the answers make the table too large, which the model has to agree with.
+fn review_if_it_fits(table: Triangle, answers: [model.Answer]) -> Review? {
+  chosen = model.choices(table, answers)
+  review = Review(table, histories.decisions(answers)) catch TooLarge {
+    expect model.estimate(table, chosen) fails model.PastLimits {}
+    return none
+  }
+
+  expect review.forecast.estimate() == model.estimate(table, chosen)
+  review
+}
+
+// Checks the movements between two random quarters with mistyped amounts and factors. Returns the
+// steps that were too large to work out.
+fn check_mistyped_against_model(edit rng: Rng) -> List<Text> {
+  last = histories.mistype_amounts(edit rng, histories.first_table(edit rng))
+  old_answers = histories.mistyped_answers(edit rng, last)
+  table = histories.mistype_amounts(edit rng, histories.next_table(edit rng, last))
+  answers = old_answers + histories.mistyped_answers(edit rng, table)
+
+  before = review_if_it_fits(last, old_answers) else return []
+  review = review_if_it_fits(table, answers) else return []
+  walk = model.walk(last, model.choices(last, old_answers), table, model.choices(table, answers))
+  expect listed(account_for(baseline_of(before), review)) == walk.movements()
+  walk.steps.filter(((_, cents)) => cents is none).map(((cause, _)) => cause.label())
+}
+
+test "a table that can be forecast has the model's report, however large its steps" (seed: u64) {
+  var rng = random.new(seed)
+  for _ in 0..10 { _ = check_mistyped_against_model(edit rng) }
+}
+
+test "that holds when each kind of step is too large, and payments never are" {
+  var rng = random.new(2027), times = Map<Text, Int>()
+  for _ in 0..3_000 {
+    for cause in check_mistyped_against_model(edit rng) { times.increment(cause) }
+  }
+
+  expect times.size == 6 and not times.has("payments") and times.all((_, count) => count >= 20)
 }
 
 test "a quarter in which they all meet agrees with working by hand" {
