@@ -17,6 +17,8 @@
    change afterwards.
 6. Only a book's people see it, and only its actuaries decide and sign.
 7. No quarter is signed before it has begun.
+8. A table that can be forecast under the decisions that stand is never refused as too large, and
+   its movements add up exactly.
 
 ## Other rules
 
@@ -57,10 +59,15 @@
 - A movement of zero isn't listed, unless it's a change of choice. A lapsed decision that's made the
   same way again isn't a movement.
 - A choice whose subject has left the table is measured on the last table. Its movement is zero if
-  it's about a dropped year's ratio, or is too large to work out.
-- A table or an answer gets 422 `too_large` if a ratio or a factor would pass a trillion, or a
-  year's unpaid claims 1,000 trillion, at any step of the report. Writing 0 for a placeholder such
-  as 0.01 avoids that. An option that's too large is shown with no estimate, and leads its stage.
+  it's about a dropped year's ratio, or if that table is too large to forecast without it.
+- A table or an answer gets 422 `too_large` only if, in this quarter's table and under the decisions
+  that stand, a ratio, a factor or a running product would pass a trillion, or a year's unpaid
+  claims 1,000 trillion. Writing 0 for a placeholder such as 0.01 avoids that. An option that's too
+  large is shown with no estimate, and leads its stage.
+- A step of a report that passes those limits moves nothing, and its amount falls to the next step
+  that can be worked out, but never to `payments`. A changed choice is listed even so. From
+  `dropped_years` to `new_ratios`, only the years that are in both tables have to fit, except in a
+  `judgment`.
 - A book keeps at least one actuary. Books and accounts can't be deleted.
 - Quotas: 60 years and 240 ages in a table, 2,000 bytes in a note, 1,000 answers and 1 MiB in a
   request, 20,000 answers in a draft, 400 quarters and 200 people in a book, and 1,000 books made by

@@ -72,7 +72,12 @@ something that wasn't asked.
 A report's movements come in this order: `corrections` to old figures, `dropped_years`, `payments`,
 `experience` (payments against what was expected), a `judgment` for each of last quarter's choices
 whose subject has left the table, `new_ratios`, `new_years`, and a `judgment` for each other choice
-that differs from last quarter's.
+that differs from last quarter's. A step that's too large to work out moves nothing, and its amount
+falls to the next one that can be, other than `payments`.
+
+A table or an answer gets 422 `too_large` if this quarter's forecast would pass the limits in
+NOTES.md. If the cause is a huge factor that has carried over and still stands, load last quarter's
+table for this quarter, correct the factor, and then load the new table.
 
 ## Limits of the method
 
@@ -85,8 +90,10 @@ that differs from last quarter's.
 
 ## What's proved, and what's tested
 
-Proved for every table and set of decisions that isn't refused as too large:
+Proved for every table that can be forecast under the decisions that stand:
 
+- **Its report is never too large to work out,** whatever was signed before. That a forecast is
+  refused only when it passes the limits, and where a step's amount falls, are only tested.
 - **A report's movements add up exactly** to its estimate less the previous one, and its estimate is
   the total of its years' unpaid claims. What's listed as payments is the money paid since the
   earlier table, as corrected, and only by years that have aged. Every choice that differs from the

@@ -116,17 +116,23 @@ pub fn project(table: Triangle, take factors: List<Factor>) -> Forecast {
     }
   }
 
-  var to_ultimate = copy factors
-  for at in reverse 1..factors.size {
-    to_ultimate[at - 1] = compound(factors[at - 1], to_ultimate[at])
-  }
-
+  to_ultimate = running_products(factors)
   years = table.rows.map(row => {
     at = row.paid.size - 1
     project_year(row, table.ages[at], to_ultimate[at])
   })
 
   Forecast { factors, to_ultimate, years }
+}
+
+// All of the growth that's still ahead, at each age.
+pub fn running_products(factors: [Factor]) -> List<Factor> {
+  var to_ultimate = copy factors
+  for at in reverse 1..factors.size {
+    to_ultimate[at - 1] = compound(factors[at - 1], to_ultimate[at])
+  }
+
+  to_ultimate
 }
 
 fn project_year(row: Row, age: Age, to_ultimate: Factor) -> YearForecast {

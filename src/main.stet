@@ -7,6 +7,7 @@
 // What must never happen, and what stops it:
 // - Movements don't add up to the change in the estimate. Account's claim, and `report_view_of`'s.
 // - A report hides a change of choice, or lists a correction as paid. `account_for`'s claims.
+// - A table that can be forecast has no report. The claims of `account_for` and `report_of`.
 // - A report doesn't start from the last signed one. `State.rules`.
 // - An exclusion removes paid money. The claims of Review, Report and `report_view_of`.
 // - A decision counts after its figures change. The claims of Review and `figures_for`.

@@ -1,10 +1,12 @@
 // Explains the change since the last signed quarter, by turning that quarter into this one a step
 // at a time: first the figures, under the old choices, and then each choice.
-import ./account { Account, Judgment }
+//
+// Nobody chose the tables and choices in between, so any of them may be too large to forecast.
+import ./account { Account, Cause, Judgment }
 import ./choices { Choices, ratio_subject, Subject }
 import ./decisions { figures_for }
-import ./forecast { Estimate, factors_for, Forecast, project, step_factor, unpaid_on, YearForecast }
-import ./growth { Step, steps_of, TooLarge }
+import ./forecast { Estimate, factors_for, project, running_products, step_factor, unpaid_on }
+import ./growth { Factor, Step, steps_of, TooLarge }
 import ./review { Review }
 import ./triangle { Age, Paid, Row, Triangle, Year }
 
@@ -45,43 +47,37 @@ pub fn account_for(baseline: Baseline?, review: Review) -> Account {
   // A table that can be forecast always has an account, whatever was signed before it.
   claim succeeds
 
-  claim if succeeds {
-    result.opening == (baseline?.estimate else 0)
-      and result.closing == review.forecast.estimate()
-      and result.movements.sum(movement => movement.cents)
-        == review.forecast.estimate() - (baseline?.estimate else 0)
-  }
+  claim result.opening == (baseline?.estimate else 0)
+    and result.closing == review.forecast.estimate()
+    and result.movements.sum(movement => movement.cents)
+      == review.forecast.estimate() - (baseline?.estimate else 0)
 
   // What's listed as payments is the money that was paid, whatever was decided in either quarter.
-  claim if succeeds {
-    result.payments()
-      == if baseline is some(last) {
-        -paid_since(with_corrections(last.table, review.table), review.table)
-      } else {
-        0
-      }
-  }
+  claim result.payments()
+    == if baseline is some(last) {
+      -paid_since(with_corrections(last.table, review.table), review.table)
+    } else {
+      0
+    }
 
   // Only time brings payments, however the table is laid out.
-  claim if succeeds and baseline is some(last) {
-    if no_year_has_aged(last.table, review.table) { result.payments() == 0 }
+  claim if baseline is some(last) and no_year_has_aged(last.table, review.table) {
+    result.payments() == 0
   }
 
   // The reviewer is told of every choice that was made, changed or lost.
-  claim if succeeds {
-    every subject: Subject {
-      tells_of(result, subject, baseline?.choices else Choices(), review.choices)
-    }
+  claim every subject: Subject {
+    tells_of(result, subject, baseline?.choices else Choices(), review.choices)
   }
 
   var account = Account(baseline?.estimate else 0)
 
   // Lapsed choices are still used here, so that one that's made again shows no movement.
   old_choices = baseline?.choices else Choices()
-  unjudged = project(review.table, factors_for(review.steps, old_choices))
-  if baseline is some(last) { add_old_years(edit account, last, review.table, unjudged) }
-  account.move_to(unjudged.estimate(), :new_years)
-  add_judgments(edit account, old_choices, unjudged, review)
+  if baseline is some(last) { add_old_years(edit account, last, review.table) }
+  factors = factors_for(review.steps, old_choices)
+  add_step(edit account, estimate_by(review.table, factors), :new_years)
+  add_judgments(edit account, old_choices, factors, review)
   prove every subject: Subject { tells_of(account, subject, old_choices, review.choices) } by {
     steps_have_subject(review, subject)
   }
@@ -89,49 +85,63 @@ pub fn account_for(baseline: Baseline?, review: Review) -> Account {
   account
 }
 
-// A year that's in both quarters. `old_row` and `old_column` say where it is in the old table, at
-// its present age.
-data Continued { before: YearForecast, now: YearForecast, old_row: Size, old_column: Size? }
+// A step that's too large to work out has no estimate, and moves nothing. So its amount falls to
+// the next step that has one.
+fn add_step(edit account: Account, estimate: Int?, take cause: Cause) {
+  account.move_to(estimate else account.closing, cause)
+}
 
-// Ends at what `unjudged` forecasts for the years that are in both quarters.
-fn add_old_years(edit account: Account, last: Baseline, table: Triangle, unjudged: Forecast) {
-  proved require unjudged.keeps_paid(table)
+fn estimate_by(table: Triangle, factors: [Factor]) -> Int? {
+  project(table, copy factors).estimate() catch TooLarge { return none }
+}
+
+// A year that's in both quarters. `old_column` says where its present age is in the old table.
+data Continued { before: Row, now: Row, old_column: Size? }
+
+fn Continued.paid_since(self) -> Int { @now.paid_to_date() - @before.paid_to_date() }
+
+// Ends at what the old choices forecast, on the new table, for the years that are in both quarters.
+fn add_old_years(edit account: Account, last: Baseline, table: Triangle) {
   claim account.opening == old account.opening
-  claim if succeeds {
-    account.payments()
-      == (old account).payments() - paid_since(with_corrections(last.table, table), table)
-  }
+  claim account.payments()
+    == (old account).payments() - paid_since(with_corrections(last.table, table), table)
+  claim if no_year_has_aged(last.table, table) { account.payments() == (old account).payments() }
+  claim tells_of_lost(account, last.choices, table)
 
-  claim if succeeds and no_year_has_aged(last.table, table) {
-    account.payments() == (old account).payments()
-  }
-
-  claim if succeeds { tells_of_lost(account, last.choices, table) }
-
-  corrected_table = with_corrections(last.table, table)
-  corrected = project(corrected_table, factors_for(steps_of(corrected_table), last.choices))
-  account.move_to(corrected.estimate(), :corrections)
-
+  corrected = with_corrections(last.table, table)
   var years = List<Continued>()
-  for i, before in corrected.years {
-    invariant years.sum(year => year.now.paid - year.before.paid)
-      == corrected_table.rows[..i].sum(row => paid_in_year_since(row, table))
+  for i, before in corrected.rows {
+    invariant years.sum(year => year.paid_since())
+      == corrected.rows[..i].sum(row => paid_in_year_since(row, table))
 
-    prove unjudged.years.find_where(now => now.year == before.year)
-      == table.rows.find_where(row => row.year == before.year)
-    now = unjudged.years.first_where(now => now.year == before.year) else {
-      prove paid_in_year_since(corrected_table.rows[i], table) == 0
-      continue
-    }
-
-    years.push(Continued { before, now, old_row: i, old_column: column_for(now.age, last.table) })
+    now = table.rows.first_where(row => row.year == before.year) else continue
+    old_column = column_for(table.ages[now.paid.size - 1], last.table)
+    years.push(Continued { before, now, old_column })
   }
 
-  account.move_to(years.sum(year => year.before.unpaid), :dropped_years)
-  account.move_to(years.sum(year => unpaid_at_old_cost(year)), :payments)
-  account.move_to(unpaid_at_old_factors(years, corrected), :experience)
-  add_lost_choices(edit account, last.choices, corrected_table, table, years)
-  account.move_to(years.sum(year => year.now.unpaid), :new_ratios)
+  old_growth = growth_ahead(corrected, last.choices)
+  add_step(edit account, unpaid_of(corrected.rows, old_growth), :corrections)
+  add_step(edit account, unpaid_of(years.map(year => year.before), old_growth), :dropped_years)
+  account.move_to(account.closing - years.sum(year => year.paid_since()), :payments)
+  add_step(edit account, unpaid_at_old_factors(years, old_growth), :experience)
+  add_lost_choices(edit account, last.choices, corrected, table, years)
+
+  new_growth = growth_ahead(table, last.choices)
+  add_step(edit account, unpaid_of(years.map(year => year.now), new_growth), :new_ratios)
+}
+
+fn growth_ahead(table: Triangle, choices: Choices) -> List<Factor>? {
+  running_products(factors_for(steps_of(table), choices)) catch TooLarge { return none }
+}
+
+// Only these years have to fit, so a dropped year or a new one doesn't hide the others' movements.
+fn unpaid_of(rows: [Row], to_ultimate: List<Factor>?) -> Int? {
+  growth = try to_ultimate
+  rows.sum(row => unpaid_in(row, growth)) catch TooLarge { return none }
+}
+
+fn unpaid_in(row: Row, to_ultimate: [Factor]) -> Int {
+  unpaid_on(row.paid_to_date(), to_ultimate[row.paid.size - 1])
 }
 
 // Returns the old table, with the new one's amount in each cell that both have. A year that's no
@@ -214,21 +224,22 @@ spec fn no_year_has_aged(old_table: Triangle, new_table: Triangle) -> Bool {
   every row in old_table.rows { not has_aged(row, old_table, new_table) }
 }
 
-// What would be left to pay if the year's forecast cost hadn't changed.
-fn unpaid_at_old_cost(year: Continued) -> Int { year.before.ultimate() - year.now.paid }
-
 // Past the old table's end its factors are its tail, and they say nothing about any other age that
 // it didn't have.
 fn column_for(age: Age, old_table: Triangle) -> Size? {
   old_table.ages.find(min(age, old_table.ages[old_table.ages.size - 1]))
 }
 
-// What a forecast of the old table makes of the years' new payments.
-fn unpaid_at_old_factors(years: [Continued], expected: Forecast) -> Int {
+// What the old table's growth makes of the years' new payments. At an age that it says nothing
+// about, a year's forecast cost is unchanged.
+fn unpaid_at_old_factors(years: [Continued], to_ultimate: List<Factor>?) -> Int? {
+  growth = try to_ultimate
   years.sum(year => match year.old_column {
-    some(at) => unpaid_on(year.now.paid, expected.to_ultimate[at])
-    none => expected.years[year.old_row].ultimate() - year.now.paid
-  })
+    some(at) => unpaid_on(year.now.paid_to_date(), growth[at])
+    none => unpaid_in(year.before, growth) - year.paid_since()
+  }) catch TooLarge {
+    return none
+  }
 }
 
 // Takes away each old choice whose subject `table` no longer has. Its worth can only be measured on
@@ -242,20 +253,35 @@ fn add_lost_choices(
 ) {
   claim account.opening == old account.opening
   claim account.payments() == (old account).payments()
-  claim if succeeds { tells_of_lost(account, old_choices, table) }
+  claim tells_of_lost(account, old_choices, table)
 
   var lost = old_choices.keys().filter(subject => figures_for(table, subject) is none)
   lost.sort_by(
     subject => (subject is :ratio(_), subject.span()?.from else 0, subject.year() else 0)
   )
 
-  steps = steps_of(old_table)
-  var choices = copy old_choices, factors = factors_for(steps, old_choices)
+  estimates = estimates_without(lost, old_choices, old_table, table, years)
   for done, subject in lost {
     invariant every i in 0..done {
       account.lists(Judgment { subject: lost[i], before: old_choices.get(lost[i]), after: none })
     }
 
+    change = Judgment { subject, before: old_choices.get(subject), after: none }
+    add_step(edit account, estimates[done], :judgment(change))
+  }
+}
+
+// The estimate after each of the `lost` choices is taken away, in turn.
+fn estimates_without(
+  lost: [Subject],
+  old_choices: Choices,
+  old_table: Triangle,
+  table: Triangle,
+  years: [Continued],
+) -> List<Int?> {
+  steps = steps_of(old_table) catch TooLarge { return lost.map(_ => none) }
+  var choices = copy old_choices, factors = factors_for(steps, old_choices)
+  lost.map(subject => {
     // A dropped year's ratio doesn't come back into the average, so its choice moves nothing.
     is_dropped = subject.year() is some(year) and not table.rows.any(row => row.year == year)
     if not is_dropped { _ = choices.swap_remove(subject) }
@@ -263,32 +289,30 @@ fn add_lost_choices(
     at = steps.find_where(step => step.span == subject.span())
       else panic("a signed decision is about its own table")
     factors[at] = step_factor(steps[at], choices)
-
-    // The analyst can't mend the old table, so this step is no reason to refuse the new one.
-    estimate = unpaid_at_old_factors(years, project(old_table, copy factors)) catch TooLarge {
-      account.closing
-    }
-
-    change = Judgment { subject, before: old_choices.get(subject), after: none }
-    account.move_to(estimate, :judgment(change))
-  }
+    expected = project(old_table, copy factors) catch TooLarge { return none }
+    unpaid_at_old_factors(years, expected.to_ultimate)
+  })
 }
 
 // Changes the choices in the order that they're asked for: ratios, averages, and then the tail.
-fn add_judgments(edit account: Account, old_choices: Choices, unjudged: Forecast, review: Review) {
+// `factors` are those of the new table under the old choices.
+fn add_judgments(
+  edit account: Account,
+  old_choices: Choices,
+  take factors: List<Factor>,
+  review: Review,
+) {
   claim account.opening == old account.opening
   claim account.payments() == (old account).payments()
-  claim if succeeds { account.closing == review.forecast.estimate() }
+  claim account.closing == review.forecast.estimate()
   claim account.keeps_listing(old account)
-  claim if succeeds {
-    every subject: Subject {
-      if has_subject(review.steps, subject) {
-        tells_of(account, subject, old_choices, review.choices)
-      }
+  claim every subject: Subject {
+    if has_subject(review.steps, subject) {
+      tells_of(account, subject, old_choices, review.choices)
     }
   }
 
-  var choices = copy old_choices, factors = copy unjudged.factors
+  var choices = copy old_choices
   for at, step in review.steps {
     invariant account.keeps_listing(old account)
     invariant tells_of_ratios(account, review.steps[..at], old_choices, review.choices)
@@ -310,7 +334,7 @@ fn add_judgments(edit account: Account, old_choices: Choices, unjudged: Forecast
 
       choices[change.subject] = change.after else :keep
       factors[at] = step_factor(step, choices)
-      account.move_to(project(review.table, copy factors).estimate(), :judgment(change))
+      add_step(edit account, estimate_by(review.table, factors), :judgment(change))
     }
   }
 
@@ -323,7 +347,7 @@ fn add_judgments(edit account: Account, old_choices: Choices, unjudged: Forecast
 
     factors[at] = review.forecast.factors[at]
     change = judgment_on(:average(step.span), old_choices, review)
-    account.move_to(project(review.table, copy factors).estimate(), :judgment(change))
+    add_step(edit account, estimate_by(review.table, factors), :judgment(change))
   }
 
   // The tail is now the only factor that isn't this quarter's.

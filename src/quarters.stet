@@ -72,18 +72,15 @@ fn review_of(state: State, viewer: Viewer, draft: Draft) -> Review {
 }
 
 fn report_of(state: State, viewer: Viewer, draft: Draft, review: Review) -> Report {
-  claim if succeeds {
-    result.quarter == draft.quarter and result.is_of(review) and viewer.leads_to(state, result)
-  }
+  claim succeeds
+  claim result.quarter == draft.quarter and result.is_of(review) and viewer.leads_to(state, result)
 
-  last = viewer.last_signed(state)?.report
-  report_on(review, draft.quarter, last) catch TooLarge { fail too_large() }
+  report_on(review, draft.quarter, viewer.last_signed(state)?.report)
 }
 
-// This fails if the draft's report can't be worked out, so a draft that's saved can always be read.
+// This fails if the draft can't be forecast, so a draft that's saved can always be read.
 fn save_draft(edit state: State, viewer: Viewer, draft: Draft) -> Response {
   review = review_of(state, viewer, draft)
-  _ = report_of(state, viewer, draft, review)
   state.drafts.put(viewer.book(), Private(viewer.book(), draft))
   http.json_of(200, views.progress(review, draft.version))
 }

@@ -33,15 +33,9 @@ pub spec fn Report.is_of(self, review: Review) -> Bool {
 }
 
 pub fn report_on(review: Review, quarter: Quarter, last: Report?) -> Report {
-  claim if succeeds {
-    result.account.closing == result.forecast.estimate()
-      and result.account.opening
-        == if last is some(before) { before.forecast.estimate() } else { 0 }
-  }
-
-  claim if succeeds {
-    result.quarter == quarter and result.since == last?.quarter and result.is_of(review)
-  }
+  claim result.account.closing == result.forecast.estimate()
+    and result.account.opening == if last is some(before) { before.forecast.estimate() } else { 0 }
+  claim result.quarter == quarter and result.since == last?.quarter and result.is_of(review)
 
   baseline = last.map(before => Baseline {
     table: before.table,
