@@ -1,6 +1,7 @@
 // These tests run the real server, with and without a join code.
 import json
-import server/scenarios { Reply, anonymous, as_user, kill, start }
+import tasks
+import server/scenarios { Reply, anonymous, as_user, checkpoint, kill, start }
 import ./main
 
 const join_code = "plum-orchard-2027"
@@ -60,5 +61,87 @@ test "a code of under 16 bytes stops the service before it touches its data" wit
     expect server.stderr().contains("JOIN_CODE") and server.stderr().contains("16 bytes")
     expect code.is_empty() or not server.stderr().contains(code)
     expect scenarios.count_writes_containing("") == 0
+  })
+}
+
+// `extra` is any text at all.
+fn guesses_at(code: Str, extra: Str) -> List<Text> {
+  all_but_last = code.first_bytes(code.size - 1)
+  near: List<Text> = [code.upper_ascii(), code.trim(), all_but_last, "{code} ", "{code}\u{0}"]
+  near + ["", extra, "{code}{extra}", "{extra}{code}", code]
+}
+
+test "whatever the code is, only a guess that equals it makes an account" (
+  ending: Text,
+  extra: Text,
+  is_form: Bool,
+) with scenarios {
+  // It's 16 bytes or more, in fewer characters. No setting can hold a NUL.
+  code = " påskeægs+tør{ending.replace("\u{0}", "")}"
+  with_code(code, () => {
+    for i, guess in guesses_at(code, extra) {
+      name = "user{i}"
+      form = "name={name}&password={name}+password&code={guess.percent_encode()}"
+      reply = if is_form { anonymous().post("/join", form, :form) } else { join_as(name, guess) }
+      if guess == code {
+        expect is_signed_in(reply)
+      } else {
+        expect refusal(reply) == (403, "wrong_code") and log_in_as(name).status() == 401
+      }
+    }
+  })
+}
+
+test "nothing else in a request stands in for the code" with scenarios {
+  with_code(join_code, () => {
+    for value in ["null", "true", "0", "[]", "\{\}", "[\"{join_code}\"]"] {
+      body = `{"name":"bob","password":"bob password","code":` + value + "}"
+      expect refusal(anonymous().post("/join?code={join_code}", body)) == (403, "wrong_code")
+    }
+
+    // A malformed request is refused as before, and doesn't tell a right code from a wrong one.
+    for code in [join_code, "wrong"] {
+      reply = anonymous().post("/join", "name=bob&code={code}", :form)
+      expect refusal(reply) == (400, "bad_password")
+    }
+
+    expect log_in_as("bob").status() == 401
+  })
+}
+
+test "an address gets 600 wrong guesses at once, and as many back in an hour" with scenarios {
+  with_code(join_code, () => {
+    expect join_as("ann", join_code).status() == 200
+    statuses = tasks.map_index(10, i => List.filled_by(61, j => join_as("bob", "{i} {j}").status()))
+    expect statuses.sum(it => it.count(status => status == 403)) == 600
+    expect statuses.sum(it => it.count(status => status == 429)) == 10
+
+    // If the right code still worked, guessing could go on.
+    expect refusal(join_as("bob", join_code)) == (429, "too_many")
+    expect is_signed_in(log_in_as("ann"))
+    scenarios.wait(6s)
+    expect is_signed_in(join_as("bob", join_code))
+  })
+}
+
+test "the code is never in a reply, the log or the stored data" with scenarios {
+  scenarios.run(main.main, autostart: false, () => {
+    since = checkpoint()
+    start(["JOIN_CODE={join_code}"])
+    body = "name=cy&password=cy+password&code={join_code}"
+    replies = [
+      join_as("roberta", join_code),
+      join_as("roberta", join_code),
+      join_as("ann", "{join_code}8"),
+      join_as("", join_code),
+      anonymous().with_header("idempotency-key", "one").post("/join", body, :form),
+    ]
+
+    scenarios.send_sigterm()
+    expect replies.map(reply => reply.status()) == [200, 409, 403, 400, 200]
+    expect not replies.any(reply => reply.contains(join_code))
+    expect since.places_reached(join_code).is_empty() and not since.output().contains(join_code)
+    expect scenarios.count_writes_containing(join_code) == 0
+    expect scenarios.count_writes_containing("roberta") > 0
   })
 }
