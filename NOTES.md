@@ -2,9 +2,7 @@
 
 ## Open questions for the owner
 
-- **Who may join?** Anyone who can reach the service, under any free name, and people are added to a
-  book by that name. So a stranger can take a colleague's name first, or get round the quota on
-  storage with more accounts. The alternative is accounts by invitation.
+None.
 
 ## Rules that must always hold
 
@@ -19,6 +17,7 @@
 7. No quarter is signed before it has begun.
 8. A table that can be forecast under the decisions that stand is never refused as too large, and
    its movements add up exactly.
+9. While a join code is set, nobody gets an account without it.
 
 ## Other rules
 
@@ -68,6 +67,10 @@
   that can be worked out, but never to `payments`. A changed choice is listed even so. From
   `dropped_years` to `new_ratios`, only the years that are in both tables have to fit, except in a
   `judgment`.
+- A request to join that has no name or password gets its 400 first. Then the code is checked, and
+  then whether the name and password will do. A `code` that isn't text is a wrong one.
+- An address may send 600 wrong codes at once, and gets as many back over each hour, as it does
+  joins. Past that, even the right code gets 429 `too_many`. A restart resets the count.
 - A book keeps at least one actuary. Books and accounts can't be deleted.
 - Quotas: 60 years and 240 ages in a table, 2,000 bytes in a note, 1,000 answers and 1 MiB in a
   request, 20,000 answers in a draft, 400 quarters and 200 people in a book, and 1,000 books made by

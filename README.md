@@ -12,8 +12,15 @@ reviewer gets the estimate and an account of its movement since the last signed 
 
 It listens on `HOST` and `PORT` (127.0.0.1:8080), and keeps its data in `DATA` (data/). Set `HOSTS`
 to its public names if you deploy it. All of the data is held in memory, and one member may store
-640 MiB, so give it several times that (`STET_MEMORY`). This takes one small quarter from start
-to end:
+640 MiB, so give it several times that (`STET_MEMORY`).
+
+**Set `JOIN_CODE` before you deploy it,** to a secret of at least 16 bytes. It's read at the start,
+and a shorter one stops the service. Joining then needs that `code`, and gets 403 `wrong_code`
+without it. If it isn't set, anyone who reaches the service can join. Anyone who has the code can
+still take any free name, so check that a name is your colleague's before you add it to a book.
+Changing the code ends nobody's account or session.
+
+With no code set, this takes one small quarter from start to end:
 
 ```sh
 U=http://127.0.0.1:8080
@@ -47,7 +54,7 @@ whole cents, and an error has an `error` code and a `message`. `Q` is `/books/:b
 
 | Route | Who | What it does |
 |-|-|-|
-| `POST /join`, `/login`, `/logout` | anyone | The first two take `name` and `password`, and give a bearer `token` |
+| `POST /join`, `/login`, `/logout` | anyone | The first two take `name` and `password`, and give a bearer `token`. Joining also takes the `code`, if one is set |
 | `POST /books`, `GET /books` | members | Creates a book from a `name`, or lists yours (pass `next` as `?from=`) |
 | `GET /books/:book` | its people | Shows its people and quarters |
 | `POST /books/:book/people` | actuary | Gives the member with that `name` a `role` |
@@ -131,6 +138,9 @@ It's also proved that no route signs a report with a question open. That it's th
 that the actuary saw is only tested. And a book's name, tables, decisions and reports are opened only
 for one of its people, or by the store's own rules and indexes. The proofs about routes take the
 store's library on trust, and stop before a reply is written as JSON.
+
+**A request makes an account only after the join code's check has passed.** The check itself, its
+limit on guesses, and that the code is never in a reply, the log or the store are only tested.
 
 Checked on every change, but not proved: a book keeps an actuary, and the quotas on books, people,
 answers, quarters and bytes.

@@ -1,7 +1,9 @@
 // Signing up, and logging in and out.
+import settings
 import server/http { Anyone, NoLimit, Request, Response, SignedIn }
 import server/members
 import server/verbs { Verbs }
+import ./join_code { JoinCode }
 import ./state { database }
 
 pub fn add_routes(edit router: http.Router<Text>) {
@@ -16,7 +18,10 @@ pub fn add_routes(edit router: http.Router<Text>) {
 
 // server/members limits the rate of these two itself.
 fn join(_: Anyone<NoLimit>, request: Request) -> Response {
-  members.sign_up_by_name(request, database)
+  // The code is checked before the name is looked up, or a 409 would tell anyone that it's taken.
+  login = members.login_in(request, "name")
+  settings.Given<JoinCode>.get().admit(request)
+  members.sign_up_and_log_in(request, login, database, (_, new) => new.to_member().to_response())
 }
 
 fn log_in(_: Anyone<NoLimit>, request: Request) -> Response {

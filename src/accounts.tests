@@ -4,7 +4,7 @@ import tasks
 import server/scenarios { Reply, anonymous, as_user, checkpoint, kill, start }
 import ./main
 
-const join_code = "plum-orchard-2027"
+const right_code = "plum-orchard-2027"
 
 fn with_code(code: Str, scenario: fn()) {
   scenarios.run(main.main, settings: ["JOIN_CODE={code}"], scenario)
@@ -27,15 +27,15 @@ fn is_signed_in(reply: Reply) -> Bool {
 fn refusal(reply: Reply) -> (Int, Text) { (reply.status(), reply.text_at("error")) }
 
 test "a stranger can't join, or learn which names are taken" with scenarios {
-  with_code(join_code, () => {
+  with_code(right_code, () => {
     for code in [none, some("plum-orchard-202"), some("Plum-Orchard-2027")] {
       expect refusal(join_as("bob", code)) == (403, "wrong_code")
       expect log_in_as("bob").status() == 401
     }
 
-    expect is_signed_in(join_as("bob", join_code))
+    expect is_signed_in(join_as("bob", right_code))
     expect refusal(join_as("bob", "plum-orchard-202")) == (403, "wrong_code")
-    expect refusal(join_as("bob", join_code)) == (409, "taken")
+    expect refusal(join_as("bob", right_code)) == (409, "taken")
   })
 }
 
@@ -44,7 +44,7 @@ test "members keep their sessions and log in, whatever the code is set to" with 
     joined = join_as("ann", "anything")
     expect anonymous().post("/join", `{"name":"bo","password":"bo password","code":5}`).status()
       == 200
-    for code in [join_code, "another-code-of-2027"] {
+    for code in [right_code, "another-code-of-2027"] {
       kill()
       start(["JOIN_CODE={code}"])
       expect is_signed_in(joined) and is_signed_in(log_in_as("ann"))
@@ -53,13 +53,14 @@ test "members keep their sessions and log in, whatever the code is set to" with 
   })
 }
 
+// A scene unsets an empty variable, so test/short_code.sh has that case.
 test "a code of under 16 bytes stops the service before it touches its data" with scenarios {
-  code = each("", "short", "fifteen-bytes-x")
+  code = each("short", "fifteen-bytes-x")
   scenarios.run(main.main, autostart: false, settings: ["JOIN_CODE={code}"], () => {
     server = scenarios.start_command("")
     expect server.wait_for_exit(5s) == 2
     expect server.stderr().contains("JOIN_CODE") and server.stderr().contains("16 bytes")
-    expect code.is_empty() or not server.stderr().contains(code)
+    expect not server.stderr().contains(code)
     expect scenarios.count_writes_containing("") == 0
   })
 }
@@ -93,14 +94,14 @@ test "whatever the code is, only a guess that equals it makes an account" (
 }
 
 test "nothing else in a request stands in for the code" with scenarios {
-  with_code(join_code, () => {
-    for value in ["null", "true", "0", "[]", "\{\}", "[\"{join_code}\"]"] {
+  with_code(right_code, () => {
+    for value in ["null", "true", "0", "[]", "\{\}", "[\"{right_code}\"]"] {
       body = `{"name":"bob","password":"bob password","code":` + value + "}"
-      expect refusal(anonymous().post("/join?code={join_code}", body)) == (403, "wrong_code")
+      expect refusal(anonymous().post("/join?code={right_code}", body)) == (403, "wrong_code")
     }
 
     // A malformed request is refused as before, and doesn't tell a right code from a wrong one.
-    for code in [join_code, "wrong"] {
+    for code in [right_code, "wrong"] {
       reply = anonymous().post("/join", "name=bob&code={code}", :form)
       expect refusal(reply) == (400, "bad_password")
     }
@@ -110,38 +111,38 @@ test "nothing else in a request stands in for the code" with scenarios {
 }
 
 test "an address gets 600 wrong guesses at once, and as many back in an hour" with scenarios {
-  with_code(join_code, () => {
-    expect join_as("ann", join_code).status() == 200
+  with_code(right_code, () => {
+    expect join_as("ann", right_code).status() == 200
     statuses = tasks.map_index(10, i => List.filled_by(61, j => join_as("bob", "{i} {j}").status()))
     expect statuses.sum(it => it.count(status => status == 403)) == 600
     expect statuses.sum(it => it.count(status => status == 429)) == 10
 
     // If the right code still worked, guessing could go on.
-    expect refusal(join_as("bob", join_code)) == (429, "too_many")
+    expect refusal(join_as("bob", right_code)) == (429, "too_many")
     expect is_signed_in(log_in_as("ann"))
     scenarios.wait(6s)
-    expect is_signed_in(join_as("bob", join_code))
+    expect is_signed_in(join_as("bob", right_code))
   })
 }
 
 test "the code is never in a reply, the log or the stored data" with scenarios {
   scenarios.run(main.main, autostart: false, () => {
     since = checkpoint()
-    start(["JOIN_CODE={join_code}"])
-    body = "name=cy&password=cy+password&code={join_code}"
+    start(["JOIN_CODE={right_code}"])
+    body = "name=cy&password=cy+password&code={right_code}"
     replies = [
-      join_as("roberta", join_code),
-      join_as("roberta", join_code),
-      join_as("ann", "{join_code}8"),
-      join_as("", join_code),
+      join_as("roberta", right_code),
+      join_as("roberta", right_code),
+      join_as("ann", "{right_code}8"),
+      join_as("", right_code),
       anonymous().with_header("idempotency-key", "one").post("/join", body, :form),
     ]
 
     scenarios.send_sigterm()
     expect replies.map(reply => reply.status()) == [200, 409, 403, 400, 200]
-    expect not replies.any(reply => reply.contains(join_code))
-    expect since.places_reached(join_code).is_empty() and not since.output().contains(join_code)
-    expect scenarios.count_writes_containing(join_code) == 0
+    expect not replies.any(reply => reply.contains(right_code))
+    expect since.places_reached(right_code).is_empty() and not since.output().contains(right_code)
+    expect scenarios.count_writes_containing(right_code) == 0
     expect scenarios.count_writes_containing("roberta") > 0
   })
 }

@@ -15,11 +15,13 @@
 // - A quarter is signed with questions open, or changed later. `State.sign`, and `State.rules`.
 // - A quarter is signed before it has begun. `State.rules`.
 // - Someone sees or does more than their role allows. access.stet, and `State.rules`.
+// - A stranger joins while a join code is set. The claims below, and join_code.stet.
 // - One member fills the server. The quotas in `State.rules`.
 
 import cores
 import settings
 import system
+import server/account
 import server/auth
 import server/config
 import server/http
@@ -29,6 +31,7 @@ import server/saved_state
 import ./access
 import ./accounts
 import ./books
+import ./join_code
 import ./quarters
 import ./state { database }
 
@@ -38,6 +41,14 @@ claim never uses private_rows.read_as except [
   access.writer_for,
   state.State.rules,
 ]
+
+// An account is made only by a request that the join code has admitted.
+claim before members.sign_up_and_log_in(request, _, _, _) inside accounts.join {
+  join_code.JoinCode.admit(_, request) returned _
+}
+
+claim never uses account.sign_up_with_rules except [members.sign_up_and_log_in]
+claim never uses members.add_account except [members.sign_up_and_log_in]
 
 fn add_routes(edit router: http.Router<Text>) {
   accounts.add_routes(edit router)
@@ -50,7 +61,8 @@ fn sign_in(request: http.SignInRequest) -> auth.SignIn<Text> {
   members.identify_caller(request, database.members())
 }
 
-// HOSTS lists the names that the server answers to, and DATA is the folder for its data.
+// HOSTS lists the names that the server answers to, DATA is the folder for its data, and JOIN_CODE
+// is what people need to join.
 fn main() {
   system.private_file_modes()  // so that this machine's other users can't read what it saves
   host = settings.host("HOST") else "127.0.0.1"
@@ -60,7 +72,8 @@ fn main() {
 
   // Check the settings first, since opening the data may upgrade it, and that can't be undone.
   http_config.validate(host)
-  with saved_state.Store = database.open() {
+  code = join_code.from_settings()
+  with settings.Given = settings.give(code), saved_state.Store = database.open() {
     cores.each(config.core_count(port), _ => {
       http.serve(
         host,
