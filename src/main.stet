@@ -49,6 +49,8 @@ claim before members.sign_up_and_log_in(request, _, _, _) inside accounts.join {
 
 claim never uses account.sign_up_with_rules except [members.sign_up_and_log_in]
 claim never uses members.add_account except [members.sign_up_and_log_in]
+claim never uses members.sign_up_as_guest
+claim never uses members.sign_up_with_identity
 
 fn add_routes(edit router: http.Router<Text>) {
   accounts.add_routes(edit router)
