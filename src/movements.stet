@@ -312,6 +312,7 @@ fn add_judgments(
     }
   }
 
+  // Each loop keeps what's already listed, and has told of every subject that it has passed.
   var choices = copy old_choices
   for at, step in review.steps {
     invariant account.keeps_listing(old account)
