@@ -12,7 +12,7 @@ import server/two_worlds
 import ./choices { Choices }
 import ./histories
 import ./model { Answer }
-import ./samples { csv_2025 }
+import ./samples { csv_2025, premium_csv }
 import ./triangle { Triangle }
 
 fn with_server(scenario: fn()) { scenarios.run(main, scenario) }
@@ -721,5 +721,26 @@ test "a huge tail that still stands can be corrected on the last table first" wi
     expect refusal(team.load("2026Q4", grown)) == (422, "too_large")
     _ = team.answer("2026Q4", team.load("2026Q4", small_csv), tail, `{"factor":1.05}`)
     team.load_and_sign("2026Q4", grown)
+  })
+}
+
+test "the table and the report show a year's premium, if it has one" with scenarios {
+  with_server(() => {
+    team = new_team()
+    for premium in ["0", "-5", "abc"] {
+      expect refusal(team.load("2025Q4", premium_csv.replace("2500", premium)))
+        == (400, "bad_table")
+    }
+
+    loaded = team.load("2025Q4", premium_csv.replace("2500", ""))
+    expect loaded.int_at("open_questions") == 1 and loaded.json_at("next.subject") == tail
+    table = team.actuary.get("{team.path("2025Q4")}/table")
+    expect table.json_at("years.1")
+      == `{"year":2024,"premium_cents":200000,"paid_cents":[50000,125000]}`
+    expect table.json_at("years.2") == `{"year":2025,"paid_cents":[80000]}`
+
+    report = team.actuary.get("{team.path("2025Q4")}/report")
+    expect report.int_at("years.1.premium_cents") == 200_000
+    expect not report.json_at("years.2").contains("premium")
   })
 }

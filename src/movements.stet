@@ -177,7 +177,7 @@ fn corrected_row(row: Row, old_table: Triangle, new_table: Triangle, new_positio
     paid[end] = new_row.paid_to_date()
   }
 
-  Row { year: row.year, paid }
+  Row { ..row, paid }
 }
 
 // A year that's no older has paid nothing since, and loses only the cells after its present age.

@@ -21,6 +21,14 @@ pub const csv_2025 = """
 
 pub fn table_2025() -> Triangle { triangle_csv.parse(csv_2025) }
 
+// Its factors are 2.5 and 1.2, so by the chain ladder it leaves 0, 250 and 1,600 unpaid.
+pub const premium_csv = """
+  year,premium,12,24,36
+  2023,2000,400,1000,1200
+  2024,2000,500,1250
+  2025,2500,800
+  """
+
 // Few values, so that ties, zeros, falls and unchanged figures are all common.
 pub type Cell = Int where 0 <= it <= 7
 

@@ -10,8 +10,11 @@ pub type Age = Int where 1 <= it <= 1_200
 // Cumulative payments, in cents.
 pub type Paid = Int where 0 <= it <= 1_000_000_000_000_000
 
+// What the insurer earned for a year's cover, in cents.
+pub type Premium = Int where 1 <= it <= 1_000_000_000_000_000
+
 // `paid` has an amount for each of the triangle's ages that the year has reached.
-pub data Row { year: Year, paid: List<Paid> } where paid.size >= 1
+pub data Row { year: Year, paid: List<Paid>, premium: Premium? = none } where paid.size >= 1
 
 pub fn Row.paid_to_date(self) -> Paid { @paid[@paid.size - 1] }
 

@@ -3,9 +3,11 @@
 //     year,12,24
 //     2025,1000.00,1500.00
 //     2026,1100.00,
+//
+// A column headed `premium` may come before the ages.
 import csv
 import error
-import ./triangle { Age, max_ages, max_years, Paid, Row, Triangle, Year }
+import ./triangle { Age, max_ages, max_years, Paid, Premium, Row, Triangle, Year }
 
 type Money = Decimal(2)
 
@@ -13,11 +15,12 @@ pub fn parse(text: Str) -> Triangle {
   var reader = csv.reader(text, ',')
   reader.max_cells = 1_000
   header = next_cells(edit reader) else fail bad_table("the table is empty")
-  ages = parse_ages(header)
+  has_premiums = header.get(1) is some(label) and label.equals_no_case_ascii("premium")
+  ages = parse_ages(header, has_premiums)
 
   var rows = List<Row>()
   while next_cells(edit reader) is some(cells) {
-    row = parse_row(cells, reader.row_number)
+    row = parse_row(cells, reader.row_number, has_premiums)
     if row.paid.size > ages.size {
       fail bad_table("row {reader.row_number} has more amounts than there are ages")
     }
@@ -48,16 +51,22 @@ fn next_cells(edit reader: csv.Reader) -> List<Text>? {
   none
 }
 
-fn parse_ages(header: [Text]) -> List<Age> {
+fn first_age_column(has_premiums: Bool) -> Size {
+  if has_premiums { 2 } else { 1 }
+}
+
+fn parse_ages(header: [Text], has_premiums: Bool) -> List<Age> {
+  first = first_age_column(has_premiums)
+
   // Without this test, a table with no header could lose its first year's payments.
-  if header.size < 2 or header[0].to_int() is not none {
+  if header.size <= first or header[0].to_int() is not none {
     fail bad_table("the first row must be a label and then the ages, such as year,12,24")
   }
 
-  if header.size - 1 > max_ages { fail bad_table("a table can have {max_ages} ages") }
+  if header.size - first > max_ages { fail bad_table("a table can have {max_ages} ages") }
 
   var ages = List<Age>()
-  for cell in header[1..] {
+  for cell in header[first..] {
     age = parse_age(cell) else fail bad_table("each age must be 1 to 1200 months")
     if ages.last() is some(before) and before >= age { fail bad_table("the ages must increase") }
     ages.push(age)
@@ -66,24 +75,34 @@ fn parse_ages(header: [Text]) -> List<Age> {
   ages
 }
 
-fn parse_row(cells: [Text], number: Int) -> Row {
+fn parse_row(cells: [Text], number: Int, has_premiums: Bool) -> Row {
+  first = first_age_column(has_premiums)
   year = parse_year(cells[0]) else fail bad_table("row {number} must begin with a year")
-  if cells.size < 2 { fail bad_table("row {number} has no amounts") }
+  if cells.size <= first { fail bad_table("row {number} has no amounts") }
+
+  var premium: Premium? = none
+  if has_premiums and not cells[1].is_empty() {
+    premium = parse_premium(cells[1]) else fail bad_table(
+      "row {number}'s premium must be blank, or 0.01 to 10 trillion in whole cents, as in 1234.50"
+    )
+  }
 
   var paid = List<Paid>()
-  for column in 1..cells.size {
+  for column in first..cells.size {
     amount = parse_amount(cells[column]) else fail bad_table(
       "row {number}, column {column + 1} must be 0 to 10 trillion, in whole cents, as in 1234.50"
     )
     paid.push(amount)
   }
 
-  Row { year, paid }
+  Row { year, paid, premium }
 }
 
 fn parse_age(cell: Str) -> Age? { Age.of(try cell.to_int()) }
 
 fn parse_year(cell: Str) -> Year? { Year.of(try cell.to_int()) }
+
+fn parse_premium(cell: Str) -> Premium? { Premium.of(try parse_amount(cell)) }
 
 fn parse_amount(cell: Str) -> Paid? {
   // A spreadsheet writes 1.23E+11 for an amount that's too wide, and that has lost its last digits.

@@ -33,17 +33,41 @@ test "an amount is never rounded or guessed" {
   expect refusal("year,12,24\n2025,{cell},5").starts_with("row 2, column 2 must be")
 }
 
-fn table_text(years: Int, ages: Int) -> Text {
-  var text = "year"
+test "the second column may have premiums, and a blank one is none" {
+  table = parse("year,{each("premium", "Premium", " PREMIUM ")},12,24\n2026, ,0\n2025,0.01,1,2")
+  expect table.ages == [12, 24]
+  expect table.rows
+    == [Row { year: 2025, paid: [100, 200], premium: 1 }, Row { year: 2026, paid: [0] }]
+}
+
+test "a premium is an amount above 0" {
+  cell = each("0", "0.00", "-5", "abc", "1.005", "\"1,000\"", "1E+3", "10000000000000.01")
+  expect refusal("year,premium,12\n2025,{cell},5").starts_with("row 2's premium must be")
+}
+
+test "a premium is never taken for an age or a payment" {
+  expect refusal("year,premium\n2025,1").starts_with("the first row must be a label")
+  expect refusal("year,12,premium\n2025,1,1") == "each age must be 1 to 1200 months"
+  expect refusal("year,premium,premium,12\n2025,1,1,1") == "each age must be 1 to 1200 months"
+  expect refusal("year,premium,12\n2025,1,1\n2026,1,") == "row 3 has no amounts"
+  expect refusal("year,premium,12\n2025,1,1\n2026,,") == "row 3 has no amounts"
+  expect refusal("year,premium,12\n2025,1,1,1") == "row 2 has more amounts than there are ages"
+  expect refusal("year,premium,12\n2025,1,x").starts_with("row 2, column 3 must be")
+}
+
+fn table_text(years: Int, ages: Int, has_premiums: Bool) -> Text {
+  var text = if has_premiums { "year,premium" } else { "year" }
   for age in 1..=ages { text.add(",{age}") }
-  for year in 1..=years { text.add("\n{year}" + ",10000000000000".repeat(ages)) }
+  amounts = if has_premiums { ages + 1 } else { ages }
+  for year in 1..=years { text.add("\n{year}" + ",10000000000000".repeat(amounts)) }
   text
 }
 
 test "a table can have 60 years and 240 ages" {
-  expect refusal(table_text(60, 240)) == "accepted"
-  expect refusal(table_text(61, 1)) == "a table can have 60 years"
-  expect refusal(table_text(1, 241)) == "a table can have 240 ages"
+  has_premiums = each(false, true)
+  expect refusal(table_text(60, 240, has_premiums)) == "accepted"
+  expect refusal(table_text(61, 1, has_premiums)) == "a table can have 60 years"
+  expect refusal(table_text(1, 241, has_premiums)) == "a table can have 240 ages"
 }
 
 test "a table reads back as it was written" (first: Paid, later: List<Paid>) {
@@ -61,7 +85,7 @@ test "a table reads back as it was written" (first: Paid, later: List<Paid>) {
 type Mark = Int where 0 <= it <= 9
 
 test "any text is read or refused as a bad table" (has_header: Bool, marks: List<Mark>) {
-  var text = if has_header { "year,12,24\n" } else { "" }
+  var text = if has_header { Text(each("year,12,24\n", "year,premium,12\n")) } else { "" }
   for mark in marks { text.push("12,,\n\r\". x"[mark]) }
   _ = refusal(text)
 }

@@ -4,20 +4,25 @@ import ./account { Account, Judgment }
 import ./calendar { Quarter }
 import ./choices { Choice, Choices, ratio_subject, Subject }
 import ./decisions { choices_of, Decision, Figure, figures_for, Note }
-import ./forecast { Forecast }
+import ./forecast { Forecast, YearForecast }
 import ./growth { Factor, Oddity, RatedStep, steps_of, TooLarge }
 import ./questions { beyond_range, is_open, Question, questions_for, Reason }
 import ./report { Report }
 import ./review { Review }
 import ./state { Signature, Signed }
-import ./triangle { Age, Paid, Triangle, Year }
+import ./triangle { Age, Paid, Premium, Triangle, Year }
 import ./wording
 
-pub data RowView is Json { year: Year, paid_cents: List<Paid> }
+pub data RowView is Json { year: Year, premium_cents: Premium?, paid_cents: List<Paid> }
 pub data TableView is Json { ages: List<Age>, years: List<RowView> }
 
 pub fn table_view(table: Triangle) -> TableView {
-  years = table.rows.map(row => RowView { year: row.year, paid_cents: row.paid })
+  years = table.rows.map(row => RowView {
+    year: row.year,
+    premium_cents: row.premium,
+    paid_cents: row.paid,
+  })
+
   TableView { ages: table.ages, years }
 }
 
@@ -217,10 +222,23 @@ fn movement_views(account: Account) -> List<MovementView> {
 pub data YearView is Json {
   year: Year,
   age: Age,
+  premium_cents: Premium?,
   paid_cents: Int,
   to_ultimate: Factor,
   unpaid_cents: Int,
   ultimate_cents: Int,
+}
+
+fn year_view(year: YearForecast, premium: Premium?) -> YearView {
+  YearView {
+    year: year.year,
+    age: year.age,
+    premium_cents: premium,
+    paid_cents: year.paid,
+    to_ultimate: year.to_ultimate,
+    unpaid_cents: year.unpaid,
+    ultimate_cents: year.ultimate(),
+  }
 }
 
 pub data ReportView is Json {
@@ -260,6 +278,7 @@ pub fn report_view(report: Report, loaded_by: Str, signature: Signature?) -> Rep
   claim result.estimate_cents == report.account.closing
     and result.previous_estimate_cents == report.account.opening
 
+  years = report.forecast.years
   ReportView {
     quarter: report.quarter,
     since: report.since,
@@ -269,14 +288,7 @@ pub fn report_view(report: Report, loaded_by: Str, signature: Signature?) -> Rep
     estimate_cents: report.account.closing,
     paid_cents: report.forecast.paid(),
     movements: movement_views(report.account),
-    years: report.forecast.years.map(year => YearView {
-      year: year.year,
-      age: year.age,
-      paid_cents: year.paid,
-      to_ultimate: year.to_ultimate,
-      unpaid_cents: year.unpaid,
-      ultimate_cents: year.ultimate(),
-    }),
+    years: List.filled_by(years.size, i => year_view(years[i], report.table.rows[i].premium)),
     decisions: report.decisions.map(decision => decision_view(decision)),
   }
 }
