@@ -105,7 +105,7 @@ pub fn figures_for(table: Triangle, subject: Subject) -> List<Figure>? {
     if subject.span() == Span { from: table.ages[at - 1], to: table.ages[at] } {
       if subject is :average(_)
           or table.rows.any(
-            row => subject.year() == row.year and at < row.paid.size and row.paid[at - 1] > 0
+            row => subject.claims_year() == row.year and at < row.paid.size and row.paid[at - 1] > 0
           ) {
         result is not none
       }
@@ -127,6 +127,7 @@ pub fn figures_for(table: Triangle, subject: Subject) -> List<Figure>? {
     }
     :average(span) => figures_ending_at(table, try end_of_span(table, span.from, span.to))
     :tail => figures_ending_at(table, table.ages.size - 1)
+    :year(_) => none
   }
 }
 

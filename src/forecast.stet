@@ -1,9 +1,12 @@
-// The chain-ladder forecast: each year's payments so far, grown by the factors still ahead of it.
+// The forecast. By the chain ladder, a year's payments so far are grown by the factors still ahead
+// of it. On a loss ratio (the Bornhuetter-Ferguson method), those factors say how much of the
+// year's expected cost is still to come.
 //
-// Choices only ever reach the factors. What has been paid is read straight from the table.
-import ./choices { Choice, Choices, ratio_subject }
+// Choices only ever reach the factors and what's unpaid. What has been paid is read straight from
+// the table.
+import ./choices { Choice, Choices, ratio_subject, year_subject }
 import ./growth { Average, compound, Factor, no_growth, Ratio, Step, TooLarge }
-import ./triangle { Age, max_years, Paid, Row, Triangle, Year }
+import ./triangle { Age, max_years, Paid, Premium, Row, Triangle, Year }
 
 // The ratios that go into a step's average.
 pub fn kept_ratios(step: Step, choices: Choices) -> List<Ratio> {
@@ -56,7 +59,25 @@ pub fn factors_for(steps: [Step], choices: Choices) -> List<Factor> {
 // In cents. Every year of a table can have this much, and the total still fits in an Int.
 pub type Unpaid = Int where 0 <= it <= 100_000_000_000_000_000
 
-pub data YearForecast { year: Year, age: Age, paid: Paid, to_ultimate: Factor, unpaid: Unpaid }
+// What a year on a loss ratio is expected to cost, before any of its payments are known.
+pub data Expected { loss_ratio: Factor, cents: Unpaid }
+
+// Returns none if the year follows the chain ladder.
+pub fn expected_cost(year: Year, premium: Premium?, choices: Choices) -> Expected? {
+  earned = try premium
+  :loss_ratio(loss_ratio) = try choices.get(year_subject(year)) else return none
+  cents = earned.mul_div(loss_ratio.units, no_growth.units, :half_up) else fail TooLarge {}
+  Expected { loss_ratio, cents: Unpaid.of(cents) else fail TooLarge {} }
+}
+
+pub data YearForecast {
+  year: Year,
+  age: Age,
+  paid: Paid,
+  to_ultimate: Factor,
+  unpaid: Unpaid,
+  expected: Expected? = none,
+}
 
 // All that the year's claims are forecast to cost.
 pub fn YearForecast.ultimate(self) -> Int { @paid + @unpaid }
@@ -103,7 +124,7 @@ pub spec fn Forecast.keeps_paid(self, table: Triangle) -> Bool {
   }
 }
 
-pub fn project(table: Triangle, take factors: List<Factor>) -> Forecast {
+pub fn project(table: Triangle, take factors: List<Factor>, choices: Choices) -> Forecast {
   require factors.size == table.ages.size
   claim if succeeds { result.factors == old factors and result.grows_from(table) }
 
@@ -119,7 +140,7 @@ pub fn project(table: Triangle, take factors: List<Factor>) -> Forecast {
   to_ultimate = running_products(factors)
   years = table.rows.map(row => {
     at = row.paid.size - 1
-    project_year(row, table.ages[at], to_ultimate[at])
+    project_year(row, table.ages[at], to_ultimate[at], choices)
   })
 
   Forecast { factors, to_ultimate, years }
@@ -135,9 +156,24 @@ pub fn running_products(factors: [Factor]) -> List<Factor> {
   to_ultimate
 }
 
-fn project_year(row: Row, age: Age, to_ultimate: Factor) -> YearForecast {
-  paid = row.paid_to_date()
-  YearForecast { year: row.year, age, paid, to_ultimate, unpaid: unpaid_on(paid, to_ultimate) }
+fn project_year(row: Row, age: Age, to_ultimate: Factor, choices: Choices) -> YearForecast {
+  (paid, expected) = (row.paid_to_date(), expected_cost(row.year, row.premium, choices))
+  unpaid = unpaid_by_method(paid, expected, to_ultimate)
+  YearForecast { year: row.year, age, paid, to_ultimate, unpaid, expected }
+}
+
+pub fn unpaid_by_method(paid: Paid, expected: Expected?, to_ultimate: Factor) -> Unpaid {
+  match expected {
+    some(cost) => share_to_come(cost.cents, to_ultimate)
+    none => unpaid_on(paid, to_ultimate)
+  }
+}
+
+fn share_to_come(cost: Unpaid, to_ultimate: Factor) -> Unpaid {
+  if to_ultimate <= no_growth { return 0 }
+  growth = to_ultimate - no_growth
+  cost.mul_div(growth.units, to_ultimate.units, :half_up)
+    else panic("a share is less than the whole")
 }
 
 // A factor below 1 would forecast less than has been paid, so it leaves nothing unpaid.

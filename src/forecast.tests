@@ -1,12 +1,12 @@
 import ./choices { Subject }
 import ./growth { steps_of }
-import ./samples { first_span, second_span, Sketch, table_2025 }
+import ./samples { first_span, premium_csv, second_span, Sketch, table_2025 }
 import ./triangle_csv
 
 fn forecast_with(table: Triangle, choices: [(Subject, Choice)]) -> Forecast {
   var chosen = Choices()
   for (subject, choice) in choices { chosen[subject] = choice }
-  project(table, factors_for(steps_of(table), chosen))
+  project(table, factors_for(steps_of(table), chosen), chosen)
 }
 
 test "with no choices, it's the weighted chain ladder" {
@@ -62,6 +62,41 @@ test "a forecast that's too large fails, and doesn't wrap" {
   expect forecast_with(table, []) fails TooLarge {}
 }
 
+test "a year on a loss ratio has the share of its expected cost that's still to come" {
+  table = triangle_csv.parse(premium_csv)
+  forecast = forecast_with(table, [(year_subject(2025), :loss_ratio(0.7))])
+  expect forecast.years.map(year => Int(year.unpaid)) == [0, 25_000, 116_667]
+  expect forecast.years[2].expected == Expected { loss_ratio: 0.7, cents: 175_000 }
+  expect forecast.years[2].ultimate() == 196_667
+  expect forecast_with(table, [(year_subject(2025), :chain_ladder)]) == forecast_with(table, [])
+}
+
+test "its payments still count in the ratios" {
+  table = triangle_csv.parse("year,premium,12,24\n2024,100,100,300\n2025,,100")
+  expect forecast_with(table, [(year_subject(2024), :loss_ratio(0))]).estimate() == 20_000
+}
+
+test "an expected cost is rounded first, and halves go up both times" {
+  // 4.5 cents are expected, and half of 5 is still to come.
+  table = triangle_csv.parse("year,premium,12\n2025,0.09,0")
+  year =
+    forecast_with(table, [(:tail, :factor(2)), (year_subject(2025), :loss_ratio(0.5))]).years[0]
+  expect year.expected?.cents == 5 and year.unpaid == 3
+}
+
+test "with no growth ahead, a year on a loss ratio costs what it has paid" {
+  table = triangle_csv.parse("year,premium,12,24\n2024,,100,{each(0, 50, 100)}\n2025,1000,70")
+  expect forecast_with(table, [(year_subject(2025), :loss_ratio(10))]).years[1].ultimate() == 7_000
+}
+
+test "the largest premium, loss ratio, payment and factor all fit together" {
+  table = triangle_csv.parse("year,premium,12\n2025,10000000000000,10000000000000")
+  tail: (Subject, Choice) = (:tail, :factor(1_000_000_000_000))
+  expect forecast_with(table, [tail, (year_subject(2025), :loss_ratio(10))]).estimate()
+    == 9_999_999_999_990_000
+  expect forecast_with(table, [tail]) fails TooLarge {}
+}
+
 // The same forecast, in floats and straight from the table's cells.
 fn model_estimate(table: Triangle, is_excluded: fn(Year, Int) -> Bool) -> F64 {
   var total = 0.0
@@ -97,7 +132,7 @@ test "any exclusions agree with a plain model, and keep what was paid" (sketch: 
     }
   }
 
-  forecast = project(table, factors_for(steps_of(table), choices))
+  forecast = project(table, factors_for(steps_of(table), choices), choices)
   expect forecast.paid() == table.rows.sum(row => row.paid[row.paid.size - 1])
 
   // The model doesn't round. That's worth half a cent a year, and a few millionths of the total.

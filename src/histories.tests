@@ -79,12 +79,16 @@ fn next_row(edit rng: Rng, row: Row) -> Row {
 
 const given_factors: [Factor] = [1, 1.031, 1.250_005, 0.9]
 
+const loss_ratios: [Factor] = [0, 0.5, 0.654_321, 10]
+
 pub fn some_choice(edit rng: Rng, subject: Subject) -> Choice {
   match subject {
     :ratio(_) => [Choice.keep, :explain, :exclude, :exclude][rng.below(4)]
     :average(_) if rng.below(5) == 0 => :factor(given_factors[rng.below(4)])
     :average(_) => :average(Average.all[rng.below(5)])
     :tail => :factor(given_factors[rng.below(3)])
+    :year(_) if rng.below(4) == 0 => :chain_ladder
+    :year(_) => :loss_ratio(loss_ratios[rng.below(4)])
   }
 }
 

@@ -71,6 +71,7 @@ fn concerned(table: Triangle, subject: Subject) -> List<Pair> {
       last = table.ages.size - 1
       pairs(table, Span { from: table.ages[max(last - 1, 0)], to: table.ages[last] })
     }
+    :year(_) => []
   }
 }
 

@@ -76,7 +76,7 @@ pub fn account_for(baseline: Baseline?, review: Review) -> Account {
   old_choices = baseline?.choices else Choices()
   if baseline is some(last) { add_old_years(edit account, last, review.table) }
   factors = factors_for(review.steps, old_choices)
-  add_step(edit account, estimate_by(review.table, factors), :new_years)
+  add_step(edit account, estimate_by(review.table, factors, old_choices), :new_years)
   add_judgments(edit account, old_choices, factors, review)
   prove every subject: Subject { tells_of(account, subject, old_choices, review.choices) } by {
     steps_have_subject(review, subject)
@@ -91,8 +91,8 @@ fn add_step(edit account: Account, estimate: Int?, take cause: Cause) {
   account.move_to(estimate else account.closing, cause)
 }
 
-fn estimate_by(table: Triangle, factors: [Factor]) -> Int? {
-  project(table, copy factors).estimate() catch TooLarge { return none }
+fn estimate_by(table: Triangle, factors: [Factor], choices: Choices) -> Int? {
+  project(table, copy factors, choices).estimate() catch TooLarge { return none }
 }
 
 // A year that's in both quarters. `old_column` says where its present age is in the old table.
@@ -257,7 +257,7 @@ fn add_lost_choices(
 
   var lost = old_choices.keys().filter(subject => figures_for(table, subject) is none)
   lost.sort_by(
-    subject => (subject is :ratio(_), subject.span()?.from else 0, subject.year() else 0)
+    subject => (subject is :ratio(_), subject.span()?.from else 0, subject.claims_year() else 0)
   )
 
   estimates = estimates_without(lost, old_choices, old_table, table, years)
@@ -283,13 +283,13 @@ fn estimates_without(
   var choices = copy old_choices, factors = factors_for(steps, old_choices)
   lost.map(subject => {
     // A dropped year's ratio doesn't come back into the average, so its choice moves nothing.
-    is_dropped = subject.year() is some(year) and not table.rows.any(row => row.year == year)
+    is_dropped = subject.claims_year() is some(year) and not table.rows.any(row => row.year == year)
     if not is_dropped { _ = choices.swap_remove(subject) }
 
     at = steps.find_where(step => step.span == subject.span())
       else panic("a signed decision is about its own table")
     factors[at] = step_factor(steps[at], choices)
-    expected = project(old_table, copy factors) catch TooLarge { return none }
+    expected = project(old_table, copy factors, choices) catch TooLarge { return none }
     unpaid_at_old_factors(years, expected.to_ultimate)
   })
 }
@@ -335,7 +335,7 @@ fn add_judgments(
 
       choices[change.subject] = change.after else :keep
       factors[at] = step_factor(step, choices)
-      add_step(edit account, estimate_by(review.table, factors), :judgment(change))
+      add_step(edit account, estimate_by(review.table, factors, choices), :judgment(change))
     }
   }
 
@@ -348,7 +348,7 @@ fn add_judgments(
 
     factors[at] = review.forecast.factors[at]
     change = judgment_on(:average(step.span), old_choices, review)
-    add_step(edit account, estimate_by(review.table, factors), :judgment(change))
+    add_step(edit account, estimate_by(review.table, factors, choices), :judgment(change))
   }
 
   // The tail is now the only factor that isn't this quarter's.
@@ -379,6 +379,7 @@ spec fn has_subject(steps: [Step], subject: Subject) -> Bool {
     }
     :average(span) => any step in steps { step.span == span }
     :tail => true
+    :year(_) => false
   }
 }
 

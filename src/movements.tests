@@ -202,6 +202,7 @@ fn some_decisions(table: Triangle, picks: [u8]) -> List<Decision> {
       :ratio(_) => if pick % 3 == 0 { :keep } else { :exclude }
       :average(_) => if pick % 6 == 5 { :factor(1.25) } else { :average(Average.all[pick % 6]) }
       :tail => :factor(if pick % 2 == 0 { 1.031 } else { 1.2 })
+      :year(_) => if pick % 3 == 0 { :chain_ladder } else { :loss_ratio(0.65) }
     }
 
     decide(table, subject, choice)
@@ -233,7 +234,7 @@ test "each choice's movement is what it alone changes in a whole new forecast" (
 
     // A choice whose subject has gone is measured on the old table, which the model checks below.
     if figures_for(table, change.subject) is none { continue }
-    expect running == project(table, factors_for(steps_of(table), choices)).estimate()
+    expect running == project(table, factors_for(steps_of(table), choices), choices).estimate()
   }
 
   expect running == review.forecast.estimate()

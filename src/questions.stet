@@ -38,6 +38,7 @@ pub spec fn is_open(review: Review, subject: Subject) -> Bool {
       step.span == span and is_open_average(review, step)
     }
     :tail => not review.choices.has(:tail)
+    :year(_) => false
   }
 }
 
@@ -334,7 +335,7 @@ fn estimate_with(review: Review, at: Size, factor: Factor) -> Estimate? {
 
   var factors = copy review.forecast.factors
   factors[at] = factor
-  project(review.table, factors).estimate() catch TooLarge { return none }
+  project(review.table, factors, review.choices).estimate() catch TooLarge { return none }
 }
 
 fn swing_from(present: Estimate, outcomes: [Outcome]) -> Swing {

@@ -76,7 +76,7 @@ pub fn Review.new(take table: Triangle, history: [Decision]) -> Review {
   lapsed = latest.filter(decision => not decision.stands_in(table))
   steps = steps_of(table)
   choices = choices_of(decisions)
-  forecast = project(table, factors_for(steps, choices))
+  forecast = project(table, factors_for(steps, choices), choices)
   Review { table, steps, decisions, lapsed, choices, forecast }
 }
 

@@ -54,6 +54,7 @@ pub fn answer_key(book: Str, subject: Subject) -> AnswerKey {
     :ratio(id) => (book, id.year, id.from, id.to)
     :average(span) => (book, 0, span.from, span.to)
     :tail => (book, 0, 0, 0)
+    :year(id) => (book, id.year, 0, 0)
   }
 }
 

@@ -8,6 +8,7 @@ fn subject_text(subject: Subject) -> Text {
     :ratio(id) => "{id.year}'s ratio from {id.from} to {id.to} months"
     :average(span) => "growth from {span.from} to {span.to} months"
     :tail => "growth after the last age"
+    :year(id) => "{id.year}'s forecast"
   }
 }
 
@@ -27,6 +28,7 @@ pub fn prompt(question: Question) -> Text {
     :average(_) if question.reason == :nothing_to_average => "Give a factor."
     :average(_) => "Choose an average, or give a factor."
     :tail => "Give a factor to allow for that."
+    :year(_) => "Keep the chain ladder, or give a loss ratio."
   }
 
   "{why} {request}"
@@ -66,5 +68,7 @@ fn choice_text(choice: Choice) -> Text {
     :average(:last_3) => "the weighted average of the last 3 years"
     :average(:last_5) => "the weighted average of the last 5 years"
     :factor(factor) => "a factor of {factor.text().without_trailing_zeros()}"
+    :chain_ladder => "the chain ladder"
+    :loss_ratio(ratio) => "a loss ratio of {ratio.text().without_trailing_zeros()}"
   }
 }
