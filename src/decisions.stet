@@ -2,13 +2,14 @@
 import ./calendar { Quarter }
 import ./choices { Choice, Choices, Subject }
 import ./growth { Span }
-import ./triangle { Age, Paid, Row, Triangle, Year }
+import ./triangle { Age, Paid, Premium, Row, Triangle, Year }
 
 // One cell of a table.
 pub data Figure { year: Year, age: Age, paid_cents: Paid }
 
 pub type Note = Text where not it.is_blank() and it.size <= 2_000, "must be 1 to 2,000 bytes"
 
+// The figures that it concerned are the payments in `figures`, or for a year's method, `premium`.
 pub data Decision {
   subject: Subject,
   choice: Choice,
@@ -17,10 +18,11 @@ pub data Decision {
   by: Text,
   at: Moment,
   quarter: Quarter,
+  premium: Premium? = none,
 } where choice.suits(subject)
 
 pub fn Decision.stands_in(self, table: Triangle) -> Bool {
-  figures_for(table, @subject) == @figures
+  figures_for(table, @subject) == @figures and premium_for(table, @subject) == @premium
 }
 
 // Whether no subject has two different decisions.
@@ -76,10 +78,12 @@ spec fn lists(figures: [Figure], table: Triangle, row: Row, at: Int) -> Bool {
   }
 }
 
-// Returns what a decision on `subject` concerns, or none if the table has no such subject:
+// Returns the payments that a decision on `subject` concerns, or none if the table has no such
+// subject:
 // - for a ratio, its two amounts
 // - for an average, the two amounts of every year that has both, so a new ratio is a change
 // - for the tail, the same for the table's last span, so a new last age is a change
+// - for a year with a premium, no payments at all
 pub fn figures_for(table: Triangle, subject: Subject) -> List<Figure>? {
   claim if result is some(figures) {
     every figure in figures { is_in(table, figure) }
@@ -127,8 +131,14 @@ pub fn figures_for(table: Triangle, subject: Subject) -> List<Figure>? {
     }
     :average(span) => figures_ending_at(table, try end_of_span(table, span.from, span.to))
     :tail => figures_ending_at(table, table.ages.size - 1)
-    :year(_) => none
+    :year(_) => if premium_for(table, subject) is none { none } else { List<Figure>() }
   }
+}
+
+// Only a decision on a year's method concerns a premium.
+pub fn premium_for(table: Triangle, subject: Subject) -> Premium? {
+  :year(id) = subject else return none
+  table.rows.first_where(row => row.year == id.year)?.premium
 }
 
 // Returns the position of `to` among the ages, if `from` comes just before it.

@@ -102,6 +102,8 @@ test "an analyst loads one quarter at a time, which reviewers can't see yet" wit
 const odd_ratio = `{"kind":"ratio","year":2023,"from":12,"to":24}`
 const first_average = `{"kind":"average","from":12,"to":24}`
 const tail = `{"kind":"tail"}`
+const year_2024 = `{"kind":"year","year":2024}`
+const year_2025 = `{"kind":"year","year":2025}`
 
 fn answer_json(subject: Str, choice: Str) -> Text {
   `{"subject":` + subject + `,"choice":` + choice + "}"
@@ -492,11 +494,13 @@ fn set_up_customer(name: Str) -> Customer {
   team.sign_first_quarter()
 
   // The next quarter is left as a draft, with an answer of each kind.
-  loaded = team.load("2026Q1", csv_2025)
+  loaded = team.load("2026Q1", csv_with_premiums())
   answers = [
     answer_json(odd_ratio, `"explain","note":"` + name + ` had one large claim"`),
     answer_json(first_average, `{"average":"simple"}`),
     answer_json(tail, `{"factor":1.1}`),
+    answer_json(year_2024, `"chain_ladder"`),
+    answer_json(year_2025, `{"loss_ratio":0.7}`),
   ]
   body = answers_json(loaded.text_at("version"), answers)
   expect team.actuary.post("{team.path("2026Q1")}/answers", body).status() == 200
@@ -531,16 +535,23 @@ const choice_cases: List<(Text, List<Text>)> = [
   (`{"average":"last_3"}`, [first_average]),
   (`{"average":"last_5"}`, [first_average]),
   (`{"factor":1.250000}`, [first_average, tail]),
+  (`"chain_ladder"`, [year_2025]),
+  (`{"loss_ratio":0.700000}`, [year_2025]),
 ]
+
+// This is `csv_2025`, with a premium for each year.
+fn csv_with_premiums() -> Text {
+  csv_2025.replace("year,", "year,premium,").replace(",1000", ",2500,1000")
+}
 
 test "every kind of answer is taken from the book's own actuary, and nobody else" with scenarios {
   with_server(() => {
     (team, rivals) = (new_team(), new_team("bo"))
-    (path, _) = (team.path("2025Q4"), team.load("2025Q4", csv_2025))
+    (path, _) = (team.path("2025Q4"), team.load("2025Q4", csv_with_premiums()))
     rivals_draft = rivals.load("2025Q4", csv_2025)
     others = [(team.analyst, 403), (team.reviewer, 403), (rivals.actuary, 404), (anonymous(), 401)]
     for (choice, takers) in choice_cases {
-      for subject in [Text(odd_ratio), first_average, tail] {
+      for subject in [Text(odd_ratio), first_average, tail, year_2025] {
         (seen, noted) = (team.actuary.get("{path}/next"), choice + `,"note":"Why"`)
         for (client, status) in others {
           refused = Team { ..team, actuary: client }.answer("2025Q4", seen, subject, noted)
@@ -742,5 +753,83 @@ test "the table and the report show a year's premium, if it has one" with scenar
     report = team.actuary.get("{team.path("2025Q4")}/report")
     expect report.int_at("years.1.premium_cents") == 200_000
     expect not report.json_at("years.2").contains("premium")
+  })
+}
+
+test "a year with a premium takes the chain ladder or a loss ratio of 0 to 10" with scenarios {
+  with_server(() => {
+    team = new_team()
+    loaded = team.load("2025Q4", premium_csv.replace("2500", ""))
+    refusals: List<(Text, Text, Text)> = [
+      (year_2024, `{"loss_ratio":70}`, "wrong_choice"),
+      (year_2024, `{"loss_ratio":10.000001}`, "wrong_choice"),
+      (year_2024, `{"factor":2}`, "wrong_choice"),
+      (tail, `{"loss_ratio":1}`, "wrong_choice"),
+      (year_2025, `"chain_ladder"`, "no_such_subject"),
+      (year_2025.replace("2025", "2026"), `{"loss_ratio":1}`, "no_such_subject"),
+    ]
+    for (subject, choice, code) in refusals {
+      expect refusal(team.answer("2025Q4", loaded, subject, choice)) == (422, code)
+    }
+
+    for choice in [`{"loss_ratio":-0.1}`, `{"loss_ratio":0.1234567}`] {
+      expect team.answer("2025Q4", loaded, year_2024, choice).status() == 400
+    }
+
+    highest = team.answer("2025Q4", loaded, year_2024, `{"loss_ratio":10}`)
+    expect highest.int_at("estimate_cents") == 160_000 + 333_333
+    lowest = team.answer("2025Q4", highest, year_2024, `{"loss_ratio":0}`)
+    expect lowest.status() == 200 and lowest.int_at("estimate_cents") == 160_000
+  })
+}
+
+// Signs `premium_csv` as 2025Q4, with no tail and 2025 on a loss ratio of 0.7.
+fn Team.sign_a_loss_ratio(self) {
+  no_tail = @answer("2025Q4", @load("2025Q4", premium_csv), tail, `{"factor":1}`)
+  done = @answer("2025Q4", no_tail, year_2025, `{"loss_ratio":0.7}`)
+  expect @sign("2025Q4", done).int_at("estimate_cents") == 141_667
+}
+
+test "a report shows a year's loss ratio and what it moved, after a restart too" with scenarios {
+  with_server(() => {
+    team = new_team()
+    team.sign_a_loss_ratio()
+    report = team.reviewer.get("{team.path("2025Q4")}/report")
+    expect report.json_at("years.1")
+      == `{"year":2024,"age":24,"premium_cents":200000,"paid_cents":125000,"to_ultimate":1.200000,"unpaid_cents":25000,"ultimate_cents":150000}`
+    expect report.json_at("years.2")
+      == `{"year":2025,"age":12,"premium_cents":250000,"paid_cents":80000,"to_ultimate":3.000000,"loss_ratio":0.700000,"expected_cents":175000,"unpaid_cents":116667,"ultimate_cents":196667}`
+    expect causes_and_amounts(report)
+      == [("new_years", 185_000), ("judgment", 0), ("judgment", -43_333)]
+    expect report.json_at("movements.1.judgment.subject") == tail
+    expect report.json_at("movements.2.judgment.subject") == year_2025
+    expect report.text_at("movements.2.description")
+      == "For 2025's forecast, the actuary chose a loss ratio of 0.7."
+    expect report.json_at("decisions.0.figures.0") == `{"year":2023,"age":24,"paid_cents":100000}`
+    expect report.json_at("decisions.1.figures") == `[{"year":2025,"premium_cents":250000}]`
+
+    kill()
+    start([])
+    expect team.reviewer.get("{team.path("2025Q4")}/report").body == report.body
+  })
+}
+
+test "a year on a loss ratio isn't too large for what the chain ladder would give" with scenarios {
+  with_server(() => {
+    team = new_team()
+    (path, loaded) =
+      (team.path("2025Q4"), team.load("2025Q4", "year,Premium,12\n2025,1000,2000000"))
+    answers = [
+      answer_json(tail, `{"factor":999999999}`),
+      answer_json(year_2025, `{"loss_ratio":0.5}`),
+    ]
+    done = team.actuary.post("{path}/answers", answers_json(loaded.text_at("version"), answers))
+    expect done.status() == 200 and done.int_at("estimate_cents") == 50_000
+
+    report = team.actuary.get("{path}/report")
+    expect causes_and_amounts(report) == [("judgment", 0), ("judgment", 50_000)]
+    expect report.json_at("movements.0.judgment.subject") == tail
+    expect report.json_at("movements.1.judgment.subject") == year_2025
+    expect refusal(team.answer("2025Q4", done, year_2025, `"chain_ladder"`)) == (422, "too_large")
   })
 }

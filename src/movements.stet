@@ -3,7 +3,7 @@
 //
 // Nobody chose the tables and choices in between, so any of them may be too large to forecast.
 import ./account { Account, Cause, Judgment }
-import ./choices { Choices, ratio_subject, Subject }
+import ./choices { Choices, ratio_subject, Subject, year_subject }
 import ./decisions { figures_for }
 import ./forecast { Estimate, factors_for, project, running_products, step_factor, unpaid_on }
 import ./growth { Factor, Step, steps_of, TooLarge }
@@ -294,8 +294,8 @@ fn estimates_without(
   })
 }
 
-// Changes the choices in the order that they're asked for: ratios, averages, and then the tail.
-// `factors` are those of the new table under the old choices.
+// Changes the choices in the order that they're asked for: ratios, averages, the tail and then
+// years. `factors` are those of the new table under the old choices.
 fn add_judgments(
   edit account: Account,
   old_choices: Choices,
@@ -351,8 +351,28 @@ fn add_judgments(
     add_step(edit account, estimate_by(review.table, factors, choices), :judgment(change))
   }
 
-  // The tail is now the only factor that isn't this quarter's.
-  account.move_to(review.forecast.estimate(), :judgment(judgment_on(:tail, old_choices, review)))
+  add_tail_and_years(edit account, old_choices, review)
+}
+
+// The tail is by now the only factor that isn't this quarter's.
+fn add_tail_and_years(edit account: Account, old_choices: Choices, review: Review) {
+  years =
+    review.table.rows.filter(row => row.premium is not none).map(row => year_subject(row.year))
+  subjects = [Subject.tail] + years
+  var choices = copy old_choices
+  for done, subject in subjects {
+    change = judgment_on(subject, old_choices, review)
+    if subject is :year(_) { choices[subject] = change.after else :chain_ladder }
+
+    // The last of them leaves nothing that isn't this quarter's.
+    estimate: Int? = if done + 1 == subjects.size {
+      review.forecast.estimate()
+    } else {
+      estimate_by(review.table, review.forecast.factors, choices)
+    }
+
+    add_step(edit account, estimate, :judgment(change))
+  }
 }
 
 fn judgment_on(subject: Subject, old_choices: Choices, review: Review) -> Judgment {

@@ -7,7 +7,7 @@ import server/verbs { Verbs }
 import ./access { Viewer }
 import ./calendar { has_begun, Quarter }
 import ./choices { Choice, Subject }
-import ./decisions { Decision, figures_for, Note }
+import ./decisions { Decision, figures_for, Note, premium_for }
 import ./growth { TooLarge }
 import ./questions { questions_for }
 import ./report { Report, report_on }
@@ -199,13 +199,16 @@ fn answer(
 
 fn decision_from(given: Answer, draft: Draft, by: Str, now: Moment) -> Decision {
   Answer { subject, choice, note } = given
-  figures = figures_for(draft.table, subject)
-    else fail error.new(422, "the table has no such ratio or span", code: "no_such_subject")
+  figures = figures_for(draft.table, subject) else fail error.new(
+    422,
+    "the table has no such ratio, span or year with a premium",
+    code: "no_such_subject",
+  )
 
   if not choice.suits(subject) {
     fail error.new(
       422,
-      "a ratio takes keep, exclude or explain, a span an average or a factor over 0, and the tail a factor of at least 1",
+      "a ratio takes keep, exclude or explain, a span an average or a factor over 0, the tail a factor of at least 1, and a year chain_ladder or a loss_ratio of up to 10",
       code: "wrong_choice",
     )
   }
@@ -214,7 +217,8 @@ fn decision_from(given: Answer, draft: Draft, by: Str, now: Moment) -> Decision 
     fail error.new(422, "an explanation needs a note", code: "needs_note")
   }
 
-  Decision { subject, choice, note, figures, by, at: now, quarter: draft.quarter }
+  premium = premium_for(draft.table, subject)
+  Decision { subject, choice, note, figures, by, at: now, quarter: draft.quarter, premium }
 }
 
 fn show_report(

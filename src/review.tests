@@ -1,9 +1,9 @@
 import random
-import ./choices { ratio_subject }
+import ./choices { Choice, ratio_subject, year_subject }
 import ./growth { Span }
 import ./histories
 import ./model
-import ./samples { csv_2025, decide, first_span, second_span, table_2025 }
+import ./samples { csv_2025, decide, first_span, premium_csv, second_span, table_2025 }
 import ./triangle_csv
 
 fn sample_decisions() -> List<Decision> {
@@ -57,6 +57,32 @@ test "a subject that the table lacks has no figures" {
   table = triangle_csv.parse("year,12,24,36\n2023,0,5,6\n2024,1")
   expect figures_for(table, ratio_subject(each(2022, 2023, 2024), first_span)) is none
   expect figures_for(table, :average(Span { from: 12, to: 36 })) is none
+}
+
+// Says which decisions stand after this edit: on a ratio, an average, the tail and 2025's method.
+fn standing_with_premiums(before: Str, after: Str) -> List<Bool> {
+  expect premium_csv.contains(before)
+  table = triangle_csv.parse(premium_csv)
+  history = [
+    decide(table, ratio_subject(2024, first_span), :keep),
+    decide(table, :average(first_span), :average(:median)),
+    decide(table, :tail, :factor(1)),
+    decide(table, year_subject(2025), each(Choice.chain_ladder, :loss_ratio(0.7))),
+  ]
+  review = Review(triangle_csv.parse(premium_csv.replace(before, after)), history)
+  history.map(decision => review.choices.has(decision.subject))
+}
+
+test "a year's method outlasts payments, corrections and shifted ages" {
+  expect standing_with_premiums(",800", ",800,2000") == [true, false, true, true]
+  expect standing_with_premiums(",800", ",9000") == [true, true, true, true]
+  expect standing_with_premiums("12,24,36", "15,27,39") == [false, false, false, true]
+}
+
+test "a premium that changes or goes ends its own year's decision, and no other" {
+  expect standing_with_premiums("2025,2500", each("2025,2500.01", "2025,", "2026,2500"))
+    == [true, true, true, false]
+  expect standing_with_premiums(",2000,", each(",2100,", ",,")) == [true, true, true, true]
 }
 
 test "the decisions that stand, and their forecast, are exactly the plain model's" (seed: u64) {

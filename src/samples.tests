@@ -1,6 +1,6 @@
 // Tables and decisions for the tests.
 import ./choices { Choice, Subject }
-import ./decisions { Decision, figures_for }
+import ./decisions { Decision, figures_for, premium_for }
 import ./growth { Span }
 import ./triangle { Paid, Row, Triangle }
 import ./triangle_csv
@@ -58,5 +58,6 @@ pub fn decide(table: Triangle, subject: Subject, choice: Choice) -> Decision {
     by: "ann",
     at: Moment.epoch(),
     quarter: "2025Q4",
+    premium: premium_for(table, subject),
   }
 }

@@ -3,7 +3,7 @@ import json { Json }
 import ./account { Account, Judgment }
 import ./calendar { Quarter }
 import ./choices { Choice, Choices, ratio_subject, Subject }
-import ./decisions { choices_of, Decision, Figure, figures_for, Note }
+import ./decisions { choices_of, Decision, Figure, figures_for, Note, premium_for }
 import ./forecast { Forecast, YearForecast }
 import ./growth { Factor, Oddity, RatedStep, steps_of, TooLarge }
 import ./questions { beyond_range, is_open, Question, questions_for, Reason }
@@ -26,19 +26,36 @@ pub fn table_view(table: Triangle) -> TableView {
   TableView { ages: table.ages, years }
 }
 
+// Either what a year had paid at an age, or its premium.
+pub data FigureView is Json {
+  year: Year,
+  age: Age? = none,
+  paid_cents: Paid? = none,
+  premium_cents: Premium? = none,
+}
+
+fn figure_views(subject: Subject, figures: [Figure], premium: Premium?) -> List<FigureView> {
+  if subject is :year(id) {
+    return [FigureView { year: id.year, premium_cents: premium }]
+  }
+
+  figures.map(it => FigureView { year: it.year, age: it.age, paid_cents: it.paid_cents })
+}
+
 pub data DecisionView is Json {
   subject: Subject,
   choice: Choice,
   note: Note?,
-  figures: List<Figure>,
+  figures: List<FigureView>,
   by: Text,
   at: Moment,
   decided_in: Quarter,
 }
 
 fn decision_view(decision: Decision) -> DecisionView {
-  Decision { subject, choice, note, figures, by, at, quarter } = decision
-  DecisionView { subject, choice, note, figures, by, at, decided_in: quarter }
+  Decision { subject, choice, note, figures, by, at, quarter, premium } = decision
+  shown = figure_views(subject, figures, premium)
+  DecisionView { subject, choice, note, figures: shown, by, at, decided_in: quarter }
 }
 
 pub data RatioView is Json { year: Year, ratio: Factor, unusual: Oddity?, choice: Choice? }
@@ -133,11 +150,12 @@ pub data QuestionView is Json {
   swing_cents: Int?,
   options: List<OptionView>,
   lapsed_choice: Choice?,
-  figures: List<Figure>,
+  figures: List<FigureView>,
 }
 
 fn question_view(review: Review, question: Question) -> QuestionView {
   present = review.forecast.estimate()
+  figures = figures_for(review.table, question.subject) else panic("a question is about its table")
   QuestionView {
     subject: question.subject,
     reason: question.reason,
@@ -150,8 +168,7 @@ fn question_view(review: Review, question: Question) -> QuestionView {
       change_cents: outcome.estimate.map(estimate => estimate - present),
     }),
     lapsed_choice: question.lapsed_choice,
-    figures: figures_for(review.table, question.subject)
-      else panic("a question is about its table"),
+    figures: figure_views(question.subject, figures, premium_for(review.table, question.subject)),
   }
 }
 
@@ -225,6 +242,8 @@ pub data YearView is Json {
   premium_cents: Premium?,
   paid_cents: Int,
   to_ultimate: Factor,
+  loss_ratio: Factor?,
+  expected_cents: Int?,
   unpaid_cents: Int,
   ultimate_cents: Int,
 }
@@ -236,6 +255,8 @@ fn year_view(year: YearForecast, premium: Premium?) -> YearView {
     premium_cents: premium,
     paid_cents: year.paid,
     to_ultimate: year.to_ultimate,
+    loss_ratio: year.expected?.loss_ratio,
+    expected_cents: year.expected?.cents,
     unpaid_cents: year.unpaid,
     ultimate_cents: year.ultimate(),
   }
