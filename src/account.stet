@@ -11,6 +11,7 @@ pub type Cause =
   | payments
   | experience
   | new_ratios
+  | premiums
   | new_years
   | judgment(Judgment)
 
@@ -21,6 +22,7 @@ pub fn Cause.label(self) -> Str {
     :payments => "payments"
     :experience => "experience"
     :new_ratios => "new_ratios"
+    :premiums => "premiums"
     :new_years => "new_years"
     :judgment(_) => "judgment"
   }

@@ -833,3 +833,40 @@ test "a year on a loss ratio isn't too large for what the chain ladder would giv
     expect refusal(team.answer("2025Q4", done, year_2025, `"chain_ladder"`)) == (422, "too_large")
   })
 }
+
+test "a year that loses its premium goes back to the chain ladder" with scenarios {
+  with_server(() => {
+    team = new_team()
+    team.sign_a_loss_ratio()
+    loaded =
+      team.load("2026Q4", "year,12,24,36\n2023,400,1000,1200\n2024,500,1250,1500\n2025,800,2000")
+    done = team.answer("2026Q4", loaded, tail, `{"factor":1}`)
+    expect done.int_at("open_questions") == 0 and done.int_at("estimate_cents") == 40_000
+
+    report = team.actuary.get("{team.path("2026Q4")}/report")
+    expect causes_and_amounts(report)
+      == [("payments", -145_000), ("experience", 32_500), ("judgment", 10_833)]
+    expect report.json_at("movements.2.judgment.subject") == year_2025
+    expect refusal(team.answer("2026Q4", done, year_2025, `"chain_ladder"`))
+      == (422, "no_such_subject")
+  })
+}
+
+test "a year on a loss ratio keeps what it has paid, even past its expected cost" with scenarios {
+  with_server(() => {
+    team = new_team()
+    team.sign_a_loss_ratio()
+    (path, loaded) = (team.path("2026Q1"), team.load("2026Q1", premium_csv.replace("800", "9000")))
+    report = team.actuary.get("{path}/report")
+    expect loaded.int_at("open_questions") == 0 and report.int_at("movements.size") == 0
+    expect report.int_at("years.2.paid_cents") == 900_000
+    expect report.int_at("years.2.unpaid_cents") == 116_667
+    expect report.int_at("years.2.ultimate_cents") == 1_016_667
+
+    _ = team.answer("2026Q1", loaded, first_average, `{"factor":0.5}`)
+    shrunk = team.actuary.get("{path}/report")
+    expect shrunk.int_at("years.2.unpaid_cents") == 0
+    expect shrunk.int_at("years.2.ultimate_cents") == 900_000
+    expect shrunk.int_at("estimate_cents") == 25_000
+  })
+}

@@ -5,7 +5,9 @@
 import ./account { Account, Cause, Judgment }
 import ./choices { Choices, ratio_subject, Subject, year_subject }
 import ./decisions { figures_for }
-import ./forecast { Estimate, factors_for, project, running_products, step_factor, unpaid_on }
+import ./forecast {
+  Estimate, expected_cost, factors_for, project, running_products, step_factor, unpaid_by_method,
+}
 import ./growth { Factor, Step, steps_of, TooLarge }
 import ./review { Review }
 import ./triangle { Age, Paid, Row, Triangle, Year }
@@ -100,6 +102,11 @@ data Continued { before: Row, now: Row, old_column: Size? }
 
 fn Continued.paid_since(self) -> Int { @now.paid_to_date() - @before.paid_to_date() }
 
+// A year that no longer has a premium has lost its choice, and follows the chain ladder.
+fn Continued.at_old_premium(self) -> Row {
+  if @now.premium is none { @now } else { Row { ..@now, premium: @before.premium } }
+}
+
 // Ends at what the old choices forecast, on the new table, for the years that are in both quarters.
 fn add_old_years(edit account: Account, last: Baseline, table: Triangle) {
   claim account.opening == old account.opening
@@ -120,14 +127,21 @@ fn add_old_years(edit account: Account, last: Baseline, table: Triangle) {
   }
 
   old_growth = growth_ahead(corrected, last.choices)
-  add_step(edit account, unpaid_of(corrected.rows, old_growth), :corrections)
-  add_step(edit account, unpaid_of(years.map(year => year.before), old_growth), :dropped_years)
+  add_step(edit account, unpaid_of(corrected.rows, old_growth, last.choices), :corrections)
+  remaining = years.map(year => year.before)
+  add_step(edit account, unpaid_of(remaining, old_growth, last.choices), :dropped_years)
   account.move_to(account.closing - years.sum(year => year.paid_since()), :payments)
-  add_step(edit account, unpaid_at_old_factors(years, old_growth), :experience)
+  add_step(edit account, unpaid_at_old_factors(years, old_growth, last.choices), :experience)
   add_lost_choices(edit account, last.choices, corrected, table, years)
 
   new_growth = growth_ahead(table, last.choices)
-  add_step(edit account, unpaid_of(years.map(year => year.now), new_growth), :new_ratios)
+  at_old_premiums = years.map(year => year.at_old_premium())
+  add_step(edit account, unpaid_of(at_old_premiums, new_growth, last.choices), :new_ratios)
+  add_step(
+    edit account,
+    unpaid_of(years.map(year => year.now), new_growth, last.choices),
+    :premiums,
+  )
 }
 
 fn growth_ahead(table: Triangle, choices: Choices) -> List<Factor>? {
@@ -135,17 +149,19 @@ fn growth_ahead(table: Triangle, choices: Choices) -> List<Factor>? {
 }
 
 // Only these years have to fit, so a dropped year or a new one doesn't hide the others' movements.
-fn unpaid_of(rows: [Row], to_ultimate: List<Factor>?) -> Int? {
+fn unpaid_of(rows: [Row], to_ultimate: List<Factor>?, choices: Choices) -> Int? {
   growth = try to_ultimate
-  rows.sum(row => unpaid_in(row, growth)) catch TooLarge { return none }
+  rows.sum(row => unpaid_in(row, growth, choices)) catch TooLarge { return none }
 }
 
-fn unpaid_in(row: Row, to_ultimate: [Factor]) -> Int {
-  unpaid_on(row.paid_to_date(), to_ultimate[row.paid.size - 1])
+fn unpaid_in(row: Row, to_ultimate: [Factor], choices: Choices) -> Int {
+  expected = expected_cost(row.year, row.premium, choices)
+  unpaid_by_method(row.paid_to_date(), expected, to_ultimate[row.paid.size - 1])
 }
 
 // Returns the old table, with the new one's amount in each cell that both have. A year that's no
 // older than it was is cut back to its latest amount, or the difference would count as a payment.
+// Premiums stay as they were.
 fn with_corrections(old_table: Triangle, new_table: Triangle) -> Triangle {
   claim result.rows.size == old_table.rows.size
     and every i, row in old_table.rows { is_corrected(result.rows[i], row, old_table, new_table) }
@@ -230,20 +246,24 @@ fn column_for(age: Age, old_table: Triangle) -> Size? {
   old_table.ages.find(min(age, old_table.ages[old_table.ages.size - 1]))
 }
 
-// What the old table's growth makes of the years' new payments. At an age that it says nothing
-// about, a year's forecast cost is unchanged.
-fn unpaid_at_old_factors(years: [Continued], to_ultimate: List<Factor>?) -> Int? {
+// What the old table's growth makes of the years' new payments, at their old premiums. At an age
+// that it says nothing about, a year's forecast cost is unchanged.
+fn unpaid_at_old_factors(years: [Continued], to_ultimate: List<Factor>?, choices: Choices) -> Int? {
   growth = try to_ultimate
   years.sum(year => match year.old_column {
-    some(at) => unpaid_on(year.now.paid_to_date(), growth[at])
-    none => unpaid_in(year.before, growth) - year.paid_since()
+    some(at) => {
+      expected = expected_cost(year.before.year, year.before.premium, choices)
+      unpaid_by_method(year.now.paid_to_date(), expected, growth[at])
+    }
+    none => unpaid_in(year.before, growth, choices) - year.paid_since()
   }) catch TooLarge {
     return none
   }
 }
 
 // Takes away each old choice whose subject `table` no longer has. Its worth can only be measured on
-// the old table. Averages go before ratios, so that this mirrors `add_judgments`.
+// the old table. Averages go before ratios, so that this mirrors `add_judgments`, and years go
+// last.
 fn add_lost_choices(
   edit account: Account,
   old_choices: Choices,
@@ -257,7 +277,12 @@ fn add_lost_choices(
 
   var lost = old_choices.keys().filter(subject => figures_for(table, subject) is none)
   lost.sort_by(
-    subject => (subject is :ratio(_), subject.span()?.from else 0, subject.claims_year() else 0)
+    subject => (
+      subject is :year(_),
+      subject is :ratio(_),
+      subject.span()?.from else 0,
+      subject.claims_year() else 0,
+    )
   )
 
   estimates = estimates_without(lost, old_choices, old_table, table, years)
@@ -282,15 +307,19 @@ fn estimates_without(
   steps = steps_of(old_table) catch TooLarge { return lost.map(_ => none) }
   var choices = copy old_choices, factors = factors_for(steps, old_choices)
   lost.map(subject => {
-    // A dropped year's ratio doesn't come back into the average, so its choice moves nothing.
+    // A dropped year's ratio doesn't come back into the average, nor its forecast into the
+    // estimate, so its choices move nothing.
     is_dropped = subject.claims_year() is some(year) and not table.rows.any(row => row.year == year)
     if not is_dropped { _ = choices.swap_remove(subject) }
 
-    at = steps.find_where(step => step.span == subject.span())
-      else panic("a signed decision is about its own table")
-    factors[at] = step_factor(steps[at], choices)
+    if subject.span() is some(span) {
+      at = steps.find_where(step => step.span == span)
+        else panic("a signed decision is about its own table")
+      factors[at] = step_factor(steps[at], choices)
+    }
+
     expected = project(old_table, copy factors, choices) catch TooLarge { return none }
-    unpaid_at_old_factors(years, expected.to_ultimate)
+    unpaid_at_old_factors(years, expected.to_ultimate, choices)
   })
 }
 

@@ -5,7 +5,7 @@ import ./decisions { Decision }
 import ./growth { Average, Span, TooLarge }
 import ./histories
 import ./model
-import ./samples { decide, first_span, Sketch }
+import ./samples { decide, first_span, premium_csv, Sketch }
 import ./triangle_csv
 
 fn baseline_of(review: Review) -> Baseline {
@@ -141,6 +141,62 @@ test "a lost choice whose worth is too large to work out doesn't stop the quarte
   review = Review(triangle_csv.parse("year,15,27\n2024,500000,1000000\n2025,1000000000"), [])
   expect listed(account_for(baseline, review))
     == [(judged(:average(first_span), :factor(2), none), 0)]
+}
+
+// The movements from `premium_csv`, with these decisions.
+fn movements_from_premiums(decided: [(Subject, Choice)], new_csv: Str) -> List<(Cause, Int)> {
+  last = triangle_csv.parse(premium_csv)
+  carried = decided.map(((subject, choice)) => decide(last, subject, choice))
+  review = Review(triangle_csv.parse(new_csv), carried)
+  listed(account_for(baseline_of(Review(last, carried)), review))
+}
+
+// This leaves 116,667 cents of 2025's 175,000 unpaid.
+const on_loss_ratio: (Subject, Choice) = (year_subject(2025), :loss_ratio(0.7))
+
+test "a premium moves nothing for a year on the chain ladder" {
+  expect movements_from_premiums([], premium_csv.replace("2500", each("2800", ""))).is_empty()
+}
+
+test "a year on a loss ratio keeps its old premium until the ratios have been accounted for" {
+  // Correcting 2024 makes the first factor 3, and 2023's payment then makes the tail's 1.25.
+  later =
+    "year,premium,12,24,36,48\n2023,2000,400,1000,1200,1500\n2024,2000,500,1700\n2025,5000,800"
+  expect movements_from_premiums([on_loss_ratio], later) == [
+    (:corrections, (34_000 + 126_389) - 141_667),
+    (:payments, -30_000),
+    (:experience, 30_000),
+    (:new_ratios, (85_000 + 136_111) - (34_000 + 126_389)),
+    (:premiums, 136_111),
+    (judged(year_subject(2025), :loss_ratio(0.7), none), 280_000 - 272_222),
+  ]
+}
+
+test "a year on a loss ratio has no experience at an age between the last table's" {
+  later = "year,premium,12,18,24,36\n2023,2000,400,800,1000,1200\n2024,2000,500,1000,1250\n2025,2500,800,1600"
+  expect movements_from_premiums([on_loss_ratio], later)
+    == [(:payments, -80_000), (:new_ratios, 58_333 - (116_667 - 80_000))]
+}
+
+test "a dropped year takes its share of the expected cost with it, and its choice moves nothing" {
+  expect movements_from_premiums([on_loss_ratio], premium_csv.replace("\n2025,2500,800", ""))
+    == [(:dropped_years, -116_667), (judged(year_subject(2025), :loss_ratio(0.7), none), 0)]
+}
+
+test "years' lost choices come after the others, oldest first" {
+  decided: List<(Subject, Choice)> = [
+    on_loss_ratio,
+    (year_subject(2023), :chain_ladder),
+    (ratio_subject(2024, first_span), :keep),
+    (:average(first_span), :factor(5)),
+  ]
+  later = "year,15,27,36\n2023,400,1000,1200\n2024,500,1250\n2025,800"
+  expect movements_from_premiums(decided, later) == [
+    (judged(:average(first_span), :factor(5), none), 116_667 - 145_833),
+    (judged(ratio_subject(2024, first_span), :keep, none), 0),
+    (judged(year_subject(2023), :chain_ladder, none), 0),
+    (judged(year_subject(2025), :loss_ratio(0.7), none), 160_000 - 116_667),
+  ]
 }
 
 // With a factor of this, a year that has paid over $1,000,000 is too large to forecast.

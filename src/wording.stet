@@ -41,6 +41,7 @@ pub fn description(cause: Cause) -> Text {
     :payments => "Claims were paid."
     :experience => "Payments differed from what the last factors expected."
     :new_ratios => "The factors changed with the table's ratios."
+    :premiums => "Premiums changed, for years on a loss ratio."
     :new_years => "Years were added to the table."
     :judgment(change) => judgment_text(change)
   }
