@@ -62,12 +62,16 @@ pub type Unpaid = Int where 0 <= it <= 100_000_000_000_000_000
 // What a year on a loss ratio is expected to cost, before any of its payments are known.
 pub data Expected { loss_ratio: Factor, cents: Unpaid }
 
+pub fn Expected.new(premium: Premium, loss_ratio: Factor) -> Expected {
+  cents = premium.mul_div(loss_ratio.units, no_growth.units, :half_up) else fail TooLarge {}
+  Expected { loss_ratio, cents: Unpaid.of(cents) else fail TooLarge {} }
+}
+
 // Returns none if the year follows the chain ladder.
 pub fn expected_cost(year: Year, premium: Premium?, choices: Choices) -> Expected? {
   earned = try premium
   :loss_ratio(loss_ratio) = try choices.get(year_subject(year)) else return none
-  cents = earned.mul_div(loss_ratio.units, no_growth.units, :half_up) else fail TooLarge {}
-  Expected { loss_ratio, cents: Unpaid.of(cents) else fail TooLarge {} }
+  Expected(earned, loss_ratio)
 }
 
 pub data YearForecast {

@@ -870,3 +870,83 @@ test "a year on a loss ratio keeps what it has paid, even past its expected cost
     expect shrunk.int_at("estimate_cents") == 25_000
   })
 }
+
+// Each option of the next question: its choice, its factor and its estimate.
+fn options(progress: Reply) -> List<(Text, Text, Int)> {
+  List.filled_by(progress.int_at("next.options.size"), i => {
+    at = "next.options.{i}"
+    (
+      progress.json_at("{at}.choice"),
+      progress.json_at("{at}.factor"),
+      progress.int_at("{at}.estimate_cents"),
+    )
+  })
+}
+
+fn asked_next(progress: Reply) -> (Text, Text) {
+  (progress.json_at("next.subject"), progress.text_at("next.reason"))
+}
+
+test "a young year with a premium is asked about after the tail" with scenarios {
+  with_server(() => {
+    team = new_team()
+    loaded = team.load("2025Q4", premium_csv)
+    expect loaded.int_at("estimate_cents") == 185_000 and loaded.int_at("open_questions") == 2
+    expect loaded.json_at("next.subject") == tail
+
+    young = team.answer("2025Q4", loaded, tail, `{"factor":1}`)
+    expect asked_next(young) == (year_2025, "immature")
+    expect options(young)
+      == [(`"chain_ladder"`, "3.000000", 185_000), (`{"loss_ratio":0.722222}`, "3.000000", 145_371)]
+    expect young.int_at("next.swing_cents") == 39_629
+    expect young.json_at("next.figures") == `[{"year":2025,"premium_cents":250000}]`
+    expect refusal(team.sign("2025Q4", young)) == (409, "open_questions")
+  })
+}
+
+test "a loss ratio outlasts payments, and a year that has paid nothing is asked about"
+    with scenarios {
+  with_server(() => {
+    team = new_team()
+    team.sign_a_loss_ratio()
+    later = "year,premium,12,24,36\n2023,2000,400,1000,1200\n2024,2000,500,1250,1500\n2025,2500,800,2000\n2026,3000,0"
+    loaded = team.load("2026Q4", later)
+    expect loaded.int_at("estimate_cents") == 29_167 and loaded.int_at("open_questions") == 2
+    expect asked_next(loaded) == (tail, "figures_changed")
+
+    (young, year_2026) =
+      (team.answer("2026Q4", loaded, tail, `{"factor":1}`), `{"kind":"year","year":2026}`)
+    expect asked_next(young) == (year_2026, "nothing_paid")
+    expect options(young)
+      == [(`"chain_ladder"`, "3.000000", 29_167), (`{"loss_ratio":0.663530}`, "3.000000", 161_873)]
+
+    done = team.answer("2026Q4", young, year_2026, `{"loss_ratio":0.65}`)
+    expect done.int_at("estimate_cents") == 159_167
+    report = team.actuary.get("{team.path("2026Q4")}/report")
+    expect causes_and_amounts(report)
+      == [("payments", -145_000), ("experience", 32_500), ("judgment", 130_000)]
+    expect report.json_at("movements.2.judgment.subject") == year_2026
+  })
+}
+
+test "a changed premium is a movement, and its year is asked about again" with scenarios {
+  with_server(() => {
+    team = new_team()
+    team.sign_a_loss_ratio()
+    (path, loaded) = (team.path("2026Q1"), team.load("2026Q1", premium_csv.replace("2500", "2800")))
+    expect loaded.int_at("estimate_cents") == 185_000 and loaded.int_at("open_questions") == 1
+    lapsed = team.actuary.get("{path}/report")
+    expect causes_and_amounts(lapsed) == [("premiums", 14_000), ("judgment", 29_333)]
+    expect lapsed.json_at("movements.1.judgment.subject") == year_2025
+
+    expect asked_next(loaded) == (year_2025, "figures_changed")
+    expect options(loaded) == [
+      (`"chain_ladder"`, "3.000000", 185_000),
+      (`{"loss_ratio":0.706522}`, "3.000000", 156_884),
+      (`{"loss_ratio":0.700000}`, "3.000000", 155_667),
+    ]
+
+    _ = team.answer("2026Q1", loaded, year_2025, `{"loss_ratio":0.7}`)
+    expect causes_and_amounts(team.actuary.get("{path}/report")) == [("premiums", 14_000)]
+  })
+}

@@ -1,9 +1,12 @@
 // What the actuary still has to decide, and how far each answer could move the estimate.
-import ./choices { Choice, Choices, ratio_subject, Subject }
+import ./choices { Choice, Choices, max_loss_ratio, ratio_subject, Subject, year_subject }
 import ./decisions { choices_of, Decision, figures_for }
-import ./forecast { chosen_factor, Estimate, kept_ratios, project }
-import ./growth { Average, Factor, no_growth, Ratio, Step, TooLarge, Usual }
+import ./forecast {
+  chosen_factor, Estimate, Expected, kept_ratios, project, unpaid_by_method, YearForecast,
+}
+import ./growth { Average, Factor, Millionths, no_growth, Ratio, Step, TooLarge, Usual }
 import ./review { Review }
+import ./triangle { Premium }
 
 pub type Reason =
   | payments_fell
@@ -12,6 +15,8 @@ pub type Reason =
   | averages_differ
   | nothing_to_average
   | later_growth
+  | nothing_paid
+  | immature
 
 // What an answer would lead to. There's no estimate if it would be too large to work out.
 pub data Outcome { choice: Choice, factor: Factor, estimate: Estimate? }
@@ -38,8 +43,20 @@ pub spec fn is_open(review: Review, subject: Subject) -> Bool {
       step.span == span and is_open_average(review, step)
     }
     :tail => not review.choices.has(:tail)
-    :year(_) => false
+    :year(id) => any at in 0..review.table.rows.size {
+      review.table.rows[at].year == id.year and is_open_year(review, at)
+    }
   }
+}
+
+spec fn is_open_year(review: Review, at: Int) -> Bool {
+  row = review.table.rows.get(at) else return false
+  growth = review.forecast.years.get(at)?.to_ultimate else return false
+  row.premium is not none
+    and not review.choices.has(year_subject(row.year))
+    and (has_lapsed(review, year_subject(row.year))
+      or (row.paid.last() == 0 and growth > 1)
+      or growth >= 2)
 }
 
 spec fn is_open_ratio(review: Review, step: Step, subject: Subject) -> Bool {
@@ -107,6 +124,13 @@ pub proof fn lapsed_is_open(review: Review, decision: Decision) {
   }
 }
 
+// An exclusion changes the averages, and a year's question rests on all of the factors.
+table stage(subject: Subject) -> Int {
+  :ratio(_)            => 1
+  :average(_) or :tail => 2
+  :year(_)             => 3
+}
+
 // Returns the open questions, in the order that they're asked.
 pub fn questions_for(review: Review) -> List<Question> {
   // Everything that's open is asked about, and nothing else is.
@@ -128,11 +152,21 @@ pub fn questions_for(review: Review) -> List<Question> {
     }
   }
 
+  // Years come last.
+  claim if succeeds {
+    every i in 0..result.size {
+      every later in i + 1..result.size {
+        if result[i].subject is :year(_) { result[later].subject is :year(_) }
+      }
+    }
+  }
+
   // Within a stage, no later question could move the estimate more.
   claim if succeeds {
     every i in 0..result.size {
       every later in i + 1..result.size {
-        if (result[i].subject is :ratio(_)) == (result[later].subject is :ratio(_)) {
+        if (result[i].subject is :ratio(_)) == (result[later].subject is :ratio(_))
+            and (result[i].subject is :year(_)) == (result[later].subject is :year(_)) {
           result[i].swing >= result[later].swing
         }
       }
@@ -161,7 +195,10 @@ pub fn questions_for(review: Review) -> List<Question> {
 
   if not review.choices.has(:tail) { questions.push(tail_question(review, lapsed.get(:tail))) }
 
-  questions.sort_by(question => (question.subject is not :ratio(_), -question.swing))
+  questions.append(year_questions(review, lapsed))
+
+  // The sort is stable, so years that tie stay oldest first.
+  questions.sort_by(question => (stage(question.subject), -question.swing))
   questions
 }
 
@@ -290,6 +327,73 @@ fn tail_question(review: Review, lapsed: Choice?) -> Question {
 
   reason: Reason = if lapsed is none { :later_growth } else { :figures_changed }
   ask(review, review.steps.size, :tail, reason, lapsed, offers_of(suggested, lapsed, []))
+}
+
+fn year_questions(review: Review, lapsed: Choices) -> List<Question> {
+  var suggested: List<Choice> = [:chain_ladder]
+  if book_loss_ratio(review) is some(ratio) { suggested.push(:loss_ratio(ratio)) }
+
+  var questions = List<Question>()
+  for at in 0..review.table.rows.size {
+    if year_question(review, at, suggested, lapsed) is some(question) { questions.push(question) }
+  }
+
+  questions
+}
+
+// What the years with a premium have paid, for the part of their premiums that's been used up so
+// far. Returns none if that isn't a loss ratio that could be chosen.
+fn book_loss_ratio(review: Review) -> Factor? {
+  var paid = 0, used_up = 0
+  for at, year in review.forecast.years {
+    premium = review.table.rows[at].premium else continue
+    paid += year.paid
+    used_up += premium.mul_div(no_growth.units, max(year.to_ultimate, no_growth).units, :half_up)
+      else panic("a share is less than the whole")
+  }
+
+  ratio = try Millionths.from_ratio(paid, used_up, :half_up)
+  if ratio <= max_loss_ratio { Factor.of(ratio) } else { none }
+}
+
+// At least half of such a year's cost is still to come.
+const immature_growth: Factor = 2
+
+fn year_question(review: Review, at: Size, suggested: [Choice], lapsed: Choices) -> Question? {
+  premium = try review.table.rows[at].premium
+  year = review.forecast.years[at]
+  subject = year_subject(year.year)
+  if review.choices.has(subject) { return none }
+
+  reason: Reason = if lapsed.has(subject) {
+    :figures_changed
+  } else if year.paid == 0 and year.to_ultimate > no_growth {
+    :nothing_paid
+  } else if year.to_ultimate >= immature_growth {
+    :immature
+  } else {
+    return none
+  }
+
+  (present, lapsed_choice) = (review.forecast.estimate(), lapsed.get(subject))
+  var offered = copy suggested
+  if lapsed_choice is some(choice) { offered.push_unique(choice) }
+  outcomes = offered.map(choice => Outcome {
+    choice,
+    factor: year.to_ultimate,
+    estimate: unpaid_with(year, premium, choice).map(unpaid => present - year.unpaid + unpaid),
+  })
+
+  Question { subject, reason, lapsed_choice, outcomes, swing: swing_from(present, outcomes) }
+}
+
+fn unpaid_with(year: YearForecast, premium: Premium, choice: Choice) -> Int? {
+  {
+    expected = if choice is :loss_ratio(ratio) { Expected(premium, ratio) } else { none }
+    unpaid_by_method(year.paid, expected, year.to_ultimate)
+  } catch TooLarge {
+    return none
+  }
 }
 
 // A choice, and the factor that it would give.

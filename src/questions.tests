@@ -70,6 +70,64 @@ test "an answer that would be too large has no estimate, and its question comes 
   expect first.outcomes.any(outcome => outcome.estimate is none)
 }
 
+// The questions on years, for a table of one age and this tail.
+fn year_questions_for(rows: Str, tail: Factor) -> List<Question> {
+  table = triangle_csv.parse("year,premium,12\n{rows}")
+  questions_for(Review(table, [decide(table, :tail, :factor(tail))]))
+}
+
+test "a year is asked about if it has paid nothing and will grow, or will at least double" {
+  cases: List<(Text, Factor, Reason?)> = [
+    ("2025,100,0", 1, none),
+    ("2025,100,0", 1.000_001, :nothing_paid),
+    ("2025,100,0", 2, :nothing_paid),
+    ("2025,100,0.01", 1.999_999, none),
+    ("2025,100,0.01", 2, :immature),
+    ("2025,,0", 2, none),
+  ]
+  for (row, tail, reason) in cases {
+    expect year_questions_for(row, tail).first()?.reason == reason
+  }
+}
+
+test "years come last however large their swings, and the oldest leads a tie" {
+  table = triangle_csv.parse(
+    "year,premium,12,24,36\n2022,100,100,200,200\n2023,900,0\n2024,1800,0\n2025,900,0"
+  )
+  questions = questions_for(Review(table, []))
+  expect questions.map(question => question.subject)
+    == [:tail, year_subject(2024), year_subject(2023), year_subject(2025)]
+  expect questions[0].swing < questions[3].swing and questions[2].swing == questions[3].swing
+}
+
+fn options_of(question: Question) -> List<Choice> {
+  question.outcomes.map(outcome => outcome.choice)
+}
+
+test "the book's loss ratio is left out if its divisor is 0 or it's over 10" {
+  expect options_of(year_questions_for("2025,0.01,1", 2.000_001)[0]) == [:chain_ladder]
+  expect options_of(year_questions_for("2025,0.01,0.01", 2)[0]) == [:chain_ladder, :loss_ratio(1)]
+  expect options_of(year_questions_for("2025,200000,1000000.04", 2)[0])
+    == [:chain_ladder, :loss_ratio(10)]
+  expect options_of(year_questions_for("2025,200000,1000000.05", 2)[0]) == [:chain_ladder]
+  expect options_of(year_questions_for("2025,0.01,10000000000000", 2)[0]) == [:chain_ladder]
+}
+
+test "a lapsed method is asked about in a mature year too, and offered only once" {
+  // With the factor of 0.5 counted as 1, the book's loss ratio is 150 / 200.
+  csv = "year,premium,12,24\n2024,100,100,50\n2025,100,100"
+  choice = each(Choice.chain_ladder, :loss_ratio(0.75))
+  before = triangle_csv.parse(csv.replace("2025,100", "2025,99"))
+  questions =
+    questions_for(Review(triangle_csv.parse(csv), [decide(before, year_subject(2025), choice)]))
+  last = questions[questions.size - 1]
+  expect last.reason == :figures_changed and last.lapsed_choice == choice
+  expect last.outcomes == [
+    Outcome { choice: :chain_ladder, factor: 0.5, estimate: 0 },
+    Outcome { choice: :loss_ratio(0.75), factor: 0.5, estimate: 0 },
+  ]
+}
+
 test "each outcome is what that answer gives, and the questions run out" (
   sketch: Sketch,
   pick: u8,

@@ -21,6 +21,8 @@ pub fn prompt(question: Question) -> Text {
     :averages_differ => "The averages of {subject} differ."
     :nothing_to_average => "There are no ratios to average for {subject}."
     :later_growth => "Claims may go on growing after the table's last age."
+    :nothing_paid => "{subject} is nothing by the chain ladder, since its payments come to 0."
+    :immature => "{subject} multiplies its payments so far by 2 or more."
   }
 
   request = match question.subject {
