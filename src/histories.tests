@@ -6,7 +6,7 @@ import ./decisions { Decision }
 import ./growth { Average, Factor }
 import ./model { Answer }
 import ./samples { decide }
-import ./triangle { Age, Paid, Row, Triangle }
+import ./triangle { Age, Paid, Premium, Row, Triangle }
 
 // In thousandths. Most are close together, so that the others are unusual.
 const growths = [1_500, 1_500, 1_490, 1_510, 1_523, 1_477, 1_501, 1_000, 3_100, 870, 0]
@@ -16,6 +16,13 @@ fn next_amount(edit rng: Rng, paid: Paid) -> Paid {
   paid * growths[rng.below(growths.size)] / 1_000
 }
 
+// The smallest makes the book's loss ratio too high to offer.
+const premiums: [Premium?] = [none, 25_000, 25_001, 40_000, 77_777, 1]
+
+fn some_premium(edit rng: Rng) -> Premium? { premiums[rng.below(premiums.size)] }
+
+fn has_premiums(table: Triangle) -> Bool { table.rows.any(row => row.premium is not none) }
+
 // As when it's read from CSV, the table ends at the last age that some year has reached.
 fn table_of(ages: [Age], take rows: List<Row>) -> Triangle {
   width = rows.map(row => row.paid.size).max() else panic("there's a year")
@@ -24,8 +31,9 @@ fn table_of(ages: [Age], take rows: List<Row>) -> Triangle {
   Triangle { ages: kept, rows }
 }
 
+// One book in three starts with no premiums.
 pub fn first_table(edit rng: Rng) -> Triangle {
-  (years, width) = (1 + rng.below(8), 1 + rng.below(4))
+  (years, width, is_priced) = (1 + rng.below(8), 1 + rng.below(4), rng.below(3) > 0)
   var rows = List<Row>()
   for i in 0..years {
     var paid: List<Paid> = [next_amount(edit rng, 0)]
@@ -33,7 +41,8 @@ pub fn first_table(edit rng: Rng) -> Triangle {
       paid.push(next_amount(edit rng, paid[paid.size - 1]))
     }
 
-    rows.push(Row { year: 2010 + i, paid })
+    premium = if is_priced { some_premium(edit rng) } else { none }
+    rows.push(Row { year: 2010 + i, paid, premium })
   }
 
   table_of([12], rows)
@@ -47,6 +56,12 @@ pub fn next_table(edit rng: Rng, table: Triangle) -> Triangle {
   if rows.size > 1 and rng.below(2) == 0 { _ = rows.remove(rng.below(rows.size)) }
   if rng.below(2) == 0 {
     rows.push(Row { year: rows[rows.size - 1].year + 1, paid: [next_amount(edit rng, 0)] })
+  }
+
+  if has_premiums(table) or rng.below(10) == 0 {
+    for edit row in rows {
+      if rng.below(4) == 0 { row.premium = some_premium(edit rng) }
+    }
   }
 
   ages: List<Age> = match rng.below(12) {
@@ -74,7 +89,7 @@ fn next_row(edit rng: Rng, row: Row) -> Row {
     else => {}
   }
 
-  Row { year: row.year, paid }
+  Row { ..row, paid }
 }
 
 const given_factors: [Factor] = [1, 1.031, 1.250_005, 0.9]
@@ -102,13 +117,15 @@ pub fn some_answers(edit rng: Rng, table: Triangle) -> List<Answer> {
 
 // These leave room for `next_table` to grow them.
 const mistyped_amounts: [Paid] = [1, 100_000_000, 100_000_000_000, 100_000_000_000_000]
+const mistyped_premium: Premium = 1_000_000_000_000_000
 const mistyped_factors: [Factor] = [1_000, 1_000_000, 999_999_999, 1_000_000_000_000]
 
 pub fn mistype_amounts(edit rng: Rng, table: Triangle) -> Triangle {
   rows = table.rows.map(row => {
     paid =
       row.paid.map(cents => if rng.below(12) == 0 { mistyped_amounts[rng.below(4)] } else { cents })
-    Row { year: row.year, paid }
+    premium = row.premium.map(cents => if rng.below(12) == 0 { mistyped_premium } else { cents })
+    Row { year: row.year, paid, premium }
   })
 
   Triangle { ages: table.ages, rows }
@@ -116,17 +133,23 @@ pub fn mistype_amounts(edit rng: Rng, table: Triangle) -> Triangle {
 
 pub fn mistyped_answers(edit rng: Rng, table: Triangle) -> List<Answer> {
   some_answers(edit rng, table).map(answer => {
-    if answer.subject is :ratio(_) or rng.below(2) == 0 { return answer }
+    if answer.subject is :ratio(_) | :year(_) or rng.below(2) == 0 { return answer }
     Answer { ..answer, choice: :factor(mistyped_factors[rng.below(4)]) }
   })
 }
 
+fn dollars(cents: Int) -> Text { "{cents / 100}.{(cents % 100).zero_pad(2)}" }
+
 pub fn csv_of(table: Triangle) -> Text {
-  var text = "year"
+  var text = if has_premiums(table) { "year,premium" } else { "year" }
   for age in table.ages { text.add(",{age}") }
   for row in table.rows {
     text.add("\n{row.year}")
-    for cents in row.paid { text.add(",{cents / 100}.{(cents % 100).zero_pad(2)}") }
+    if has_premiums(table) {
+      text.add("," + (row.premium.map(cents => dollars(cents)) else ""))
+    }
+
+    for cents in row.paid { text.add(",{dollars(cents)}") }
   }
 
   text

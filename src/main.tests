@@ -428,6 +428,9 @@ fn ModelBook.check_report(self, report: Reply) {
 
   for i, unpaid in model.unpaid(@table, chosen) {
     expect report.int_at("years.{i}.ultimate_cents") - unpaid == @table.rows[i].paid.last()
+    year = json.parse(report.json_at("years.{i}"))
+    expect year.at("premium_cents").opt_int() == @table.rows[i].premium
+    expect year.at("expected_cents").opt_int() == model.expected_cost(@table.rows[i], chosen)
   }
 }
 

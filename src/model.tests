@@ -1,10 +1,10 @@
 // A slow, plain model of the rules in NOTES.md, in whole numbers and straight from a table's cells.
 // It takes only types from the code that it checks, so that one slip can't change both.
 import ./account { Cause, Judgment }
-import ./choices { Choice, Choices, RatioId, Subject }
-import ./growth { Average, Span }
+import ./choices { Choice, Choices, RatioId, Subject, YearId }
+import ./growth { Average, Millionths, Span }
 import ./questions { Reason }
-import ./triangle { Age, Paid, Row, Triangle, Year }
+import ./triangle { Age, Paid, Premium, Row, Triangle, Year }
 
 // Factors are in millionths.
 const one = 1_000_000
@@ -25,6 +25,16 @@ fn cell(table: Triangle, year: Year, age: Age) -> Int? {
   row = try table.rows.first_where(row => row.year == year)
   Int(try row.paid.get(try table.ages.find(age)))
 }
+
+fn premium(table: Triangle, year: Year) -> Premium? {
+  for row in table.rows {
+    if row.year == year { return row.premium }
+  }
+
+  none
+}
+
+fn method_of(year: Year) -> Subject { :year(YearId { year }) }
 
 fn spans(table: Triangle) -> List<Span> {
   List.filled_by(table.ages.size - 1, i => Span { from: table.ages[i], to: table.ages[i + 1] })
@@ -57,6 +67,7 @@ pub fn subjects(table: Triangle) -> List<Subject> {
   spans(table).flat_map(span => ratios(table, span).map(pair => pair.subject()))
     + spans(table).map(span => Subject.average(span))
     + [Subject.tail]
+    + table.rows.filter(row => row.premium is not none).map(row => method_of(row.year))
 }
 
 // What an actuary chose, and the table that they were looking at.
@@ -76,6 +87,7 @@ fn concerned(table: Triangle, subject: Subject) -> List<Pair> {
 }
 
 fn Answer.stands_in(self, table: Triangle) -> Bool {
+  if @subject is :year(id) and premium(table, id.year) != premium(@seen, id.year) { return false }
   subjects(table).has(@subject) and concerned(table, @subject) == concerned(@seen, @subject)
 }
 
@@ -140,15 +152,31 @@ fn product(growth: [Int]) -> Int {
   running
 }
 
-// What's still to come on `paid`, at the age in position `at`.
-fn to_come(paid: Int, at: Int, growth: [Int]) -> Int {
-  scaled(paid, max(product(growth[at..]) - one, 0), one, max_unpaid)
+// Returns none for a year on the chain ladder.
+pub fn expected_cost(row: Row, chosen: Choices) -> Int? {
+  if chosen.get(method_of(row.year)) is some(:loss_ratio(ratio)) {
+    scaled(try row.premium, ratio.units, one)
+  } else {
+    none
+  }
+}
+
+// What's still to come for `row`'s year, if it has paid `paid` by the age in position `at`.
+fn to_come(row: Row, chosen: Choices, paid: Int, at: Int, growth: [Int]) -> Int {
+  ahead = product(growth[at..])
+  if ahead <= one { return 0 }
+  if expected_cost(row, chosen) is some(cost) { return scaled(cost, ahead - one, ahead) }
+  scaled(paid, ahead - one, one, max_unpaid)
+}
+
+fn still_to_come(row: Row, chosen: Choices, growth: [Int]) -> Int {
+  to_come(row, chosen, row.paid[row.paid.size - 1], row.paid.size - 1, growth)
 }
 
 // Each year's unpaid claims.
 pub fn unpaid(table: Triangle, chosen: Choices) -> List<Int> {
   growth = factors(table, chosen)
-  table.rows.map(row => to_come(row.paid[row.paid.size - 1], row.paid.size - 1, growth))
+  table.rows.map(row => still_to_come(row, chosen, growth))
 }
 
 pub fn estimate(table: Triangle, chosen: Choices) -> Int { unpaid(table, chosen).sum() }
@@ -170,7 +198,7 @@ fn restated(last: Triangle, table: Triangle) -> Triangle {
       paid.push(cell(table, row.year, age) else cell(last, row.year, age) else panic("it's there"))
     }
 
-    Row { year: row.year, paid }
+    Row { year: row.year, paid, premium: row.premium }
   })
 
   Triangle { ages: last.ages, rows }
@@ -180,7 +208,7 @@ fn restated(last: Triangle, table: Triangle) -> Triangle {
 fn unpaid_in_both(table: Triangle, chosen: Choices, other: Triangle) -> Int {
   growth = factors(table, chosen)
   both = table.rows.filter(row => latest_age(other, row.year) is not none)
-  both.sum(row => to_come(row.paid[row.paid.size - 1], row.paid.size - 1, growth))
+  both.sum(row => still_to_come(row, chosen, growth))
 }
 
 fn paid_to_date(table: Triangle, year: Year) -> Int? {
@@ -198,8 +226,8 @@ fn unpaid_at_old_factors(corrected: Triangle, chosen: Choices, table: Triangle) 
     // The old factors only speak of the old table's ages, and of those past its end.
     (ages, end) = (corrected.ages, row.paid.size - 1)
     at = if ages.all(it => it < age) { ages.size - 1 } else { ages.find(age) }
-    total += at.map(it => to_come(paid, it, growth))
-      else (row.paid[end] + to_come(row.paid[end], end, growth) - paid)
+    total += at.map(it => to_come(row, chosen, paid, it, growth))
+      else (row.paid[end] + still_to_come(row, chosen, growth) - paid)
   }
 
   total
@@ -230,8 +258,16 @@ fn Walk.change_old_years(edit self, last: Triangle, chosen: Choices, table: Tria
 
   var left = copy chosen
   gone = subjects(last).filter(subject => chosen.has(subject) and not subjects(table).has(subject))
-  for subject in gone.filter(it => it is :average(_)) + gone.filter(it => it is :ratio(_)) {
-    is_of_dropped_year = subject is :ratio(id) and latest_age(table, id.year) is none
+  in_order = gone.filter(it => it is :average(_))
+    + gone.filter(it => it is :ratio(_))
+    + gone.filter(it => it is :year(_))
+  for subject in in_order {
+    is_of_dropped_year = match subject {
+      :ratio(id) => latest_age(table, id.year) is none
+      :year(id) => latest_age(table, id.year) is none
+      else => false
+    }
+
     if not is_of_dropped_year { _ = left.swap_remove(subject) }
     @step(:judgment(Judgment { subject, before: chosen.get(subject), after: none }), () => {
       _ = estimate(corrected, left)  // It's measured on the last table, so all of that has to fit.
@@ -239,7 +275,10 @@ fn Walk.change_old_years(edit self, last: Triangle, chosen: Choices, table: Tria
     })
   }
 
-  @step(:new_ratios, () => unpaid_in_both(table, chosen, last))
+  // `left` no longer has the method of a year whose premium has gone.
+  rows = table.rows.map(row => Row { ..row, premium: premium(last, row.year) })
+  @step(:new_ratios, () => unpaid_in_both(Triangle { ages: table.ages, rows }, left, last))
+  @step(:premiums, () => unpaid_in_both(table, left, last))
 }
 
 // Goes from one quarter's table and choices to the next's.
@@ -279,6 +318,35 @@ fn oddity(pair: Pair, all: [Pair]) -> Reason? {
   if all.size >= 3 and away > 1_000 and 10 * away > 45 * spread { :far_from_others } else { none }
 }
 
+pub fn to_ultimate(table: Triangle, chosen: Choices, year: Year) -> Int {
+  row = table.rows.first_where(row => row.year == year) else panic("it's there")
+  product(factors(table, chosen)[row.paid.size - 1..])
+}
+
+// What's offered for a year's method.
+pub fn methods(table: Triangle, answers: [Answer], subject: Subject) -> List<Choice> {
+  var paid = 0, divisor = 0
+  for row in table.rows {
+    ahead = to_ultimate(table, choices(table, answers), row.year)
+    divisor += scaled(row.premium else continue, one, max(ahead, one))
+    paid += row.paid[row.paid.size - 1]
+  }
+
+  var offered: List<Choice> = [:chain_ladder]
+  if divisor > 0 {
+    {
+      offered.push(:loss_ratio(Millionths.units(scaled(paid, one, divisor, 10 * one))))
+    } catch PastLimits {}
+  }
+
+  if answers.last_where(it => it.subject == subject) is some(lapsed)
+      and not offered.has(lapsed.choice) {
+    offered.push(lapsed.choice)
+  }
+
+  offered
+}
+
 // Why each open question is asked.
 pub fn questions(table: Triangle, answers: [Answer]) -> Map<Subject, Reason> {
   chosen = choices(table, answers)
@@ -293,6 +361,12 @@ pub fn questions(table: Triangle, answers: [Answer]) -> Map<Subject, Reason> {
     if kept.size > 0 and Set.of(Average.all.map(kind => average(kind, kept))).size > 1 {
       open[:average(span)] = :averages_differ
     }
+  }
+
+  for row in table.rows.filter(row => row.premium is not none) {
+    ahead = to_ultimate(table, chosen, row.year)
+    if ahead >= 2 * one { open[method_of(row.year)] = :immature }
+    if ahead > one and row.paid.last() == 0 { open[method_of(row.year)] = :nothing_paid }
   }
 
   for answer in answers {

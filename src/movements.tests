@@ -252,6 +252,10 @@ fn some_decisions(table: Triangle, picks: [u8]) -> List<Decision> {
     for ratio in step.ratios { subjects.push(ratio_subject(ratio.year, step.span)) }
   }
 
+  for row in table.rows {
+    if row.premium is not none { subjects.push(year_subject(row.year)) }
+  }
+
   picks.map(pick => {
     subject = subjects[pick % subjects.size]
     choice: Choice = match subject {
@@ -297,9 +301,9 @@ test "each choice's movement is what it alone changes in a whole new forecast" (
   expect choices == review.choices
 }
 
-// Checks the movements between two random quarters. Returns whether all six causes met, with one of
-// the earlier quarter's exclusions in force.
-fn check_against_model(edit rng: Rng) -> Bool {
+// Checks the movements between two random quarters, and returns their causes if one of the earlier
+// quarter's exclusions is in force.
+fn check_against_model(edit rng: Rng) -> List<Cause> {
   (last, old_answers) = histories.some_draft(edit rng)
   table = histories.next_table(edit rng, last)
   answers = model.standing(last, old_answers) + histories.some_answers(edit rng, table)
@@ -309,8 +313,8 @@ fn check_against_model(edit rng: Rng) -> Bool {
   old_choices = model.choices(last, old_answers)
   expect found == model.walk(last, old_choices, table, model.choices(table, answers)).movements()
 
-  found.count(((cause, _)) => cause is not :judgment(_)) == 6
-    and model.subjects(table).any(subject => old_choices.get(subject) == :exclude)
+  if not model.subjects(table).any(subject => old_choices.get(subject) == :exclude) { return [] }
+  found.map(((cause, _)) => cause)
 }
 
 test "each movement's cause and amount is exactly the plain model's" (seed: u64) {
@@ -322,11 +326,25 @@ test "that holds where corrections, dropped years, payments and old exclusions a
   // About one pair of quarters in 60 has them all.
   var rng = random.new(2026), meetings = 0
   for _ in 0..5_000 {
-    if check_against_model(edit rng) { meetings += 1 }
+    causes = check_against_model(edit rng)
+    if causes.count(cause => cause is not :judgment(_) | :premiums) == 6 { meetings += 1 }
     if meetings == 20 { break }
   }
 
   expect meetings == 20
+}
+
+test "and where they meet new premiums" {
+  var rng = random.new(2028), meetings = 0
+  for _ in 0..20_000 {
+    if check_against_model(edit rng).count(cause => cause is not :judgment(_)) == 7 {
+      meetings += 1
+    }
+
+    if meetings == 5 { break }
+  }
+
+  expect meetings == 5
 }
 
 // Returns none if the answers make the table too large, which the model has to agree with.
@@ -367,7 +385,7 @@ test "that holds when each kind of step is too large, and payments never are" {
     for cause in check_mistyped_against_model(edit rng) { times.increment(cause) }
   }
 
-  expect times.size == 6 and not times.has("payments") and times.all((_, count) => count >= 20)
+  expect times.size == 7 and not times.has("payments") and times.all((_, count) => count >= 20)
 }
 
 test "a quarter in which they all meet agrees with working by hand" {

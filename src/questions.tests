@@ -170,6 +170,10 @@ test "the questions, and what each answer would do, are exactly the plain model'
     expect Map.of(questions, question => (question.subject, question.reason)) == expected
     expect questions.size == expected.size
 
+    years =
+      questions.filter_map(it => if it.subject is :year(id) { (-it.swing, id.year) } else { none })
+    expect years.is_sorted() and questions.last_items(years.size).all(it => it.subject is :year(_))
+
     chosen = model.choices(table, answers)
     for question in questions {
       var changes = List<Int>()
@@ -185,6 +189,13 @@ test "the questions, and what each answer would do, are exactly the plain model'
       // An option that was left out wouldn't count toward the swing.
       offered = question.outcomes.map(outcome => outcome.choice)
       if question.subject is :ratio(_) { expect offered == [:keep, :exclude, :explain] }
+      if question.subject is :year(id) {
+        expect offered == model.methods(table, answers, question.subject)
+        expect question.outcomes.all(
+          it => it.factor.units == model.to_ultimate(table, chosen, id.year)
+        )
+      }
+
       if question.subject is :average(_) and question.reason != :nothing_to_average {
         expect Average.all.all(average => offered.has(:average(average)))
       }

@@ -96,3 +96,22 @@ test "the decisions that stand, and their forecast, are exactly the plain model'
     expect review.forecast.years.map(year => Int(year.unpaid)) == model.unpaid(table, chosen)
   }
 }
+
+test "a year's method changes no other year, and keeps within its expected cost" (seed: u64) {
+  var rng = random.new(seed)
+  (table, answers) = histories.some_draft(edit rng)
+  history = histories.decisions(answers)
+  before = Review(table, history).forecast
+  for at, row in table.rows {
+    if row.premium is none { continue }
+    subject = year_subject(row.year)
+    choice = histories.some_choice(edit rng, subject)
+    after = Review(table, history + [decide(table, subject, choice)]).forecast
+    expect after.factors == before.factors
+    for i, year in after.years { expect i == at or year == before.years[i] }
+
+    year = after.years[at]
+    expect year.paid == row.paid_to_date() and (year.expected is none) == (choice == :chain_ladder)
+    if year.expected is some(cost) { expect 0 <= year.unpaid <= cost.cents }
+  }
+}

@@ -2,7 +2,7 @@
 import ./choices { Choice, Subject }
 import ./decisions { Decision, figures_for, premium_for }
 import ./growth { Span }
-import ./triangle { Paid, Row, Triangle }
+import ./triangle { Paid, Premium, Row, Triangle }
 import ./triangle_csv
 
 pub const first_span = Span { from: 12, to: 24 }
@@ -35,14 +35,20 @@ pub type Cell = Int where 0 <= it <= 7
 const amounts: [Paid; 8] = [10_000, 15_001, 15_300, 16_777, 0, 90_000, 9_000, 15_001]
 
 // Generated tests take this, and make a table of up to six years and four ages from it.
-pub data Sketch { starts_late: Bool, first: (Cell, List<Cell>), rest: List<(Cell, List<Cell>)> }
+pub data Sketch {
+  starts_late: Bool,
+  first: (Cell, List<Cell>),
+  rest: List<(Cell, List<Cell>)>,
+  premiums: List<Cell>,
+}
 
 pub fn Sketch.table(self) -> Triangle {
   var rows = List<Row>(), width = 1
   for i, (first, later) in [@first] + @rest.first_items(5) {
     paid = ([first] + later.first_items(3)).map(cell => amounts[cell])
     width = max(width, paid.size)
-    rows.push(Row { year: i + if @starts_late { 2021 } else { 2020 }, paid })
+    premium = Premium.of(@premiums.get(i).map(cell => amounts[cell]) else 0)
+    rows.push(Row { year: i + if @starts_late { 2021 } else { 2020 }, paid, premium })
   }
 
   Triangle { ages: List.filled_by(width, i => 12 * (i + 1)), rows }
