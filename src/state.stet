@@ -78,7 +78,8 @@ pub SignedIndexes is store.Indexes<(Text, Text), Private<Signed>> {
 
 fn size_of<T: Owned>(row: T) -> Size { bytes.memory_size(row) else panic("a row is plain data") }
 
-// Enough to sign all 400 of a book's quarters, with the largest table and every span decided.
+// Enough to sign all 400 of a book's quarters, with the largest table and each span and year
+// decided.
 const max_bytes_per_member = 640 << 20
 
 // Every key begins with a book's id, and that book is the owner of each `Private` row.

@@ -1,6 +1,7 @@
 // These tests break each rule in `State.rules` on purpose. The routes never do, so nothing else
 // would notice if a rule were weakened or removed.
 import time
+import ./choices { year_subject }
 import ./decisions { Figure }
 import ./growth { Factor, RatedRatio, steps_of }
 import ./report { report_on }
@@ -215,11 +216,17 @@ test "a member stores at most 640 MiB, in whatever rows and books" {
   expect is_allowed_from(state, "ann", after => after.remove_draft("10"))
 }
 
-test "that's enough for all of a book's quarters, with the largest table and every span decided" {
+test "that's enough for all of a book's quarters, with the largest table and each span and year decided" {
   ages = List.filled_by(max_ages, i => Age(3 * i + 3))
-  rows = List.filled_by(max_years, i => Row { year: 1967 + i, paid: List.filled(max_ages, 100) })
+  rows = List.filled_by(max_years, i => Row {
+    year: 1967 + i,
+    paid: List.filled(max_ages, 100),
+    premium: 100,
+  })
+
   table = Triangle { ages, rows }
   history = steps_of(table).map(step => decide(table, :average(step.span), :average(:median)))
+    + rows.map(row => decide(table, year_subject(row.year), :loss_ratio(0.7)))
   review = Review(table, history.map(decision => Decision { ..decision, note: "n".repeat(200) }))
   signed = Signed {
     report: report_on(review, "2026Q4", none),

@@ -1,6 +1,7 @@
 // Takes the built server through three quarters of the largest table, in which every ratio is a
-// question and every answer has the longest note, and kills it after the first. Then it tries to
-// fill the server by signing that table again and again.
+// question and every answer has the longest note, and kills it after the first. Every year is on a
+// loss ratio, until the third quarter takes the premiums away. Then it tries to fill the server by
+// signing that table again and again.
 import exec
 import json { Json }
 import settings
@@ -30,11 +31,12 @@ fn start() -> exec.Child {
 }
 
 // Every amount is less than the one before, so every ratio is unusual.
-fn largest_table(cents: Int, shift: Int) -> Text {
-  var text = "year"
+fn largest_table(cents: Int, shift: Int, has_premiums: Bool) -> Text {
+  var text = if has_premiums { "year,premium" } else { "year" }
   for age in 1..=ages { text.add(",{3 * age + shift}") }
   for year in 1..=years {
     text.add("\n{1960 + year}")
+    if has_premiums { text.add(",10000000000000") }
     for age in 1..=ages {
       text.add(",{9_999_999_999_999 - age * year * year * 1_000_000}.{cents}")
     }
@@ -44,7 +46,7 @@ fn largest_table(cents: Int, shift: Int) -> Text {
 }
 
 // The first year's ratios are kept, so that each step has one to average.
-fn all_answers(ratio_choice: Str, shift: Int) -> List<Text> {
+fn all_answers(ratio_choice: Str, shift: Int, has_premiums: Bool) -> List<Text> {
   note = `,"note":"` + "n".repeat(2_000) + `"}`
   var answers: List<Text> = [`{"subject":{"kind":"tail"},"choice":{"factor":1.5}` + note]
   for age in 1..ages {
@@ -54,6 +56,13 @@ fn all_answers(ratio_choice: Str, shift: Int) -> List<Text> {
       choice = if year == 1 { "keep" } else { ratio_choice }
       subject = "\{\"kind\":\"ratio\",\"year\":{1960 + year},{span}\}"
       answers.push("\{\"subject\":{subject},\"choice\":\"{choice}\"{note}")
+    }
+  }
+
+  if has_premiums {
+    for year in 1..=years {
+      subject = "\{\"kind\":\"year\",\"year\":{1960 + year}\}"
+      answers.push(`{"subject":` + subject + `,"choice":{"loss_ratio":10}` + note)
     }
   }
 
@@ -75,16 +84,17 @@ fn review(
   cents: Int,
   shift: Int,
   ratio_choice: Str,
+  has_premiums: Bool,
 ) -> Report {
-  table = largest_table(cents, shift)
+  table = largest_table(cents, shift, has_premiums)
   path: Url = "/books/{book}/quarters/{quarter}"
   var progress = call(api, "PUT", "{path}/table", :bytes("text/csv", table)).parse_json<Progress>()
-  check(progress.open_questions == subjects, "every subject is a question")
+  check(progress.open_questions == subjects, "every ratio, span and tail is a question")
   for page in ["table", "next", "questions", "worksheet", "report"] {
     _ = call(api, "GET", "{path}/{page}")
   }
 
-  for answers in all_answers(ratio_choice, shift).chunks(answers_at_once) {
+  for answers in all_answers(ratio_choice, shift, has_premiums).chunks(answers_at_once) {
     body = "\{\"version\":\"{progress.version}\",\"answers\":[{answers.join(",")}]\}"
     reply = call(api, "POST", "{path}/answers", :bytes("application/json", body))
     progress = reply.parse_json<Progress>()
@@ -111,7 +121,7 @@ fn join(url: Url, name: Str) -> web.Client {
 // Signs an unchanged table, which saves every carried note again. Returns false if that's refused.
 fn signs_again(api: web.Client, book: Str, year: Int) -> Bool {
   path: Url = "/books/{book}/quarters/{year}Q4"
-  table = largest_table(33, 1)
+  table = largest_table(33, 1, has_premiums: false)
   progress = call(api, "PUT", "{path}/table", :bytes("text/csv", table)).parse_json<Progress>()
   seen = json.object().put("version", progress.version).finish()
   request = web.Request { method: "POST", body: :bytes("application/json", seen) }
@@ -127,13 +137,19 @@ fn main() {
   api = join(url, "ann")
   book = api.post_json<Book>("/books", `{"name":"Largest"}`).id
 
-  first = review(api, book, "2000Q2", cents: 11, shift: 0, ratio_choice: "exclude")
+  first =
+    review(api, book, "2000Q2", cents: 11, shift: 0, ratio_choice: "exclude", has_premiums: true)
   _ = exec.stop(server, :kill, 0s)
   server = start()
-  second = review(api, book, "2000Q3", cents: 22, shift: 0, ratio_choice: "explain")
+  second =
+    review(api, book, "2000Q3", cents: 22, shift: 0, ratio_choice: "explain", has_premiums: true)
   check(second.previous_estimate_cents == first.estimate_cents, "a signed quarter outlasts a kill")
-  third = review(api, book, "2000Q4", cents: 33, shift: 1, ratio_choice: "exclude")
-  check(third.movements.size >= 2 * subjects - 2, "every lost choice is listed, and every new one")
+  third =
+    review(api, book, "2000Q4", cents: 33, shift: 1, ratio_choice: "exclude", has_premiums: false)
+  check(
+    third.movements.size >= 2 * subjects - 2 + years,
+    "every lost choice is listed, and every new one",
+  )
 
   // Each of these quarters takes over 30 MB.
   var year = 2001
