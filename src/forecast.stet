@@ -150,6 +150,18 @@ pub fn project(table: Triangle, take factors: List<Factor>, choices: Choices) ->
   Forecast { factors, to_ultimate, years }
 }
 
+// The estimate that `project` would give, or none if it's too large. A large table's questions and
+// movements try thousands of these, so it doesn't build each year's forecast.
+pub fn estimate_by(table: Triangle, factors: [Factor], choices: Choices) -> Estimate? {
+  to_ultimate = running_products(factors) catch TooLarge { return none }
+  table.rows.sum(row => unpaid_in(row, to_ultimate, choices)) catch TooLarge { return none }
+}
+
+pub fn unpaid_in(row: Row, to_ultimate: [Factor], choices: Choices) -> Int {
+  expected = expected_cost(row.year, row.premium, choices)
+  unpaid_by_method(row.paid_to_date(), expected, to_ultimate[row.paid.size - 1])
+}
+
 // All of the growth that's still ahead, at each age.
 pub fn running_products(factors: [Factor]) -> List<Factor> {
   var to_ultimate = copy factors

@@ -6,7 +6,8 @@ import ./account { Account, Cause, Judgment }
 import ./choices { Choices, ratio_subject, Subject, year_subject }
 import ./decisions { figures_for }
 import ./forecast {
-  Estimate, expected_cost, factors_for, project, running_products, step_factor, unpaid_by_method,
+  Estimate, estimate_by, expected_cost, factors_for, project, running_products, step_factor,
+  unpaid_by_method, unpaid_in,
 }
 import ./growth { Factor, Step, steps_of, TooLarge }
 import ./review { Review }
@@ -93,10 +94,6 @@ fn add_step(edit account: Account, estimate: Int?, take cause: Cause) {
   account.move_to(estimate else account.closing, cause)
 }
 
-fn estimate_by(table: Triangle, factors: [Factor], choices: Choices) -> Int? {
-  project(table, copy factors, choices).estimate() catch TooLarge { return none }
-}
-
 // A year that's in both quarters. `old_column` says where its present age is in the old table.
 data Continued { before: Row, now: Row, old_column: Size? }
 
@@ -152,11 +149,6 @@ fn growth_ahead(table: Triangle, choices: Choices) -> List<Factor>? {
 fn unpaid_of(rows: [Row], to_ultimate: List<Factor>?, choices: Choices) -> Int? {
   growth = try to_ultimate
   rows.sum(row => unpaid_in(row, growth, choices)) catch TooLarge { return none }
-}
-
-fn unpaid_in(row: Row, to_ultimate: [Factor], choices: Choices) -> Int {
-  expected = expected_cost(row.year, row.premium, choices)
-  unpaid_by_method(row.paid_to_date(), expected, to_ultimate[row.paid.size - 1])
 }
 
 // Returns the old table, with the new one's amount in each cell that both have. A year that's no

@@ -2,7 +2,7 @@
 import ./choices { Choice, Choices, max_loss_ratio, ratio_subject, Subject, year_subject }
 import ./decisions { choices_of, Decision, figures_for }
 import ./forecast {
-  chosen_factor, Estimate, Expected, kept_ratios, project, unpaid_by_method, YearForecast,
+  chosen_factor, Estimate, estimate_by, Expected, kept_ratios, unpaid_by_method, YearForecast,
 }
 import ./growth { Average, Factor, Millionths, no_growth, Ratio, Step, TooLarge, Usual }
 import ./review { Review }
@@ -439,7 +439,7 @@ fn estimate_with(review: Review, at: Size, factor: Factor) -> Estimate? {
 
   var factors = copy review.forecast.factors
   factors[at] = factor
-  project(review.table, factors, review.choices).estimate() catch TooLarge { return none }
+  estimate_by(review.table, factors, review.choices)
 }
 
 fn swing_from(present: Estimate, outcomes: [Outcome]) -> Swing {
