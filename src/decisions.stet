@@ -1,6 +1,6 @@
 // A decision records the figures that it concerned, and stands only while those are unchanged.
 import ./calendar { Quarter }
-import ./choices { Choice, Choices, Subject }
+import ./choices { Choice, Choices, Subject, year_subject }
 import ./growth { Span }
 import ./triangle { Age, Paid, Premium, Row, Triangle, Year }
 
@@ -122,6 +122,11 @@ pub fn figures_for(table: Triangle, subject: Subject) -> List<Figure>? {
       and stays_within(figures, table, table.ages.size - 1)
   }
 
+  claim if subject is :year(id) {
+    (result is not none) == table.rows.any(row => row.year == id.year and row.premium is not none)
+      and (result is none or result is some([]))
+  }
+
   match subject {
     :ratio(id) => {
       at = try end_of_span(table, id.from, id.to)
@@ -137,6 +142,12 @@ pub fn figures_for(table: Triangle, subject: Subject) -> List<Figure>? {
 
 // Only a decision on a year's method concerns a premium.
 pub fn premium_for(table: Triangle, subject: Subject) -> Premium? {
+  claim every row in table.rows {
+    if subject == year_subject(row.year) { result == row.premium }
+  }
+
+  claim result is none or any row in table.rows { subject == year_subject(row.year) }
+
   :year(id) = subject else return none
   table.rows.first_where(row => row.year == id.year)?.premium
 }

@@ -97,8 +97,8 @@ pub fn Forecast.estimate(self) -> Estimate { @years.sum(year => year.unpaid) }
 
 pub fn Forecast.paid(self) -> Int { @years.sum(year => year.paid) }
 
-// Whether each year's unpaid claims come from its payments and the factors still ahead of it.
-pub spec fn Forecast.grows_from(self, table: Triangle) -> Bool {
+// Whether each year's unpaid claims come from the factors still ahead of it, by its own method.
+pub spec fn Forecast.grows_from(self, table: Triangle, choices: Choices) -> Bool {
   last = table.ages.size - 1
   @factors.size == last + 1
     and @to_ultimate.size == last + 1
@@ -109,8 +109,27 @@ pub spec fn Forecast.grows_from(self, table: Triangle) -> Bool {
     and @years.size == table.rows.size
     and every i, year in @years {
       @to_ultimate.get(table.rows[i].paid.size - 1) == year.to_ultimate
-        and is_rounded(year.unpaid, year.paid * max(year.to_ultimate.units - 1_000_000, 0))
+        and table.ages.get(table.rows[i].paid.size - 1) == year.age
+        and follows_method(year, table.rows[i].premium, choices.get(year_subject(year.year)))
     }
+}
+
+spec fn follows_method(year: YearForecast, premium: Premium?, choice: Choice?) -> Bool {
+  if premium is some(earned) and choice is some(:loss_ratio(ratio)) {
+    year.expected is some(cost)
+      and cost.loss_ratio == ratio
+      and is_rounded(cost.cents, earned * ratio.units)
+      and is_share_to_come(year.unpaid, cost.cents, year.to_ultimate.units)
+  } else {
+    year.expected is none
+      and is_rounded(year.unpaid, year.paid * max(year.to_ultimate.units - 1_000_000, 0))
+  }
+}
+
+// It's cost * (F - 1) / F, with halves going up. `growth` is F, in millionths.
+spec fn is_share_to_come(unpaid: Int, cost: Int, growth: Int) -> Bool {
+  if growth <= 1_000_000 { return unpaid == 0 }
+  -growth < 2 * (unpaid * growth - cost * (growth - 1_000_000)) <= growth
 }
 
 spec fn is_product(product: Factor, first: Factor, second: Factor) -> Bool {
@@ -130,7 +149,9 @@ pub spec fn Forecast.keeps_paid(self, table: Triangle) -> Bool {
 
 pub fn project(table: Triangle, take factors: List<Factor>, choices: Choices) -> Forecast {
   require factors.size == table.ages.size
-  claim if succeeds { result.factors == old factors and result.grows_from(table) }
+  claim if succeeds {
+    result.factors == old factors and result.grows_from(table, choices)
+  }
 
   // Whatever the factors are, every year keeps all of its payments, and costs at least that much.
   claim if succeeds {
@@ -138,6 +159,12 @@ pub fn project(table: Triangle, take factors: List<Factor>, choices: Choices) ->
       result.years[i].year == table.rows[i].year
         and table.rows[i].paid.last() == result.years[i].paid
         and result.years[i].ultimate() >= result.years[i].paid
+    }
+  }
+
+  claim if succeeds {
+    every year in result.years {
+      if year.expected is some(cost) { year.unpaid <= cost.cents }
     }
   }
 
@@ -186,6 +213,8 @@ pub fn unpaid_by_method(paid: Paid, expected: Expected?, to_ultimate: Factor) ->
 }
 
 fn share_to_come(cost: Unpaid, to_ultimate: Factor) -> Unpaid {
+  claim is_share_to_come(result, cost, to_ultimate.units) and result <= cost
+
   if to_ultimate <= no_growth { return 0 }
   growth = to_ultimate - no_growth
   cost.mul_div(growth.units, to_ultimate.units, :half_up)

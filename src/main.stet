@@ -10,7 +10,10 @@
 // - A table that can be forecast has no report. The claims of `account_for` and `report_of`.
 // - A report doesn't start from the last signed one. `State.rules`.
 // - An exclusion removes paid money. The claims of Review, Report and `report_view_of`.
-// - A decision counts after its figures change. The claims of Review and `figures_for`.
+// - A year on a loss ratio loses paid money, or has more unpaid than its expected cost. The same.
+// - One year's method moves another year's forecast. `other_years_are_unchanged`.
+// - A decision counts after its figures change. The claims of Review, `figures_for` and
+//   `premium_for`.
 // - A question is left out, or is asked out of order. `questions_for`'s claims.
 // - A quarter is signed with questions open, or changed later. `State.sign`, and `State.rules`.
 // - A quarter is signed before it has begun. `State.rules`.

@@ -328,9 +328,7 @@ fn add_judgments(
   claim account.closing == review.forecast.estimate()
   claim account.keeps_listing(old account)
   claim every subject: Subject {
-    if has_subject(review.steps, subject) {
-      tells_of(account, subject, old_choices, review.choices)
-    }
+    if has_subject(review, subject) { tells_of(account, subject, old_choices, review.choices) }
   }
 
   // Each loop keeps what's already listed, and has told of every subject that it has passed.
@@ -377,11 +375,26 @@ fn add_judgments(
 
 // The tail is by now the only factor that isn't this quarter's.
 fn add_tail_and_years(edit account: Account, old_choices: Choices, review: Review) {
+  claim account.opening == old account.opening
+  claim account.payments() == (old account).payments()
+  claim account.closing == review.forecast.estimate()
+  claim account.keeps_listing(old account)
+  claim tells_of(account, :tail, old_choices, review.choices)
+  claim every row in review.table.rows {
+    if row.premium is not none {
+      tells_of(account, year_subject(row.year), old_choices, review.choices)
+    }
+  }
+
   years =
     review.table.rows.filter(row => row.premium is not none).map(row => year_subject(row.year))
   subjects = [Subject.tail] + years
   var choices = copy old_choices
   for done, subject in subjects {
+    invariant account.keeps_listing(old account)
+    invariant every i in 0..done { tells_of(account, subjects[i], old_choices, review.choices) }
+    invariant if done == subjects.size { account.closing == review.forecast.estimate() }
+
     change = judgment_on(subject, old_choices, review)
     if subject is :year(_) { choices[subject] = change.after else :chain_ladder }
 
@@ -413,14 +426,14 @@ spec fn tells_of_ratios(
   }
 }
 
-spec fn has_subject(steps: [Step], subject: Subject) -> Bool {
+spec fn has_subject(review: Review, subject: Subject) -> Bool {
   match subject {
-    :ratio(_) => any step in steps {
+    :ratio(_) => any step in review.steps {
       any ratio in step.ratios { ratio_subject(ratio.year, step.span) == subject }
     }
-    :average(span) => any step in steps { step.span == span }
+    :average(span) => any step in review.steps { step.span == span }
     :tail => true
-    :year(_) => false
+    :year(id) => any row in review.table.rows { row.year == id.year and row.premium is not none }
   }
 }
 
@@ -428,7 +441,7 @@ proof fn steps_have_subject(review: Review, subject: Subject) {
   claim if figures_for(review.table, subject) is none {
     not review.choices.has(subject)
   } else {
-    has_subject(review.steps, subject)
+    has_subject(review, subject)
   }
 
   if subject is :ratio(id) and figures_for(review.table, subject) is not none {

@@ -234,7 +234,9 @@ fn show_report(
 
 fn report_view_of(state: State, viewer: Viewer, quarter: Quarter) -> ReportView {
   claim if succeeds {
-    result.adds_up() and result.keeps_paid(table_of(state, viewer, quarter))
+    result.adds_up()
+      and result.keeps_paid(table_of(state, viewer, quarter))
+      and result.is_within_expected()
   }
 
   // A signed report is always there to read, and starts where it did when it was signed.

@@ -176,6 +176,7 @@ pub fn questions_for(review: Review) -> List<Question> {
   lapsed = choices_of(review.lapsed)
   var questions = List<Question>()
   for at in 0..review.steps.size {
+    invariant every question in questions { is_measured(question, review) }
     invariant every i in 0..at {
       every subject: Subject {
         if is_open_ratio(review, review.steps[i], subject) { asks(questions, subject) }
@@ -196,6 +197,7 @@ pub fn questions_for(review: Review) -> List<Question> {
   if not review.choices.has(:tail) { questions.push(tail_question(review, lapsed.get(:tail))) }
 
   questions.append(year_questions(review, lapsed))
+  prove every question in questions { is_measured(question, review) }
 
   // The sort is stable, so years that tie stay oldest first.
   questions.sort_by(question => (stage(question.subject), -question.swing))
@@ -330,6 +332,15 @@ fn tail_question(review: Review, lapsed: Choice?) -> Question {
 }
 
 fn year_questions(review: Review, lapsed: Choices) -> List<Question> {
+  proved require are_lapsed(lapsed, review)
+  claim every at, row in review.table.rows {
+    if is_open_year(review, at) { asks(result, year_subject(row.year)) }
+  }
+
+  claim every question in result {
+    is_open(review, question.subject) and is_measured(question, review)
+  }
+
   var suggested: List<Choice> = [:chain_ladder]
   if book_loss_ratio(review) is some(ratio) { suggested.push(:loss_ratio(ratio)) }
 
@@ -360,6 +371,12 @@ fn book_loss_ratio(review: Review) -> Factor? {
 const immature_growth: Factor = 2
 
 fn year_question(review: Review, at: Size, suggested: [Choice], lapsed: Choices) -> Question? {
+  proved require at < review.table.rows.size and are_lapsed(lapsed, review)
+  claim (result is not none) == is_open_year(review, at)
+  claim if result is some(question) {
+    question.subject == year_subject(review.table.rows[at].year) and is_measured(question, review)
+  }
+
   premium = try review.table.rows[at].premium
   year = review.forecast.years[at]
   subject = year_subject(year.year)

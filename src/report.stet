@@ -26,6 +26,11 @@ pub type Report {
     @forecast.years[i].year == row.year and row.paid.last() == @forecast.years[i].paid
   }
 
+  // A year on a loss ratio has no more unpaid than it was expected to cost.
+  claim every year in @forecast.years {
+    if year.expected is some(cost) { year.unpaid <= cost.cents }
+  }
+
 pub Report is store.Row
 
 pub spec fn Report.is_of(self, review: Review) -> Bool {

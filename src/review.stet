@@ -1,9 +1,9 @@
 // A table, with the decisions that apply to it.
-import ./choices { Choices, Subject }
-import ./decisions { choices_of, Decision, figures_for, has_one_each, is_in }
+import ./choices { Choices, ratio_subject, Subject, year_subject }
+import ./decisions { choices_of, Decision, figures_for, has_one_each, is_in, premium_for }
 import ./forecast { factors_for, follows, Forecast, project }
 import ./growth { are_steps_of, Step, steps_of }
-import ./triangle { Triangle }
+import ./triangle { Triangle, Year }
 
 // `lapsed` has the decisions whose figures have changed. They no longer affect the forecast.
 pub type Review {
@@ -16,6 +16,7 @@ pub type Review {
 }
   // A decision stands only while the figures that it concerned are unchanged.
   claim every decision in @decisions { figures_for(@table, decision.subject) == decision.figures }
+  claim every decision in @decisions { premium_for(@table, decision.subject) == decision.premium }
 
   // No decision rests on an amount that the table doesn't have.
   claim every decision in @decisions {
@@ -33,7 +34,7 @@ pub type Review {
 
   // The estimate comes from the table's ratios and those choices, and nothing else.
   claim are_steps_of(@steps, @table)
-  claim follows(@forecast.factors, @steps, @choices) and @forecast.grows_from(@table)
+  claim follows(@forecast.factors, @steps, @choices) and @forecast.grows_from(@table, @choices)
 
   // Whatever has been excluded, the forecast has all of each year's payments, and adds to them.
   claim @forecast.years.size == @table.rows.size and every i in 0..@table.rows.size {
@@ -42,15 +43,60 @@ pub type Review {
       and @forecast.years[i].unpaid >= 0
   }
 
+  // A year on a loss ratio has no more unpaid than it was expected to cost.
+  claim every year in @forecast.years {
+    if year.expected is some(cost) { year.unpaid <= cost.cents }
+  }
+
+// Choosing one year's method changes no other year's forecast.
+pub proof fn other_years_are_unchanged(one: Review, other: Review, year: Year) {
+  require one.table == other.table and one.steps == other.steps
+  require every subject: Subject {
+    subject == year_subject(year) or one.choices.get(subject) == other.choices.get(subject)
+  }
+
+  claim every i, row in one.table.rows {
+    row.year == year or one.forecast.years[i] == other.forecast.years[i]
+  }
+
+  prove every at in 0..one.steps.size {
+    one.forecast.factors[at] == other.forecast.factors[at]
+  } by {
+    filter_same(
+      one.steps[at].ratios,
+      ratio => one.choices.get(ratio_subject(ratio.year, one.steps[at].span)) != :exclude,
+      ratio => other.choices.get(ratio_subject(ratio.year, one.steps[at].span)) != :exclude,
+    )
+  }
+
+  prove one.forecast.factors == other.forecast.factors
+
+  same_growth_from(one, other, 0)
+}
+
+proof fn same_growth_from(one: Review, other: Review, from: Size) {
+  require one.table == other.table and one.forecast.factors == other.forecast.factors
+  claim every at in from..one.table.ages.size {
+    one.forecast.to_ultimate[at] == other.forecast.to_ultimate[at]
+  }
+
+  decreases one.table.ages.size - from
+
+  if from + 1 < one.table.ages.size { same_growth_from(one, other, from + 1) }
+}
+
 // `history` is oldest first, and a later decision replaces an earlier one on the same subject.
 pub fn Review.new(take table: Triangle, history: [Decision]) -> Review {
-  claim if succeeds { result.table == old table }
+  claim if succeeds {
+    result.table == old table and result.steps == steps_of(old table)
+  }
 
   // The latest decision on a subject does stand, if its figures are unchanged.
   claim if succeeds {
     every i in 0..history.size {
       if is_latest(history, i)
-          and figures_for(old table, history[i].subject) == history[i].figures {
+          and figures_for(old table, history[i].subject) == history[i].figures
+          and premium_for(old table, history[i].subject) == history[i].premium {
         result.decisions.has(history[i])
       }
     }
@@ -60,7 +106,8 @@ pub fn Review.new(take table: Triangle, history: [Decision]) -> Review {
   claim if succeeds {
     every i in 0..history.size {
       if is_latest(history, i)
-          and figures_for(old table, history[i].subject) != history[i].figures {
+          and (figures_for(old table, history[i].subject) != history[i].figures
+            or premium_for(old table, history[i].subject) != history[i].premium) {
         result.lapsed.has(history[i])
       }
     }

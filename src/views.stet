@@ -294,8 +294,16 @@ pub spec fn ReportView.keeps_paid(self, table: Triangle) -> Bool {
     }
 }
 
+pub spec fn ReportView.is_within_expected(self) -> Bool {
+  every year in @years {
+    if year.loss_ratio is not none {
+      year.expected_cents is some(cost) and year.unpaid_cents <= cost
+    }
+  }
+}
+
 pub fn report_view(report: Report, loaded_by: Str, signature: Signature?) -> ReportView {
-  claim result.adds_up() and result.keeps_paid(report.table)
+  claim result.adds_up() and result.keeps_paid(report.table) and result.is_within_expected()
   claim result.estimate_cents == report.account.closing
     and result.previous_estimate_cents == report.account.opening
 
