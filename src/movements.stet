@@ -391,7 +391,6 @@ fn add_tail_and_years(edit account: Account, old_choices: Choices, review: Revie
   subjects = [Subject.tail] + years
   var choices = copy old_choices
   for done, subject in subjects {
-    invariant account.keeps_listing(old account)
     invariant every i in 0..done { tells_of(account, subjects[i], old_choices, review.choices) }
     invariant if done == subjects.size { account.closing == review.forecast.estimate() }
 

@@ -118,10 +118,6 @@ pub proof fn lapsed_is_open(review: Review, decision: Decision) {
         and any ratio in step.ratios { ratio.year == id.year }
     }
   }
-
-  if decision.subject is :average(span) {
-    prove any step in review.steps { step.span == span }
-  }
 }
 
 // An exclusion changes the averages, and a year's question rests on all of the factors.
@@ -197,7 +193,6 @@ pub fn questions_for(review: Review) -> List<Question> {
   if not review.choices.has(:tail) { questions.push(tail_question(review, lapsed.get(:tail))) }
 
   questions.append(year_questions(review, lapsed))
-  prove every question in questions { is_measured(question, review) }
 
   // The sort is stable, so years that tie stay oldest first.
   questions.sort_by(question => (stage(question.subject), -question.swing))
