@@ -2,9 +2,10 @@
 
 An HTTP service that walks an actuary through the judgments behind a claims forecast. An analyst
 loads a table of cumulative payments. The service forecasts unpaid claims by the chain ladder, and
-asks about unusual growth ratios, then averages and the allowance for later growth (the *tail*),
-each time choosing the question that could move the estimate most. When the actuary signs, a
-reviewer gets the estimate and an account of its movement since the last signed quarter.
+asks about unusual growth ratios, then averages and the allowance for later growth (the *tail*), and
+then whether to forecast a young year from its premium, each time choosing the question that could
+move the estimate most. When the actuary signs, a reviewer gets the estimate and an account of its
+movement since the last signed quarter.
 
 ## Running it
 
@@ -46,6 +47,48 @@ api $Q/signature --json '{"version":"'$(api $Q/next | field version)'"}'
 api $Q/report
 ```
 
+## Forecasting a year from its premium
+
+The chain ladder multiplies what a year has paid. So one late payment swings a young year, and a
+year that has paid nothing is forecast at nothing. For a year with a premium, the actuary can choose
+the Bornhuetter-Ferguson method instead, by giving it a *loss ratio*. With F as the year's
+`to_ultimate`, which is all of the growth still ahead of it:
+
+    expected cost = premium × loss ratio
+    unpaid claims = expected cost × (F − 1) / F, or zero if F is 1 or less
+
+Each is rounded to the cent. The year keeps all that it has paid, and its payments still count in
+the ratios. The decision stands until the year's premium changes or goes.
+
+To give premiums, head the table's second column `premium`. Each cell is an amount above 0, or blank
+for none. An undecided year with a premium is asked about if its decision has lapsed
+(`figures_changed`), if it has paid nothing and F is over 1 (`nothing_paid`), or if F is 2 or more
+(`immature`). Its options are the chain ladder, the book's own loss ratio, and any lapsed choice.
+The book's is what the years with a premium have paid, over the total of each one's premium / F.
+
+This goes on in the same shell as the example above:
+
+```sh
+Q=$U/books/$(api $U/books --json '{"name":"Liability"}' | field id)/quarters/2025Q4
+
+# The factors are 2.5 and 1.2, so 2025's F is 3. By the chain ladder, it has 1,600.00 unpaid.
+api -X PUT $Q/table -H 'Content-Type: text/csv' --data-binary 'year,premium,12,24,36
+2023,2000,400,1000,1200
+2024,2000,500,1250
+2025,2500,800'
+
+# The second question is about 2025, and offers the book's loss ratio of 0.722222.
+api $Q/questions
+
+api $Q/answers --json '{"version":"'$(api $Q/next | field version)'","answers":[
+  {"subject":{"kind":"tail"},"choice":{"factor":1}},
+  {"subject":{"kind":"year","year":2025},"choice":{"loss_ratio":0.7}}]}'
+
+# 2025 now has `expected_cents` of 175000, and two thirds of that, 116667, is unpaid.
+api $Q/signature --json '{"version":"'$(api $Q/next | field version)'"}'
+api $Q/report
+```
+
 ## The API
 
 A *book* is one line of business. Whoever creates it is its first actuary, and adds other members as
@@ -73,18 +116,22 @@ UTC, gets 422 `future_quarter`.
 Answers and signatures send the `version` that the actuary last saw, and get 409 if it's out of date.
 A ratio takes `"keep"`, `"exclude"` or `"explain"`, which keeps it and needs a `note`. A span of ages
 takes a `factor`, or an `average`: `weighted`, `simple`, `median`, `last_3` or `last_5`. The tail
-takes a `factor` of at least 1. An actuary may answer in any order, change an answer, or decide
-something that wasn't asked.
+takes a `factor` of at least 1. A year with a premium takes `"chain_ladder"`, or a `loss_ratio` from
+0 to 10. An actuary may answer in any order, change an answer, or decide something that wasn't
+asked. The table and the report show a year's `premium_cents`, if it has one, and the report shows
+the `loss_ratio` and `expected_cents` of a year on a loss ratio.
 
 A report's movements come in this order: `corrections` to old figures, `dropped_years`, `payments`,
 `experience` (payments against what was expected), a `judgment` for each of last quarter's choices
-whose subject has left the table, `new_ratios`, `new_years`, and a `judgment` for each other choice
-that differs from last quarter's. A step that's too large to work out moves nothing, and its amount
-falls to the next one that can be, other than `payments`.
+whose subject has left the table, `new_ratios`, `premiums` (this quarter's, under last quarter's
+loss ratios), `new_years`, and a `judgment` for each other choice that differs from last quarter's.
+A step that's too large to work out moves nothing, and its amount falls to the next one that can be,
+other than `payments`.
 
 A table or an answer gets 422 `too_large` if this quarter's forecast would pass the limits in
 NOTES.md. If the cause is a huge factor that has carried over and still stands, load last quarter's
-table for this quarter, correct the factor, and then load the new table.
+table for this quarter, correct the factor, and then load the new table. That can also happen when
+a changed premium sends a year back to the chain ladder.
 
 ## Limits of the method
 
@@ -93,7 +140,7 @@ table for this quarter, correct the factor, and then load the new table.
   spans lapse, and surprises in payments show under `new_ratios` and not `experience`.
 - **Growth from zero has no ratio,** so it's left out of every average, which can understate a book
   whose claims are slow to start. The actuary can give the span a `factor`. Whatever the factors
-  are, a year that has paid nothing is forecast to cost nothing.
+  are, a year that has paid nothing is forecast to cost nothing, unless it's on a loss ratio.
 
 ## What's proved, and what's tested
 
@@ -108,19 +155,26 @@ Proved for every table that can be forecast under the decisions that stand:
   the words for each are only tested.
 - **No exclusion removes paid money.** In the report that a reviewer receives, each year has the
   table's latest payments, its unpaid claims aren't negative, and its ultimate is their sum.
+- **A year on a loss ratio keeps all that it has paid too,** and the report never shows it with more
+  unpaid than its expected cost.
+- **Choosing one year's method changes no other year's forecast.** That an answer on a year is
+  stored without disturbing any other decision is only tested.
 - **A decision stands only while its figures are unchanged,** and the latest one on a subject does
   stand if they are. Those figures are a ratio's two amounts, every pair of amounts in an average's
-  span, or those in the last span for the tail. Only a draft's own answers and the last signed
-  report's decisions can stand in it. That all of those are fetched, in order, is only tested.
+  span, those in the last span for the tail, or a year's premium alone. Only a draft's own answers
+  and the last signed report's decisions can stand in it. That all of those are fetched, in order,
+  is only tested.
 - **The estimate follows the decisions that stand, and no others.** Each factor is the one that was
   given, or the chosen average of the table's ratios that aren't excluded, and each year's unpaid
-  claims come from those factors. Working out an average is only tested.
+  claims come from those factors: by the loss ratio that stands for it, or else, as for any year
+  with no premium, by the chain ladder. Working out an average is only tested.
 - **Everything that's open is asked about, and nothing else is.** That's each unusual ratio, span
-  whose averages differ, lapsed subject and tail that has no decision, and each span that needs a
-  factor. Which ratios are unusual is only tested.
-- **The next question is the first in order:** ratios first, and within each stage the largest swing
-  first. A swing is the furthest that an option's estimate is from the present one. Which options
-  are offered, and their estimates, are only tested.
+  whose averages differ, young year with a premium, lapsed subject and tail that has no decision,
+  and each span that needs a factor. Which ratios are unusual, and the reason that a question gives,
+  are only tested.
+- **The next question is the first in order:** ratios first and years last, and within each stage
+  the largest swing first. A swing is the furthest that an option's estimate is from the present
+  one. Which options are offered, their estimates and the order of a tie are only tested.
 - **A signed worksheet shows the ratios, factors and estimate that were saved.** That they're the
   ones that the actuary saw is only tested. The first release saved no ratios, so for its quarters
   those are worked out afresh.
