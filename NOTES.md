@@ -2,12 +2,16 @@
 
 ## Open questions for the owner
 
-None.
+- **Is a `small_movements` line the right way to keep a shorter report adding up?** The ticket for
+  `min_cents` leaves out every small movement, but SPEC.md says that the listed movements add up
+  exactly (rule 1). Both can hold only if the small ones come to zero, as they do in all of the
+  ticket's cases. Where they don't, rule 1 is kept: they're left out, and their total is listed as
+  one last movement, which the ticket didn't ask for.
 
 ## Rules that must always hold
 
 1. The listed movements add up exactly to the change in the estimate, in cents, since the book's
-   last signed quarter.
+   last signed quarter. That goes for a shorter report too.
 2. Excluding a growth ratio never removes money actually paid.
 3. A decision carries into the next quarter only while the figures it concerned are unchanged.
 4. The next question is the one of its stage that could move the estimate most.
@@ -22,6 +26,8 @@ None.
     its expected cost.
 11. Choosing one year's method changes no other year's forecast.
 12. A book that never had premiums has the chain ladder's figures and questions, and no others.
+13. A movement of `min_cents` or more, up or down, is never left out.
+14. Asking for a shorter report changes nothing that's stored, and nothing that anyone else sees.
 
 ## Other rules
 
@@ -79,6 +85,13 @@ None.
   its question showed.
 - A movement of zero isn't listed, unless it's a change of choice. A lapsed decision that's made the
   same way again isn't a movement.
+- A report that's read with `min_cents` leaves out each smaller movement, even a change of choice.
+  Unless those come to zero, it ends with their total, as `small_movements`, however small that is.
+  The others are as in the full report, so each one's `estimate_cents` still counts all before it.
+- If the small movements' total wouldn't fit a 64-bit amount (about 92,000 trillion), none is left
+  out, and `hidden_movements` is 0.
+- `min_cents` may have leading zeros. One that's empty, has a sign or is given twice gets 400, which
+  comes before any 404 for the book or the quarter's report.
 - A choice whose subject has left the table is measured on the last table. Its movement is zero if
   it's about a dropped year or one of its ratios, or if that table is too large to forecast without
   it. A year's choice is lost when the year is dropped or has no premium, and it then follows the
