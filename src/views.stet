@@ -273,6 +273,10 @@ pub data ReportView is Json {
   movements: List<MovementView>,
   years: List<YearView>,
   decisions: List<DecisionView>,
+
+  // Only a shorter report has these.
+  min_cents: Int? = none,
+  hidden_movements: Int? = none,
 }
 
 // Whether the movements lead from the previous estimate to this one, which is the years' total.
@@ -321,3 +325,31 @@ pub fn report_view(report: Report, loaded_by: Str, signature: Signature?) -> Rep
     decisions: report.decisions.map(decision => decision_view(decision)),
   }
 }
+
+// Leaves out the movements that are smaller than `min_cents`, up or down. Unless those come to
+// zero, their total is listed last, so that what's listed still adds up.
+pub fn shortened(take full: ReportView, min_cents: Int) -> ReportView {
+  require min_cents >= 0
+
+  var report = ReportView { ..full, min_cents, hidden_movements: 0 }
+  total = report.movements.sum(it => i128(if it.is_under(min_cents) { it.amount_cents } else { 0 }))
+
+  // Thousands of them could come to more than one amount can hold, and then they all have to stay.
+  hidden_cents = Int.of(total) else return report
+
+  report.hidden_movements = report.movements.count(it => it.is_under(min_cents))
+  report.movements.retain(it => not it.is_under(min_cents))
+  if hidden_cents != 0 {
+    report.movements.push(MovementView {
+      cause: "small_movements",
+      description: wording.small_movements,
+      amount_cents: hidden_cents,
+      estimate_cents: report.estimate_cents,
+      judgment: none,
+    })
+  }
+
+  report
+}
+
+fn MovementView.is_under(self, min_cents: Int) -> Bool { -min_cents < @amount_cents < min_cents }

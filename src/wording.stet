@@ -49,6 +49,8 @@ pub fn description(cause: Cause) -> Text {
   }
 }
 
+pub const small_movements = "This is the total of the smaller movements, which were left out."
+
 fn judgment_text(change: Judgment) -> Text {
   subject = subject_text(change.subject)
   match (change.before, change.after) {
