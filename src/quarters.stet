@@ -221,14 +221,26 @@ fn decision_from(given: Answer, draft: Draft, by: Str, now: Moment) -> Decision 
   Decision { subject, choice, note, figures, by, at: now, quarter: draft.quarter, premium }
 }
 
+// This is read as text, since an Int would take a sign, as in +5 or -0.
+data ReportQuery { min_cents: Text? }
+ReportQuery is http.Query { null_is_none = false }
+
+fn read_min_cents(text: Str) -> Int {
+  cents = text.bytes.parse_digits_max(10, 1_000_000_000_000_000)
+  error.check_field("min_cents", cents, "must be 0 to 1000000000000000, in digits")
+}
+
 fn show_report(
   caller: SignedIn<Text>,
   request: Request,
   book: Str,
   quarter: Quarter,
+  query: ReportQuery,
 ) -> ReportView {
+  min_cents = query.min_cents.map(text => read_min_cents(text))
   database.read(request, state => {
-    report_view_of(state, access.viewer_for(state, caller, book, :see_book), quarter)
+    full = report_view_of(state, access.viewer_for(state, caller, book, :see_book), quarter)
+    if min_cents is some(cents) { views.shortened(full, cents) } else { full }
   })
 }
 
