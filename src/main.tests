@@ -401,7 +401,7 @@ fn ModelBook.sign(edit self, team: Team) {
   }
 
   expect reply.status() == 201
-  @check_report(team.reviewer.get("{path}/report"))
+  @check_report(team.reviewer, path)
   for page in ["report", "worksheet", "table"] {
     @signed_pages.push(("{path}/{page}", team.reviewer.get("{path}/{page}").body))
   }
@@ -411,7 +411,8 @@ fn ModelBook.sign(edit self, team: Team) {
   @load(team, @table)
 }
 
-fn ModelBook.check_report(self, report: Reply) {
+fn ModelBook.check_report(self, reader: TestClient, path: Str) {
+  report = reader.get("{path}/report")
   old_choices = @last.map(last => model.choices(last, @carried)) else Choices()
   chosen = model.choices(@table, @answers)
   opening = @last.map(last => model.estimate(last, old_choices)) else 0
@@ -419,11 +420,19 @@ fn ModelBook.check_report(self, report: Reply) {
   expect report.int_at("estimate_cents") == model.estimate(@table, chosen)
   expect report.int_at("decisions.size") == chosen.size
 
-  movements = model.walk(@last, old_choices, @table, chosen).movements()
+  walk = model.walk(@last, old_choices, @table, chosen)
+  movements = walk.movements()
   expect report.int_at("movements.size") == movements.size
   for i, (cause, cents) in movements {
     expect report.text_at("movements.{i}.cause") == cause.label()
     expect report.int_at("movements.{i}.amount_cents") == cents
+  }
+
+  // One movement is just large enough to stay, and then just too small.
+  size = movements.get(movements.size / 2).map(((_, cents)) => cents.abs()) else 0
+  for min_cents in [size, size + 1] {
+    short = reader.get("{path}/report?min_cents={min_cents}")
+    expect (causes_and_amounts(short), short.int_at("hidden_movements")) == walk.shorter(min_cents)
   }
 
   for i, unpaid in model.unpaid(@table, chosen) {
@@ -469,7 +478,7 @@ test "quarter after quarter, the server agrees with the plain model" (seed: u64)
     for _ in 0..30 {
       book.take_step(team, edit rng)
       path = team.path(book.quarter())
-      book.check_report(team.analyst.get("{path}/report"))
+      book.check_report(team.analyst, path)
       expect team.analyst.get("{path}/next").int_at("open_questions")
         == model.questions(book.table, book.answers).size
     }

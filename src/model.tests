@@ -309,6 +309,17 @@ pub fn Walk.movements(self) -> List<(Cause, Int)> {
   all.filter(((cause, cents)) => cents != 0 or cause is :judgment(_))
 }
 
+// The causes and amounts that a shorter report lists, and how many it leaves out.
+pub fn Walk.shorter(self, min_cents: Int) -> (List<(Text, Int)>, Int) {
+  var listed = List<(Text, Int)>(), hidden = List<Int>()
+  for (cause, cents) in @movements() {
+    if cents.abs() >= min_cents { listed.push((cause.label(), cents)) } else { hidden.push(cents) }
+  }
+
+  if hidden.sum() != 0 { listed.push(("small_movements", hidden.sum())) }
+  (listed, hidden.size)
+}
+
 fn oddity(pair: Pair, all: [Pair]) -> Reason? {
   if pair.later < pair.earlier { return :payments_fell }
 

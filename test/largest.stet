@@ -16,7 +16,13 @@ data Joined is Json { token: Text }
 data Book is Json { id: Text }
 data Progress is Json { version: Text, estimate_cents: Int, open_questions: Int }
 data Movement is Json { amount_cents: Int }
-data Report is Json { previous_estimate_cents: Int, estimate_cents: Int, movements: List<Movement> }
+
+data Report is Json {
+  previous_estimate_cents: Int,
+  estimate_cents: Int,
+  movements: List<Movement>,
+  hidden_movements: Int?,
+}
 
 fn check(is_right: Bool, what: Literal) {
   if not is_right { panic("expected that {what}") }
@@ -101,6 +107,7 @@ fn review(
   }
 
   for page in ["worksheet", "report"] { _ = call(api, "GET", "{path}/{page}") }
+  _ = call(api, "GET", "{path}/report?min_cents=1")
   seen = json.object().put("version", progress.version).finish()
   _ = call(api, "POST", "{path}/signature", :bytes("application/json", seen))
 
@@ -108,6 +115,13 @@ fn review(
   change = report.estimate_cents - report.previous_estimate_cents
   check(report.estimate_cents == progress.estimate_cents, "the estimate is the one that was signed")
   check(report.movements.sum(movement => movement.amount_cents) == change, "the movements add up")
+  for min_cents in [1, 1_000_000_000_000_000] {
+    short = call(api, "GET", "{path}/report?min_cents={min_cents}").parse_json<Report>()
+    small = report.movements.count(movement => movement.amount_cents.abs() < min_cents)
+    check(short.hidden_movements == small, "just the small movements are left out")
+    check(short.movements.sum(it => it.amount_cents) == change, "a shorter report adds up")
+  }
+
   report
 }
 
