@@ -5,8 +5,10 @@
 // since last quarter. books.stet and quarters.stet have the routes, and state.stet has the data.
 //
 // What must never happen, and what stops it:
-// - Movements don't add up to the change in the estimate. Account's claim, and `report_view_of`'s.
-// - A report hides a change of choice, or lists a correction as paid. `account_for`'s claims.
+// - Movements don't add up to the change in the estimate. Account's claim, and `show_report`'s.
+// - A full report hides a change of choice, or lists a correction as paid. `account_for`'s claims.
+// - A shorter report leaves out a movement of `min_cents` or more. `shortened`'s claims.
+// - Reading a report changes what's stored. Its route is a `read`, which can't save.
 // - A table that can be forecast has no report. The claims of `account_for` and `report_of`.
 // - A report doesn't start from the last signed one. `State.rules`.
 // - An exclusion removes paid money. The claims of Review, Report and `report_view_of`.

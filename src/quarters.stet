@@ -237,6 +237,8 @@ fn show_report(
   quarter: Quarter,
   query: ReportQuery,
 ) -> ReportView {
+  claim if succeeds { result.adds_up() }
+
   min_cents = query.min_cents.map(text => read_min_cents(text))
   database.read(request, state => {
     full = report_view_of(state, access.viewer_for(state, caller, book, :see_book), quarter)

@@ -326,13 +326,42 @@ pub fn report_view(report: Report, loaded_by: Str, signature: Signature?) -> Rep
   }
 }
 
+spec fn MovementView.reaches(self, min_cents: Int) -> Bool {
+  @amount_cents >= min_cents or @amount_cents <= -min_cents
+}
+
 // Leaves out the movements that are smaller than `min_cents`, up or down. Unless those come to
 // zero, their total is listed last, so that what's listed still adds up.
 pub fn shortened(take full: ReportView, min_cents: Int) -> ReportView {
   require min_cents >= 0
+  spec all = old full.movements
+  spec large = all.filter(it => it.reaches(min_cents))
+  spec rest = all.sum(it => it.amount_cents) - large.sum(it => it.amount_cents)
+
+  // A reader never misses a large movement, or gets a list that doesn't add up.
+  claim every movement in all {
+    if movement.reaches(min_cents) { result.movements.has(movement) }
+  }
+
+  claim result.movements.sum(it => it.amount_cents) == all.sum(it => it.amount_cents)
+
+  // Just the small ones are left out and counted, and nothing else changes.
+  claim if Int.min_value() <= rest <= Int.max_value() {
+    result.movements.size == large.size + (if rest == 0 { 0 } else { 1 })
+      and result.movements[..large.size] == large
+      and result.hidden_movements == all.size - large.size
+  } else {
+    result.movements == all and result.hidden_movements == 0
+  }
+
+  claim ReportView { ..result, movements: all, hidden_movements: none }
+    == ReportView { ..old full, min_cents, hidden_movements: none }
 
   var report = ReportView { ..full, min_cents, hidden_movements: 0 }
   total = report.movements.sum(it => i128(if it.is_under(min_cents) { it.amount_cents } else { 0 }))
+  proof filter_sum(all, it => it.reaches(min_cents), it => it.amount_cents)
+  prove total == rest
+  prove all.filter(it => not it.is_under(min_cents)) == large
 
   // Thousands of them could come to more than one amount can hold, and then they all have to stay.
   hidden_cents = Int.of(total) else return report
