@@ -91,7 +91,7 @@
 - If the small movements' total wouldn't fit a 64-bit amount (about 92,000 trillion), none is left
   out, and `hidden_movements` is 0.
 - `min_cents` may have leading zeros. One that's empty, has a sign or is given twice gets 400, which
-  comes before any 404 for the book or the quarter's report.
+  comes before the 404 for a report that the reader can't see.
 - A choice whose subject has left the table is measured on the last table. Its movement is zero if
   it's about a dropped year or one of its ratios, or if that table is too large to forecast without
   it. A year's choice is lost when the year is dropped or has no premium, and it then follows the

@@ -89,6 +89,24 @@ api $Q/signature --json '{"version":"'$(api $Q/next | field version)'"}'
 api $Q/report
 ```
 
+## Leaving out the small movements
+
+Add `min_cents` to a report's address, on a draft or a signed quarter, to leave out each movement
+that's smaller than that, up or down. It's 0 to 1000000000000000, in digits, and anything else gets
+400. The reply then has `min_cents`, and `hidden_movements`, which is how many were left out. Its
+estimates, years and decisions are the full report's, and so is each movement that stays.
+
+The listed movements still add up to the change in the estimate. So unless the small ones come to
+zero, their total is listed last, with the cause `small_movements`. For the book above:
+
+```sh
+# `new_years` 185000 and 2025's `judgment` -43333. The tail's `judgment` of 0 is left out.
+api "$Q/report?min_cents=1"
+
+# `new_years` 185000 and `small_movements` -43333, with `hidden_movements` 2.
+api "$Q/report?min_cents=50000"
+```
+
 ## The API
 
 A *book* is one line of business. Whoever creates it is its first actuary, and adds other members as
@@ -108,7 +126,7 @@ whole cents, and an error has an `error` code and a `message`. `Q` is `/books/:b
 | `POST Q/signature` | actuary | Makes the quarter final, once no question is open |
 | `DELETE Q` | actuary | Discards an unsigned quarter and its answers |
 | `GET Q/table`, `Q/worksheet` | its people | The figures; the ratios, factors and decisions |
-| `GET Q/report` | its people | The estimate, its movements, each year's forecast and the decisions |
+| `GET Q/report` | its people | The estimate, its movements, each year's forecast and the decisions. `?min_cents=` leaves out small movements |
 
 Quarters are calendar quarters. Loading or signing one that hasn't begun, by the server's clock in
 UTC, gets 422 `future_quarter`.
@@ -149,10 +167,14 @@ Proved for every table that can be forecast under the decisions that stand:
 - **Its report is never too large to work out,** whatever was signed before. That a forecast is
   refused only when it passes the limits, and where a step's amount falls, are only tested.
 - **A report's movements add up exactly** to its estimate less the previous one, and its estimate is
-  the total of its years' unpaid claims. What's listed as payments is the money paid since the
-  earlier table, as corrected, and only by years that have aged. Every choice that differs from the
-  earlier ones is listed. Handing over that table and those choices, the other causes' amounts and
-  the words for each are only tested.
+  the total of its years' unpaid claims. In a full report, what's listed as payments is the money
+  paid since the earlier table, as corrected, and only by years that have aged, and every choice
+  that differs from the earlier ones is listed. Handing over that table and those choices, the other
+  causes' amounts and the words for each are only tested.
+- **A shorter report adds up too, and never leaves out a movement of `min_cents` or more.** Those
+  are unchanged and in order, and the rest of the report is the same. The smaller ones are left out
+  and counted, unless their total is too large for one amount. Reading `min_cents` from the request
+  and handing it over, and the words and estimate of `small_movements`, are only tested.
 - **No exclusion removes paid money.** In the report that a reviewer receives, each year has the
   table's latest payments, its unpaid claims aren't negative, and its ultimate is their sum.
 - **A year on a loss ratio keeps all that it has paid too,** and the report never shows it with more
@@ -195,6 +217,9 @@ store's library on trust, and stop before a reply is written as JSON.
 
 **A request makes an account only after the join code's check has passed.** The check itself, its
 limit on guesses, and that the code is never in a reply, the log or the store are only tested.
+
+The compiler checks that reading a report, full or shorter, saves nothing. That it changes nothing
+that anyone else sees is tested.
 
 Checked on every change, but not proved: a book keeps an actuary, and the quotas on books, people,
 answers, quarters and bytes.
