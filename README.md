@@ -162,61 +162,68 @@ a changed premium sends a year back to the chain ladder.
 
 ## What's proved, and what's tested
 
-Proved for every table that can be forecast under the decisions that stand:
+### The forecast, the questions and the report
 
-- **Its report is never too large to work out,** whatever was signed before. That a forecast is
-  refused only when it passes the limits, and where a step's amount falls, are only tested.
-- **A report's movements add up exactly** to its estimate less the previous one, and its estimate is
-  the total of its years' unpaid claims. In a full report, what's listed as payments is the money
-  paid since the earlier table, as corrected, and only by years that have aged, and every choice
-  that differs from the earlier ones is listed. Handing over that table and those choices, the other
-  causes' amounts and the words for each are only tested.
-- **A shorter report adds up too, and never leaves out a movement of `min_cents` or more.** Those
-  are unchanged and in order, and the rest of the report is the same. The smaller ones are left out
-  and counted, unless their total is too large for one amount. Reading `min_cents` from the request
-  and handing it over, and the words and estimate of `small_movements`, are only tested.
-- **No exclusion removes paid money.** In the report that a reviewer receives, each year has the
-  table's latest payments, its unpaid claims aren't negative, and its ultimate is their sum.
-- **A year on a loss ratio keeps all that it has paid too,** and the report never shows it with more
-  unpaid than its expected cost.
-- **Choosing one year's method changes no other year's forecast.** That an answer on a year is
-  stored without disturbing any other decision is only tested.
+These rules are proved of the calculations, for every table that can be forecast. They share one
+gap: the steps before and after a calculation are mostly only tested. Those are reading the request,
+saving an answer, fetching the right table, decisions and last quarter, and putting the result and
+its wording into the reply.
+
+- **A report's movements add up exactly** to the change in its estimate, and that estimate is the
+  total of its years' unpaid claims. How the change is split among causes is only tested, except for
+  `payments`.
+- **`payments` is the money paid since the last signed quarter, by the years that are in both
+  tables.** It leaves out corrections, and whatever a new year has paid.
+- **A full report lists every choice that differs from last quarter's.**
+- **A shorter report adds up too, and keeps every movement of `min_cents` or more,** unchanged and
+  in order. The smaller ones are left out and counted, unless their total is too large for one
+  amount. Its estimates, years and decisions are the full report's.
+- **A report is never too large to work out,** whatever was signed before. That a table is refused
+  only when it passes the limits in NOTES.md is only tested.
+- **No exclusion removes paid money.** In the report, each year has the table's latest payments, its
+  unpaid claims aren't negative, and its ultimate cost is the sum of the two.
+- **A year on a loss ratio keeps all that it has paid too,** and never has more unpaid than its
+  expected cost.
+- **Choosing one year's method changes no other year's forecast.**
 - **A decision stands only while its figures are unchanged,** and the latest one on a subject does
-  stand if they are. Those figures are a ratio's two amounts, every pair of amounts in an average's
-  span, those in the last span for the tail, or a year's premium alone. Only a draft's own answers
-  and the last signed report's decisions can stand in it. That all of those are fetched, in order,
-  is only tested.
+  stand if they are. A ratio's figures are its two amounts, an average's are every pair of amounts
+  in its span, the tail's are those in the last span, and a year's is its premium alone.
+- **Only the last signed quarter's decisions, and the draft's own answers, can count.** The proof
+  covers the answers that are stored for the book. That those are cleared when a draft is signed or
+  discarded is only tested.
 - **The estimate follows the decisions that stand, and no others.** Each factor is the one that was
-  given, or the chosen average of the table's ratios that aren't excluded, and each year's unpaid
-  claims come from those factors: by the loss ratio that stands for it, or else, as for any year
-  with no premium, by the chain ladder. Working out an average is only tested.
-- **Everything that's open is asked about, and nothing else is.** That's each unusual ratio, span
-  whose averages differ, young year with a premium, lapsed subject and tail that has no decision,
-  and each span that needs a factor. Which ratios are unusual, and the reason that a question gives,
-  are only tested.
-- **The next question is the first in order:** ratios first and years last, and within each stage
-  the largest swing first. A swing is the furthest that an option's estimate is from the present
-  one. Which options are offered, their estimates and the order of a tie are only tested.
-- **A signed worksheet shows the ratios, factors and estimate that were saved.** That they're the
-  ones that the actuary saw is only tested. The first release saved no ratios, so for its quarters
-  those are worked out afresh.
+  given, or the chosen average of the ratios that aren't excluded. Each year is forecast from those
+  factors, by its loss ratio if it has one, or else by the chain ladder. Working out an average is
+  only tested.
+- **Everything that's open is asked about, and nothing else is.** Until it's decided, each of these
+  is open: an unusual ratio, a span whose averages differ, the tail, a young year with a premium,
+  and anything in the table whose decision has lapsed. So is a span with no ratio left, until it has
+  a factor. Which ratios are unusual, and the reason that a question gives, are only tested.
+- **Questions come in order:** ratios, then averages and the tail, and then years. Within a stage,
+  the first is the one with an option that's furthest from the present estimate. The options, their
+  estimates and the order of a tie are only tested, so it isn't proved that this question could move
+  the estimate most.
+- **A signed worksheet shows the ratios, factors and estimate that were saved.** The first release
+  saved no ratios, so for its quarters those are worked out afresh.
 
-Proved of every route, and also checked on every change to the store:
+### Signing, and who may do what
+
+These are proved of every route. They take the server's libraries on trust, for storing data and for
+knowing who the caller is. The first four are also checked on every change to the store.
 
 - **A signed report opens at the estimate of the book's last signed one,** or at zero if it's the
-  first. Quarters are signed in order, and a signed one never changes.
+  first.
+- **Quarters are signed in order, and a signed one never changes.**
 - **No quarter is signed before it has begun.** Working out which quarter it is from the clock, and
   refusing to load a later one, are only tested.
-- Only a book's actuaries decide, sign and choose its people, though anyone may leave. Only they and
-  its analysts change its draft.
-
-It's also proved that no route signs a report with a question open. That it's the report of the draft
-that the actuary saw is only tested. And a book's name, tables, decisions and reports are opened only
-for one of its people, or by the store's own rules and indexes. The proofs about routes take the
-store's library on trust, and stop before a reply is written as JSON.
-
-**A request makes an account only after the join code's check has passed.** The check itself, its
-limit on guesses, and that the code is never in a reply, the log or the store are only tested.
+- **Only a book's actuaries decide, sign and choose its people,** though anyone may leave. Only they
+  and its analysts change its draft.
+- **No report is signed with a question open.** That the signed report and worksheet are of the
+  draft whose `version` the actuary sent is only tested.
+- **Only a book's people can read its name, tables, decisions and reports.** That outsiders can't
+  list its people or quarters, and that reviewers can't tell there's a draft, are only tested.
+- **A request makes an account only after the join code's check has passed.** The check itself, its
+  limit on guesses, and that the code is never in a reply, the log or the store are only tested.
 
 The compiler checks that reading a report, full or shorter, saves nothing. That it changes nothing
 that anyone else sees is tested.
@@ -224,8 +231,9 @@ that anyone else sees is tested.
 Checked on every change, but not proved: a book keeps an actuary, and the quotas on books, people,
 answers, quarters and bytes.
 
-Only tested, besides what's named above: reading CSV, that valid requests are accepted, that
-reviewers can't tell there's a draft, races, crashes and disk faults, and the largest table, through
-the built server. The forecast, the questions and every movement are compared to the cent with a
-plain model (src/model.tests), on random books, both directly and through the server. The forecast
-is also compared with a published reserve.
+### What else is tested
+
+Reading CSV, that valid requests are accepted, races, crashes and disk faults are only tested, and
+so is the largest table, through the built server. The forecast, the questions and every movement
+are compared to the cent with a plain model (src/model.tests), on random books, both directly and
+through the server. The forecast is also compared with a published reserve.
