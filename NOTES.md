@@ -1,13 +1,5 @@
 # Notes
 
-## Open questions for the owner
-
-- **Is a `small_movements` line the right way to keep a shorter report adding up?** The ticket for
-  `min_cents` leaves out every small movement, but SPEC.md says that the listed movements add up
-  exactly (rule 1). Both can hold only if the small ones come to zero, as they do in all of the
-  ticket's cases. Where they don't, rule 1 is kept: they're left out, and their total is listed as
-  one last movement, which the ticket didn't ask for.
-
 ## Rules that must always hold
 
 1. The listed movements add up exactly to the change in the estimate, in cents, since the book's
