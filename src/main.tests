@@ -1082,3 +1082,30 @@ test "reading a shorter report changes nothing, even for others who read at once
     expect team.reviewer.get(full_path).json_at("movements") == full.json_at("movements")
   })
 }
+
+// The first release (485eec3) saved the book "First release" here, and a later one (ca5ca8f) saved
+// ann's other books. Each line of the pages is a signed quarter's path, and what they sent for it.
+const earlier_data = embed "earlier/data/"
+const earlier_pages: Str = embed "earlier/pages.txt"
+const earlier_session = "s_884f3748d2f1451d9180ac12f869726d"
+
+// A scene can't check a real password's hash, so it uses the session that ann had on that day.
+fn with_earlier_data(scenario: fn(TestClient)) {
+  paths = earlier_data.map(((name, _)) => "data/{name}")
+  files = List.filled_by(paths.size, i => (paths[i][..], earlier_data[i].1))
+  scenarios.run(main, autostart: false, files: files, () => {
+    set_clock("2027-01-10T00:00:00Z")
+    start([])
+    scenario(as_user("ann").with_header("authorization", "Bearer {earlier_session}"))
+  })
+}
+
+test "quarters that earlier releases signed read exactly as they did" with scenarios {
+  with_earlier_data(ann => {
+    expect earlier_pages.lines().size == 18
+    for line in earlier_pages.lines() {
+      (path, body) = line.cut(' ')
+      expect body == ann.get(path).body
+    }
+  })
+}

@@ -1,0 +1,2 @@
+
+3106813717 20635 36 2 4739
