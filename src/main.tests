@@ -1109,3 +1109,49 @@ test "quarters that earlier releases signed read exactly as they did" with scena
     }
   })
 }
+
+const sped_up_csv = "year,12,24,36\n2023,1000,1500,16500\n2024,1000,1500\n2025,1000"
+const oldest_ratio = `{"kind":"ratio","year":2023,"from":24,"to":36}`
+
+test "a ratio that's alone in its span is asked about if growth sped up" with scenarios {
+  with_server(() => {
+    team = new_team()
+    loaded = team.load("2025Q4", sped_up_csv)
+    expect loaded.int_at("estimate_cents") == 3_050_000 and loaded.int_at("open_questions") == 2
+    expect asked_next(loaded) == (oldest_ratio, "growth_sped_up")
+    expect loaded.int_at("next.swing_cents") == 3_000_000
+    sheet = team.actuary.get("{team.path("2025Q4")}/worksheet")
+    expect sheet.text_at("steps.1.ratios.0.unusual") == "growth_sped_up"
+
+    no_tail = team.answer("2025Q4", loaded, tail, `{"factor":1}`)
+    expect refusal(team.sign("2025Q4", no_tail)) == (409, "open_questions")
+    excluded = team.answer("2025Q4", no_tail, oldest_ratio, `"exclude"`)
+    expect excluded.int_at("estimate_cents") == 50_000
+    expect asked_next(excluded) == (`{"kind":"average","from":24,"to":36}`, "nothing_to_average")
+
+    expect team.sign("2025Q4", team.answer_all("2025Q4")).status() == 201
+    signed = team.reviewer.get("{team.path("2025Q4")}/worksheet")
+    expect signed.text_at("steps.1.ratios.0.unusual") == "growth_sped_up"
+  })
+}
+
+test "growth has sped up if it's over 0.001 above the previous span's median" with scenarios {
+  with_server(() => {
+    team = new_team()
+    for amount in ["1650", "2251.50"] {
+      loaded = team.load("2025Q4", sped_up_csv.replace("16500", amount))
+      expect loaded.int_at("open_questions") == 1 and loaded.json_at("next.subject") == tail
+    }
+
+    over = team.load("2025Q4", sped_up_csv.replace("16500", "2251.51"))
+    expect over.int_at("open_questions") == 2 and over.json_at("next.subject") == oldest_ratio
+
+    two = team.load(
+      "2025Q4",
+      "year,12,24,36\n2022,1000,1500,1650\n2023,1000,1500,3000\n2024,1000,1500",
+    )
+    expect asked_next(two) == (oldest_ratio, "growth_sped_up")
+    expect team.answer("2025Q4", two, oldest_ratio, `"keep"`).text_at("next.subject.kind")
+      != "ratio"
+  })
+}
