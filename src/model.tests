@@ -320,13 +320,21 @@ pub fn Walk.shorter(self, min_cents: Int) -> (List<(Text, Int)>, Int) {
   (listed, hidden.size)
 }
 
-fn oddity(pair: Pair, all: [Pair]) -> Reason? {
+fn oddity(pair: Pair, table: Triangle) -> Reason? {
   if pair.later < pair.earlier { return :payments_fell }
+
+  all = ratios(table, pair.span)
+  if all.size < 3 {
+    before = ratios(table, try spans(table).first_where(span => span.to == pair.span.from))
+    if before.is_empty() { return none }
+    limits = [one, median(before.map(it => it.ratio()))]
+    return if limits.all(limit => pair.ratio() - limit > 1_000) { :growth_sped_up } else { none }
+  }
 
   middle = median(all.map(it => it.ratio()))
   spread = median(all.map(it => (it.ratio() - middle).abs()))
   away = (pair.ratio() - middle).abs()
-  if all.size >= 3 and away > 1_000 and 10 * away > 45 * spread { :far_from_others } else { none }
+  if away > 1_000 and 10 * away > 45 * spread { :far_from_others } else { none }
 }
 
 pub fn to_ultimate(table: Triangle, chosen: Choices, year: Year) -> Int {
@@ -365,7 +373,7 @@ pub fn questions(table: Triangle, answers: [Answer]) -> Map<Subject, Reason> {
   open[:tail] = :later_growth
   for span in spans(table) {
     for pair in ratios(table, span) {
-      if oddity(pair, ratios(table, span)) is some(reason) { open[pair.subject()] = reason }
+      if oddity(pair, table) is some(reason) { open[pair.subject()] = reason }
     }
 
     kept = kept_ratios(table, span, chosen)

@@ -11,6 +11,7 @@ import ./triangle { Premium }
 pub type Reason =
   | payments_fell
   | far_from_others
+  | growth_sped_up
   | figures_changed
   | averages_differ
   | nothing_to_average

@@ -1,8 +1,9 @@
-import random
+import random { Rng }
 import ./decisions { Decision }
 import ./histories
 import ./model
 import ./samples { csv_2025, decide, first_span, second_span, Sketch, table_2025 }
+import ./triangle { Paid, Row, Triangle, Year }
 import ./triangle_csv
 
 fn asked(review: Review) -> List<(Subject, Reason)> {
@@ -28,6 +29,45 @@ test "a wilder ratio waits if it would move the estimate less" {
     (ratio_subject(2024, first_span), :far_from_others),
     (ratio_subject(2020, first_span), :far_from_others),
   ]
+}
+
+// Every year grows alike, and more slowly as it ages. The years may have reached any ages.
+fn steady_table(edit rng: Rng) -> Triangle {
+  width = 1 + rng.below(6)
+  var pattern: List<Paid> = [1_000_000], percent = 200
+  while pattern.size < width {
+    percent = rng.below(percent + 1)
+    pattern.push(pattern[pattern.size - 1] * (100 + percent) / 100)
+  }
+
+  rows = List.filled_by(1 + rng.below(6), i => {
+    (size, scale) = (if i == 0 { width } else { 1 + rng.below(width) }, 1 + rng.below(9))
+    Row { year: 2010 + i, paid: pattern[..size].map(cents => Paid(cents * scale)) }
+  })
+
+  Triangle { ages: List.filled_by(width, i => 12 * (i + 1)), rows }
+}
+
+fn years_with_ratios_asked(table: Triangle) -> List<Year> {
+  asked(Review(table, [])).filter_map(((subject, _)) => subject.claims_year())
+}
+
+test "an extra zero in any amount is asked about, if there's a ratio to compare with" (seed: u64) {
+  var rng = random.new(seed)
+  table = steady_table(edit rng)
+  expect years_with_ratios_asked(table).is_empty()
+
+  first_ratios = table.rows.count(row => row.paid.size >= 2)
+  for i, row in table.rows {
+    // README.md gives these two limits.
+    if row.paid.size == 1 or (row.paid.size == 2 and first_ratios < 3) { continue }
+
+    for at in 0..row.paid.size {
+      var mistyped = copy table
+      mistyped.rows[i].paid[at] *= 10
+      expect years_with_ratios_asked(mistyped).has(row.year)
+    }
+  }
 }
 
 test "a lapsed decision is asked again, even if its ratio now looks usual" {

@@ -17,6 +17,7 @@ pub fn prompt(question: Question) -> Text {
   why = match question.reason {
     :payments_fell => "{subject} shows payments falling."
     :far_from_others => "{subject} is far from the other years' ratios."
+    :growth_sped_up => "{subject} shows growth speeding up, where it usually slows with age."
     :figures_changed => "The figures behind the last decision on {subject} have changed."
     :averages_differ => "The averages of {subject} differ."
     :nothing_to_average => "There are no ratios to average for {subject}."
