@@ -8,7 +8,7 @@
 3. A decision carries into the next quarter only while the figures it concerned are unchanged.
 4. The next question is the one of its stage that could move the estimate most.
 5. A quarter is signed only with every question answered, and its table, worksheet and report never
-   change afterwards.
+   change afterwards, even in a later release.
 6. Only a book's people see it, and only its actuaries decide and sign.
 7. No quarter is signed before it has begun.
 8. A table that can be forecast under the decisions that stand is never refused as too large, and
@@ -36,7 +36,9 @@
   trillion gets 400. Any other that's over 10 gets 422 `wrong_choice`.
 - Growth from zero has no ratio, so it's in no average and isn't asked about as one.
 - A ratio is unusual if payments fell, or if its span has three or more ratios and it's over 4.5
-  median distances, and over 0.001, from their median. Exclusions don't change what's unusual.
+  median distances, and over 0.001, from their median. In a span with fewer, one that didn't fall is
+  unusual (`growth_sped_up`) if it's over 0.001 above both 1 and the median of the previous span's
+  ratios. Exclusions don't change what's unusual.
 - Questions on ratios come first, then those on averages and the tail, and then those on years.
   Within each stage the largest swing is first, and of two years that tie, the older.
 - Until it's decided, a ratio is kept, a span uses the weighted average, the tail is 1, and a year

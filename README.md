@@ -159,6 +159,10 @@ a changed premium sends a year back to the chain ladder.
 - **Growth from zero has no ratio,** so it's left out of every average, which can understate a book
   whose claims are slow to start. The actuary can give the span a `factor`. Whatever the factors
   are, a year that has paid nothing is forecast to cost nothing, unless it's on a loss ratio.
+- **Not every slip is asked about.** A span with fewer than three ratios is compared with the
+  previous span (`growth_sped_up`), so the previous span needs ratios. In the first span, or after
+  one with none, only a fall in payments is then unusual. A year's only amount is in no ratio, so
+  it's never tested.
 
 ## What's proved, and what's tested
 
@@ -204,7 +208,7 @@ its wording into the reply.
   estimates and the order of a tie are only tested, so it isn't proved that this question could move
   the estimate most.
 - **A signed worksheet shows the ratios, factors and estimate that were saved.** The first release
-  saved no ratios, so for its quarters those are worked out afresh.
+  saved no ratios, so for its quarters those are worked out afresh, by its rule for unusual ones.
 
 ### Signing, and who may do what
 

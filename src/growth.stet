@@ -117,19 +117,28 @@ fn median(factors: [Factor]) -> Factor {
   mean(sorted[(sorted.size - 1) / 2..sorted.size / 2 + 1])
 }
 
-pub type Oddity = payments_fell | far_from_others
+pub type Oddity = payments_fell | far_from_others | growth_sped_up
 
 // The usual range of a step's ratios. It's built from medians, so that one wild ratio can't widen
 // it enough to hide itself.
-pub data Usual { median: Factor, median_distance: Factor }
+pub type Usual = near(median: Factor, median_distance: Factor) | at_most(Factor)
 
-// With fewer than three ratios, there's no telling which is the odd one.
-pub fn Step.usual(self) -> Usual? {
+// With fewer than three ratios, there's no telling from them which is the odd one.
+pub fn Step.usual_by_itself(self) -> Usual? {
   if @ratios.size < 3 { return none }
 
   middle = median(@ratios.map(ratio => ratio.factor))
   distances = @ratios.map(ratio => distance(ratio.factor, middle))
-  Usual { median: middle, median_distance: median(distances) }
+  :near(median: middle, median_distance: median(distances))
+}
+
+// Growth slows with age, so a step with too few ratios of its own is held to the one before it.
+pub fn usual_at(steps: [Step], at: Size) -> Usual? {
+  require at < steps.size
+
+  if steps[at].usual_by_itself() is some(usual) { return usual }
+  previous = try steps.get(at - 1)
+  :at_most(max(try Average.median.over(previous.ratios), no_growth))
 }
 
 fn distance(a: Factor, b: Factor) -> Factor { max(a, b) - min(a, b) }
@@ -140,21 +149,28 @@ const negligible_distance: Factor = 0.001
 pub fn Ratio.oddity(self, usual: Usual?) -> Oddity? {
   if @later < @earlier { return :payments_fell }
 
-  Usual { median: middle, median_distance } = try usual
-  away = distance(@factor, middle)
+  match try usual {
+    :near(middle, median_distance) => {
+      away = distance(@factor, middle)
 
-  // 4.5 median distances are about three standard deviations.
-  is_far = away > negligible_distance and 2 * i128(away.units) > 9 * i128(median_distance.units)
-  if is_far { :far_from_others } else { none }
+      // 4.5 median distances are about three standard deviations.
+      is_far = away > negligible_distance and 2 * i128(away.units) > 9 * i128(median_distance.units)
+      if is_far { :far_from_others } else { none }
+    }
+    :at_most(limit) => if @factor - limit > negligible_distance { :growth_sped_up } else { none }
+  }
 }
 
 // A step's ratios as a worksheet shows them.
 pub data RatedStep { span: Span, ratios: List<RatedRatio> }
 pub data RatedRatio { year: Year, factor: Factor, oddity: Oddity? }
 
-pub fn Step.rated(self) -> RatedStep {
-  usual = @usual()
+pub fn Step.rated(self, usual: Usual?) -> RatedStep {
   ratios =
     @ratios.map(it => RatedRatio { year: it.year, factor: it.factor, oddity: it.oddity(usual) })
   RatedStep { span: @span, ratios }
+}
+
+pub fn rated_steps(steps: [Step]) -> List<RatedStep> {
+  List.filled_by(steps.size, at => steps[at].rated(usual_at(steps, at)))
 }

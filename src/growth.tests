@@ -38,7 +38,7 @@ test "an average lies among its ratios" (first: u16, pairs: List<(u32, u32)>, av
 // The oddity of the last of these amounts, each of which grew from 10,000.
 fn last_oddity(amounts: [Paid]) -> Oddity? {
   step = step_of(amounts.map(later => (Paid(10_000), later)))
-  step.ratios[amounts.size - 1].oddity(step.usual())
+  step.ratios[amounts.size - 1].oddity(usual_at([step], 0))
 }
 
 test "a ratio is unusual beyond 4.5 median distances, on either side" {
@@ -52,7 +52,31 @@ test "among equal ratios, a speck of growth isn't unusual" {
   expect last_oddity([10_000, 10_000, 10_011]) == :far_from_others
 }
 
-test "with under three ratios, only a fall in payments is unusual" {
+test "in a first span with under three ratios, only a fall in payments is unusual" {
   expect last_oddity([10_000, 90_000]) is none
   expect last_oddity([9_999]) == :payments_fell
+}
+
+// The oddity of a ratio from 10,000 to `later`, in a span with `others` ratios of 1. The span
+// before has these ratios.
+fn oddity_after(previous: [(Paid, Paid)], later: Paid, others: Size = 0) -> Oddity? {
+  steps = [step_of(previous), step_of([(10_000, later)] + List.filled(others, (1, 1)))]
+  rated_steps(steps)[1].ratios[0].oddity
+}
+
+test "with under three ratios, growth has sped up if it's over the last span's median" {
+  (previous, others) = ([(Paid(100), Paid(110)), (100, 120), (1_000, 9_000)], each(0, 1))
+  expect oddity_after(previous, 12_010, others) is none
+  expect oddity_after(previous, 12_011, others) == :growth_sped_up
+  expect oddity_after(previous, 12_011, others: 2) == :far_from_others
+}
+
+test "after a fall in payments, only growth has sped up, and a smaller fall is still a fall" {
+  expect oddity_after([(100, 50)], 10_010) is none
+  expect oddity_after([(100, 50)], 10_011) == :growth_sped_up
+  expect oddity_after([(100, 50)], 9_999) == :payments_fell
+}
+
+test "growth can't speed up after a span with no ratios" {
+  expect oddity_after([(0, 100)], 90_000) is none
 }

@@ -4,7 +4,7 @@ import ./decisions { choices_of, Decision, figures_for }
 import ./forecast {
   chosen_factor, Estimate, estimate_by, Expected, kept_ratios, unpaid_by_method, YearForecast,
 }
-import ./growth { Average, Factor, Millionths, no_growth, Ratio, Step, TooLarge, Usual }
+import ./growth { Average, Factor, Millionths, no_growth, Ratio, Step, TooLarge, Usual, usual_at }
 import ./review { Review }
 import ./triangle { Premium }
 
@@ -39,7 +39,7 @@ pub const beyond_range = Int.max_value()
 // Whether the actuary still has to decide on `subject`.
 pub spec fn is_open(review: Review, subject: Subject) -> Bool {
   match subject {
-    :ratio(_) => any step in review.steps { is_open_ratio(review, step, subject) }
+    :ratio(_) => any at in 0..review.steps.size { is_open_ratio(review, at, subject) }
     :average(span) => any step in review.steps {
       step.span == span and is_open_average(review, step)
     }
@@ -60,10 +60,11 @@ spec fn is_open_year(review: Review, at: Int) -> Bool {
       or growth >= 2)
 }
 
-spec fn is_open_ratio(review: Review, step: Step, subject: Subject) -> Bool {
+spec fn is_open_ratio(review: Review, at: Size, subject: Subject) -> Bool {
+  step = review.steps.get(at) else return false
   not review.choices.has(subject) and any ratio in step.ratios {
     ratio_subject(ratio.year, step.span) == subject
-      and (ratio.oddity(step.usual()) is not none or has_lapsed(review, subject))
+      and (ratio.oddity(usual_at(review.steps, at)) is not none or has_lapsed(review, subject))
   }
 }
 
@@ -176,7 +177,7 @@ pub fn questions_for(review: Review) -> List<Question> {
     invariant every question in questions { is_measured(question, review) }
     invariant every i in 0..at {
       every subject: Subject {
-        if is_open_ratio(review, review.steps[i], subject) { asks(questions, subject) }
+        if is_open_ratio(review, i, subject) { asks(questions, subject) }
       }
     }
 
@@ -203,16 +204,17 @@ pub fn questions_for(review: Review) -> List<Question> {
 fn ratio_questions(review: Review, at: Size, kept: [Ratio], lapsed: Choices) -> List<Question> {
   proved require at < review.steps.size and are_lapsed(lapsed, review)
   claim every subject: Subject {
-    if is_open_ratio(review, review.steps[at], subject) { asks(result, subject) }
+    if is_open_ratio(review, at, subject) { asks(result, subject) }
   }
 
   claim every question in result {
-    is_open_ratio(review, review.steps[at], question.subject) and is_measured(question, review)
+    is_open_ratio(review, at, question.subject) and is_measured(question, review)
   }
 
-  step = review.steps[at]
-  usual = step.usual()
-  step.ratios.filter_map(ratio => ratio_question(review, at, ratio, usual, kept, lapsed))
+  usual = usual_at(review.steps, at)
+  review.steps[at].ratios.filter_map(
+    ratio => ratio_question(review, at, ratio, usual, kept, lapsed)
+  )
 }
 
 // A ratio whose decision has lapsed is asked about even if it no longer looks unusual.
@@ -238,6 +240,7 @@ fn ratio_question(
     _ if lapsed.has(subject) => :figures_changed
     some(:payments_fell) => :payments_fell
     some(:far_from_others) => :far_from_others
+    some(:growth_sped_up) => :growth_sped_up
     none => return none
   }
 

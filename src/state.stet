@@ -6,7 +6,7 @@ import server/store
 import ./calendar { has_begun, Quarter }
 import ./choices { Subject }
 import ./decisions { Decision }
-import ./growth { RatedStep }
+import ./growth { rated_steps, RatedStep }
 import ./questions { is_open }
 import ./report { Report }
 import ./review { Review }
@@ -150,7 +150,7 @@ pub fn State.sign(
   proved require report.is_of(review) and every subject: Subject { not is_open(review, subject) }
 
   key = (Text(book), Text(report.quarter))
-  steps = review.steps.map(step => step.rated())
+  steps = rated_steps(review.steps)
   @signed.insert(key, Private(book, Signed { report, steps, loaded_by, signature }))
   @remove_draft(book)
 }

@@ -230,7 +230,7 @@ test "that's enough for all of a book's quarters, with the largest table and eac
   review = Review(table, history.map(decision => Decision { ..decision, note: "n".repeat(200) }))
   signed = Signed {
     report: report_on(review, "2026Q4", none),
-    steps: review.steps.map(step => step.rated()),
+    steps: rated_steps(review.steps),
     loaded_by: "analyst",
     signature: Signature { by: "actuary", at: Moment.epoch() },
   }

@@ -5,7 +5,7 @@ import ./calendar { Quarter }
 import ./choices { Choice, Choices, ratio_subject, Subject }
 import ./decisions { choices_of, Decision, Figure, figures_for, Note, premium_for }
 import ./forecast { Forecast, YearForecast }
-import ./growth { Factor, Oddity, RatedStep, steps_of, TooLarge }
+import ./growth { Factor, Oddity, rated_steps, RatedStep, steps_of, TooLarge }
 import ./questions { beyond_range, is_open, Question, questions_for, Reason }
 import ./report { Report }
 import ./review { Review }
@@ -78,8 +78,7 @@ pub data Worksheet is Json {
 }
 
 pub fn draft_worksheet(review: Review) -> Worksheet {
-  steps = review.steps.map(step => step.rated())
-  worksheet(steps, review.forecast, review.decisions, review.lapsed)
+  worksheet(rated_steps(review.steps), review.forecast, review.decisions, review.lapsed)
 }
 
 // This shows what was saved, so that a later change to the arithmetic can't alter it.
@@ -94,8 +93,10 @@ pub fn signed_worksheet(signed: Signed) -> Worksheet {
     return worksheet(steps, report.forecast, report.decisions, [])
   }
 
+  // The first release saved no ratios, and compared each one only with the others in its span.
   steps = steps_of(report.table) catch TooLarge { panic("a signed table's ratios fit") }
-  worksheet(steps.map(step => step.rated()), report.forecast, report.decisions, [])
+  rated = steps.map(step => step.rated(step.usual_by_itself()))
+  worksheet(rated, report.forecast, report.decisions, [])
 }
 
 spec fn shows_ratios(sheet: Worksheet, steps: [RatedStep]) -> Bool {

@@ -11,7 +11,7 @@ fn signed_with(steps: List<RatedStep>?) -> Signed {
 }
 
 test "a signed worksheet keeps ratios that today's arithmetic wouldn't give" {
-  var steps = sample_review().steps.map(step => step.rated())
+  var steps = rated_steps(sample_review().steps)
   steps[0].ratios[3].factor = 2.999_999
   steps[0].ratios[3].oddity = none
   expect signed_worksheet(signed_with(steps)).steps[0].ratios[3]
