@@ -1,9 +1,17 @@
 // An account of how an estimate moved, which always adds up.
 import server/store
 import ./choices { Choice, Subject }
+import ./growth { Factor }
 
 // A subject whose choice differs from last quarter's. None means that no decision stands.
-pub data Judgment { subject: Subject, before: Choice?, after: Choice? }
+pub data Judgment {
+  subject: Subject,
+  before: Choice?,
+  after: Choice?,
+
+  // What was left of last quarter's tail, if the table's new ages used some of it up.
+  tail_left: Factor? = none,
+}
 
 pub type Cause =
   | corrections

@@ -2,7 +2,7 @@
 // It takes only types from the code that it checks, so that one slip can't change both.
 import ./account { Cause, Judgment }
 import ./choices { Choice, Choices, RatioId, Subject, YearId }
-import ./growth { Average, Millionths, Span }
+import ./growth { Average, Factor, Millionths, Span }
 import ./questions { Reason }
 import ./triangle { Age, Paid, Premium, Row, Triangle, Year }
 
@@ -128,6 +128,10 @@ fn kept_ratios(table: Triangle, span: Span, chosen: Choices) -> List<Pair> {
   ratios(table, span).filter(pair => chosen.get(pair.subject()) != :exclude)
 }
 
+fn tail(chosen: Choices) -> Int {
+  if chosen.get(:tail) is some(:factor(factor)) { factor.units } else { one }
+}
+
 // The growth from each age to the next, and then the tail.
 pub fn factors(table: Triangle, chosen: Choices) -> List<Int> {
   var found = spans(table).map(span => {
@@ -141,7 +145,7 @@ pub fn factors(table: Triangle, chosen: Choices) -> List<Int> {
     }
   })
 
-  found.push(if chosen.get(:tail) is some(:factor(factor)) { factor.units } else { one })
+  found.push(tail(chosen))
   _ = product(found)  // So does each running product.
   found
 }
@@ -215,6 +219,30 @@ fn paid_to_date(table: Triangle, year: Year) -> Int? {
   cell(table, year, try latest_age(table, year))
 }
 
+// What's left of the last table's tail, at an age of the new one.
+fn tail_left(last: Triangle, chosen: Choices, table: Triangle, age: Age) -> Int {
+  end = last.ages[last.ages.size - 1]
+  if not table.ages.has(end) { return tail(chosen) }
+
+  growth = spans(table).filter(span => span.from >= end and span.to <= age).map(span => {
+    if ratios(table, span).is_empty() { one } else { average(:weighted, ratios(table, span)) }
+  })
+
+  grown = product(growth) catch PastLimits { return one }
+  max(scaled(tail(chosen), one, max(grown, one)), one)
+}
+
+// What's left of it at the new table's last age, or none if that's all of it.
+pub fn used_tail(last: Triangle, chosen: Choices, table: Triangle) -> Factor? {
+  left = tail_left(last, chosen, table, table.ages[table.ages.size - 1])
+  if left == tail(chosen) { none } else { Millionths.units(left) }
+}
+
+fn with_tail(take chosen: Choices, factor: Factor?) -> Choices {
+  if factor is some(given) { chosen[:tail] = :factor(given) }
+  chosen
+}
+
 // What the years in both tables would have left to pay, by the factors of the earlier one.
 fn unpaid_at_old_factors(corrected: Triangle, chosen: Choices, table: Triangle) -> Int {
   growth = factors(corrected, chosen)
@@ -225,9 +253,12 @@ fn unpaid_at_old_factors(corrected: Triangle, chosen: Choices, table: Triangle) 
 
     // The old factors only speak of the old table's ages, and of those past its end.
     (ages, end) = (corrected.ages, row.paid.size - 1)
-    at = if ages.all(it => it < age) { ages.size - 1 } else { ages.find(age) }
-    total += at.map(it => to_come(row, chosen, paid, it, growth))
-      else (row.paid[end] + still_to_come(row, chosen, growth) - paid)
+    total += if ages.all(it => it < age) {
+      to_come(row, chosen, paid, 0, [tail_left(corrected, chosen, table, age)])
+    } else {
+      ages.find(age).map(at => to_come(row, chosen, paid, at, growth))
+        else (row.paid[end] + still_to_come(row, chosen, growth) - paid)
+    }
   }
 
   total
@@ -276,6 +307,7 @@ fn Walk.change_old_years(edit self, last: Triangle, chosen: Choices, table: Tria
   }
 
   // `left` no longer has the method of a year whose premium has gone.
+  left = with_tail(left, used_tail(last, chosen, table))
   rows = table.rows.map(row => Row { ..row, premium: premium(last, row.year) })
   @step(:new_ratios, () => unpaid_in_both(Triangle { ages: table.ages, rows }, left, last))
   @step(:premiums, () => unpaid_in_both(table, left, last))
@@ -289,15 +321,17 @@ pub fn walk(last: Triangle?, old_choices: Choices, table: Triangle, new_choices:
     so_far.change_old_years(before, old_choices, table)
   }
 
-  so_far.step(:new_years, () => estimate(table, old_choices))
-  var chosen = copy old_choices
+  left = if last is some(before) { used_tail(before, old_choices, table) } else { none }
+  var chosen = with_tail(old_choices, left)
+  so_far.step(:new_years, () => estimate(table, chosen))
   for subject in subjects(table) {
     (before, after) = (old_choices.get(subject), new_choices.get(subject))
-    if before == after { continue }
+    change = Judgment { subject, before, after, tail_left: if subject is :tail { left } else { none } }
+    if before == after and change.tail_left is none { continue }
 
     _ = chosen.swap_remove(subject)
     if after is some(choice) { chosen[subject] = choice }
-    so_far.step(:judgment(Judgment { subject, before, after }), () => estimate(table, chosen))
+    so_far.step(:judgment(change), () => estimate(table, chosen))
   }
 
   so_far
@@ -306,7 +340,7 @@ pub fn walk(last: Triangle?, old_choices: Choices, table: Triangle, new_choices:
 // All that a report lists.
 pub fn Walk.movements(self) -> List<(Cause, Int)> {
   all = @steps.map(((cause, cents)) => (cause, cents else 0))
-  all.filter(((cause, cents)) => cents != 0 or cause is :judgment(_))
+  all.filter(((cause, cents)) => cents != 0 or (cause is :judgment(it) and it.before != it.after))
 }
 
 // The causes and amounts that a shorter report lists, and how many it leaves out.

@@ -2,7 +2,7 @@ import random { Rng }
 import ./account { Cause }
 import ./choices { Choice }
 import ./decisions { Decision }
-import ./growth { Average, Span, TooLarge }
+import ./growth { Average, Millionths, Span, TooLarge }
 import ./histories
 import ./model
 import ./samples { decide, first_span, premium_csv, Sketch }
@@ -33,6 +33,35 @@ test "an unchanged table has no movements" { expect movements_to(old_csv).is_emp
 test "payments that were expected only run the estimate down" {
   as_expected = "year,12,24,36\n2023,100,200,220\n2024,100,200,220\n2025,100,200"
   expect movements_to(as_expected) == [(:payments, -12_000)]
+}
+
+// A year that has followed `pattern` for `size` ages. Its premium is all that it will cost.
+fn row_on(pattern: [Paid], year: Year, size: Size) -> Row {
+  Row { year, paid: copy pattern[..size], premium: pattern[pattern.size - 1] }
+}
+
+// The actuary's tail is all of the pattern's growth after the table's last age.
+fn foreseen(pattern: [Paid], sizes: [Size], methods: [Choice]) -> Review {
+  width = sizes.max() else panic("there's a year")
+  rows = List.filled_by(sizes.size, i => row_on(pattern, 2010 + i, sizes[i]))
+  table = Triangle { ages: List.filled_by(width, i => 12 * (i + 1)), rows }
+  tail = Millionths.units(pattern[pattern.size - 1] * 1_000_000 / pattern[width - 1])
+  decisions = List.filled_by(rows.size, i => decide(table, year_subject(rows[i].year), methods[i]))
+  Review(table, decisions + [decide(table, :tail, :factor(tail))])
+}
+
+test "whatever goes just as it was forecast moves the estimate only by its payments" (seed: u64) {
+  // Each factor has one place, so nothing is ever rounded.
+  var rng = random.new(seed), pattern: List<Paid> = [1_000_000]
+  for at in 0..6 { pattern.push(pattern[at] * (10 + rng.below(8)) / 10) }
+  sizes = List.filled_by(1 + rng.below(4), _ => Size(1 + rng.below(5)))
+  later_sizes = sizes.map(size => Size(size + rng.below(pattern.size + 1 - size)))
+  methods = sizes.map(_ => [Choice.chain_ladder, :loss_ratio(1)][rng.below(2)])
+
+  (before, after) = (foreseen(pattern, sizes, methods), foreseen(pattern, later_sizes, methods))
+  for (cause, cents) in listed(account_for(baseline_of(before), after)) {
+    expect cause is :payments or cents == 0
+  }
 }
 
 test "a corrected amount isn't a payment" {
@@ -288,13 +317,22 @@ test "each choice's movement is what it alone changes in a whole new forecast" (
       continue
     }
 
-    expect change.before != change.after and change.before == choices.get(change.subject)
+    expect change.before != change.after or (change.tail_left is not none and movement.cents != 0)
+    expect change.before == choices.get(change.subject)
     _ = choices.swap_remove(change.subject)
     if change.after is some(choice) { choices[change.subject] = choice }
 
     // A choice whose subject has gone is measured on the old table, which the model checks below.
     if figures_for(table, change.subject) is none { continue }
-    expect running == project(table, factors_for(steps_of(table), choices), choices).estimate()
+
+    // Until the tail's turn comes, it's what was left of the old one.
+    var factors = factors_for(steps_of(table), choices)
+    if change.subject is :ratio(_) | :average(_)
+        and model.used_tail(old_table, before.choices, table) is some(left) {
+      factors[factors.size - 1] = left
+    }
+
+    expect running == project(table, factors, choices).estimate()
   }
 
   expect running == review.forecast.estimate()
