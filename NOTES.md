@@ -74,11 +74,21 @@
 - Nothing is assumed between ages. A year that's now at an age between the last table's has no
   `experience`, and a surprise in its payments shows under `new_ratios`. That goes for a year on a
   loss ratio too.
+- If the new table has the last table's last age and later ones, growth past that age uses up last
+  quarter's tail. What's left at a later age is that tail divided by the new table's growth between
+  the two ages, rounded as factors are, and at least 1. That growth is the running product of the
+  weighted averages of all the ratios, whatever is decided about them. It counts as 1 if it's below
+  1, and leaves a tail of 1 if it's too large to work out.
+- In `experience` and the lost choices, a year past the last table's last age uses what's left of
+  the tail at its own age. From `new_ratios` on, last quarter's tail is what's left at the new last
+  age. The tail's `judgment` is measured from that, and if some was used up, its description says
+  what was left.
 - If a release changes the arithmetic, that shows under `corrections` in the first report after it.
 - Each judgment is measured after those listed before it, so its amount can differ from the one that
   its question showed.
 - A movement of zero isn't listed, unless it's a change of choice. A lapsed decision that's made the
-  same way again isn't a movement.
+  same way again isn't a movement, except for a tail that was partly used up and so moves the
+  estimate.
 - A report that's read with `min_cents` leaves out each smaller movement, even a change of choice.
   Unless those come to zero, it ends with their total, as `small_movements`, however small that is.
   The others are as in the full report, so each one's `estimate_cents` still counts all before it.

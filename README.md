@@ -146,6 +146,10 @@ loss ratios), `new_years`, and a `judgment` for each other choice that differs f
 A step that's too large to work out moves nothing, and its amount falls to the next one that can be,
 other than `payments`.
 
+When a table gains ages after its old last one, their growth uses up last quarter's tail, so a tail
+that comes true is no surprise. The tail's `judgment` is measured from what was left, and its
+description says what that was. Giving the same factor again can then move the estimate.
+
 A table or an answer gets 422 `too_large` if this quarter's forecast would pass the limits in
 NOTES.md. If the cause is a huge factor that has carried over and still stands, load last quarter's
 table for this quarter, correct the factor, and then load the new table. That can also happen when
@@ -155,7 +159,9 @@ a changed premium sends a year back to the chain ladder.
 
 - **Give a table a column for every third month.** Nothing is assumed between ages. So when a
   table's ages shift each quarter (12, 24, 36 and then 15, 27, 39), its decisions on ratios and
-  spans lapse, and surprises in payments show under `new_ratios` and not `experience`.
+  spans lapse, and surprises in payments show under `new_ratios` and not `experience`. But a year
+  that's past the old last age still has `experience`, and the tail isn't used up, so all of it is
+  applied again after the new last age.
 - **Growth from zero has no ratio,** so it's left out of every average, which can understate a book
   whose claims are slow to start. The actuary can give the span a `factor`. Whatever the factors
   are, a year that has paid nothing is forecast to cost nothing, unless it's on a loss ratio.

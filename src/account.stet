@@ -3,7 +3,8 @@ import server/store
 import ./choices { Choice, Subject }
 import ./growth { Factor }
 
-// A subject whose choice differs from last quarter's. None means that no decision stands.
+// A subject whose choice differs from last quarter's, or a tail that differs from what was left of
+// it. A choice of none means that no decision stands.
 pub data Judgment {
   subject: Subject,
   before: Choice?,
@@ -55,7 +56,10 @@ pub spec fn Account.payments(self) -> Int {
 }
 
 pub spec fn Account.lists(self, change: Judgment) -> Bool {
-  any movement in @movements { movement.cause == :judgment(change) }
+  any movement in @movements {
+    movement.cause is :judgment(it)
+      and (it.subject, it.before, it.after) == (change.subject, change.before, change.after)
+  }
 }
 
 pub spec fn Account.keeps_listing(self, earlier: Account) -> Bool {

@@ -23,6 +23,15 @@ pub fn compound(first: Factor, second: Factor) -> Factor {
   Factor.of(product) else fail TooLarge {}
 }
 
+// The growth that's still to come, of a `total` that was expected. A fall doesn't add to it.
+pub fn growth_left(total: Factor, so_far: Factor) -> Factor {
+  claim no_growth <= result <= max(total, no_growth)
+
+  left = factor_of(total.units, max(so_far, no_growth).units)
+    else panic("a share is less than the whole")
+  max(left, no_growth)
+}
+
 // Two neighboring ages.
 pub data Span { from: Age, to: Age }
 

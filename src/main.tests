@@ -710,9 +710,11 @@ test "a huge tail that was signed can be corrected in the next quarter" with sce
 
     report = team.reviewer.get("{team.path("2026Q4")}/report")
     expect report.int_at("estimate_cents") == 5_500_000
+
+    // The experience comes of rounding what's left of the tail to 909090908.181818.
     expect causes_and_amounts(report)
-      == [("payments", -10_000_000), ("judgment", -99_999_999_784_500_000)]
-    expect report.json_at("movements.1.judgment.subject") == tail
+      == [("payments", -10_000_000), ("experience", -20), ("judgment", -99_999_999_784_499_980)]
+    expect report.json_at("movements.2.judgment.subject") == tail
   })
 }
 

@@ -326,7 +326,13 @@ pub fn walk(last: Triangle?, old_choices: Choices, table: Triangle, new_choices:
   so_far.step(:new_years, () => estimate(table, chosen))
   for subject in subjects(table) {
     (before, after) = (old_choices.get(subject), new_choices.get(subject))
-    change = Judgment { subject, before, after, tail_left: if subject is :tail { left } else { none } }
+    change = Judgment {
+      subject,
+      before,
+      after,
+      tail_left: if subject is :tail { left } else { none },
+    }
+
     if before == after and change.tail_left is none { continue }
 
     _ = chosen.swap_remove(subject)

@@ -7,9 +7,9 @@ import ./choices { Choices, ratio_subject, Subject, year_subject }
 import ./decisions { figures_for }
 import ./forecast {
   Estimate, estimate_by, expected_cost, factors_for, project, running_products, step_factor,
-  unpaid_by_method, unpaid_in,
+  tail_factor, unpaid_by_method, unpaid_in,
 }
-import ./growth { Factor, Step, steps_of, TooLarge }
+import ./growth { Average, Factor, growth_left, no_growth, Step, steps_of, TooLarge }
 import ./review { Review }
 import ./triangle { Age, Paid, Row, Triangle, Year }
 
@@ -77,15 +77,35 @@ pub fn account_for(baseline: Baseline?, review: Review) -> Account {
 
   // Lapsed choices are still used here, so that one that's made again shows no movement.
   old_choices = baseline?.choices else Choices()
-  if baseline is some(last) { add_old_years(edit account, last, review.table) }
-  factors = factors_for(review.steps, old_choices)
+  var factors = factors_for(review.steps, old_choices), tail_left: Factor? = none
+  if baseline is some(last) {
+    tail_left = tail_left_at(review.steps.size, last, review)
+    if tail_left is some(left) { factors[review.steps.size] = left }
+    add_old_years(edit account, last, factors, review)
+  }
+
   add_step(edit account, estimate_by(review.table, factors, old_choices), :new_years)
-  add_judgments(edit account, old_choices, factors, review)
+  add_judgments(edit account, old_choices, factors, tail_left, review)
   prove every subject: Subject { tells_of(account, subject, old_choices, review.choices) } by {
     steps_have_subject(review, subject)
   }
 
   account
+}
+
+// Last quarter's tail allowed for all growth after its last age, so the new table's growth past
+// that age uses it up. Returns what's left at the age in position `at`, or none if that's all of
+// it.
+fn tail_left_at(at: Size, last: Baseline, review: Review) -> Factor? {
+  from = try review.table.ages.find(last.table.ages[last.table.ages.size - 1])
+  if at <= from { return none }
+
+  tail = tail_factor(last.choices)
+  factors = review.steps[from..at].map(step => Average.weighted.over(step.ratios) else no_growth)
+
+  // No tail is larger than growth that's too large to work out.
+  left = growth_left(tail, running_products(factors)[0]) catch TooLarge { no_growth }
+  if left < tail { left } else { none }
 }
 
 // A step that's too large to work out has no estimate, and moves nothing. So its amount falls to
@@ -94,8 +114,9 @@ fn add_step(edit account: Account, estimate: Int?, take cause: Cause) {
   account.move_to(estimate else account.closing, cause)
 }
 
-// A year that's in both quarters. `old_column` says where its present age is in the old table.
-data Continued { before: Row, now: Row, old_column: Size? }
+// A year that's in both quarters. `old_column` says where its present age is in the old table, and
+// `tail_left` is what's left of the old tail at that age, if some is used up.
+data Continued { before: Row, now: Row, old_column: Size?, tail_left: Factor? }
 
 fn Continued.paid_since(self) -> Int { @now.paid_to_date() - @before.paid_to_date() }
 
@@ -105,13 +126,19 @@ fn Continued.at_old_premium(self) -> Row {
 }
 
 // Ends at what the old choices forecast, on the new table, for the years that are in both quarters.
-fn add_old_years(edit account: Account, last: Baseline, table: Triangle) {
+// `factors` are the new table's, under those choices.
+fn add_old_years(edit account: Account, last: Baseline, factors: [Factor], review: Review) {
   claim account.opening == old account.opening
   claim account.payments()
-    == (old account).payments() - paid_since(with_corrections(last.table, table), table)
-  claim if no_year_has_aged(last.table, table) { account.payments() == (old account).payments() }
-  claim tells_of_lost(account, last.choices, table)
+    == (old account).payments()
+      - paid_since(with_corrections(last.table, review.table), review.table)
+  claim if no_year_has_aged(last.table, review.table) {
+    account.payments() == (old account).payments()
+  }
 
+  claim tells_of_lost(account, last.choices, review.table)
+
+  table = review.table
   corrected = with_corrections(last.table, table)
   var years = List<Continued>()
   for i, before in corrected.rows {
@@ -120,7 +147,8 @@ fn add_old_years(edit account: Account, last: Baseline, table: Triangle) {
 
     now = table.rows.first_where(row => row.year == before.year) else continue
     old_column = column_for(table.ages[now.paid.size - 1], last.table)
-    years.push(Continued { before, now, old_column })
+    tail_left = tail_left_at(now.paid.size - 1, last, review)
+    years.push(Continued { before, now, old_column, tail_left })
   }
 
   old_growth = growth_ahead(corrected, last.choices)
@@ -131,7 +159,7 @@ fn add_old_years(edit account: Account, last: Baseline, table: Triangle) {
   add_step(edit account, unpaid_at_old_factors(years, old_growth, last.choices), :experience)
   add_lost_choices(edit account, last.choices, corrected, table, years)
 
-  new_growth = growth_ahead(table, last.choices)
+  new_growth: List<Factor>? = running_products(factors) catch TooLarge { none }
   at_old_premiums = years.map(year => year.at_old_premium())
   add_step(edit account, unpaid_of(at_old_premiums, new_growth, last.choices), :new_ratios)
   add_step(
@@ -245,7 +273,7 @@ fn unpaid_at_old_factors(years: [Continued], to_ultimate: List<Factor>?, choices
   years.sum(year => match year.old_column {
     some(at) => {
       expected = expected_cost(year.before.year, year.before.premium, choices)
-      unpaid_by_method(year.now.paid_to_date(), expected, growth[at])
+      unpaid_by_method(year.now.paid_to_date(), expected, year.tail_left else growth[at])
     }
     none => unpaid_in(year.before, growth, choices) - year.paid_since()
   }) catch TooLarge {
@@ -316,11 +344,12 @@ fn estimates_without(
 }
 
 // Changes the choices in the order that they're asked for: ratios, averages, the tail and then
-// years. `factors` are those of the new table under the old choices.
+// years. `factors` are those of the new table under the old choices, with what's left of the tail.
 fn add_judgments(
   edit account: Account,
   old_choices: Choices,
   take factors: List<Factor>,
+  tail_left: Factor?,
   review: Review,
 ) {
   claim account.opening == old account.opening
@@ -370,11 +399,16 @@ fn add_judgments(
     add_step(edit account, estimate_by(review.table, factors, choices), :judgment(change))
   }
 
-  add_tail_and_years(edit account, old_choices, review)
+  add_tail_and_years(edit account, old_choices, tail_left, review)
 }
 
 // The tail is by now the only factor that isn't this quarter's.
-fn add_tail_and_years(edit account: Account, old_choices: Choices, review: Review) {
+fn add_tail_and_years(
+  edit account: Account,
+  old_choices: Choices,
+  tail_left: Factor?,
+  review: Review,
+) {
   claim account.opening == old account.opening
   claim account.payments() == (old account).payments()
   claim account.closing == review.forecast.estimate()
@@ -394,7 +428,8 @@ fn add_tail_and_years(edit account: Account, old_choices: Choices, review: Revie
     invariant every i in 0..done { tells_of(account, subjects[i], old_choices, review.choices) }
     invariant if done == subjects.size { account.closing == review.forecast.estimate() }
 
-    change = judgment_on(subject, old_choices, review)
+    var change = judgment_on(subject, old_choices, review)
+    if subject is :tail { change.tail_left = tail_left }
     if subject is :year(_) { choices[subject] = change.after else :chain_ladder }
 
     // The last of them leaves nothing that isn't this quarter's.

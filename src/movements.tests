@@ -141,6 +141,38 @@ fn movements_after(decided: [(Subject, Choice)], new_csv: Str) -> List<(Cause, I
   listed(account_for(baseline_of(Review(old_table, carried)), review))
 }
 
+// What the report says was left of a tail of 1.5, once `old_csv` has become this table.
+fn tail_left_in(new_csv: Str) -> Factor? {
+  (cause, _) = movements_after([(:tail, :factor(1.5))], new_csv).last() else panic("it lapsed")
+  :judgment(change) = cause else panic("the tail comes last")
+  change.tail_left
+}
+
+test "only growth since the old last age uses up a tail, and never to below 1" {
+  cases: List<(Text, Factor?)> = [
+    ("100,100,100,110,120", 1.25),
+    ("100,100,100,50,120", 1.25),
+    ("100,100,100,120,100", none),
+    ("100,100,100,100,90", none),
+    ("100,100,0,100,125", 1.2),
+    ("100,100,100,100,151", 1),
+  ]
+  for (amounts, left) in cases {
+    expect tail_left_in("year,12,24,36,48,60\n2023,{amounts}") == left
+  }
+
+  expect tail_left_in("year,12,24,48,60\n2023,100,100,110,120") is none
+}
+
+test "growth that's too large to work out uses up all of a tail" {
+  last = triangle_csv.parse("year,12\n2025,0.01")
+  table = triangle_csv.parse("year,12,24,36\n2025,0.01,10000000,10000000000000")
+  baseline = baseline_of(Review(last, [decide(last, :tail, :factor(2))]))
+  review = Review(table, [decide(table, :average(first_span), :factor(1))])
+  expect listed(account_for(baseline, review)).last()
+    == (:judgment(Judgment { subject: :tail, before: :factor(2), after: none, tail_left: 1 }), 0)
+}
+
 test "a decision that's lost when the ages shift is a movement, and not a change in the ratios" {
   // The ratios are still 2 and 1.1. A factor of 3 had added 110 to 2025.
   expect movements_after(

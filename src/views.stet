@@ -202,13 +202,19 @@ pub fn question_list(review: Review, version: Str) -> QuestionList {
   QuestionList { version, estimate_cents: review.forecast.estimate(), questions }
 }
 
+pub data JudgmentView is Json { subject: Subject, before: Choice?, after: Choice? }
+
+fn judgment_view(change: Judgment) -> JudgmentView {
+  JudgmentView { subject: change.subject, before: change.before, after: change.after }
+}
+
 // `estimate_cents` is the estimate after this movement.
 pub data MovementView is Json {
   cause: Text,
   description: Text,
   amount_cents: Int,
   estimate_cents: Int,
-  judgment: Judgment?,
+  judgment: JudgmentView?,
 }
 
 fn movement_views(account: Account) -> List<MovementView> {
@@ -230,7 +236,7 @@ fn movement_views(account: Account) -> List<MovementView> {
       description: wording.description(movement.cause),
       amount_cents: movement.cents,
       estimate_cents: running,
-      judgment: if movement.cause is :judgment(change) { change } else { none },
+      judgment: if movement.cause is :judgment(change) { judgment_view(change) } else { none },
     })
   }
 

@@ -54,13 +54,16 @@ pub const small_movements = "This is the total of the smaller movements, which w
 
 fn judgment_text(change: Judgment) -> Text {
   subject = subject_text(change.subject)
-  match (change.before, change.after) {
+  chosen = match (change.before, change.after) {
     (none, some(after)) => "For {subject}, the actuary chose {choice_text(after)}."
     (some(before), some(after)) => "For {subject}, the actuary chose {choice_text(after)}. The last choice was {choice_text(before)}."
     (some(before), none) =>
       "For {subject}, the last choice has lapsed. It was {choice_text(before)}."
     (none, none) => "For {subject}, there's no decision."
   }
+
+  left = change.tail_left else return chosen
+  "{chosen} After the growth at the table's new ages, what was left of it was {choice_text(:factor(left))}."
 }
 
 fn choice_text(choice: Choice) -> Text {
