@@ -797,9 +797,9 @@ test "a year with a premium takes the chain ladder or a loss ratio of 0 to 10" w
   })
 }
 
-// Signs `premium_csv` as 2025Q4, with no tail and 2025 on a loss ratio of 0.7.
-fn Team.sign_a_loss_ratio(self) {
-  no_tail = @answer("2025Q4", @load("2025Q4", premium_csv), tail, `{"factor":1}`)
+// Signs the table as 2025Q4, with no tail and 2025 on a loss ratio of 0.7.
+fn Team.sign_a_loss_ratio(self, table: Str = premium_csv) {
+  no_tail = @answer("2025Q4", @load("2025Q4", table), tail, `{"factor":1}`)
   done = @answer("2025Q4", no_tail, year_2025, `{"loss_ratio":0.7}`)
   expect @sign("2025Q4", done).int_at("estimate_cents") == 141_667
 }
@@ -1220,5 +1220,100 @@ test "when the ages shift, the tail isn't used up" with scenarios {
     report = report_after_a_tail("year,15,27\n2024,1250,2050\n2025,1250", "1.1")
     expect causes_and_amounts(report)
       == [("payments", -30_000), ("experience", 5_500), ("new_ratios", 5_500)]
+  })
+}
+
+const nothing_paid_csv =
+  "year,premium,12,24,36\n2023,2000,400,1000,1200\n2024,2000,500,1250\n2025,2500,0"
+
+const no_premiums_csv = "year,12,24,36\n2023,400,1000,1200\n2024,500,1250\n2025,0"
+
+fn expect_premium_needed(reply: Reply, year: Int) {
+  expect refusal(reply) == (422, "premium_needed")
+  expect reply.text_at("message")
+    == "{year} is on a loss ratio, so give its premium, or first choose the chain ladder for it"
+}
+
+test "a table that takes the premium from a year on a loss ratio is refused" with scenarios {
+  with_server(() => {
+    team = new_team()
+    team.sign_a_loss_ratio(nothing_paid_csv)
+    (book, rows) = (team.actuary.get(team.book), stored_rows())
+    expect_premium_needed(team.load("2026Q1", no_premiums_csv), 2025)
+    expect_premium_needed(team.load("2026Q1", nothing_paid_csv.replace("2500", "")), 2025)
+    expect team.actuary.get(team.book).body == book.body and stored_rows() == rows
+
+    expect team.load("2026Q1", nothing_paid_csv.replace("2023,2000", "2023,")).status() == 200
+    expect team.load("2026Q1", nothing_paid_csv.replace("\n2025,2500,0", "")).status() == 200
+    expect_premium_needed(team.load("2026Q1", no_premiums_csv), 2025)
+  })
+}
+
+test "a lapsed loss ratio needs its premium too, until the chain ladder is chosen" with scenarios {
+  with_server(() => {
+    team = new_team()
+    team.sign_a_loss_ratio(nothing_paid_csv)
+    (path, lapsed) =
+      (team.path("2026Q1"), team.load("2026Q1", nothing_paid_csv.replace("2500", "2800")))
+    expect_premium_needed(team.load("2026Q1", no_premiums_csv), 2025)
+    expect team.actuary.get("{path}/next").body == lapsed.body
+
+    _ = team.answer("2026Q1", lapsed, year_2025, `"chain_ladder"`)
+    expect team.load("2026Q1", no_premiums_csv).int_at("estimate_cents") == 25_000
+    report = team.actuary.get("{path}/report")
+    expect causes_and_amounts(report) == [("judgment", -116_667)]
+    expect report.json_at("movements.0.judgment.subject") == year_2025
+  })
+}
+
+test "premium_needed names the oldest year, and comes just before too_large" with scenarios {
+  with_server(() => {
+    team = new_team()
+    team.sign_a_loss_ratio(nothing_paid_csv)
+    huge = "year,12,24\n2025,1\n2024,0.01,10000000000000"
+    expect refusal(team.load("2025Q4", huge)) == (409, "signed")
+    expect_premium_needed(team.load("2062Q4", huge), 2025)
+
+    _ = team.answer("2026Q1", team.load("2026Q1", nothing_paid_csv), year_2024, `{"loss_ratio":1}`)
+    expect refusal(team.load("2026Q2", huge)) == (409, "other_draft")
+    expect_premium_needed(team.load("2026Q1", huge), 2024)
+  })
+}
+
+test "when a loss ratio races a table with no premiums, only one is saved" with scenarios {
+  with_server(() => {
+    team = new_team()
+    seen = team.load("2025Q4", nothing_paid_csv)
+    statuses = simulate(only: [], () => tasks.map_index(2, i => match i {
+      0 => team.answer("2025Q4", seen, year_2025, `{"loss_ratio":0.7}`).status()
+      else => team.load("2025Q4", no_premiums_csv).status()
+    }))
+
+    expect statuses is [200, 422] | [409, 200]
+  })
+}
+
+fn earlier_book(ann: TestClient, name: Str) -> Team {
+  books = json.parse(ann.get("/books").body)
+  for book in books.at("books").items() {
+    if book.at("name").text() == name {
+      return Team {
+        book: "/books/{book.at("id").text()}",
+        actuary: ann,
+        analyst: ann,
+        reviewer: ann,
+      }
+    }
+  }
+
+  panic("ann has that book")
+}
+
+test "a stored draft that has already lost a premium can be answered and signed" with scenarios {
+  with_earlier_data(ann => {
+    team = earlier_book(ann, "No premium")
+    done = team.answer("2026Q1", ann.get("{team.path("2026Q1")}/next"), tail, `{"factor":1}`)
+    expect team.sign("2026Q1", done).int_at("estimate_cents") == 25_000
+    expect team.load("2026Q2", no_premiums_csv).status() == 200
   })
 }
