@@ -9,7 +9,7 @@ import server/scenarios {
   Reply, TestClient, anonymous, as_user, checkpoint, kill, move_clock, start, stored_rows,
 }
 import server/two_worlds
-import ./choices { Choices }
+import ./choices { Choices, year_subject }
 import ./histories
 import ./model { Answer }
 import ./samples { csv_2025, premium_csv }
@@ -373,7 +373,15 @@ data ModelBook {
 
 fn ModelBook.quarter(self) -> Text { "{@year}Q4" }
 
+// If the table is refused for a premium, the actuary takes the message's advice, where they can.
 fn ModelBook.load(edit self, team: Team, take table: Triangle) {
+  for year in model.lacking_premiums(table, @answers) {
+    expect_premium_needed(team.load(@quarter(), histories.csv_of(table)), year)
+    subject = year_subject(year)
+    if not model.subjects(@table).has(subject) { return }
+    @answer(team, [Answer { subject, choice: :chain_ladder, seen: @table }])
+  }
+
   expect team.load(@quarter(), histories.csv_of(table)).status() == 200
   @table = table
 }
@@ -460,7 +468,9 @@ fn ModelBook.take_step(edit self, team: Team, edit rng: Rng) {
     9 => {
       expect team.actuary.delete(team.path(@quarter())).status() == 204
       @answers = @carried
-      @load(team, @table)
+      discarded = copy @table
+      if @last is some(last) { @load(team, last) }
+      @load(team, discarded)
     }
     else => {
       kill()

@@ -106,6 +106,14 @@ pub fn choices(table: Triangle, answers: [Answer]) -> Choices {
   Map.of(standing(table, answers), answer => (answer.subject, answer.choice))
 }
 
+// The years whose latest answer is a loss ratio, but which have no premium in `table`.
+pub fn lacking_premiums(table: Triangle, answers: [Answer]) -> List<Year> {
+  table.rows.map(row => row.year).filter(year => {
+    latest = answers.last_where(answer => answer.subject == method_of(year))
+    latest?.choice is some(:loss_ratio(_)) and premium(table, year) is none
+  })
+}
+
 fn median(numbers: [Int]) -> Int {
   (sorted, half) = (numbers.sorted(), numbers.size / 2)
   if numbers.size % 2 == 1 { sorted[half] } else { scaled(sorted[half - 1] + sorted[half], 1, 2) }

@@ -4,13 +4,13 @@ import server/private_rows { Private, Reader }
 import server/saved_state { Tx }
 import server/store
 import ./calendar { has_begun, Quarter }
-import ./choices { Subject }
+import ./choices { Choice, Subject, year_subject }
 import ./decisions { Decision }
 import ./growth { rated_steps, RatedStep }
 import ./questions { is_open }
 import ./report { Report }
 import ./review { Review }
-import ./triangle { Triangle }
+import ./triangle { Triangle, Year }
 
 pub type BookName = Text
   where not it.is_blank() and it.char_count() <= 200, "must be 1 to 200 characters"
@@ -137,6 +137,24 @@ pub fn State.leads_to(self, report: Report, reader: Reader) -> Bool {
   report.since == last.quarter and report.account.opening == last.account.closing
 }
 
+// The latest choice on `subject` in the reader's book, whether it stands or has lapsed.
+fn State.latest_choice(self, subject: Subject, reader: Reader) -> Choice? {
+  if @answers.get(answer_key(reader.owner, subject)) is some(stored) {
+    return stored.read(reader)?.choice
+  }
+
+  quarter = try @last_quarter(reader.owner)
+  last = try @signed.get((reader.owner, quarter))?.read(reader)
+  last.report.decisions.last_where(decision => decision.subject == subject)?.choice
+}
+
+// The oldest year that `table` gives no premium, though the reader's book has it on a loss ratio.
+pub fn State.year_needing_premium(self, table: Triangle, reader: Reader) -> Year? {
+  table.rows.first_where(row => {
+    row.premium is none and @latest_choice(year_subject(row.year), reader) is some(:loss_ratio(_))
+  })?.year
+}
+
 // Makes the book's draft final.
 pub fn State.sign(
   edit self,
@@ -183,6 +201,14 @@ pub State is saved_state.Stored {
     kept_drafts =
       tx.keeps_rule("only a book's analysts and actuaries change its draft", by_the_team)
     proved require kept_drafts
+
+    has_premiums = drafts.all_changes(before.drafts, (book, _, row) => {
+      keeps_premiums(before, book, row else return true)
+    })
+
+    kept_premiums =
+      tx.keeps_rule("no table takes the premium from a year on a loss ratio", has_premiums)
+    proved require kept_premiums
 
     may_decide = answers.all_changes(before.answers, (key, _, _) => {
       before.role(key.0, tx.user_id) == :actuary
@@ -232,6 +258,14 @@ fn may_choose_people(before: State, after: State, user: Str) -> Bool {
     is_creating_or_leaving = member == user and (seat is none or not before.books.has(book))
     is_creating_or_leaving or before.role(book, user) == :actuary
   })
+}
+
+// Only a new table is tested, since earlier releases stored drafts that had lost a premium.
+fn keeps_premiums(before: State, book: Str, stored: Private<Draft>) -> Bool {
+  reader = private_rows.read_as(book)
+  table = stored.read(reader)?.table else return false
+  before.drafts.get(book)?.read(reader)?.table == table
+    or before.year_needing_premium(table, reader) is none
 }
 
 fn follows_last(before: State, book: Str, quarter: Str, stored: Private<Signed>) -> Bool {

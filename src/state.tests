@@ -1,7 +1,7 @@
 // These tests break each rule in `State.rules` on purpose. The routes never do, so nothing else
 // would notice if a rule were weakened or removed.
 import time
-import ./choices { year_subject }
+import ./choices { Choice, year_subject }
 import ./decisions { Figure }
 import ./growth { Factor, RatedRatio, steps_of }
 import ./report { report_on }
@@ -68,8 +68,8 @@ fn sample_table() -> Triangle {
   Triangle { ages: [12], rows: [Row { year: 2026, paid: [100] }] }
 }
 
-fn add_draft(edit state: State) {
-  draft = Draft { quarter: "2026Q4", table: sample_table(), loaded_by: "", version: "" }
+fn add_draft(edit state: State, take table: Triangle = sample_table(), version: Str = "") {
+  draft = Draft { quarter: "2026Q4", table, loaded_by: "", version }
   state.drafts.put("motor", Private("motor", draft))
 }
 
@@ -114,6 +114,46 @@ fn first_report() -> Report { sample_report("2026Q3", none) }
 
 fn add_signed(edit state: State, quarter: Quarter) {
   put_signed(edit state, quarter, sample_report(quarter, first_report()))
+}
+
+fn table_with_premium() -> Triangle {
+  Triangle { ages: [12], rows: [Row { year: 2026, paid: [100], premium: 100 }] }
+}
+
+// The sample, in which 2026's method was `signed` last quarter, and is `answered` in the draft.
+fn with_methods(signed: Choice?, answered: Choice?) -> State {
+  (table, subject) = (table_with_premium(), year_subject(2026))
+  var state = sample_state()
+  if signed is some(choice) {
+    review = Review(table, [decide(table, subject, choice)])
+    put_signed(edit state, "2026Q3", report_on(review, "2026Q3", none))
+  }
+
+  if answered is some(choice) {
+    state.answers.put(
+      answer_key("motor", subject),
+      Private("motor", decide(table, subject, choice)),
+    )
+  }
+
+  state
+}
+
+test "no table takes the premium from a year whose latest decision is a loss ratio" {
+  methods: [Choice?; 3] = [none, :chain_ladder, :loss_ratio(0.7)]
+  (signed, answered) = (each(methods), each(methods))
+  before = with_methods(signed, answered)
+  expect is_allowed_from(before, "analyst", state => add_draft(edit state, table_with_premium()))
+  expect is_allowed_from(before, "analyst", state => add_draft(edit state))
+    == ((answered else signed) != :loss_ratio(0.7))
+}
+
+test "a draft that has already lost a premium can change, but not to another such table" {
+  var before = with_methods(:loss_ratio(0.7), none)
+  add_draft(edit before)
+  expect is_allowed_from(before, "actuary", state => add_draft(edit state, version: "next"))
+  other = Triangle { ages: [24], rows: sample_table().rows }
+  expect not is_allowed_from(before, "actuary", state => add_draft(edit state, other))
 }
 
 test "only a book's actuaries sign, and in order" {
