@@ -20,6 +20,7 @@
 12. A book that never had premiums has the chain ladder's figures and questions, and no others.
 13. A movement of `min_cents` or more, up or down, is never left out.
 14. Asking for a shorter report changes nothing that's stored, and nothing that anyone else sees.
+15. No table is accepted that takes the premium from a year on a loss ratio.
 
 ## Other rules
 
@@ -59,6 +60,10 @@
 - A choice of average concerns the table's figures, so it outlasts a change to the exclusions.
 - A year's decision concerns its premium alone, so it outlasts payments, corrections and shifted
   ages. No other decision concerns a premium.
+- A table gets 422 `premium_needed` if it has a year with no premium whose latest decision, standing
+  or lapsed, is a loss ratio. The message names the oldest. That comes just before `too_large`. A
+  year may be dropped, and once that's signed it has no decision, so it can come back with no
+  premium.
 - A book has one draft at a time, later than every signed quarter. Quarters may be skipped, and the
   first starts from an estimate of zero.
 - `future_quarter` comes after every other refusal, even a quota's. A future draft that's already
@@ -106,7 +111,7 @@
   that stand, a ratio, a factor or a running product would pass a trillion, or a year's unpaid
   claims 1,000 trillion. Writing 0 for a placeholder such as 0.01 avoids that. An option that's too
   large is shown with no estimate, and leads its stage. A year on a loss ratio counts by that method
-  alone, so a table that takes its premium away, or changes it, can be too large.
+  alone, so a table that changes its premium can be too large.
 - A step of a report that passes those limits moves nothing, and its amount falls to the next step
   that can be worked out, but never to `payments`. A changed choice is listed even so. From
   `dropped_years` to `premiums`, only the years that are in both tables have to fit, except in a

@@ -58,7 +58,10 @@ the Bornhuetter-Ferguson method instead, by giving it a *loss ratio*. With F as 
     unpaid claims = expected cost × (F − 1) / F, or zero if F is 1 or less
 
 Each is rounded to the cent. The year keeps all that it has paid, and its payments still count in
-the ratios. The decision stands until the year's premium changes or goes.
+the ratios. The decision stands until the year's premium changes, and it's then asked about again. A
+table that gives such a year no premium gets 422 `premium_needed`, and changes nothing. Give the
+premium, or first choose the chain ladder for that year, on a table that has it. The year may still
+be dropped.
 
 To give premiums, head the table's second column `premium`. Each cell is an amount above 0, or blank
 for none. An undecided year with a premium is asked about if its decision has lapsed

@@ -6,6 +6,7 @@ import server/saved_state { Tx }
 import ./decisions { Decision }
 import ./report { Report }
 import ./state { Draft, Role, Seat, Signed, State }
+import ./triangle { Triangle, Year }
 
 pub type Action = see_book | see_draft | load_table | decide | sign | discard | choose_people
 
@@ -87,6 +88,10 @@ pub fn Viewer.signed(self, state: State, quarter: Str) -> Signed? {
 
 pub fn Viewer.last_signed(self, state: State) -> Signed? {
   @signed(state, try state.last_quarter(@book()))
+}
+
+pub fn Viewer.year_needing_premium(self, state: State, table: Triangle) -> Year? {
+  state.year_needing_premium(table, @reader)
 }
 
 pub spec fn Viewer.leads_to(self, state: State, report: Report) -> Bool {

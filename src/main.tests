@@ -858,10 +858,11 @@ test "a year on a loss ratio isn't too large for what the chain ladder would giv
   })
 }
 
-test "a year that loses its premium goes back to the chain ladder" with scenarios {
+test "a year that goes back to the chain ladder can lose its premium" with scenarios {
   with_server(() => {
     team = new_team()
     team.sign_a_loss_ratio()
+    _ = team.answer("2026Q4", team.load("2026Q4", premium_csv), year_2025, `"chain_ladder"`)
     loaded =
       team.load("2026Q4", "year,12,24,36\n2023,400,1000,1200\n2024,500,1250,1500\n2025,800,2000")
     done = team.answer("2026Q4", loaded, tail, `{"factor":1}`)

@@ -91,6 +91,16 @@ fn check_is_newest(state: State, book: Str, quarter: Quarter) {
   }
 }
 
+// A year with no premium can't be asked about, so its loss ratio would end unnoticed.
+fn check_premiums(state: State, viewer: Viewer, table: Triangle) {
+  year = viewer.year_needing_premium(state, table) else return
+  fail error.new(
+    422,
+    "{year} is on a loss ratio, so give its premium, or first choose the chain ladder for it",
+    code: "premium_needed",
+  )
+}
+
 // Any other refusal comes first, so this is a change's last step. Failing discards its edits.
 fn check_has_begun(quarter: Quarter, now: Moment) {
   if not has_begun(quarter, now) {
@@ -115,6 +125,7 @@ fn load_table(
     }
 
     check_is_newest(state, book, quarter)
+    check_premiums(state, viewer, table)
     draft = Draft { quarter, table, loaded_by: viewer.own_name(), version: tx.new_id() }
     reply = save_draft(edit state, viewer, draft)
     check_has_begun(quarter, tx.now)

@@ -1,7 +1,7 @@
 // Takes the built server through three quarters of the largest table, in which every ratio is a
 // question and every answer has the longest note, and kills it after the first. Every year is on a
-// loss ratio, until the third quarter takes the premiums away. Then it tries to fill the server by
-// signing that table again and again.
+// loss ratio, until the third quarter ends those and takes the premiums away. Then it tries to fill
+// the server by signing that table again and again.
 import exec
 import json { Json }
 import settings
@@ -82,6 +82,11 @@ fn call(api: web.Client, method: Str, path: Url, body: web.Body = :empty) -> web
   response
 }
 
+fn send_answers(api: web.Client, path: Url, seen: Progress, answers: [Text]) -> Progress {
+  body = "\{\"version\":\"{seen.version}\",\"answers\":[{answers.join(",")}]\}"
+  call(api, "POST", "{path}/answers", :bytes("application/json", body)).parse_json<Progress>()
+}
+
 // `shift` is added to every age.
 fn review(
   api: web.Client,
@@ -101,9 +106,7 @@ fn review(
   }
 
   for answers in all_answers(ratio_choice, shift, has_premiums).chunks(answers_at_once) {
-    body = "\{\"version\":\"{progress.version}\",\"answers\":[{answers.join(",")}]\}"
-    reply = call(api, "POST", "{path}/answers", :bytes("application/json", body))
-    progress = reply.parse_json<Progress>()
+    progress = send_answers(api, path, progress, answers)
   }
 
   for page in ["worksheet", "report"] { _ = call(api, "GET", "{path}/{page}") }
@@ -123,6 +126,26 @@ fn review(
   }
 
   report
+}
+
+// Opens the quarter with the last table, and puts every year on the chain ladder.
+fn end_loss_ratios(api: web.Client, book: Str, quarter: Str) {
+  path: Url = "/books/{book}/quarters/{quarter}"
+  request = web.Request {
+    method: "PUT",
+    body: :bytes("text/csv", largest_table(22, 0, has_premiums: false)),
+  }
+
+  :response(reply) = api.send("{path}/table", request) else panic("the server didn't reply")
+  check(reply.status == 422 and reply.body.contains("premium_needed"), "the premiums are needed")
+
+  table = largest_table(22, 0, has_premiums: true)
+  progress = call(api, "PUT", "{path}/table", :bytes("text/csv", table)).parse_json<Progress>()
+  answers = List.filled_by(years, i => {
+    "\{\"subject\":\{\"kind\":\"year\",\"year\":{1961 + i}\},\"choice\":\"chain_ladder\"\}"
+  })
+
+  _ = send_answers(api, path, progress, answers)
 }
 
 fn join(url: Url, name: Str) -> web.Client {
@@ -158,6 +181,7 @@ fn main() {
   second =
     review(api, book, "2000Q3", cents: 22, shift: 0, ratio_choice: "explain", has_premiums: true)
   check(second.previous_estimate_cents == first.estimate_cents, "a signed quarter outlasts a kill")
+  end_loss_ratios(api, book, "2000Q4")
   third =
     review(api, book, "2000Q4", cents: 33, shift: 1, ratio_choice: "exclude", has_premiums: false)
   check(
