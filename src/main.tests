@@ -1328,3 +1328,35 @@ test "a stored draft that has already lost a premium can be answered and signed"
     expect team.load("2026Q2", no_premiums_csv).status() == 200
   })
 }
+
+fn expect_future_zero(reply: Reply, row: Int) {
+  expect refusal(reply) == (400, "bad_table")
+  expect reply.text_at("message")
+    == "row {row} ends with 0 at an age that's still to come, so leave future cells blank"
+}
+
+test "a zero in a future cell is refused, and no other cell is checked" with scenarios {
+  with_server(() => {
+    (team, top) = (new_team(), "year,12,24,36\n2023,1000,1500,1650\n")
+    expect_future_zero(team.load("2025Q4", top + "2024,1000,1500,0\n2025,1000,0,0"), 3)
+    expect_future_zero(team.load("2025Q4", top + "2024,1000,1500\n2025,0,0"), 4)
+    expect_future_zero(team.load("2025Q4", top + "2024,1000,1500,0\n2025,1000"), 3)
+    expect_future_zero(team.load("2025Q4", top + "2052,1000,0.00,\n2025,1000,0"), 3)
+    for rows in ["2024,1000,1500\n2025,0", "2024,1000,0\n2025,1000", "2025,1000,0,5\n2052,0"] {
+      expect team.load("2025Q4", top + rows).status() == 200
+    }
+
+    expect team.actuary.delete(team.path("2025Q4")).status() == 204
+    begun = team.load("2026Q1", top + "2024,1000,1500,0\n2025,1000")
+    expect asked_next(begun) == (oldest_ratio.replace("2023", "2024"), "payments_fell")
+  })
+}
+
+test "a stored draft with a zero in a future cell can be answered and signed" with scenarios {
+  with_earlier_data(ann => {
+    team = earlier_book(ann, "Future zero")
+    expect ann.get("{team.path("2025Q4")}/table").json_at("years.1.paid_cents")
+      == "[100000,150000,0]"
+    expect team.sign("2025Q4", team.answer_all("2025Q4")).status() == 201
+  })
+}
