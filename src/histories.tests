@@ -31,7 +31,7 @@ fn table_of(ages: [Age], take rows: List<Row>) -> Triangle {
   Triangle { ages: kept, rows }
 }
 
-// One book in three starts with no premiums.
+// One book in three starts with no premiums. The table could be 1990's.
 pub fn first_table(edit rng: Rng) -> Triangle {
   (years, width, is_priced) = (1 + rng.below(8), 1 + rng.below(4), rng.below(3) > 0)
   var rows = List<Row>()
@@ -42,7 +42,7 @@ pub fn first_table(edit rng: Rng) -> Triangle {
     }
 
     premium = if is_priced { some_premium(edit rng) } else { none }
-    rows.push(Row { year: 2010 + i, paid, premium })
+    rows.push(Row { year: 1983 + i, paid, premium })
   }
 
   table_of([12], rows)

@@ -13,7 +13,7 @@ import ./choices { Choices, year_subject }
 import ./histories
 import ./model { Answer }
 import ./samples { csv_2025, premium_csv }
-import ./triangle { Triangle }
+import ./triangle { Age, Paid, Row, Triangle }
 
 fn with_server(scenario: fn()) { scenarios.run(main, scenario) }
 
@@ -375,6 +375,10 @@ fn ModelBook.quarter(self) -> Text { "{@year}Q4" }
 
 // If the table is refused for a premium, the actuary takes the message's advice, where they can.
 fn ModelBook.load(edit self, team: Team, take table: Triangle) {
+  if model.row_with_future_zero(table, @year) is some(row) {
+    return expect_future_zero(team.load(@quarter(), histories.csv_of(table)), row)
+  }
+
   for year in model.lacking_premiums(table, @answers) {
     expect_premium_needed(team.load(@quarter(), histories.csv_of(table)), year)
     subject = year_subject(year)
@@ -1349,6 +1353,47 @@ test "a zero in a future cell is refused, and no other cell is checked" with sce
     expect team.actuary.delete(team.path("2025Q4")).status() == 204
     begun = team.load("2026Q1", top + "2024,1000,1500,0\n2025,1000")
     expect asked_next(begun) == (oldest_ratio.replace("2023", "2024"), "payments_fell")
+  })
+}
+
+// A table as it could truly be in that quarter, with a cell for each span of months that has begun.
+fn true_table(edit rng: Rng, year: Int, quarter: Int) -> Triangle {
+  (first_age, spacing) = (1 + rng.below(15), [1, 3, 6, 12][rng.below(4)])
+  rows = List.filled_by(1 + rng.below(4), i => {
+    var paid = List<Paid>(), next_cell_begins = 1
+    for month in 1..=12 * i + 3 * quarter {
+      if month < next_cell_begins { continue }
+      next_cell_begins = first_age + spacing * paid.size + 1
+      paid.push(100 * rng.below(2))
+    }
+
+    Row { year: year - i, paid }
+  })
+
+  ages = List.filled_by(rows[rows.size - 1].paid.size, i => Age(first_age + spacing * i))
+  Triangle { ages, rows: rows.reversed() }
+}
+
+test "a true table is accepted, but not once zeros fill any of its blanks" (seed: u64)
+    with scenarios {
+  with_server(() => {
+    team = new_team()
+    var rng = random.new(seed)
+    for number in 1..=4 {
+      year = 1990 + rng.below(36)
+      (quarter, table) = ("{year}Q{number}", true_table(edit rng, year, number))
+      expect team.load(quarter, histories.csv_of(table)).status() == 200
+
+      var filled = copy table
+      for i in reverse 0..table.rows.size {
+        blanks = table.ages.size - table.rows[i].paid.size
+        if blanks == 0 { continue }
+        filled.rows[i].paid.grow_by([1, blanks][rng.below(2)], 0)
+        expect_future_zero(team.load(quarter, histories.csv_of(filled)), i + 2)
+      }
+
+      expect team.actuary.delete(team.path(quarter)).status() == 204
+    }
   })
 }
 

@@ -106,6 +106,17 @@ pub fn choices(table: Triangle, answers: [Answer]) -> Choices {
   Map.of(standing(table, answers), answer => (answer.subject, answer.choice))
 }
 
+// The first row that ends with a zero which is still to come when `year` ends. The header is row 1.
+pub fn row_with_future_zero(table: Triangle, year: Int) -> Int? {
+  for i, row in table.rows {
+    if row.paid is [.., _, 0] and (year + 1 - row.year) * 12 <= table.ages[row.paid.size - 2] {
+      return i + 2
+    }
+  }
+
+  none
+}
+
 // The years whose latest answer is a loss ratio, but which have no premium in `table`.
 pub fn lacking_premiums(table: Triangle, answers: [Answer]) -> List<Year> {
   table.rows.map(row => row.year).filter(year => {
