@@ -1,7 +1,6 @@
 import ./choices { Subject }
 import ./growth { steps_of }
-import ./samples { first_span, premium_csv, second_span, Sketch, table_2025 }
-import ./triangle_csv
+import ./samples { first_span, premium_csv, read_table, second_span, Sketch, table_2025 }
 
 fn forecast_with(table: Triangle, choices: [(Subject, Choice)]) -> Forecast {
   var chosen = Choices()
@@ -33,7 +32,7 @@ const taylor_ashe = """
   """
 
 test "it agrees with a published reserve, as far as factors of six places allow" {
-  forecast = forecast_with(triangle_csv.parse(taylor_ashe), [])
+  forecast = forecast_with(read_table(taylor_ashe), [])
   ultimate = forecast.estimate() + forecast.paid()
   expect (forecast.estimate() - 1_868_085_600).abs() <= ultimate / 1_000_000
 }
@@ -51,19 +50,19 @@ test "exclusions, averages and the tail all reach the factors" {
 }
 
 test "an exclusion that leaves only a fall in payments takes no paid money away" {
-  table = triangle_csv.parse("year,12,24\n2023,100,50\n2024,100,400\n2025,100")
+  table = read_table("year,12,24\n2023,100,50\n2024,100,400\n2025,100")
   forecast = forecast_with(table, [(ratio_subject(2024, first_span), :exclude)])
   expect forecast.factors[0] == 0.5
   expect forecast.years.map(year => year.ultimate()) == [5_000, 40_000, 10_000]
 }
 
 test "a forecast that's too large fails, and doesn't wrap" {
-  table = triangle_csv.parse("year,12,24\n2024,0.01,1000000\n2025,1000000000")
+  table = read_table("year,12,24\n2024,0.01,1000000\n2025,1000000000")
   expect forecast_with(table, []) fails TooLarge {}
 }
 
 test "a year on a loss ratio has the share of its expected cost that's still to come" {
-  table = triangle_csv.parse(premium_csv)
+  table = read_table(premium_csv)
   forecast = forecast_with(table, [(year_subject(2025), :loss_ratio(0.7))])
   expect forecast.years.map(year => Int(year.unpaid)) == [0, 25_000, 116_667]
   expect forecast.years[2].expected == Expected { loss_ratio: 0.7, cents: 175_000 }
@@ -72,25 +71,25 @@ test "a year on a loss ratio has the share of its expected cost that's still to 
 }
 
 test "its payments still count in the ratios" {
-  table = triangle_csv.parse("year,premium,12,24\n2024,100,100,300\n2025,,100")
+  table = read_table("year,premium,12,24\n2024,100,100,300\n2025,,100")
   expect forecast_with(table, [(year_subject(2024), :loss_ratio(0))]).estimate() == 20_000
 }
 
 test "an expected cost is rounded first, and halves go up both times" {
   // 4.5 cents are expected, and half of 5 is still to come.
-  table = triangle_csv.parse("year,premium,12\n2025,0.09,0")
+  table = read_table("year,premium,12\n2025,0.09,0")
   year =
     forecast_with(table, [(:tail, :factor(2)), (year_subject(2025), :loss_ratio(0.5))]).years[0]
   expect year.expected?.cents == 5 and year.unpaid == 3
 }
 
 test "with no growth ahead, a year on a loss ratio costs what it has paid" {
-  table = triangle_csv.parse("year,premium,12,24\n2024,,100,{each(0, 50, 100)}\n2025,1000,70")
+  table = read_table("year,premium,12,24\n2024,,100,{each(0, 50, 100)}\n2025,1000,70")
   expect forecast_with(table, [(year_subject(2025), :loss_ratio(10))]).years[1].ultimate() == 7_000
 }
 
 test "the largest premium, loss ratio, payment and factor all fit together" {
-  table = triangle_csv.parse("year,premium,12\n2025,10000000000000,10000000000000")
+  table = read_table("year,premium,12\n2025,10000000000000,10000000000000")
   tail: (Subject, Choice) = (:tail, :factor(1_000_000_000_000))
   expect forecast_with(table, [tail, (year_subject(2025), :loss_ratio(10))]).estimate()
     == 9_999_999_999_990_000

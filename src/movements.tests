@@ -5,8 +5,7 @@ import ./decisions { Decision }
 import ./growth { Average, Millionths, Span, TooLarge }
 import ./histories
 import ./model
-import ./samples { decide, first_span, premium_csv, Sketch }
-import ./triangle_csv
+import ./samples { decide, first_span, premium_csv, read_table, Sketch }
 
 fn baseline_of(review: Review) -> Baseline {
   Baseline { table: review.table, choices: review.choices, estimate: review.forecast.estimate() }
@@ -24,8 +23,8 @@ fn judged(subject: Subject, before: Choice?, after: Choice?) -> Cause {
 const old_csv = "year,12,24,36\n2023,100,200,220\n2024,100,200\n2025,100"
 
 fn movements_to(new_csv: Str) -> List<(Cause, Int)> {
-  before = Review(triangle_csv.parse(old_csv), [])
-  listed(account_for(baseline_of(before), Review(triangle_csv.parse(new_csv), [])))
+  before = Review(read_table(old_csv), [])
+  listed(account_for(baseline_of(before), Review(read_table(new_csv), [])))
 }
 
 test "an unchanged table has no movements" { expect movements_to(old_csv).is_empty() }
@@ -106,7 +105,7 @@ test "when the ages all shift, the change is put down to payments and new ratios
 }
 
 test "a first quarter starts from zero, and shows each decision" {
-  table = triangle_csv.parse("year,12,24\n2023,100,150\n2024,100,250\n2025,100")
+  table = read_table("year,12,24\n2023,100,150\n2024,100,250\n2025,100")
   (usual, odd) = (ratio_subject(2023, first_span), ratio_subject(2024, first_span))
   history = [
     decide(table, :tail, :factor(1.1)),
@@ -122,8 +121,8 @@ test "a first quarter starts from zero, and shows each decision" {
 }
 
 test "a lapsed decision is a movement of its own, until it's made again" {
-  old_table = triangle_csv.parse("year,12\n2025,100")
-  table = triangle_csv.parse("year,12\n2025,100\n2026,100")
+  old_table = read_table("year,12\n2025,100")
+  table = read_table("year,12\n2025,100\n2026,100")
   carried = decide(old_table, :tail, :factor(1.1))
   baseline = baseline_of(Review(old_table, [carried]))
   expect listed(account_for(baseline, Review(table, [carried])))
@@ -135,9 +134,9 @@ test "a lapsed decision is a movement of its own, until it's made again" {
 
 // The movements from `old_csv`, with these decisions, to a table that they don't stand in.
 fn movements_after(decided: [(Subject, Choice)], new_csv: Str) -> List<(Cause, Int)> {
-  old_table = triangle_csv.parse(old_csv)
+  old_table = read_table(old_csv)
   carried = decided.map(((subject, choice)) => decide(old_table, subject, choice))
-  review = Review(triangle_csv.parse(new_csv), carried)
+  review = Review(read_table(new_csv), carried)
   listed(account_for(baseline_of(Review(old_table, carried)), review))
 }
 
@@ -165,8 +164,8 @@ test "only growth since the old last age uses up a tail, and never to below 1" {
 }
 
 test "growth that's too large to work out uses up all of a tail" {
-  last = triangle_csv.parse("year,12\n2025,0.01")
-  table = triangle_csv.parse("year,12,24,36\n2025,0.01,10000000,10000000000000")
+  last = read_table("year,12\n2025,0.01")
+  table = read_table("year,12,24,36\n2025,0.01,10000000,10000000000000")
   baseline = baseline_of(Review(last, [decide(last, :tail, :factor(2))]))
   review = Review(table, [decide(table, :average(first_span), :factor(1))])
   expect listed(account_for(baseline, review)).last()
@@ -188,8 +187,8 @@ test "a decision that goes with its year is listed, and moves nothing" {
 }
 
 test "an exclusion that's made again at shifted ages is two movements that cancel" {
-  last = triangle_csv.parse("year,12,24\n2023,100,150\n2024,100,250\n2025,100")
-  table = triangle_csv.parse("year,15,27\n2023,100,150\n2024,100,250\n2025,100")
+  last = read_table("year,12,24\n2023,100,150\n2024,100,250\n2025,100")
+  table = read_table("year,15,27\n2023,100,150\n2024,100,250\n2025,100")
   (was, now) = (ratio_subject(2024, first_span), ratio_subject(2024, Span { from: 15, to: 27 }))
   baseline = baseline_of(Review(last, [decide(last, was, :exclude)]))
   expect listed(account_for(baseline, Review(table, [decide(table, now, :exclude)])))
@@ -197,18 +196,18 @@ test "an exclusion that's made again at shifted ages is two movements that cance
 }
 
 test "a lost choice whose worth is too large to work out doesn't stop the quarter" {
-  last = triangle_csv.parse("year,12,24\n2024,0.01,1000000\n2025,1000000000")
+  last = read_table("year,12,24\n2024,0.01,1000000\n2025,1000000000")
   baseline = baseline_of(Review(last, [decide(last, :average(first_span), :factor(2))]))
-  review = Review(triangle_csv.parse("year,15,27\n2024,500000,1000000\n2025,1000000000"), [])
+  review = Review(read_table("year,15,27\n2024,500000,1000000\n2025,1000000000"), [])
   expect listed(account_for(baseline, review))
     == [(judged(:average(first_span), :factor(2), none), 0)]
 }
 
 // The movements from `premium_csv`, with these decisions.
 fn movements_from_premiums(decided: [(Subject, Choice)], new_csv: Str) -> List<(Cause, Int)> {
-  last = triangle_csv.parse(premium_csv)
+  last = read_table(premium_csv)
   carried = decided.map(((subject, choice)) => decide(last, subject, choice))
-  review = Review(triangle_csv.parse(new_csv), carried)
+  review = Review(read_table(new_csv), carried)
   listed(account_for(baseline_of(Review(last, carried)), review))
 }
 
@@ -264,9 +263,9 @@ test "years' lost choices come after the others, oldest first" {
 const mistyped: Choice = :factor(1_000_000_001)
 
 fn movements_from(last_csv: Str, decided: Subject, csv: Str) -> List<(Cause, Int)> {
-  last = triangle_csv.parse(last_csv)
+  last = read_table(last_csv)
   carried = [decide(last, decided, mistyped)]
-  listed(account_for(baseline_of(Review(last, carried)), Review(triangle_csv.parse(csv), carried)))
+  listed(account_for(baseline_of(Review(last, carried)), Review(read_table(csv), carried)))
 }
 
 test "a correction that's too large to work out falls past the payments, to experience" {
@@ -299,8 +298,8 @@ test "a new year that's too large to work out doesn't hide what the old years di
 
 test "a ratio that's too large only in the corrected table doesn't stop the quarter" {
   // The corrected table would go from the new 0.01 to the old amount at 24 months.
-  last = Review(triangle_csv.parse("year,12,24\n2025,10000000000000,10000000000000"), [])
-  review = Review(triangle_csv.parse("year,12,36\n2025,0.01,1"), [])
+  last = Review(read_table("year,12,24\n2025,10000000000000,10000000000000"), [])
+  review = Review(read_table("year,12,36\n2025,0.01,1"), [])
   expect listed(account_for(baseline_of(last), review))
     == [(:payments, 999_999_999_999_900), (:new_ratios, -999_999_999_999_900)]
 }
@@ -460,13 +459,12 @@ test "that holds when each kind of step is too large, and payments never are" {
 
 test "a quarter in which they all meet agrees with working by hand" {
   // With 2023's first ratio excluded, the factors are 2 and 1.1, which leaves 0, 30, 20 and 120.
-  last = triangle_csv.parse("year,12,24,36\n2022,100,200,220\n2023,100,300\n2024,100,200\n2025,100")
+  last = read_table("year,12,24,36\n2022,100,200,220\n2023,100,300\n2024,100,200\n2025,100")
   excluded = [decide(last, ratio_subject(2023, first_span), :exclude)]
 
   // 2022 is corrected, which makes the first factor 2.1. 2024 is dropped, 2023 pays 82 and 2025
   // pays 180. The factors become 2.5 and 1.2.
-  table =
-    triangle_csv.parse("year,12,24,36\n2022,100,220,242\n2023,100,300,382\n2025,100,280\n2026,100")
+  table = read_table("year,12,24,36\n2022,100,220,242\n2023,100,300,382\n2025,100,280\n2026,100")
   expect listed(account_for(baseline_of(Review(last, excluded)), Review(table, excluded))) == [
     (:corrections, 13_100 - 12_000),
     (:dropped_years, -2_000),

@@ -2,9 +2,8 @@ import random { Rng }
 import ./decisions { Decision }
 import ./histories
 import ./model
-import ./samples { csv_2025, decide, first_span, second_span, Sketch, table_2025 }
+import ./samples { csv_2025, decide, first_span, read_table, second_span, Sketch, table_2025 }
 import ./triangle { Paid, Row, Triangle, Year }
-import ./triangle_csv
 
 fn asked(review: Review) -> List<(Subject, Reason)> {
   questions_for(review).map(question => (question.subject, question.reason))
@@ -22,7 +21,7 @@ test "unusual ratios come first, and each stage is in order of swing" {
 }
 
 test "a wilder ratio waits if it would move the estimate less" {
-  table = triangle_csv.parse(
+  table = read_table(
     "year,12,24\n2020,1,9\n2021,100,150\n2022,100,151\n2023,100,149\n2024,100,200\n2025,100"
   )
   expect asked(Review(table, []))[..2] == [
@@ -72,26 +71,26 @@ test "an extra zero in any amount is asked about, if there's a ratio to compare 
 
 test "a lapsed decision is asked again, even if its ratio now looks usual" {
   subject = ratio_subject(2023, first_span)
-  restated = triangle_csv.parse(csv_2025.replace("3000", "1500"))
+  restated = read_table(csv_2025.replace("3000", "1500"))
   questions = questions_for(Review(restated, [decide(table_2025(), subject, :exclude)]))
   again = questions.first_where(question => question.subject == subject) else panic("not asked")
   expect again.reason == :figures_changed and again.lapsed_choice == :exclude
 }
 
 test "a lapsed allowance is offered again, though the table suggests none" {
-  before = triangle_csv.parse("year,12,24\n2024,100,100")
-  after = triangle_csv.parse("year,12,24,36\n2024,100,100,100")
+  before = read_table("year,12,24\n2024,100,100")
+  after = read_table("year,12,24,36\n2024,100,100,100")
   questions = questions_for(Review(after, [decide(before, :tail, :factor(1.1))]))
   expect questions.map(question => (question.subject, Int(question.swing))) == [(:tail, 1_000)]
 }
 
 test "a quarterly step's growth is scaled to years for the tail" {
-  tail = questions_for(Review(triangle_csv.parse("year,3,6\n2025,100,101"), []))[0]
+  tail = questions_for(Review(read_table("year,3,6\n2025,100,101"), []))[0]
   expect tail.outcomes.map(outcome => outcome.factor) == [1, 1.04, 1.08]
 }
 
 test "a step with every ratio excluded needs a factor, whichever average was chosen" {
-  table = triangle_csv.parse("year,12,24,36\n2024,100,200,220\n2025,100")
+  table = read_table("year,12,24,36\n2024,100,200,220\n2025,100")
   var history: List<Decision> = [decide(table, :tail, :factor(1))]
   history.push(decide(table, ratio_subject(2024, first_span), :exclude))
   history.push(decide(table, :average(first_span), :average(:simple)))
@@ -103,8 +102,7 @@ test "a step with every ratio excluded needs a factor, whichever average was cho
 }
 
 test "an answer that would be too large has no estimate, and its question comes first" {
-  table =
-    triangle_csv.parse("year,12,24\n2023,0.01,100000000\n2024,100000000,100000000\n2025,100000000")
+  table = read_table("year,12,24\n2023,0.01,100000000\n2024,100000000,100000000\n2025,100000000")
   first = questions_for(Review(table, []))[0]
   expect first.subject == :average(first_span) and first.swing == beyond_range
   expect first.outcomes.any(outcome => outcome.estimate is none)
@@ -112,7 +110,7 @@ test "an answer that would be too large has no estimate, and its question comes 
 
 // The questions on years, for a table of one age and this tail.
 fn year_questions_for(rows: Str, tail: Factor) -> List<Question> {
-  table = triangle_csv.parse("year,premium,12\n{rows}")
+  table = read_table("year,premium,12\n{rows}")
   questions_for(Review(table, [decide(table, :tail, :factor(tail))]))
 }
 
@@ -131,9 +129,8 @@ test "a year is asked about if it has paid nothing and will grow, or will at lea
 }
 
 test "years come last however large their swings, and the oldest leads a tie" {
-  table = triangle_csv.parse(
-    "year,premium,12,24,36\n2022,100,100,200,200\n2023,900,0\n2024,1800,0\n2025,900,0"
-  )
+  table =
+    read_table("year,premium,12,24,36\n2022,100,100,200,200\n2023,900,0\n2024,1800,0\n2025,900,0")
   questions = questions_for(Review(table, []))
   expect questions.map(question => question.subject)
     == [:tail, year_subject(2024), year_subject(2023), year_subject(2025)]
@@ -157,9 +154,8 @@ test "a lapsed method is asked about in a mature year too, and offered only once
   // With the factor of 0.5 counted as 1, the book's loss ratio is 150 / 200.
   csv = "year,premium,12,24\n2024,100,100,50\n2025,100,100"
   choice = each(Choice.chain_ladder, :loss_ratio(0.75))
-  before = triangle_csv.parse(csv.replace("2025,100", "2025,99"))
-  questions =
-    questions_for(Review(triangle_csv.parse(csv), [decide(before, year_subject(2025), choice)]))
+  before = read_table(csv.replace("2025,100", "2025,99"))
+  questions = questions_for(Review(read_table(csv), [decide(before, year_subject(2025), choice)]))
   last = questions[questions.size - 1]
   expect last.reason == :figures_changed and last.lapsed_choice == choice
   expect last.outcomes == [

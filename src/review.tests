@@ -3,8 +3,7 @@ import ./choices { Choice, ratio_subject, year_subject }
 import ./growth { Span }
 import ./histories
 import ./model
-import ./samples { csv_2025, decide, first_span, premium_csv, second_span, table_2025 }
-import ./triangle_csv
+import ./samples { csv_2025, decide, first_span, premium_csv, read_table, second_span, table_2025 }
 
 fn sample_decisions() -> List<Decision> {
   [
@@ -18,7 +17,7 @@ fn sample_decisions() -> List<Decision> {
 // Says which of the sample decisions stand after this edit to the table.
 fn standing_after(before: Str, after: Str) -> List<Bool> {
   expect csv_2025.contains(before)
-  review = Review(triangle_csv.parse(csv_2025.replace(before, after)), sample_decisions())
+  review = Review(read_table(csv_2025.replace(before, after)), sample_decisions())
   expect review.decisions.size + review.lapsed.size == 4
   sample_decisions().map(decision => review.choices.has(decision.subject))
 }
@@ -54,7 +53,7 @@ test "a later decision replaces an earlier one" {
 }
 
 test "a subject that the table lacks has no figures" {
-  table = triangle_csv.parse("year,12,24,36\n2023,0,5,6\n2024,1")
+  table = read_table("year,12,24,36\n2023,0,5,6\n2024,1")
   expect figures_for(table, ratio_subject(each(2022, 2023, 2024), first_span)) is none
   expect figures_for(table, :average(Span { from: 12, to: 36 })) is none
 }
@@ -62,14 +61,14 @@ test "a subject that the table lacks has no figures" {
 // Says which decisions stand after this edit: on a ratio, an average, the tail and 2025's method.
 fn standing_with_premiums(before: Str, after: Str) -> List<Bool> {
   expect premium_csv.contains(before)
-  table = triangle_csv.parse(premium_csv)
+  table = read_table(premium_csv)
   history = [
     decide(table, ratio_subject(2024, first_span), :keep),
     decide(table, :average(first_span), :average(:median)),
     decide(table, :tail, :factor(1)),
     decide(table, year_subject(2025), each(Choice.chain_ladder, :loss_ratio(0.7))),
   ]
-  review = Review(triangle_csv.parse(premium_csv.replace(before, after)), history)
+  review = Review(read_table(premium_csv.replace(before, after)), history)
   history.map(decision => review.choices.has(decision.subject))
 }
 

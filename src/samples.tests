@@ -5,6 +5,8 @@ import ./growth { Span }
 import ./triangle { Paid, Premium, Row, Triangle }
 import ./triangle_csv
 
+pub fn read_table(csv: Str) -> Triangle { triangle_csv.parse(csv) }
+
 pub const first_span = Span { from: 12, to: 24 }
 pub const second_span = Span { from: 24, to: 36 }
 
@@ -19,7 +21,7 @@ pub const csv_2025 = """
   2025,1000
   """
 
-pub fn table_2025() -> Triangle { triangle_csv.parse(csv_2025) }
+pub fn table_2025() -> Triangle { read_table(csv_2025) }
 
 // Its factors are 2.5 and 1.2, so by the chain ladder it leaves 0, 250 and 1,600 unpaid.
 pub const premium_csv = """
