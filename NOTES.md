@@ -25,7 +25,10 @@
 ## Other rules
 
 - A table has a header of ages in months, at any spacing, and a row for each year with no gaps. Some
-  year has to reach the last age. Ages aren't checked against the quarter's date.
+  year has to reach the last age.
+- A table gets 400 `bad_table` if a row has several amounts, the last is 0, and at the quarter's end
+  that year is no older than the previous column's age, in months from its 1 January. The message
+  names the first such row in the file. No other cell is checked against the quarter's date.
 - An amount is 0 to 10 trillion, in whole cents, with no thousands separators or exponent. A premium
   is an amount above 0, and a year that has one still needs a payment, if only of 0.
 - Ratios, factors and their running products are rounded to six places, and each year's unpaid
@@ -69,6 +72,8 @@
 - `future_quarter` comes after every other refusal, even a quota's. A future draft that's already
   stored can be read, answered and discarded. A future quarter that's already signed stays signed,
   so its book takes only later ones.
+- A stored draft that has lost a loss ratio's premium, or has a zero in a future cell, can be read,
+  answered and signed. Loading such a table is refused, even if it's the draft's own.
 - The reviewer only reads. A signature is final, and a mistake is corrected in the next quarter.
 - A change to a cell that the last table had is a correction, and so is any change to a year that's
   no older than it was. Only a year that has aged has payments. They're net of recoveries, so

@@ -165,6 +165,10 @@ a changed premium sends a year back to the chain ladder.
   spans lapse, and surprises in payments show under `new_ratios` and not `experience`. But a year
   that's past the old last age still has `experience`, and the tail isn't used up, so all of it is
   applied again after the new last age.
+- **Leave future cells blank.** A row's last amount is all that its year has paid. So a table gets
+  400 `bad_table` if a row of several amounts ends with 0, and at the quarter's end its year is no
+  older than the previous column's age, counted from 1 January. No other cell is checked against
+  the date.
 - **Growth from zero has no ratio,** so it's left out of every average, which can understate a book
   whose claims are slow to start. The actuary can give the span a `factor`. Whatever the factors
   are, a year that has paid nothing is forecast to cost nothing, unless it's on a loss ratio.

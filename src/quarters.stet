@@ -117,7 +117,7 @@ fn load_table(
   body: http.Body,
 ) -> Response {
   text = body.bytes.utf8() else fail error.bad_request("the table isn't UTF-8", code: "bad_table")
-  table = triangle_csv.parse(text)
+  table = triangle_csv.parse(text, quarter)
   database.write(request, caller, (state, tx) => {
     viewer = access.writer_for(state, tx, book, :load_table)
     if viewer.draft(state) is some(open) and open.quarter != quarter {

@@ -5,7 +5,8 @@ import ./growth { Span }
 import ./triangle { Paid, Premium, Row, Triangle }
 import ./triangle_csv
 
-pub fn read_table(csv: Str) -> Triangle { triangle_csv.parse(csv) }
+// By then, no cell is still to come.
+pub fn read_table(csv: Str) -> Triangle { triangle_csv.parse(csv, "9999Q4") }
 
 pub const first_span = Span { from: 12, to: 24 }
 pub const second_span = Span { from: 24, to: 36 }

@@ -7,11 +7,12 @@
 // A column headed `premium` may come before the ages.
 import csv
 import error
+import ./calendar { age_at_end_of, Quarter }
 import ./triangle { Age, max_ages, max_years, Paid, Premium, Row, Triangle, Year }
 
 type Money = Decimal(2)
 
-pub fn parse(text: Str) -> Triangle {
+pub fn parse(text: Str, quarter: Quarter) -> Triangle {
   var reader = csv.reader(text, ',')
   reader.max_cells = 1_000
   header = next_cells(edit reader) else fail bad_table("the table is empty")
@@ -23,6 +24,12 @@ pub fn parse(text: Str) -> Triangle {
     row = parse_row(cells, reader.row_number, has_premiums)
     if row.paid.size > ages.size {
       fail bad_table("row {reader.row_number} has more amounts than there are ages")
+    }
+
+    if ends_with_future_zero(row, ages, quarter) {
+      fail bad_table(
+        "row {reader.row_number} ends with 0 at an age that's still to come, so leave future cells blank"
+      )
     }
 
     if rows.any(other => other.year == row.year) { fail bad_table("{row.year} is listed twice") }
@@ -37,6 +44,12 @@ pub fn parse(text: Str) -> Triangle {
 
   rows.sort_by(row => row.year)
   Triangle { ages, rows }
+}
+
+// A row's last amount is all that its year has paid, so a 0 in place of a blank would wipe that
+// out.
+fn ends_with_future_zero(row: Row, ages: [Age], quarter: Quarter) -> Bool {
+  row.paid is [.., _, 0] and age_at_end_of(quarter, row.year) <= ages[row.paid.size - 2]
 }
 
 fn bad_table(take why: error.Sentence) -> error.Error { error.bad_request(why, code: "bad_table") }

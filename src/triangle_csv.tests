@@ -1,12 +1,13 @@
 test "a spreadsheet's export is read in cents, with its years in order" {
-  table = parse("\u{feff}Year,12,24,\r\n2026, 1100 ,,\r\n,,,\r\n2025,1000.5,\"1500.25\",\r\n")
+  table =
+    parse("\u{feff}Year,12,24,\r\n2026, 1100 ,,\r\n,,,\r\n2025,1000.5,\"1500.25\",\r\n", "2026Q4")
   expect table.ages == [12, 24]
   expect table.rows
     == [Row { year: 2025, paid: [100_050, 150_025] }, Row { year: 2026, paid: [110_000] }]
 }
 
 fn refusal(text: Str) -> Text {
-  _ = parse(text) catch e {
+  _ = parse(text, "2026Q4") catch e {
     expect e.status == 400 and e.client_code() == "bad_table"
     return e.public_message()
   }
@@ -34,7 +35,8 @@ test "an amount is never rounded or guessed" {
 }
 
 test "the second column may have premiums, and a blank one is none" {
-  table = parse("year,{each("premium", "Premium", " PREMIUM ")},12,24\n2026, ,0\n2025,0.01,1,2")
+  table =
+    parse("year,{each("premium", "Premium", " PREMIUM ")},12,24\n2026, ,0\n2025,0.01,1,2", "2026Q4")
   expect table.ages == [12, 24]
   expect table.rows
     == [Row { year: 2025, paid: [100, 200], premium: 1 }, Row { year: 2026, paid: [0] }]
@@ -53,6 +55,10 @@ test "a premium is never taken for an age or a payment" {
   expect refusal("year,premium,12\n2025,1,1\n2026,,") == "row 3 has no amounts"
   expect refusal("year,premium,12\n2025,1,1,1") == "row 2 has more amounts than there are ages"
   expect refusal("year,premium,12\n2025,1,x").starts_with("row 2, column 3 must be")
+}
+
+test "a future zero is named by its row in the file, and a premium isn't an amount" {
+  expect refusal("year,premium,12,24\n2025,5,1,0\n\n2027,5,0\n2026,5,1,0").starts_with("row 5 ends")
 }
 
 fn table_text(years: Int, ages: Int, has_premiums: Bool) -> Text {
@@ -78,7 +84,7 @@ test "a table reads back as it was written" (first: Paid, later: List<Paid>) {
     line.add(",{cents / 100}.{(cents % 100).zero_pad(2)}")
   }
 
-  expect parse("{header}\n{line}").rows == [Row { year: 2025, paid }]
+  expect parse("{header}\n{line}", "9999Q4").rows == [Row { year: 2025, paid }]
 }
 
 // Few characters, so that some texts get past the header.
