@@ -1405,3 +1405,33 @@ test "a stored draft with a zero in a future cell can be answered and signed" wi
     expect team.sign("2025Q4", team.answer_all("2025Q4")).status() == 201
   })
 }
+
+test "a note can't have a control character, other than a tab or a line's end" with scenarios {
+  with_server(() => {
+    team = new_team()
+    (path, loaded) = (team.path("2025Q4"), team.load("2025Q4", csv_2025))
+    answers = [
+      answer_json(odd_ratio, `"exclude"`),
+      answer_json(tail, `{"factor":1},"note":"a\u0001b"`),
+    ]
+    refused = team.actuary.post("{path}/answers", answers_json(loaded.text_at("version"), answers))
+    expect refused.status() == 400
+    expect team.actuary.get("{path}/next").body == loaded.body
+    expect team.actuary.get("{path}/worksheet").int_at("decisions.size") == 0
+
+    expect team.answer("2025Q4", loaded, tail, `{"factor":1},"note":"a\tb\r\nc"`).status() == 200
+    expect team.actuary.get("{path}/worksheet").text_at("decisions.0.note") == "a\tb\r\nc"
+  })
+}
+
+test "a stored note with a control character stays, and carries" with scenarios {
+  with_earlier_data(ann => {
+    (signed, draft) = (earlier_book(ann, "Note"), earlier_book(ann, "Future zero"))
+    signed.load_and_sign("2026Q1", small_csv)
+    kill()
+    start([])
+    for path in [signed.path("2025Q4"), signed.path("2026Q1"), draft.path("2025Q4")] {
+      expect ann.get("{path}/report").text_at("decisions.0.note") == "a\u{1}b"
+    }
+  })
+}
