@@ -1424,6 +1424,27 @@ test "a note can't have a control character, other than a tab or a line's end" w
   })
 }
 
+test "any note that's taken reads back the same, in at most twice its size" with scenarios {
+  with_server(() => {
+    team = new_team()
+    var seen = team.load("2025Q4", "year,12\n2025,1")
+    for code in List.filled_by(256, i => Int(i)) + [0x2028, 0xfeff, 0x1f600] {
+      note = "a" + "{Char.of(u32(code)) else panic("that's a character")}".repeat(100)
+      reply = team.answer("2025Q4", seen, tail, `{"factor":1},"note":` + json.quote(note))
+      if reply.status() != 200 {
+        expect reply.status() == 400 and code < 32 and code is not 9 | 10 | 13
+        continue
+      }
+
+      sheet = team.actuary.get("{team.path("2025Q4")}/worksheet")
+      expect sheet.text_at("decisions.0.note") == note
+      expect sheet.json_at("decisions.0.note").size <= 2 * note.size + 2
+      expect code >= 32 or code is 9 | 10 | 13
+      seen = reply
+    }
+  })
+}
+
 test "a stored note with a control character stays, and carries" with scenarios {
   with_earlier_data(ann => {
     (signed, draft) = (earlier_book(ann, "Note"), earlier_book(ann, "Future zero"))

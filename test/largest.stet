@@ -13,8 +13,8 @@ const subjects = years * (ages - 1) + (ages - 1) + 1
 const answers_at_once = 450  // As many as fit in a request.
 
 data Joined is Json { token: Text }
-data Book is Json { id: Text }
-data Progress is Json { version: Text, estimate_cents: Int, open_questions: Int }
+pub data Book is Json { id: Text }
+pub data Progress is Json { version: Text, estimate_cents: Int, open_questions: Int }
 data Movement is Json { amount_cents: Int }
 
 data Report is Json {
@@ -24,11 +24,11 @@ data Report is Json {
   hidden_movements: Int?,
 }
 
-fn check(is_right: Bool, what: Literal) {
+pub fn check(is_right: Bool, what: Literal) {
   if not is_right { panic("expected that {what}") }
 }
 
-fn start() -> exec.Child {
+pub fn start() -> exec.Child {
   program = settings.program("PROGRAM") else panic("PROGRAM isn't set")
   options = exec.Start { output: :pipe, error: :inherit, overrides: exec.any_environment() }
   :started(server) = exec.start(program, options) else panic("the server didn't start")
@@ -37,7 +37,7 @@ fn start() -> exec.Child {
 }
 
 // Every amount is less than the one before, so every ratio is unusual.
-fn largest_table(cents: Int, shift: Int, has_premiums: Bool) -> Text {
+pub fn largest_table(cents: Int, shift: Int, has_premiums: Bool) -> Text {
   var text = if has_premiums { "year,premium" } else { "year" }
   for age in 1..=ages { text.add(",{3 * age + shift}") }
   for year in 1..=years {
@@ -75,9 +75,9 @@ fn all_answers(ratio_choice: Str, shift: Int, has_premiums: Bool) -> List<Text> 
   answers
 }
 
-fn call(api: web.Client, method: Str, path: Url, body: web.Body = :empty) -> web.Response {
+pub fn call(api: web.Client, method: Str, path: Url, body: web.Body = :empty) -> web.Response {
   began = Clock.monotonic()
-  response = api.request(path, web.Request { method, body, max_body: 100 << 20 })
+  response = api.request(path, web.Request { method, body, max_body: 300 << 20 })
   Console.print("{method} {Str(path)}: {response.body.size} bytes in {Clock.monotonic() - began}")
   response
 }
@@ -148,7 +148,7 @@ fn end_loss_ratios(api: web.Client, book: Str, quarter: Str) {
   _ = send_answers(api, path, progress, answers)
 }
 
-fn join(url: Url, name: Str) -> web.Client {
+pub fn join(url: Url, name: Str) -> web.Client {
   var api = web.Client { site: web.site(url), timeout: 2m }
   body = json.object().put("name", name).put("password", "a long password").finish()
   api.auth = web.bearer_from_secret(api.post_json<Joined>("/join", body).token, url)
