@@ -125,6 +125,8 @@
   then whether the name and password will do. A `code` that isn't text is a wrong one.
 - An address may send 600 wrong codes at once, and gets as many back over each hour, as it does
   joins. Past that, even the right code gets 429 `too_many`. A restart resets the count.
+- A new note gets 400 if it has a character below U+0020, other than a tab, a line feed or a
+  carriage return. A stored note that has one stays, and carries.
 - A book keeps at least one actuary. Books and accounts can't be deleted.
 - Quotas: 60 years and 240 ages in a table, 2,000 bytes in a note, 1,000 answers and 1 MiB in a
   request, 20,000 answers in a draft, 400 quarters and 200 people in a book, and 1,000 books made by

@@ -13,7 +13,8 @@ movement since the last signed quarter.
 
 It listens on `HOST` and `PORT` (127.0.0.1:8080), and keeps its data in `DATA` (data/). Set `HOSTS`
 to its public names if you deploy it. All of the data is held in memory, and one member may store
-640 MiB, so give it several times that (`STET_MEMORY`).
+640 MiB, so give it several times that (`STET_MEMORY`). Reading the worksheet of a draft that's near
+its quotas may take up to 1 GiB more.
 
 **Set `JOIN_CODE` before you deploy it,** to a secret of at least 16 bytes. It's read at the start,
 and a shorter one stops the service. Joining then needs that `code`, and gets 403 `wrong_code`
@@ -139,7 +140,8 @@ A ratio takes `"keep"`, `"exclude"` or `"explain"`, which keeps it and needs a `
 takes a `factor`, or an `average`: `weighted`, `simple`, `median`, `last_3` or `last_5`. The tail
 takes a `factor` of at least 1. A year with a premium takes `"chain_ladder"`, or a `loss_ratio` from
 0 to 10. An actuary may answer in any order, change an answer, or decide something that wasn't
-asked. The table and the report show a year's `premium_cents`, if it has one, and the report shows
+asked. A `note` may have tabs and line breaks, but any other character below U+0020 gets 400. The
+table and the report show a year's `premium_cents`, if it has one, and the report shows
 the `loss_ratio` and `expected_cents` of a year on a loss ratio.
 
 A report's movements come in this order: `corrections` to old figures, `dropped_years`, `payments`,

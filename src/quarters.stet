@@ -22,13 +22,17 @@ pub fn add_routes(edit router: http.Router<Text>) {
   router.with(http.Options { max_body: 1 << 20, cpu: 2s }, group => {
     group.write("PUT /books/:book/quarters/:quarter/table", load_table)
     group.read("GET /books/:book/quarters/:quarter/table", show_table)
-    group.read("GET /books/:book/quarters/:quarter/worksheet", show_worksheet)
     group.read("GET /books/:book/quarters/:quarter/next", show_next)
     group.read("GET /books/:book/quarters/:quarter/questions", list_questions)
     group.write("POST /books/:book/quarters/:quarter/answers", answer)
     group.read("GET /books/:book/quarters/:quarter/report", show_report)
     group.write("POST /books/:book/quarters/:quarter/signature", sign)
     group.write("DELETE /books/:book/quarters/:quarter", discard)
+  })
+
+  // A worksheet shows every lapsed decision, which takes several times what saving them did.
+  router.with(http.Options { max_body: 1 << 20, cpu: 2s, memory: 1 << 30 }, group => {
+    group.read("GET /books/:book/quarters/:quarter/worksheet", show_worksheet)
   })
 }
 
@@ -185,7 +189,12 @@ fn list_questions(
   })
 }
 
-data Answer { subject: Subject, choice: Choice, note: Note? }
+// Most control characters take six bytes in JSON. A stored note may still have them.
+type NewNote = Note
+  where it.bytes.all(byte => byte >= ' ' or byte is '\t' | '\n' | '\r'),
+    "can't have a control character, other than a tab or a line's end"
+
+data Answer { subject: Subject, choice: Choice, note: NewNote? }
 type AnswerList = List<Answer> where 1 <= it.size <= 1_000, "must have 1 to 1,000 answers"
 data Answers is Json { version: Text, answers: AnswerList }
 
