@@ -175,6 +175,7 @@ pub fn questions_for(review: Review) -> List<Question> {
   var questions = List<Question>()
   for at in 0..review.steps.size {
     invariant every question in questions { is_measured(question, review) }
+    invariant every question in questions { is_open(review, question.subject) }
     invariant every i in 0..at {
       every subject: Subject {
         if is_open_ratio(review, i, subject) { asks(questions, subject) }
