@@ -4,8 +4,8 @@ import server/private_rows { Private, Reader }
 import server/saved_state { Tx }
 import server/store
 import ./calendar { has_begun, Quarter }
-import ./choices { Choice, Subject, year_subject }
-import ./decisions { Decision }
+import ./choices { Choices, Subject, year_subject }
+import ./decisions { choices_of, Decision }
 import ./growth { rated_steps, RatedStep }
 import ./questions { is_open }
 import ./report { Report }
@@ -137,21 +137,19 @@ pub fn State.leads_to(self, report: Report, reader: Reader) -> Bool {
   report.since == last.quarter and report.account.opening == last.account.closing
 }
 
-// The latest choice on `subject` in the reader's book, whether it stands or has lapsed.
-fn State.latest_choice(self, subject: Subject, reader: Reader) -> Choice? {
-  if @answers.get(answer_key(reader.owner, subject)) is some(stored) {
-    return stored.read(reader)?.choice
-  }
-
-  quarter = try @last_quarter(reader.owner)
-  last = try @signed.get((reader.owner, quarter))?.read(reader)
-  last.report.decisions.last_where(decision => decision.subject == subject)?.choice
+fn State.last_signed_choices(self, reader: Reader) -> Choices? {
+  last = try @signed.get((reader.owner, try @last_quarter(reader.owner)))?.read(reader)
+  choices_of(last.report.decisions)
 }
 
-// The oldest year that `table` gives no premium, though the reader's book has it on a loss ratio.
+// The oldest year that `table` gives no premium, though its latest decision in the reader's book is
+// a loss ratio. That decision may have lapsed.
 pub fn State.year_needing_premium(self, table: Triangle, reader: Reader) -> Year? {
+  carried = @last_signed_choices(reader) else Choices()
   table.rows.first_where(row => {
-    row.premium is none and @latest_choice(year_subject(row.year), reader) is some(:loss_ratio(_))
+    subject = year_subject(row.year)
+    answered = @answers.get(answer_key(reader.owner, subject))?.read(reader)?.choice
+    row.premium is none and (answered else carried.get(subject)) is some(:loss_ratio(_))
   })?.year
 }
 
