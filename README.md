@@ -141,8 +141,8 @@ takes a `factor`, or an `average`: `weighted`, `simple`, `median`, `last_3` or `
 takes a `factor` of at least 1. A year with a premium takes `"chain_ladder"`, or a `loss_ratio` from
 0 to 10. An actuary may answer in any order, change an answer, or decide something that wasn't
 asked. A `note` may have tabs and line breaks, but any other character below U+0020 gets 400. The
-table and the report show a year's `premium_cents`, if it has one, and the report shows
-the `loss_ratio` and `expected_cents` of a year on a loss ratio.
+table and the report show a year's `premium_cents`, if it has one, and the report shows the `loss_ratio`
+and `expected_cents` of a year on a loss ratio.
 
 A report's movements come in this order: `corrections` to old figures, `dropped_years`, `payments`,
 `experience` (payments against what was expected), a `judgment` for each of last quarter's choices
@@ -189,8 +189,8 @@ saving an answer, fetching the right table, decisions and last quarter, and putt
 its wording into the reply.
 
 - **A report's movements add up exactly** to the change in its estimate, and that estimate is the
-  total of its years' unpaid claims. How the change is split among causes is only tested, except for
-  `payments`.
+  total of its years' unpaid claims. How the change is split among causes, and so how a tail is
+  used up, is only tested, except for `payments`.
 - **`payments` is the money paid since the last signed quarter, by the years that are in both
   tables.** It leaves out corrections, and whatever a new year has paid.
 - **A full report lists every choice that differs from last quarter's.**
@@ -228,7 +228,7 @@ its wording into the reply.
 ### Signing, and who may do what
 
 These are proved of every route. They take the server's libraries on trust, for storing data and for
-knowing who the caller is. The first four are also checked on every change to the store.
+knowing who the caller is. The first five are also checked on every change to the store.
 
 - **A signed report opens at the estimate of the book's last signed one,** or at zero if it's the
   first.
@@ -237,6 +237,8 @@ knowing who the caller is. The first four are also checked on every change to th
   refusing to load a later one, are only tested.
 - **Only a book's actuaries decide, sign and choose its people,** though anyone may leave. Only they
   and its analysts change its draft.
+- **A new table is refused if a year that's found to be on a loss ratio has no premium.** Finding
+  those years is only tested, and so is that no other table gets `premium_needed`.
 - **No report is signed with a question open.** That the signed report and worksheet are of the
   draft whose `version` the actuary sent is only tested.
 - **Only a book's people can read its name, tables, decisions and reports.** That outsiders can't
@@ -252,7 +254,11 @@ answers, quarters and bytes.
 
 ### What else is tested
 
-Reading CSV, that valid requests are accepted, races, crashes and disk faults are only tested, and
-so is the largest table, through the built server. The forecast, the questions and every movement
-are compared to the cent with a plain model (src/model.tests), on random books, both directly and
-through the server. The forecast is also compared with a published reserve.
+Reading CSV, refusing a zero in a future cell or a control character in a note, that valid requests
+are accepted, races, crashes and disk faults are only tested, and so is the largest table, through
+the built server. The forecast, the questions and every movement are compared to the cent with a
+plain model (src/model.tests), on random books, both directly and through the server. The forecast
+is also compared with a published reserve.
+
+Data that two earlier releases saved (src/earlier/) is tested to read as it did. That the fullest
+draft can be read is tested by slow/fullest.stet, which is run by hand.

@@ -12,9 +12,9 @@
 // - A table that can be forecast has no report. The claims of `account_for` and `report_of`.
 // - A report doesn't start from the last signed one. `State.rules`.
 // - An exclusion removes paid money. The claims of Review, Report and `report_view_of`.
-// - A zero in a future cell wipes out a year. triangle_csv.stet, which is only tested.
 // - A year on a loss ratio loses paid money, or has more unpaid than its expected cost. The same.
 // - A table takes the premium from a year on a loss ratio. `State.rules`.
+// - A zero in a future cell wipes out a year. triangle_csv.stet, which is only tested.
 // - One year's method moves another year's forecast. `other_years_are_unchanged`.
 // - A decision counts after its figures change. The claims of Review, `figures_for` and
 //   `premium_for`.
