@@ -60,15 +60,16 @@ the Bornhuetter-Ferguson method instead, by giving it a *loss ratio*. With F as 
 
 Each is rounded to the cent. The year keeps all that it has paid, and its payments still count in
 the ratios. The decision stands until the year's premium changes, and it's then asked about again. A
-table that gives such a year no premium gets 422 `premium_needed`, and changes nothing. Give the
-premium, or first choose the chain ladder for that year, on a table that has it. The year may still
-be dropped.
+table that gives such a year no premium gets 422 `premium_needed`, and changes nothing, even if the
+loss ratio has lapsed. Give the premium, or first choose the chain ladder for that year, on a table
+that has it. The year may still be dropped.
 
 To give premiums, head the table's second column `premium`. Each cell is an amount above 0, or blank
-for none. An undecided year with a premium is asked about if its decision has lapsed
-(`figures_changed`), if it has paid nothing and F is over 1 (`nothing_paid`), or if F is 2 or more
-(`immature`). Its options are the chain ladder, the book's own loss ratio, and any lapsed choice.
-The book's is what the years with a premium have paid, over the total of each one's premium / F.
+for none. An undecided year with a premium is asked about for the first of these reasons that holds:
+its decision has lapsed (`figures_changed`), it has paid nothing and F is over 1 (`nothing_paid`),
+or F is 2 or more (`immature`). Its options are the chain ladder, the book's own loss ratio, and any
+lapsed choice. The book's is what the years with a premium have paid, over the total of each one's
+premium / F.
 
 This goes on in the same shell as the example above:
 
