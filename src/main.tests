@@ -2,7 +2,6 @@
 import json
 import random { Rng }
 import tasks
-import time
 import server/access_test { Customer }
 import server/request_search
 import server/scenarios {
@@ -13,34 +12,13 @@ import ./choices { Choices, year_subject }
 import ./histories
 import ./model { Answer }
 import ./samples { csv_2025, premium_csv }
+import ./scenes/clients { client_of, log_in, now, refusal, set_clock, sign_up, with_server }
+import ./scenes/team {
+  answer_json, answers_json, asked_next, causes_and_amounts, expect_future_zero,
+  expect_premium_needed, first_average, give_role, new_team, odd_ratio, small_csv, tail, Team,
+  year_2024, year_2025,
+}
 import ./triangle { Age, Paid, Row, Triangle }
-
-fn with_server(scenario: fn()) { scenarios.run(main, scenario) }
-
-fn sign_up(name: Str) -> TestClient {
-  as_user(name).with_login(anonymous().post("/join", "name={name}&password={name}+password", :form))
-}
-
-fn log_in(name: Str) -> TestClient {
-  as_user(name)
-    .with_login(anonymous().post("/login", "name={name}&password={name}+password", :form))
-}
-
-// A book, by its path, with one person in each role.
-data Team { book: Text, actuary: TestClient, analyst: TestClient, reviewer: TestClient }
-
-fn give_role(by: TestClient, book: Str, name: Str, role: Str) -> Reply {
-  by.post("{book}/people", json.object().put("name", name).put("role", role).finish())
-}
-
-fn new_team(name: Str = "ann") -> Team {
-  (actuary, analyst, reviewer) = (sign_up(name), sign_up("{name}-al"), sign_up("{name}-rae"))
-  id = actuary.post("/books", json.object().put("name", "Motor {name}").finish()).text_at("id")
-  book = "/books/{id}"
-  expect give_role(actuary, book, analyst.name, "analyst").status() == 200
-  expect give_role(actuary, book, reviewer.name, "reviewer").status() == 200
-  Team { book, actuary, analyst, reviewer }
-}
 
 test "a book survives a crash" with scenarios {
   with_server(() => {
@@ -71,12 +49,6 @@ test "an actuary chooses a book's people, and outsiders can't see it" with scena
   })
 }
 
-fn Team.path(self, quarter: Str) -> Text { "{@book}/quarters/{quarter}" }
-
-fn Team.load(self, quarter: Str, table: Str) -> Reply {
-  @analyst.put("{@path(quarter)}/table", table, :text)
-}
-
 test "an analyst loads one quarter at a time, which reviewers can't see yet" with scenarios {
   with_server(() => {
     team = new_team()
@@ -97,26 +69,6 @@ test "an analyst loads one quarter at a time, which reviewers can't see yet" wit
     expect team.actuary.delete(path).status() == 204
     expect team.load("2026Q1", csv_2025).status() == 200
   })
-}
-
-const odd_ratio = `{"kind":"ratio","year":2023,"from":12,"to":24}`
-const first_average = `{"kind":"average","from":12,"to":24}`
-const tail = `{"kind":"tail"}`
-const year_2024 = `{"kind":"year","year":2024}`
-const year_2025 = `{"kind":"year","year":2025}`
-
-fn answer_json(subject: Str, choice: Str) -> Text {
-  `{"subject":` + subject + `,"choice":` + choice + "}"
-}
-
-fn answers_json(version: Str, answers: [Text]) -> Text {
-  `{"version":"` + version + `","answers":[` + answers.join(",") + "]}"
-}
-
-// `seen` is a reply that has the draft's version.
-fn Team.answer(self, quarter: Str, seen: Reply, subject: Str, choice: Str) -> Reply {
-  body = answers_json(seen.text_at("version"), [answer_json(subject, choice)])
-  @actuary.post("{@path(quarter)}/answers", body)
 }
 
 test "an exclusion moves the estimate, and lapses while its figures differ" with scenarios {
@@ -181,18 +133,6 @@ test "an answer that races a new table is never tied to figures that weren't see
   })
 }
 
-// Takes the first option of each question, until there are none left.
-fn Team.answer_all(self, quarter: Str) -> Reply {
-  var progress = @actuary.get("{@path(quarter)}/next")
-  while progress.int_at("open_questions") > 0 {
-    (subject, choice) =
-      (progress.json_at("next.subject"), progress.json_at("next.options.0.choice"))
-    progress = @answer(quarter, progress, subject, choice)
-  }
-
-  progress
-}
-
 test "each reply has the next question, and what each answer would do" with scenarios {
   with_server(() => {
     team = new_team()
@@ -230,19 +170,6 @@ test "a report lists each movement, with the estimate after it" with scenarios {
     expect report.json_at("years.5")
       == `{"year":2025,"age":12,"paid_cents":100000,"to_ultimate":1.657400,"unpaid_cents":65740,"ultimate_cents":165740}`
   })
-}
-
-fn Team.sign(self, quarter: Str, seen: Reply) -> Reply {
-  body = json.object().put("version", seen.text_at("version")).finish()
-  @actuary.post("{@path(quarter)}/signature", body)
-}
-
-// Signs 2025Q4, with the unusual ratio excluded, a median and a tail of 1.05.
-fn Team.sign_first_quarter(self) {
-  excluded = @answer("2025Q4", @load("2025Q4", csv_2025), odd_ratio, `"exclude"`)
-  averaged = @answer("2025Q4", excluded, first_average, `{"average":"median"}`)
-  _ = @answer("2025Q4", averaged, tail, `{"factor":1.05}`)
-  expect @sign("2025Q4", @answer_all("2025Q4")).status() == 201
 }
 
 test "a quarter is signed once its questions are answered, and is then final" with scenarios {
@@ -605,19 +532,6 @@ test "no sequence of requests breaks a rule" (seed: request_search.Seed) with sc
   request_search.run(with_server, seed, set_up_customer)
 }
 
-const small_csv = "year,12,24\n2024,1000,1500\n2025,1000"
-
-fn moment(text: Str) -> Moment { time.parse(text) else panic("that's a time") }
-
-fn set_clock(to: Str) { move_clock(moment(to) - Moment.from_ms(checkpoint().at)) }
-
-fn refusal(reply: Reply) -> (Int, Text) { (reply.status(), reply.text_at("error")) }
-
-fn Team.load_and_sign(self, quarter: Str, table: Str) {
-  expect @load(quarter, table).status() == 200
-  expect @sign(quarter, @answer_all(quarter)).status() == 201
-}
-
 test "a mistyped quarter is refused, and the book goes on" with scenarios {
   with_server(() => {
     set_clock("2027-01-09T12:00:00Z")
@@ -649,12 +563,12 @@ test "a quarter begins at midnight in UTC" with scenarios {
 
 // Earlier releases stored drafts of any quarter. A clock that's set back leaves the same rows.
 fn Team.store_draft_of_2062(edit self) {
-  now = Moment.from_ms(checkpoint().at)
+  today = now()
   set_clock("2062-10-01T00:00:00Z")
-  @analyst = log_in(@analyst.name)
+  @analyst = client_of(log_in(@analyst.name))
   expect @load("2062Q4", small_csv).status() == 200
-  set_clock("{now}")
-  (@actuary, @analyst) = (log_in(@actuary.name), log_in(@analyst.name))
+  set_clock("{today}")
+  (@actuary, @analyst) = (client_of(log_in(@actuary.name)), client_of(log_in(@analyst.name)))
 }
 
 test "a stored draft of a future quarter can be answered and discarded, but not signed"
@@ -696,12 +610,6 @@ test "any other refusal comes before that of a future quarter" with scenarios {
     expect refusal(team.sign("2062Q4", open)) == (409, "stale_version")
     over_quota = team.sign("2062Q4", done)
     expect over_quota.status() == 409 and over_quota.contains("400 quarters")
-  })
-}
-
-fn causes_and_amounts(report: Reply) -> List<(Text, Int)> {
-  List.filled_by(report.int_at("movements.size"), i => {
-    (report.text_at("movements.{i}.cause"), report.int_at("movements.{i}.amount_cents"))
   })
 }
 
@@ -811,13 +719,6 @@ test "a year with a premium takes the chain ladder or a loss ratio of 0 to 10" w
   })
 }
 
-// Signs the table as 2025Q4, with no tail and 2025 on a loss ratio of 0.7.
-fn Team.sign_a_loss_ratio(self, table: Str = premium_csv) {
-  no_tail = @answer("2025Q4", @load("2025Q4", table), tail, `{"factor":1}`)
-  done = @answer("2025Q4", no_tail, year_2025, `{"loss_ratio":0.7}`)
-  expect @sign("2025Q4", done).int_at("estimate_cents") == 141_667
-}
-
 test "a report shows a year's loss ratio and what it moved, after a restart too" with scenarios {
   with_server(() => {
     team = new_team()
@@ -910,10 +811,6 @@ fn options(progress: Reply) -> List<(Text, Text, Int)> {
       progress.int_at("{at}.estimate_cents"),
     )
   })
-}
-
-fn asked_next(progress: Reply) -> (Text, Text) {
-  (progress.json_at("next.subject"), progress.text_at("next.reason"))
 }
 
 test "a young year with a premium is asked about after the tail" with scenarios {
@@ -1243,12 +1140,6 @@ const nothing_paid_csv =
 
 const no_premiums_csv = "year,12,24,36\n2023,400,1000,1200\n2024,500,1250\n2025,0"
 
-fn expect_premium_needed(reply: Reply, year: Int) {
-  expect refusal(reply) == (422, "premium_needed")
-  expect reply.text_at("message")
-    == "{year} is on a loss ratio, so give its premium, or first choose the chain ladder for it"
-}
-
 test "a table that takes the premium from a year on a loss ratio is refused" with scenarios {
   with_server(() => {
     team = new_team()
@@ -1331,12 +1222,6 @@ test "a stored draft that has already lost a premium can be answered and signed"
     expect team.sign("2026Q1", done).int_at("estimate_cents") == 25_000
     expect team.load("2026Q2", no_premiums_csv).status() == 200
   })
-}
-
-fn expect_future_zero(reply: Reply, row: Int) {
-  expect refusal(reply) == (400, "bad_table")
-  expect reply.text_at("message")
-    == "row {row} ends with 0 at an age that's still to come, so leave future cells blank"
 }
 
 test "a zero in a future cell is refused, and no other cell is checked" with scenarios {

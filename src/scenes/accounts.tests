@@ -1,8 +1,9 @@
-// These tests run the real server, with and without a join code.
+// Joining, with and without a join code, and logging in.
 import json
 import tasks
 import server/scenarios { Reply, anonymous, as_user, checkpoint, kill, start }
-import ./main
+import ../main
+import ./clients { client_of, log_in, login_form, refusal, with_server }
 
 const right_code = "plum-orchard-2027"
 
@@ -16,21 +17,13 @@ fn join_as(name: Str, code: Str?) -> Reply {
   anonymous().post("/join", body.finish())
 }
 
-fn log_in_as(name: Str) -> Reply {
-  anonymous().post("/login", "name={name}&password={name}+password", :form)
-}
-
-fn is_signed_in(reply: Reply) -> Bool {
-  as_user(reply.text_at("name")).with_login(reply).get("/books").status() == 200
-}
-
-fn refusal(reply: Reply) -> (Int, Text) { (reply.status(), reply.text_at("error")) }
+fn is_signed_in(login: Reply) -> Bool { client_of(login).get("/books").status() == 200 }
 
 test "a stranger can't join, or learn which names are taken" with scenarios {
   with_code(right_code, () => {
     for code in [none, some("plum-orchard-202"), some("Plum-Orchard-2027")] {
       expect refusal(join_as("bob", code)) == (403, "wrong_code")
-      expect log_in_as("bob").status() == 401
+      expect log_in("bob").status() == 401
     }
 
     expect is_signed_in(join_as("bob", right_code))
@@ -40,14 +33,14 @@ test "a stranger can't join, or learn which names are taken" with scenarios {
 }
 
 test "members keep their sessions and log in, whatever the code is set to" with scenarios {
-  scenarios.run(main.main, () => {
+  with_server(() => {
     joined = join_as("ann", "anything")
     expect anonymous().post("/join", `{"name":"bo","password":"bo password","code":5}`).status()
       == 200
     for code in [right_code, "another-code-of-2027"] {
       kill()
       start(["JOIN_CODE={code}"])
-      expect is_signed_in(joined) and is_signed_in(log_in_as("ann"))
+      expect is_signed_in(joined) and is_signed_in(log_in("ann"))
       expect refusal(join_as("cy", "anything")) == (403, "wrong_code")
     }
   })
@@ -82,12 +75,12 @@ test "whatever the code is, only a guess that equals it makes an account" (
   with_code(code, () => {
     for i, guess in guesses_at(code, extra) {
       name = "user{i}"
-      form = "name={name}&password={name}+password&code={guess.percent_encode()}"
+      form = "{login_form(name)}&code={guess.percent_encode()}"
       reply = if is_form { anonymous().post("/join", form, :form) } else { join_as(name, guess) }
       if guess == code {
         expect is_signed_in(reply)
       } else {
-        expect refusal(reply) == (403, "wrong_code") and log_in_as(name).status() == 401
+        expect refusal(reply) == (403, "wrong_code") and log_in(name).status() == 401
       }
     }
   })
@@ -106,7 +99,7 @@ test "nothing else in a request stands in for the code" with scenarios {
       expect refusal(reply) == (400, "bad_password")
     }
 
-    expect log_in_as("bob").status() == 401
+    expect log_in("bob").status() == 401
   })
 }
 
@@ -119,7 +112,7 @@ test "an address gets 600 wrong guesses at once, and as many back in an hour" wi
 
     // If the right code still worked, guessing could go on.
     expect refusal(join_as("bob", right_code)) == (429, "too_many")
-    expect is_signed_in(log_in_as("ann"))
+    expect is_signed_in(log_in("ann"))
     scenarios.wait(6s)
     expect is_signed_in(join_as("bob", right_code))
   })
@@ -129,7 +122,7 @@ test "the code is never in a reply, the log or the stored data" with scenarios {
   scenarios.run(main.main, autostart: false, () => {
     since = checkpoint()
     start(["JOIN_CODE={right_code}"])
-    body = "name=cy&password=cy+password&code={right_code}"
+    body = "{login_form("cy")}&code={right_code}"
     replies = [
       join_as("roberta", right_code),
       join_as("roberta", right_code),
