@@ -14,9 +14,8 @@ import ./model { Answer }
 import ./samples { csv_2025, premium_csv }
 import ./scenes/clients { client_of, log_in, now, refusal, set_clock, sign_up, with_server }
 import ./scenes/team {
-  answer_json, answers_json, asked_next, causes_and_amounts, expect_future_zero,
-  expect_premium_needed, first_average, give_role, new_team, odd_ratio, small_csv, tail, Team,
-  year_2024, year_2025,
+  answer_json, asked_next, causes_and_amounts, expect_future_zero, expect_premium_needed,
+  first_average, give_role, new_team, odd_ratio, small_csv, tail, Team, year_2024, year_2025,
 }
 import ./triangle { Age, Paid, Row, Triangle }
 
@@ -96,9 +95,10 @@ test "an exclusion moves the estimate, and lapses while its figures differ" with
 test "a bad answer is refused, along with the others in its request" with scenarios {
   with_server(() => {
     team = new_team()
-    (path, version) = (team.path("2025Q4"), team.load("2025Q4", csv_2025).text_at("version"))
+    (path, loaded) = (team.path("2025Q4"), team.load("2025Q4", csv_2025))
     good = answer_json(odd_ratio, `"exclude"`)
-    expect team.analyst.post("{path}/answers", answers_json(version, [good])).status() == 403
+    expect Team { ..team, actuary: team.analyst }.send_answers("2025Q4", loaded, [good]).status()
+      == 403
 
     refusals: List<(Text, Text)> = [
       (answer_json(odd_ratio.replace("2023", "2025"), `"keep"`), "no_such_subject"),
@@ -110,7 +110,7 @@ test "a bad answer is refused, along with the others in its request" with scenar
       (answer_json(tail, `{"factor":1000000000000}`), "too_large"),
     ]
     for (bad, code) in refusals {
-      reply = team.actuary.post("{path}/answers", answers_json(version, [good, bad]))
+      reply = team.send_answers("2025Q4", loaded, [good, bad])
       expect reply.status() == 422 and reply.text_at("error") == code
     }
 
@@ -320,13 +320,10 @@ fn ModelBook.load(edit self, team: Team, take table: Triangle) {
 fn ModelBook.answer(edit self, team: Team, take answers: List<Answer>) {
   if answers.is_empty() { return }
 
-  path = team.path(@quarter())
-  sent = answers.map(it => {
-    answer_json(json.encode(it.subject), json.encode(it.choice) + `,"note":"Why"`)
-  })
-
-  body = answers_json(team.actuary.get("{path}/next").text_at("version"), sent)
-  expect team.actuary.post("{path}/answers", body).status() == 200
+  seen = team.actuary.get("{team.path(@quarter())}/next")
+  sent =
+    answers.map(it => answer_json(json.encode(it.subject), json.encode(it.choice), note: "Why"))
+  expect team.send_answers(@quarter(), seen, sent).status() == 200
   @answers.append(answers)
 }
 
@@ -449,14 +446,13 @@ fn set_up_customer(name: Str) -> Customer {
   // The next quarter is left as a draft, with an answer of each kind.
   loaded = team.load("2026Q1", csv_with_premiums())
   answers = [
-    answer_json(odd_ratio, `"explain","note":"` + name + ` had one large claim"`),
+    answer_json(odd_ratio, `"explain"`, note: "{name} had one large claim"),
     answer_json(first_average, `{"average":"simple"}`),
     answer_json(tail, `{"factor":1.1}`),
     answer_json(year_2024, `"chain_ladder"`),
     answer_json(year_2025, `{"loss_ratio":0.7}`),
   ]
-  body = answers_json(loaded.text_at("version"), answers)
-  expect team.actuary.post("{team.path("2026Q1")}/answers", body).status() == 200
+  expect team.send_answers("2026Q1", loaded, answers).status() == 200
   Customer {
     people: [team.actuary, team.analyst, team.reviewer],
     refused: [
@@ -505,18 +501,21 @@ test "every kind of answer is taken from the book's own actuary, and nobody else
     others = [(team.analyst, 403), (team.reviewer, 403), (rivals.actuary, 404), (anonymous(), 401)]
     for (choice, takers) in choice_cases {
       for subject in [Text(odd_ratio), first_average, tail, year_2025] {
-        (seen, noted) = (team.actuary.get("{path}/next"), choice + `,"note":"Why"`)
+        seen = team.actuary.get("{path}/next")
         for (client, status) in others {
-          refused = Team { ..team, actuary: client }.answer("2025Q4", seen, subject, noted)
+          refused =
+            Team { ..team, actuary: client }.answer("2025Q4", seen, subject, choice, note: "Why")
           expect refused.status() == status
         }
 
         expect team.actuary.get("{path}/next").body == seen.body
-        reply = team.answer("2025Q4", seen, subject, noted)
+        reply = team.answer("2025Q4", seen, subject, choice, note: "Why")
         if takers.has(subject) {
           expect reply.status() == 200
           sheet = team.actuary.get("{path}/worksheet")
-          expect sheet.body.contains(`"subject":` + subject + `,"choice":` + noted)
+          expect sheet.body.contains(
+            `"subject":` + subject + `,"choice":` + choice + `,"note":"Why"`
+          )
         } else {
           expect reply.status() == 422 and reply.text_at("error") == "wrong_choice"
         }
@@ -752,7 +751,7 @@ test "a year on a loss ratio isn't too large for what the chain ladder would giv
       answer_json(tail, `{"factor":999999999}`),
       answer_json(year_2025, `{"loss_ratio":0.5}`),
     ]
-    done = team.actuary.post("{path}/answers", answers_json(loaded.text_at("version"), answers))
+    done = team.send_answers("2025Q4", loaded, answers)
     expect done.status() == 200 and done.int_at("estimate_cents") == 50_000
 
     report = team.actuary.get("{path}/report")
@@ -1297,14 +1296,14 @@ test "a note can't have a control character, other than a tab or a line's end" w
     (path, loaded) = (team.path("2025Q4"), team.load("2025Q4", csv_2025))
     answers = [
       answer_json(odd_ratio, `"exclude"`),
-      answer_json(tail, `{"factor":1},"note":"a\u0001b"`),
+      answer_json(tail, `{"factor":1}`, note: "a\u{1}b"),
     ]
-    refused = team.actuary.post("{path}/answers", answers_json(loaded.text_at("version"), answers))
+    refused = team.send_answers("2025Q4", loaded, answers)
     expect refused.status() == 400
     expect team.actuary.get("{path}/next").body == loaded.body
     expect team.actuary.get("{path}/worksheet").int_at("decisions.size") == 0
 
-    expect team.answer("2025Q4", loaded, tail, `{"factor":1},"note":"a\tb\r\nc"`).status() == 200
+    expect team.answer("2025Q4", loaded, tail, `{"factor":1}`, note: "a\tb\r\nc").status() == 200
     expect team.actuary.get("{path}/worksheet").text_at("decisions.0.note") == "a\tb\r\nc"
   })
 }
@@ -1315,7 +1314,7 @@ test "any note that's taken reads back the same, in at most twice its size" with
     var seen = team.load("2025Q4", "year,12\n2025,1")
     for code in List.filled_by(256, i => Int(i)) + [0x2028, 0xfeff, 0x1f600] {
       note = "a" + "{Char.of(u32(code)) else panic("that's a character")}".repeat(100)
-      reply = team.answer("2025Q4", seen, tail, `{"factor":1},"note":` + json.quote(note))
+      reply = team.answer("2025Q4", seen, tail, `{"factor":1}`, note)
       if reply.status() != 200 {
         expect reply.status() == 400 and code < 32 and code is not 9 | 10 | 13
         continue

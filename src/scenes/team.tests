@@ -33,18 +33,27 @@ pub fn Team.load(self, quarter: Str, table: Str) -> Reply {
   @analyst.put("{@path(quarter)}/table", table, :text)
 }
 
-pub fn answer_json(subject: Str, choice: Str) -> Text {
-  `{"subject":` + subject + `,"choice":` + choice + "}"
-}
-
-pub fn answers_json(version: Str, answers: [Text]) -> Text {
-  `{"version":"` + version + `","answers":[` + answers.join(",") + "]}"
+// `subject` and `choice` are JSON, and `note` is plain text.
+pub fn answer_json(subject: Str, choice: Str, note: Str? = none) -> Text {
+  noted = note.map(text => `,"note":` + json.quote(text)) else ""
+  `{"subject":` + subject + `,"choice":` + choice + noted + "}"
 }
 
 // `seen` is a reply that has the draft's version.
-pub fn Team.answer(self, quarter: Str, seen: Reply, subject: Str, choice: Str) -> Reply {
-  body = answers_json(seen.text_at("version"), [answer_json(subject, choice)])
+pub fn Team.send_answers(self, quarter: Str, seen: Reply, answers: [Text]) -> Reply {
+  body = `{"version":"` + seen.text_at("version") + `","answers":[` + answers.join(",") + "]}"
   @actuary.post("{@path(quarter)}/answers", body)
+}
+
+pub fn Team.answer(
+  self,
+  quarter: Str,
+  seen: Reply,
+  subject: Str,
+  choice: Str,
+  note: Str? = none,
+) -> Reply {
+  @send_answers(quarter, seen, [answer_json(subject, choice, note)])
 }
 
 // Takes the first option of each question, until there are none left.
