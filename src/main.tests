@@ -4,153 +4,17 @@ import random { Rng }
 import tasks
 import server/access_test { Customer }
 import server/request_search
-import server/scenarios {
-  Reply, TestClient, anonymous, as_user, checkpoint, kill, move_clock, start, stored_rows,
-}
+import server/scenarios { anonymous, as_user, kill, Reply, start, stored_rows, TestClient }
 import server/two_worlds
 import ./choices { Choices, year_subject }
 import ./histories
 import ./model { Answer }
 import ./samples { csv_2025, premium_csv }
+import ./triangle { Triangle }
 import ./scenes/clients { client_of, log_in, now, refusal, set_clock, sign_up, with_server }
 import ./scenes/team {
   answer_json, asked_next, causes_and_amounts, expect_future_zero, expect_premium_needed,
   first_average, give_role, new_team, odd_ratio, small_csv, tail, Team, year_2024, year_2025,
-}
-import ./triangle { Age, Paid, Row, Triangle }
-
-test "a book survives a crash" with scenarios {
-  with_server(() => {
-    ann = sign_up("ann")
-    expect ann.post("/books", `{"name":" "}`).status() == 400
-    expect ann.post("/books", `{"name":"Motor"}`).status() == 201
-
-    kill()
-    start([])
-    expect ann.get("/books").text_at("books.0.name") == "Motor"
-  })
-}
-
-test "an actuary chooses a book's people, and outsiders can't see it" with scenarios {
-  with_server(() => {
-    (team, bo) = (new_team(), sign_up("bo"))
-    expect bo.get(team.book).status() == 404
-    expect give_role(team.analyst, team.book, "bo", "analyst").status() == 403
-    expect give_role(team.actuary, team.book, "nobody", "analyst").status() == 422
-    expect give_role(team.actuary, team.book, "ann", "reviewer").status() == 409
-
-    bo_id = give_role(team.actuary, team.book, "bo", "reviewer").text_at("id")
-    expect bo.get("/books").text_at("books.0.role") == "reviewer"
-    expect bo.get(team.book).int_at("people.size") == 4
-    expect team.analyst.delete("{team.book}/people/{bo_id}").status() == 403
-    expect bo.delete("{team.book}/people/{bo_id}").status() == 204
-    expect bo.get(team.book).status() == 404
-  })
-}
-
-test "an analyst loads one quarter at a time, which reviewers can't see yet" with scenarios {
-  with_server(() => {
-    team = new_team()
-    path = team.path("2025Q4")
-    expect team.load("2025Q5", csv_2025).status() == 404
-    expect team.load("2025Q4", "year,12\n2025,x").text_at("error") == "bad_table"
-    expect team.load("2025Q4", "year,12\n2025,\"1").text_at("error") == "bad_table"
-    expect team.reviewer.put("{path}/table", csv_2025, :text).status() == 403
-    expect team.load("2025Q4", csv_2025).status() == 200
-    expect team.actuary.get("{path}/table").int_at("years.3.paid_cents.1") == 300_000
-    expect team.actuary.get(team.book).text_at("draft") == "2025Q4"
-    expect team.reviewer.get("{path}/table").status() == 404
-    expect not team.reviewer.get(team.book).contains("2025Q4")
-
-    expect team.load("2026Q1", csv_2025).text_at("error") == "other_draft"
-    expect team.analyst.delete(path).status() == 403
-    expect team.actuary.delete(team.path("2026Q1")).status() == 404
-    expect team.actuary.delete(path).status() == 204
-    expect team.load("2026Q1", csv_2025).status() == 200
-  })
-}
-
-test "an exclusion moves the estimate, and lapses while its figures differ" with scenarios {
-  with_server(() => {
-    team = new_team()
-    loaded = team.load("2025Q4", csv_2025)
-    expect loaded.int_at("estimate_cents") == 114_628
-    expect team.answer("2025Q4", loaded, odd_ratio, `"exclude"`).int_at("estimate_cents") == 81_480
-
-    sheet = team.analyst.get("{team.path("2025Q4")}/worksheet")
-    expect sheet.json_at("steps.0.ratios.3")
-      == `{"year":2023,"ratio":3.000000,"unusual":"far_from_others","choice":"exclude"}`
-    expect sheet.text_at("decisions.0.by") == "ann"
-
-    _ = team.load("2025Q4", csv_2025.replace("3000", "3000.01"))
-    restated = team.analyst.get("{team.path("2025Q4")}/worksheet")
-    expect restated.int_at("decisions.size") == 0 and restated.int_at("lapsed.size") == 1
-    expect team.load("2025Q4", csv_2025).int_at("estimate_cents") == 81_480
-
-    expect team.actuary.delete(team.path("2025Q4")).status() == 204
-    expect team.load("2025Q4", csv_2025).int_at("estimate_cents") == 114_628
-  })
-}
-
-test "a bad answer is refused, along with the others in its request" with scenarios {
-  with_server(() => {
-    team = new_team()
-    (path, loaded) = (team.path("2025Q4"), team.load("2025Q4", csv_2025))
-    good = answer_json(odd_ratio, `"exclude"`)
-    expect Team { ..team, actuary: team.analyst }.send_answers("2025Q4", loaded, [good]).status()
-      == 403
-
-    refusals: List<(Text, Text)> = [
-      (answer_json(odd_ratio.replace("2023", "2025"), `"keep"`), "no_such_subject"),
-      (answer_json(odd_ratio, `"explain"`), "needs_note"),
-      (answer_json(odd_ratio, `{"factor":2}`), "wrong_choice"),
-      (answer_json(first_average, `"exclude"`), "wrong_choice"),
-      (answer_json(first_average, `{"factor":0}`), "wrong_choice"),
-      (answer_json(tail, `{"factor":0.05}`), "wrong_choice"),
-      (answer_json(tail, `{"factor":1000000000000}`), "too_large"),
-    ]
-    for (bad, code) in refusals {
-      reply = team.send_answers("2025Q4", loaded, [good, bad])
-      expect reply.status() == 422 and reply.text_at("error") == code
-    }
-
-    expect team.actuary.get("{path}/worksheet").int_at("decisions.size") == 0
-  })
-}
-
-test "an answer that races a new table is never tied to figures that weren't seen" with scenarios {
-  with_server(() => {
-    team = new_team()
-    seen = team.load("2025Q4", csv_2025)
-    statuses = simulate(only: [], () => tasks.map_index(2, i => match i {
-      0 => team.answer("2025Q4", seen, odd_ratio, `"exclude"`).status()
-      else => team.load("2025Q4", csv_2025.replace("3000", "1500")).status()
-    }))
-
-    sheet = team.actuary.get("{team.path("2025Q4")}/worksheet")
-    expect sheet.int_at("decisions.size") == 0
-    expect (statuses, sheet.int_at("lapsed.size")) is ([200, 200], 1) | ([409, 200], 0)
-  })
-}
-
-test "each reply has the next question, and what each answer would do" with scenarios {
-  with_server(() => {
-    team = new_team()
-    loaded = team.load("2025Q4", csv_2025)
-    expect loaded.int_at("open_questions") == 5 and loaded.json_at("next.subject") == odd_ratio
-    expect loaded.text_at("next.prompt").starts_with("2023's ratio from 12 to 24 months is far")
-    expect loaded.int_at("next.swing_cents") == 33_148
-    expect loaded.json_at("next.options.1")
-      == `{"choice":"exclude","factor":1.500000,"estimate_cents":81480,"change_cents":-33148}`
-
-    listed = team.analyst.get("{team.path("2025Q4")}/questions")
-    expect listed.int_at("questions.size") == 5
-    expect listed.json_at("questions.0") == loaded.json_at("next")
-
-    excluded = team.answer("2025Q4", loaded, odd_ratio, `"exclude"`)
-    expect excluded.int_at("next.subject.year") == 2022
-    expect team.answer_all("2025Q4").json_at("next") == "null"
-  })
 }
 
 test "a report lists each movement, with the estimate after it" with scenarios {
@@ -999,6 +863,7 @@ test "reading a shorter report changes nothing, even for others who read at once
 // The first release (485eec3) saved the book "First release" here, and a later one (ca5ca8f) saved
 // ann's other books. Each line of the pages is a signed quarter's path, and what they sent for it.
 const earlier_data = embed "earlier/data/"
+
 const earlier_pages: Str = embed "earlier/pages.txt"
 const earlier_session = "s_884f3748d2f1451d9180ac12f869726d"
 
@@ -1020,52 +885,6 @@ test "quarters that earlier releases signed read exactly as they did" with scena
       (path, body) = line.cut(' ')
       expect body == ann.get(path).body
     }
-  })
-}
-
-const sped_up_csv = "year,12,24,36\n2023,1000,1500,16500\n2024,1000,1500\n2025,1000"
-const oldest_ratio = `{"kind":"ratio","year":2023,"from":24,"to":36}`
-
-test "a ratio that's alone in its span is asked about if growth sped up" with scenarios {
-  with_server(() => {
-    team = new_team()
-    loaded = team.load("2025Q4", sped_up_csv)
-    expect loaded.int_at("estimate_cents") == 3_050_000 and loaded.int_at("open_questions") == 2
-    expect asked_next(loaded) == (oldest_ratio, "growth_sped_up")
-    expect loaded.int_at("next.swing_cents") == 3_000_000
-    sheet = team.actuary.get("{team.path("2025Q4")}/worksheet")
-    expect sheet.text_at("steps.1.ratios.0.unusual") == "growth_sped_up"
-
-    no_tail = team.answer("2025Q4", loaded, tail, `{"factor":1}`)
-    expect refusal(team.sign("2025Q4", no_tail)) == (409, "open_questions")
-    excluded = team.answer("2025Q4", no_tail, oldest_ratio, `"exclude"`)
-    expect excluded.int_at("estimate_cents") == 50_000
-    expect asked_next(excluded) == (`{"kind":"average","from":24,"to":36}`, "nothing_to_average")
-
-    expect team.sign("2025Q4", team.answer_all("2025Q4")).status() == 201
-    signed = team.reviewer.get("{team.path("2025Q4")}/worksheet")
-    expect signed.text_at("steps.1.ratios.0.unusual") == "growth_sped_up"
-  })
-}
-
-test "growth has sped up if it's over 0.001 above the previous span's median" with scenarios {
-  with_server(() => {
-    team = new_team()
-    for amount in ["1650", "2251.50"] {
-      loaded = team.load("2025Q4", sped_up_csv.replace("16500", amount))
-      expect loaded.int_at("open_questions") == 1 and loaded.json_at("next.subject") == tail
-    }
-
-    over = team.load("2025Q4", sped_up_csv.replace("16500", "2251.51"))
-    expect over.int_at("open_questions") == 2 and over.json_at("next.subject") == oldest_ratio
-
-    two = team.load(
-      "2025Q4",
-      "year,12,24,36\n2022,1000,1500,1650\n2023,1000,1500,3000\n2024,1000,1500",
-    )
-    expect asked_next(two) == (oldest_ratio, "growth_sped_up")
-    expect team.answer("2025Q4", two, oldest_ratio, `"keep"`).text_at("next.subject.kind")
-      != "ratio"
   })
 }
 
@@ -1223,109 +1042,12 @@ test "a stored draft that has already lost a premium can be answered and signed"
   })
 }
 
-test "a zero in a future cell is refused, and no other cell is checked" with scenarios {
-  with_server(() => {
-    (team, top) = (new_team(), "year,12,24,36\n2023,1000,1500,1650\n")
-    expect_future_zero(team.load("2025Q4", top + "2024,1000,1500,0\n2025,1000,0,0"), 3)
-    expect_future_zero(team.load("2025Q4", top + "2024,1000,1500\n2025,0,0"), 4)
-    expect_future_zero(team.load("2025Q4", top + "2024,1000,1500,0\n2025,1000"), 3)
-    expect_future_zero(team.load("2025Q4", top + "2052,1000,0.00,\n2025,1000,0"), 3)
-    for rows in ["2024,1000,1500\n2025,0", "2024,1000,0\n2025,1000", "2025,1000,0,5\n2052,0"] {
-      expect team.load("2025Q4", top + rows).status() == 200
-    }
-
-    expect team.actuary.delete(team.path("2025Q4")).status() == 204
-    begun = team.load("2026Q1", top + "2024,1000,1500,0\n2025,1000")
-    expect asked_next(begun) == (oldest_ratio.replace("2023", "2024"), "payments_fell")
-  })
-}
-
-// A table as it could truly be in that quarter, with a cell for each span of months that has begun.
-fn true_table(edit rng: Rng, year: Int, quarter: Int) -> Triangle {
-  (first_age, spacing) = (1 + rng.below(15), [1, 3, 6, 12][rng.below(4)])
-  rows = List.filled_by(1 + rng.below(4), i => {
-    var paid = List<Paid>(), next_cell_begins = 1
-    for month in 1..=12 * i + 3 * quarter {
-      if month < next_cell_begins { continue }
-      next_cell_begins = first_age + spacing * paid.size + 1
-      paid.push(100 * rng.below(2))
-    }
-
-    Row { year: year - i, paid }
-  })
-
-  ages = List.filled_by(rows[rows.size - 1].paid.size, i => Age(first_age + spacing * i))
-  Triangle { ages, rows: rows.reversed() }
-}
-
-test "a true table is accepted, but not once zeros fill any of its blanks" (seed: u64)
-    with scenarios {
-  with_server(() => {
-    team = new_team()
-    var rng = random.new(seed)
-    for number in 1..=4 {
-      year = 1990 + rng.below(36)
-      (quarter, table) = ("{year}Q{number}", true_table(edit rng, year, number))
-      expect team.load(quarter, histories.csv_of(table)).status() == 200
-
-      var filled = copy table
-      for i in reverse 0..table.rows.size {
-        blanks = table.ages.size - table.rows[i].paid.size
-        if blanks == 0 { continue }
-        filled.rows[i].paid.grow_by([1, blanks][rng.below(2)], 0)
-        expect_future_zero(team.load(quarter, histories.csv_of(filled)), i + 2)
-      }
-
-      expect team.actuary.delete(team.path(quarter)).status() == 204
-    }
-  })
-}
-
 test "a stored draft with a zero in a future cell can be answered and signed" with scenarios {
   with_earlier_data(ann => {
     team = earlier_book(ann, "Future zero")
     expect ann.get("{team.path("2025Q4")}/table").json_at("years.1.paid_cents")
       == "[100000,150000,0]"
     expect team.sign("2025Q4", team.answer_all("2025Q4")).status() == 201
-  })
-}
-
-test "a note can't have a control character, other than a tab or a line's end" with scenarios {
-  with_server(() => {
-    team = new_team()
-    (path, loaded) = (team.path("2025Q4"), team.load("2025Q4", csv_2025))
-    answers = [
-      answer_json(odd_ratio, `"exclude"`),
-      answer_json(tail, `{"factor":1}`, note: "a\u{1}b"),
-    ]
-    refused = team.send_answers("2025Q4", loaded, answers)
-    expect refused.status() == 400
-    expect team.actuary.get("{path}/next").body == loaded.body
-    expect team.actuary.get("{path}/worksheet").int_at("decisions.size") == 0
-
-    expect team.answer("2025Q4", loaded, tail, `{"factor":1}`, note: "a\tb\r\nc").status() == 200
-    expect team.actuary.get("{path}/worksheet").text_at("decisions.0.note") == "a\tb\r\nc"
-  })
-}
-
-test "any note that's taken reads back the same, in at most twice its size" with scenarios {
-  with_server(() => {
-    team = new_team()
-    var seen = team.load("2025Q4", "year,12\n2025,1")
-    for code in List.filled_by(256, i => Int(i)) + [0x2028, 0xfeff, 0x1f600] {
-      note = "a" + "{Char.of(u32(code)) else panic("that's a character")}".repeat(100)
-      reply = team.answer("2025Q4", seen, tail, `{"factor":1}`, note)
-      if reply.status() != 200 {
-        expect reply.status() == 400 and code < 32 and code is not 9 | 10 | 13
-        continue
-      }
-
-      sheet = team.actuary.get("{team.path("2025Q4")}/worksheet")
-      expect sheet.text_at("decisions.0.note") == note
-      expect sheet.json_at("decisions.0.note").size <= 2 * note.size + 2
-      expect code >= 32 or code is 9 | 10 | 13
-      seen = reply
-    }
   })
 }
 

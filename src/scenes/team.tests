@@ -5,6 +5,7 @@ import ../samples { csv_2025, premium_csv }
 import ./clients { refusal, sign_up }
 
 pub const odd_ratio = `{"kind":"ratio","year":2023,"from":12,"to":24}`
+pub const oldest_ratio = `{"kind":"ratio","year":2023,"from":24,"to":36}`
 pub const first_average = `{"kind":"average","from":12,"to":24}`
 pub const tail = `{"kind":"tail"}`
 pub const year_2024 = `{"kind":"year","year":2024}`
