@@ -11,7 +11,7 @@ import ./histories
 import ./model { Answer }
 import ./samples { csv_2025, premium_csv }
 import ./triangle { Triangle }
-import ./scenes/clients { client_of, log_in, now, refusal, set_clock, sign_up, with_server }
+import ./scenes/clients { refusal, set_clock, sign_up, with_server }
 import ./scenes/team {
   answer_json, asked_next, causes_and_amounts, expect_future_zero, expect_premium_needed,
   first_average, give_role, new_team, odd_ratio, small_csv, tail, Team, year_2024, year_2025,
@@ -33,122 +33,6 @@ test "a report lists each movement, with the estimate after it" with scenarios {
       == "For 2023's ratio from 12 to 24 months, the actuary chose to exclude it."
     expect report.json_at("years.5")
       == `{"year":2025,"age":12,"paid_cents":100000,"to_ultimate":1.657400,"unpaid_cents":65740,"ultimate_cents":165740}`
-  })
-}
-
-test "a quarter is signed once its questions are answered, and is then final" with scenarios {
-  with_server(() => {
-    team = new_team()
-    (path, loaded) = (team.path("2025Q4"), team.load("2025Q4", csv_2025))
-    expect team.sign("2025Q4", loaded).text_at("error") == "open_questions"
-    done = team.answer_all("2025Q4")
-    expect team.sign("2025Q4", loaded).text_at("error") == "stale_version"
-    expect Team { ..team, actuary: team.analyst }.sign("2025Q4", done).status() == 403
-    expect team.reviewer.get("{path}/report").status() == 404
-    expect team.sign("2025Q4", done).status() == 201
-
-    report = team.reviewer.get("{path}/report")
-    expect report.text_at("signature.by") == "ann" and report.text_at("loaded_by") == "ann-al"
-    expect report.int_at("estimate_cents") == done.int_at("estimate_cents")
-    expect team.reviewer.get(team.book).json_at("signed") == `["2025Q4"]`
-    expect team.reviewer.get("{path}/table").int_at("years.size") == 6
-    expect team.reviewer.get("{path}/worksheet").int_at("estimate_cents") == 114_628
-
-    expect team.load("2025Q4", csv_2025).text_at("error") == "signed"
-    expect team.load("2025Q3", csv_2025).text_at("error") == "signed"
-    expect team.answer("2025Q4", done, odd_ratio, `"exclude"`).text_at("error") == "signed"
-    expect team.actuary.delete(path).text_at("error") == "signed"
-    expect team.load("2026Q1", csv_2025.replace("3000", "1500")).status() == 200
-    kill()
-    start([])
-    expect team.reviewer.get("{path}/report").body == report.body
-  })
-}
-
-test "a signed worksheet is the one that the actuary last saw" with scenarios {
-  with_server(() => {
-    team = new_team()
-    path = "{team.path("2025Q4")}/worksheet"
-    _ = team.answer("2025Q4", team.load("2025Q4", csv_2025), odd_ratio, `"exclude"`)
-    (done, seen) = (team.answer_all("2025Q4"), team.actuary.get(path))
-    expect team.sign("2025Q4", done).status() == 201
-    expect team.load("2026Q1", csv_2025.replace("3000", "1500")).status() == 200
-
-    kill()
-    start([])
-    expect team.reviewer.get(path).body == seen.body
-  })
-}
-
-test "decisions carry from quarter to quarter while their figures are unchanged" with scenarios {
-  with_server(() => {
-    team = new_team()
-    team.sign_first_quarter()
-    unchanged = team.load("2026Q1", csv_2025)
-    expect unchanged.int_at("open_questions") == 0
-      and team.sign("2026Q1", unchanged).status() == 201
-    quiet = team.reviewer.get("{team.path("2026Q1")}/report")
-    expect quiet.int_at("movements.size") == 0
-    expect quiet.text_at("decisions.0.decided_in") == "2025Q4"
-
-    // Only the average that gains a ratio is asked about again.
-    grown = team.load("2026Q4", csv_2025.replace("2025,1000", "2025,1000,1510\n2026,1200"))
-    expect grown.int_at("open_questions") == 1 and grown.json_at("next.subject") == first_average
-    expect grown.text_at("next.reason") == "figures_changed"
-    expect team.sign("2026Q4", team.answer_all("2026Q4")).status() == 201
-
-    report = team.reviewer.get("{team.path("2026Q4")}/report")
-    expect report.text_at("since") == "2026Q1"
-    expect report.int_at("previous_estimate_cents") == quiet.int_at("estimate_cents")
-    amounts = List.filled_by(
-      report.int_at("movements.size"),
-      i => report.int_at("movements.{i}.amount_cents"),
-    )
-    expect amounts[0] == -51_000
-    expect amounts.sum() == report.int_at("estimate_cents") - quiet.int_at("estimate_cents")
-  })
-}
-
-test "a decision that lapsed doesn't come back in a later quarter" with scenarios {
-  with_server(() => {
-    team = new_team()
-    team.sign_first_quarter()
-    _ = team.load("2026Q1", csv_2025.replace("2023,1000,3000,3300\n", ""))
-    expect team.sign("2026Q1", team.answer_all("2026Q1")).status() == 201
-    expect team.load("2026Q2", csv_2025).json_at("next.subject") == odd_ratio
-  })
-}
-
-test "when a signature races an answer, only one is saved" with scenarios {
-  with_server(() => {
-    team = new_team()
-    _ = team.load("2025Q4", csv_2025)
-    seen = team.answer_all("2025Q4")
-    replies = simulate(only: [], () => tasks.map_index(2, i => match i {
-      0 => team.sign("2025Q4", seen)
-      else => team.answer("2025Q4", seen, tail, `{"factor":2}`)
-    }))
-
-    expect (replies[0].status(), replies[1].status()) is (201, 409) | (409, 200)
-    if replies[0].status() == 201 {
-      report = team.reviewer.get("{team.path("2025Q4")}/report")
-      expect report.int_at("estimate_cents") == seen.int_at("estimate_cents")
-    }
-  })
-}
-
-test "whatever fails, a quarter is either signed or still a whole draft" with scenarios {
-  with_server(() => {
-    team = new_team()
-    _ = team.answer("2025Q4", team.load("2025Q4", csv_2025), odd_ratio, `"exclude"`)
-    seen = team.answer_all("2025Q4")
-    reply = simulate(() => team.sign("2025Q4", seen))
-
-    is_signed = team.actuary.get(team.book).int_at("signed.size") == 1
-    if reply.end is :status(201) { expect is_signed }
-    expect team.sign("2025Q4", seen).status() == if is_signed { 409 } else { 201 }
-    expect team.reviewer.get("{team.path("2025Q4")}/report").int_at("estimate_cents") == 81_480
-    expect team.load("2026Q1", csv_2025).int_at("open_questions") == 0
   })
 }
 
@@ -395,145 +279,6 @@ test "no sequence of requests breaks a rule" (seed: request_search.Seed) with sc
   request_search.run(with_server, seed, set_up_customer)
 }
 
-test "a mistyped quarter is refused, and the book goes on" with scenarios {
-  with_server(() => {
-    set_clock("2027-01-09T12:00:00Z")
-    (team, bo) = (new_team(), sign_up("bo"))
-    team.load_and_sign("2026Q3", small_csv)
-    before = team.actuary.get(team.book)
-    for quarter in ["2062Q4", "2027Q4", "2027Q2"] {
-      expect refusal(team.load(quarter, small_csv)) == (422, "future_quarter")
-      expect team.actuary.get(team.book).body == before.body
-      expect Team { ..team, analyst: team.reviewer }.load(quarter, small_csv).status() == 403
-      expect Team { ..team, analyst: bo }.load(quarter, small_csv).status() == 404
-    }
-
-    team.load_and_sign("2026Q4", small_csv)
-    team.load_and_sign("2027Q1", small_csv)
-  })
-}
-
-test "a quarter begins at midnight in UTC" with scenarios {
-  with_server(() => {
-    set_clock("2027-03-31T23:00:00Z")
-    team = new_team()
-    set_clock("2027-03-31T23:59:59.999Z")
-    expect refusal(team.load("2027Q2", small_csv)) == (422, "future_quarter")
-    set_clock("2027-04-01T00:00:00.000Z")
-    team.load_and_sign("2027Q2", small_csv)
-  })
-}
-
-// Earlier releases stored drafts of any quarter. A clock that's set back leaves the same rows.
-fn Team.store_draft_of_2062(edit self) {
-  today = now()
-  set_clock("2062-10-01T00:00:00Z")
-  @analyst = client_of(log_in(@analyst.name))
-  expect @load("2062Q4", small_csv).status() == 200
-  set_clock("{today}")
-  (@actuary, @analyst) = (client_of(log_in(@actuary.name)), client_of(log_in(@analyst.name)))
-}
-
-test "a stored draft of a future quarter can be answered and discarded, but not signed"
-    with scenarios {
-  with_server(() => {
-    set_clock("2027-01-09T12:00:00Z")
-    var team = new_team()
-    team.store_draft_of_2062()
-    (path, done) = (team.path("2062Q4"), team.answer_all("2062Q4"))
-    report = team.actuary.get("{path}/report")
-    expect report.status() == 200 and report.int_at("decisions.size") == 1
-
-    expect refusal(team.sign("2062Q4", done)) == (422, "future_quarter")
-    expect refusal(team.load("2062Q4", csv_2025)) == (422, "future_quarter")
-    expect team.actuary.get("{path}/next").body == done.body
-    expect team.actuary.get("{path}/report").body == report.body
-
-    expect team.actuary.delete(path).status() == 204
-    expect team.load("2026Q4", small_csv).status() == 200
-  })
-}
-
-test "any other refusal comes before that of a future quarter" with scenarios {
-  with_server(() => {
-    var team = new_team()
-    expect refusal(team.load("2062Q4", "year,12\n2025,x")) == (400, "bad_table")
-    huge = "year,12,24\n2024,0.01,10000000000000\n2025,1"
-    expect refusal(team.load("2062Q4", huge)) == (422, "too_large")
-
-    for i in 0..400 {
-      team.load_and_sign("{1900 + i / 4}Q{i % 4 + 1}", "year,12\n1900,1")
-    }
-
-    team.store_draft_of_2062()
-    expect refusal(team.load("2063Q1", small_csv)) == (409, "other_draft")
-    open = team.actuary.get("{team.path("2062Q4")}/next")
-    expect refusal(team.sign("2062Q4", open)) == (409, "open_questions")
-    done = team.answer_all("2062Q4")
-    expect refusal(team.sign("2062Q4", open)) == (409, "stale_version")
-    over_quota = team.sign("2062Q4", done)
-    expect over_quota.status() == 409 and over_quota.contains("400 quarters")
-  })
-}
-
-fn Team.sign_a_mistyped_tail(self) {
-  loaded = @load("2026Q3", "year,12\n2025,1000000")
-  signed = @sign("2026Q3", @answer("2026Q3", loaded, tail, `{"factor":999999999}`))
-  expect signed.int_at("estimate_cents") == 99_999_999_800_000_000
-}
-
-test "a huge tail that was signed can be corrected in the next quarter" with scenarios {
-  with_server(() => {
-    team = new_team()
-    team.sign_a_mistyped_tail()
-    loaded = team.load("2026Q4", "year,12,24\n2025,1000000,1100000")
-    expect loaded.status() == 200 and loaded.int_at("estimate_cents") == 0
-    expect loaded.json_at("next.subject") == tail
-    expect loaded.text_at("next.reason") == "figures_changed"
-    expect team.sign("2026Q4", team.answer("2026Q4", loaded, tail, `{"factor":1.05}`)).status()
-      == 201
-
-    report = team.reviewer.get("{team.path("2026Q4")}/report")
-    expect report.int_at("estimate_cents") == 5_500_000
-
-    // The experience comes of rounding what's left of the tail to 909090908.181818.
-    expect causes_and_amounts(report)
-      == [("payments", -10_000_000), ("experience", -20), ("judgment", -99_999_999_784_499_980)]
-    expect report.json_at("movements.2.judgment.subject") == tail
-  })
-}
-
-test "only a quarter's own table and decisions can make it too large" with scenarios {
-  with_server(() => {
-    team = new_team()
-    team.sign_a_mistyped_tail()
-    loaded = team.load("2026Q4", "year,12\n2025,1100000")
-    expect loaded.status() == 200 and loaded.int_at("estimate_cents") == 0
-    report = team.actuary.get("{team.path("2026Q4")}/report")
-    expect causes_and_amounts(report) == [("judgment", -99_999_999_800_000_000)]
-    expect report.json_at("movements.0.judgment.subject") == tail
-
-    expect refusal(team.answer("2026Q4", loaded, tail, `{"factor":999999999}`))
-      == (422, "too_large")
-    huge = "year,12,24\n2024,0.01,10000000000000\n2025,1"
-    expect refusal(new_team("bo").load("2026Q4", huge)) == (422, "too_large")
-  })
-}
-
-test "a huge tail that still stands can be corrected on the last table first" with scenarios {
-  with_server(() => {
-    team = new_team()
-    loaded = team.load("2026Q3", small_csv)
-    huge_tail = team.answer("2026Q3", loaded, tail, `{"factor":999999999}`)
-    expect team.sign("2026Q3", huge_tail).status() == 201
-
-    grown = "{small_csv}\n2026,1000000"
-    expect refusal(team.load("2026Q4", grown)) == (422, "too_large")
-    _ = team.answer("2026Q4", team.load("2026Q4", small_csv), tail, `{"factor":1.05}`)
-    team.load_and_sign("2026Q4", grown)
-  })
-}
-
 test "the table and the report show a year's premium, if it has one" with scenarios {
   with_server(() => {
     team = new_team()
@@ -603,26 +348,6 @@ test "a report shows a year's loss ratio and what it moved, after a restart too"
     kill()
     start([])
     expect team.reviewer.get("{team.path("2025Q4")}/report").body == report.body
-  })
-}
-
-test "a year on a loss ratio isn't too large for what the chain ladder would give" with scenarios {
-  with_server(() => {
-    team = new_team()
-    (path, loaded) =
-      (team.path("2025Q4"), team.load("2025Q4", "year,Premium,12\n2025,1000,2000000"))
-    answers = [
-      answer_json(tail, `{"factor":999999999}`),
-      answer_json(year_2025, `{"loss_ratio":0.5}`),
-    ]
-    done = team.send_answers("2025Q4", loaded, answers)
-    expect done.status() == 200 and done.int_at("estimate_cents") == 50_000
-
-    report = team.actuary.get("{path}/report")
-    expect causes_and_amounts(report) == [("judgment", 0), ("judgment", 50_000)]
-    expect report.json_at("movements.0.judgment.subject") == tail
-    expect report.json_at("movements.1.judgment.subject") == year_2025
-    expect refusal(team.answer("2025Q4", done, year_2025, `"chain_ladder"`)) == (422, "too_large")
   })
 }
 

@@ -12,6 +12,9 @@ pub const year_2024 = `{"kind":"year","year":2024}`
 pub const year_2025 = `{"kind":"year","year":2025}`
 pub const small_csv = "year,12,24\n2024,1000,1500\n2025,1000"
 
+// Its ratio is over a trillion.
+pub const too_large_csv = "year,12,24\n2024,0.01,10000000000000\n2025,1"
+
 // A book, by its path, with one person in each role.
 pub data Team { book: Text, actuary: TestClient, analyst: TestClient, reviewer: TestClient }
 
