@@ -10,10 +10,16 @@ pub const first_average = `{"kind":"average","from":12,"to":24}`
 pub const tail = `{"kind":"tail"}`
 pub const year_2024 = `{"kind":"year","year":2024}`
 pub const year_2025 = `{"kind":"year","year":2025}`
+pub const year_2026 = `{"kind":"year","year":2026}`
 pub const small_csv = "year,12,24\n2024,1000,1500\n2025,1000"
 
 // Its ratio is over a trillion.
 pub const too_large_csv = "year,12,24\n2024,0.01,10000000000000\n2025,1"
+
+// This is `premium_csv` a year later. 2026 is new, and has paid nothing.
+pub const later_premium_csv = "year,premium,12,24,36\n2023,2000,400,1000,1200\n2024,2000,500,1250,1500\n2025,2500,800,2000\n2026,3000,0"
+
+pub const no_premiums_csv = "year,12,24,36\n2023,400,1000,1200\n2024,500,1250\n2025,0"
 
 // A book, by its path, with one person in each role.
 pub data Team { book: Text, actuary: TestClient, analyst: TestClient, reviewer: TestClient }
