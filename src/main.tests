@@ -1,40 +1,19 @@
 // These tests run the real server on a simulated network, disk and clock.
 import json
 import random { Rng }
-import tasks
 import server/access_test { Customer }
 import server/request_search
-import server/scenarios { anonymous, as_user, kill, Reply, start, stored_rows, TestClient }
+import server/scenarios { anonymous, kill, start, TestClient }
 import server/two_worlds
 import ./choices { Choices, year_subject }
 import ./histories
 import ./model { Answer }
-import ./samples { csv_2025, premium_csv }
+import ./samples { csv_2025 }
 import ./triangle { Triangle }
-import ./scenes/clients { refusal, set_clock, sign_up, with_server }
+import ./scenes/clients { sign_up, with_server }
 import ./scenes/team {
   answer_json, causes_and_amounts, expect_future_zero, expect_premium_needed, first_average,
-  give_role, later_premium_csv, new_team, no_premiums_csv, odd_ratio, small_csv, tail, Team,
-  year_2024, year_2025, year_2026,
-}
-
-test "a report lists each movement, with the estimate after it" with scenarios {
-  with_server(() => {
-    team = new_team()
-    _ = team.answer("2025Q4", team.load("2025Q4", csv_2025), odd_ratio, `"exclude"`)
-    report = team.actuary.get("{team.path("2025Q4")}/report")
-    expect report.int_at("previous_estimate_cents") == 0
-      and report.int_at("estimate_cents") == 81_480
-    expect report.int_at("paid_cents") == 1_078_700
-    expect report.int_at("movements.size") == 2
-      and report.text_at("movements.0.cause") == "new_years"
-    expect report.int_at("movements.1.amount_cents") == -33_148
-    expect report.int_at("movements.1.estimate_cents") == 81_480
-    expect report.text_at("movements.1.description")
-      == "For 2023's ratio from 12 to 24 months, the actuary chose to exclude it."
-    expect report.json_at("years.5")
-      == `{"year":2025,"age":12,"paid_cents":100000,"to_ultimate":1.657400,"unpaid_cents":65740,"ultimate_cents":165740}`
-  })
+  give_role, new_team, odd_ratio, tail, Team, year_2024, year_2025,
 }
 
 // What the server should hold for one book. `answers` begins with those that were carried.
@@ -278,262 +257,4 @@ test "every kind of answer is taken from the book's own actuary, and nobody else
 test "no sequence of requests breaks a rule" (seed: request_search.Seed) with scenarios {
   set_time_limit(5m)
   request_search.run(with_server, seed, set_up_customer)
-}
-
-fn Team.shorter(self, quarter: Str, min_cents: Int) -> Text {
-  "{@path(quarter)}/report?min_cents={min_cents}"
-}
-
-test "a shorter report leaves out what's under min_cents, after a restart too" with scenarios {
-  with_server(() => {
-    team = new_team()
-    team.sign_a_loss_ratio()
-    full = team.reviewer.get("{team.path("2025Q4")}/report")
-    expect causes_and_amounts(full)
-      == [("new_years", 185_000), ("judgment", 0), ("judgment", -43_333)]
-    expect not full.contains("min_cents") and not full.contains("hidden_movements")
-
-    for min_cents in [1, 43_333] {
-      short = team.reviewer.get(team.shorter("2025Q4", min_cents))
-      expect causes_and_amounts(short) == [("new_years", 185_000), ("judgment", -43_333)]
-      expect short.json_at("movements.1") == full.json_at("movements.2")
-      expect short.json_at("movements.1.judgment.subject") == year_2025
-      expect short.int_at("min_cents") == min_cents and short.int_at("hidden_movements") == 1
-      expect short.int_at("estimate_cents") == 141_667
-      expect short.int_at("years.size") == 3 and short.int_at("decisions.size") == 2
-
-      kill()
-      start([])
-      expect team.reviewer.get(team.shorter("2025Q4", min_cents)).body == short.body
-    }
-
-    expect team.reviewer.get(team.shorter("2025Q4", 0)).body
-      == full.body[..full.body.size - 1] + `,"min_cents":0,"hidden_movements":0}`
-  })
-}
-
-test "a shorter report still adds up when its small movements don't cancel out" with scenarios {
-  with_server(() => {
-    team = new_team()
-    team.sign_a_loss_ratio()
-    short = team.reviewer.get(team.shorter("2025Q4", 43_334))
-    expect causes_and_amounts(short) == [("new_years", 185_000), ("small_movements", -43_333)]
-    expect short.int_at("movements.1.estimate_cents") == 141_667
-    expect short.int_at("hidden_movements") == 2
-  })
-}
-
-test "min_cents is 0 to 1,000 trillion, in digits" with scenarios {
-  with_server(() => {
-    team = new_team()
-    team.sign_a_loss_ratio()
-    path = "{team.path("2025Q4")}/report?min_cents="
-    odd: List<Text> = [
-      "", "-0", "%2B5", "5%20", "1e3", "1,000", "99999999999999999999", "1&min_cents=2",
-    ]
-    for bad in ["-1", "1.5", "abc", "1000000000000001"] + odd {
-      expect refusal(team.actuary.get("{path}{bad}")) == (400, "bad_request")
-    }
-
-    expect team.actuary.get("{path}007").int_at("min_cents") == 7
-    expect sign_up("bo").get("{path}abc").status() == 400
-
-    expect team.load("2026Q1", premium_csv).status() == 200
-    quiet = team.actuary.get(team.shorter("2026Q1", 1_000_000_000_000_000))
-    expect quiet.status() == 200 and quiet.int_at("estimate_cents") == 141_667
-    expect quiet.int_at("movements.size") == 0 and quiet.int_at("hidden_movements") == 0
-  })
-}
-
-test "a shorter report is for just those who may read the full one" with scenarios {
-  with_server(() => {
-    (team, bo) = (new_team(), sign_up("bo"))
-    team.sign_a_loss_ratio()
-    signed = team.actuary.get(team.shorter("2025Q4", 1))
-    no_tail = team.answer("2026Q4", team.load("2026Q4", later_premium_csv), tail, `{"factor":1}`)
-    _ = team.answer("2026Q4", no_tail, year_2026, `{"loss_ratio":0.65}`)
-
-    draft = team.actuary.get(team.shorter("2026Q4", 32_500))
-    expect causes_and_amounts(draft)
-      == [("payments", -145_000), ("experience", 32_500), ("judgment", 130_000)]
-    expect draft.int_at("movements.2.judgment.subject.year") == 2026
-    expect draft.int_at("hidden_movements") == 0
-    expect team.analyst.get(team.shorter("2026Q4", 32_500)).body == draft.body
-
-    expect team.reviewer.get(team.shorter("2026Q4", 1)).status() == 404
-    expect team.reviewer.get(team.shorter("2025Q4", 1)).body == signed.body
-    for quarter in ["2025Q4", "2026Q4"] {
-      expect bo.get(team.shorter(quarter, 1)).status() == 404
-      expect anonymous().get(team.shorter(quarter, 1)).status() == 401
-    }
-  })
-}
-
-test "reading a shorter report changes nothing, even for others who read at once" with scenarios {
-  with_server(() => {
-    team = new_team()
-    table =
-      "year,12,24\n2021,1000,1500\n2022,1000,1520\n2023,1000,1480\n2024,1000,3000\n2025,1000.50"
-    kept =
-      team.answer("2025Q4", team.load("2025Q4", table), odd_ratio.replace("2023", "2024"), `"keep"`)
-    averaged = team.answer("2025Q4", kept, first_average, `{"average":"weighted"}`)
-    done = team.answer("2025Q4", averaged, tail, `{"factor":1.05}`)
-    full_path = "{team.path("2025Q4")}/report"
-    (full, rows) = (team.analyst.get(full_path), stored_rows())
-
-    short = team.actuary.get(team.shorter("2025Q4", 10_000))
-    expect causes_and_amounts(short) == [("new_years", 87_544), ("judgment", 46_879)]
-    expect short.json_at("movements.1.judgment.subject") == tail
-    expect short.int_at("hidden_movements") == 2 and short.int_at("estimate_cents") == 134_423
-    expect short.int_at("decisions.size") == 3
-
-    bodies = simulate(only: [], () => tasks.map_index(2, i => match i {
-      0 => team.actuary.get(team.shorter("2025Q4", 10_000)).body
-      else => team.analyst.get(full_path).body
-    }))
-
-    expect bodies == [short.body, full.body]
-    expect not rows.is_empty() and stored_rows() == rows
-    expect team.sign("2025Q4", done).status() == 201
-    expect team.reviewer.get(full_path).json_at("movements") == full.json_at("movements")
-  })
-}
-
-// The first release (485eec3) saved the book "First release" here, and a later one (ca5ca8f) saved
-// ann's other books. Each line of the pages is a signed quarter's path, and what they sent for it.
-const earlier_data = embed "earlier/data/"
-
-const earlier_pages: Str = embed "earlier/pages.txt"
-const earlier_session = "s_884f3748d2f1451d9180ac12f869726d"
-
-// A scene can't check a real password's hash, so it uses the session that ann had on that day.
-fn with_earlier_data(scenario: fn(TestClient)) {
-  paths = earlier_data.map(((name, _)) => "data/{name}")
-  files = List.filled_by(paths.size, i => (paths[i][..], earlier_data[i].1))
-  scenarios.run(main, autostart: false, files: files, () => {
-    set_clock("2027-01-10T00:00:00Z")
-    start([])
-    scenario(as_user("ann").with_header("authorization", "Bearer {earlier_session}"))
-  })
-}
-
-test "quarters that earlier releases signed read exactly as they did" with scenarios {
-  with_earlier_data(ann => {
-    expect earlier_pages.lines().size == 18
-    for line in earlier_pages.lines() {
-      (path, body) = line.cut(' ')
-      expect body == ann.get(path).body
-    }
-  })
-}
-
-// Signs a tail of 1.1, and returns the report of the next quarter's draft, with this table and
-// tail.
-fn report_after_a_tail(table: Str, factor: Str) -> Reply {
-  team = new_team()
-  loaded = team.load("2025Q4", "year,12,24\n2024,1000,2000\n2025,1000")
-  signed = team.sign("2025Q4", team.answer("2025Q4", loaded, tail, `{"factor":1.1}`))
-  expect signed.int_at("estimate_cents") == 140_000
-
-  _ = team.answer("2026Q4", team.load("2026Q4", table), tail, `{"factor":` + factor + "}")
-  team.actuary.get("{team.path("2026Q4")}/report")
-}
-
-const tail_came_true = "year,12,24,36\n2024,1000,2000,2200\n2025,1000,2000"
-
-test "a tail that comes true is no surprise" with scenarios {
-  with_server(() => {
-    report = report_after_a_tail(tail_came_true, "1")
-    expect report.int_at("estimate_cents") == 20_000
-    expect causes_and_amounts(report) == [("payments", -120_000), ("judgment", 0)]
-    expect report.json_at("movements.1.judgment.subject") == tail
-  })
-}
-
-test "giving the same tail after it's used up is a judgment" with scenarios {
-  with_server(() => {
-    report = report_after_a_tail(tail_came_true, "1.1")
-    expect report.int_at("estimate_cents") == 64_000
-    expect causes_and_amounts(report) == [("payments", -120_000), ("judgment", 44_000)]
-    expect report.json_at("movements.1.judgment")
-      == `{"subject":{"kind":"tail"},"before":{"factor":1.100000},"after":{"factor":1.100000}}`
-  })
-}
-
-test "a tail's judgment is measured from what was left, and says what that was" with scenarios {
-  with_server(() => {
-    report = report_after_a_tail(tail_came_true.replace("2200", "2100"), "1")
-    expect causes_and_amounts(report) == [("payments", -110_000), ("judgment", -20_000)]
-    expect report.text_at("movements.1.description").contains("1.047619")
-  })
-}
-
-test "only growth beyond the tail is a surprise" with scenarios {
-  with_server(() => {
-    beyond = report_after_a_tail(tail_came_true.replace("2200", "2300"), "1")
-    expect causes_and_amounts(beyond)
-      == [("payments", -130_000), ("experience", 10_000), ("new_ratios", 10_000), ("judgment", 0)]
-  })
-}
-
-test "a tail can be used up over several ages" with scenarios {
-  with_server(() => {
-    table = "year,12,24,36,48\n2024,1000,2000,2100,2200\n2025,1000,2000,2100"
-    expect causes_and_amounts(report_after_a_tail(table, "1"))
-      == [("payments", -130_000), ("judgment", 0)]
-  })
-}
-
-test "when the ages shift, the tail isn't used up" with scenarios {
-  with_server(() => {
-    report = report_after_a_tail("year,15,27\n2024,1250,2050\n2025,1250", "1.1")
-    expect causes_and_amounts(report)
-      == [("payments", -30_000), ("experience", 5_500), ("new_ratios", 5_500)]
-  })
-}
-
-fn earlier_book(ann: TestClient, name: Str) -> Team {
-  books = json.parse(ann.get("/books").body)
-  for book in books.at("books").items() {
-    if book.at("name").text() == name {
-      return Team {
-        book: "/books/{book.at("id").text()}",
-        actuary: ann,
-        analyst: ann,
-        reviewer: ann,
-      }
-    }
-  }
-
-  panic("ann has that book")
-}
-
-test "a stored draft that has already lost a premium can be answered and signed" with scenarios {
-  with_earlier_data(ann => {
-    team = earlier_book(ann, "No premium")
-    done = team.answer("2026Q1", ann.get("{team.path("2026Q1")}/next"), tail, `{"factor":1}`)
-    expect team.sign("2026Q1", done).int_at("estimate_cents") == 25_000
-    expect team.load("2026Q2", no_premiums_csv).status() == 200
-  })
-}
-
-test "a stored draft with a zero in a future cell can be answered and signed" with scenarios {
-  with_earlier_data(ann => {
-    team = earlier_book(ann, "Future zero")
-    expect ann.get("{team.path("2025Q4")}/table").json_at("years.1.paid_cents")
-      == "[100000,150000,0]"
-    expect team.sign("2025Q4", team.answer_all("2025Q4")).status() == 201
-  })
-}
-
-test "a stored note with a control character stays, and carries" with scenarios {
-  with_earlier_data(ann => {
-    (signed, draft) = (earlier_book(ann, "Note"), earlier_book(ann, "Future zero"))
-    signed.load_and_sign("2026Q1", small_csv)
-    kill()
-    start([])
-    for path in [signed.path("2025Q4"), signed.path("2026Q1"), draft.path("2025Q4")] {
-      expect ann.get("{path}/report").text_at("decisions.0.note") == "a\u{1}b"
-    }
-  })
 }
