@@ -1,5 +1,6 @@
-// A slow, plain model of the rules in NOTES.md, in whole numbers and straight from a table's cells.
-// It takes only types from the code that it checks, so that one slip can't change both.
+// A slow, plain model of the rules in NOTES.md and README.md, in whole numbers and straight from a
+// table's cells. It takes only types from the code that it checks, so that one slip can't change
+// both.
 import ./account { Cause, Judgment }
 import ./choices { Choice, Choices, RatioId, Subject, YearId }
 import ./growth { Average, Factor, Millionths, Span }
