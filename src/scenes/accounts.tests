@@ -1,9 +1,9 @@
-// Joining, with and without a join code, and logging in.
+// Joining, with and without a join code, and logging in and out.
 import json
 import tasks
-import server/scenarios { Reply, anonymous, as_user, checkpoint, kill, start }
+import server/scenarios { Reply, anonymous, checkpoint, kill, start }
 import ../main
-import ./clients { client_of, log_in, login_form, refusal, with_server }
+import ./clients { client_of, log_in, login_form, refusal, sign_up, with_server }
 
 const right_code = "plum-orchard-2027"
 
@@ -43,6 +43,14 @@ test "members keep their sessions and log in, whatever the code is set to" with 
       expect is_signed_in(joined) and is_signed_in(log_in("ann"))
       expect refusal(join_as("cy", "anything")) == (403, "wrong_code")
     }
+  })
+}
+
+test "logging out ends that token, and not the member's others" with scenarios {
+  with_server(() => {
+    (first, second) = (sign_up("ann"), client_of(log_in("ann")))
+    expect first.post("/logout", "").status() == 204
+    expect first.get("/books").status() == 401 and second.get("/books").status() == 200
   })
 }
 

@@ -8,7 +8,6 @@ import ./team { no_premiums_csv, small_csv, tail, Team }
 // The first release (485eec3) saved the book "First release" here, and a later one (ca5ca8f) saved
 // ann's other books. Each line of the pages is a signed quarter's path, and what they sent for it.
 const earlier_data = embed "../earlier/data/"
-
 const earlier_pages: Str = embed "../earlier/pages.txt"
 const earlier_session = "s_884f3748d2f1451d9180ac12f869726d"
 

@@ -8,6 +8,9 @@ import ./team {
   no_premiums_csv, tail, year_2024, year_2025, year_2026,
 }
 
+const nothing_paid_csv =
+  "year,premium,12,24,36\n2023,2000,400,1000,1200\n2024,2000,500,1250\n2025,2500,0"
+
 test "the table and the report show a year's premium, if it has one" with scenarios {
   with_server(() => {
     team = new_team()
@@ -82,6 +85,34 @@ test "a young year with a premium is asked about after the tail" with scenarios 
     expect young.int_at("next.swing_cents") == 39_629
     expect young.json_at("next.figures") == `[{"year":2025,"premium_cents":250000}]`
     expect refusal(team.sign("2025Q4", young)) == (409, "open_questions")
+  })
+}
+
+test "the book's loss ratio is offered even if it's 0" with scenarios {
+  with_server(() => {
+    team = new_team()
+    loaded = team.load("2025Q4", "year,premium,12,24\n2024,,1000,2000\n2025,5000,0")
+    young = team.answer("2025Q4", loaded, tail, `{"factor":1}`)
+    expect asked_next(young) == (year_2025, "nothing_paid")
+      and young.int_at("next.swing_cents") == 0
+    expect options(young)
+      == [(`"chain_ladder"`, "2.000000", 0), (`{"loss_ratio":0.000000}`, "2.000000", 0)]
+    expect team.answer("2025Q4", young, year_2025, `{"loss_ratio":0.7}`).int_at("estimate_cents")
+      == 175_000
+  })
+}
+
+test "a year's method outlasts a correction that leaves it with nothing paid" with scenarios {
+  with_server(() => {
+    team = new_team()
+    no_tail = team.answer("2025Q4", team.load("2025Q4", premium_csv), tail, `{"factor":1}`)
+    done = team.answer("2025Q4", no_tail, year_2025, `"chain_ladder"`)
+    expect team.sign("2025Q4", done).int_at("estimate_cents") == 185_000
+
+    loaded = team.load("2026Q1", nothing_paid_csv)
+    expect loaded.int_at("open_questions") == 0 and loaded.int_at("estimate_cents") == 25_000
+    expect causes_and_amounts(team.actuary.get("{team.path("2026Q1")}/report"))
+      == [("corrections", -160_000)]
   })
 }
 
@@ -173,9 +204,6 @@ test "a year on a loss ratio keeps what it has paid, even past its expected cost
   })
 }
 
-const nothing_paid_csv =
-  "year,premium,12,24,36\n2023,2000,400,1000,1200\n2024,2000,500,1250\n2025,2500,0"
-
 test "a table that takes the premium from a year on a loss ratio is refused" with scenarios {
   with_server(() => {
     team = new_team()
@@ -224,6 +252,21 @@ test "a year that goes back to the chain ladder can lose its premium" with scena
     expect report.json_at("movements.2.judgment.subject") == year_2025
     expect refusal(team.answer("2026Q4", done, year_2025, `"chain_ladder"`))
       == (422, "no_such_subject")
+  })
+}
+
+test "a year that's dropped and signed can come back with no premium" with scenarios {
+  with_server(() => {
+    team = new_team()
+    team.sign_a_loss_ratio()
+    dropped = team.load("2026Q1", premium_csv.replace("\n2025,2500,800", ""))
+    expect team.sign("2026Q1", dropped).int_at("estimate_cents") == 25_000
+
+    back = team.load("2026Q2", premium_csv.replace("2500", ""))
+    expect back.status() == 200
+    expect back.int_at("open_questions") == 0 and back.int_at("estimate_cents") == 185_000
+    expect causes_and_amounts(team.actuary.get("{team.path("2026Q2")}/report"))
+      == [("new_years", 160_000)]
   })
 }
 

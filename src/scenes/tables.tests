@@ -5,7 +5,7 @@ import ../histories
 import ../samples { csv_2025 }
 import ../triangle { Age, Paid, Row, Triangle }
 import ./clients { with_server }
-import ./team { asked_next, expect_future_zero, new_team, oldest_ratio }
+import ./team { asked_next, expect_future_zero, new_team, oldest_ratio, tail }
 
 test "an analyst loads one quarter at a time, which reviewers can't see yet" with scenarios {
   with_server(() => {
@@ -84,5 +84,19 @@ test "a true table is accepted, but not once zeros fill any of its blanks" (seed
 
       expect team.actuary.delete(team.path(quarter)).status() == 204
     }
+  })
+}
+
+test "a table may lack years, and may have one that's still to come" with scenarios {
+  with_server(() => {
+    team = new_team()
+    loaded =
+      team.load("2025Q4", "year,12,24,36\n2021,1000,1500,1650\n2022,1000\n2025,1000\n2052,1000")
+    expect loaded.status() == 200 and loaded.int_at("estimate_cents") == 195_000
+    expect loaded.int_at("open_questions") == 1 and loaded.json_at("next.subject") == tail
+
+    report = team.actuary.get("{team.path("2025Q4")}/report")
+    expect report.int_at("years.size") == 4
+    for i in 1..4 { expect report.int_at("years.{i}.unpaid_cents") == 65_000 }
   })
 }

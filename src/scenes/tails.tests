@@ -1,7 +1,7 @@
 // How a report accounts for last quarter's tail, once the table has grown into it.
 import server/scenarios { Reply }
 import ./clients { with_server }
-import ./team { causes_and_amounts, new_team, tail }
+import ./team { answer_json, causes_and_amounts, new_team, tail, year_2025 }
 
 // Signs a tail of 1.1, and returns the report of the next quarter's draft, with this table and
 // tail.
@@ -65,5 +65,30 @@ test "when the ages shift, the tail isn't used up" with scenarios {
     report = report_after_a_tail("year,15,27\n2024,1250,2050\n2025,1250", "1.1")
     expect causes_and_amounts(report)
       == [("payments", -30_000), ("experience", 5_500), ("new_ratios", 5_500)]
+  })
+}
+
+test "a year on a loss ratio meets what's left of the tail, and then its new premium"
+    with scenarios {
+  with_server(() => {
+    team = new_team()
+    half = answer_json(year_2025, `{"loss_ratio":0.5}`)
+    first = team.load("2025Q4", "year,premium,12,24\n2024,,1000,2000\n2025,4000,1000")
+    done = team.send_answers("2025Q4", first, [answer_json(tail, `{"factor":1.25}`), half])
+    expect team.sign("2025Q4", done).int_at("estimate_cents") == 170_000
+
+    later = team.load("2026Q4", "year,premium,12,24,36\n2024,,1000,2000,2200\n2025,5000,1000,2000")
+    _ = team.send_answers("2026Q4", later, [answer_json(tail, `{"factor":1.1}`), half])
+    report = team.actuary.get("{team.path("2026Q4")}/report")
+    expect report.int_at("estimate_cents") == 65_388
+    expect causes_and_amounts(report) == [
+      ("payments", -120_000),
+      ("experience", 20_000),
+      ("premiums", 10_000),
+      ("judgment", -14_612),
+    ]
+    expect report.json_at("movements.3.judgment.subject") == tail
+    expect report.text_at("movements.3.description")
+      .ends_with("left of it was a factor of 1.136364.")
   })
 }
