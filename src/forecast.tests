@@ -8,7 +8,7 @@ fn forecast_with(table: Triangle, choices: [(Subject, Choice)]) -> Forecast {
   project(table, factors_for(steps_of(table), chosen), chosen)
 }
 
-test "with no choices, it's the weighted chain ladder" {
+test "with no choices, the forecast is the weighted chain ladder" {
   forecast = forecast_with(table_2025(), [])
   expect forecast.factors == [1.8, 1.104933, 1]
   expect forecast.to_ultimate == [1.988879, 1.104933, 1]
@@ -31,7 +31,7 @@ const taylor_ashe = """
   10,344014
   """
 
-test "it agrees with a published reserve, as far as factors of six places allow" {
+test "the forecast agrees with a published reserve, as far as factors of six places allow" {
   forecast = forecast_with(read_table(taylor_ashe), [])
   ultimate = forecast.estimate() + forecast.paid()
   expect (forecast.estimate() - 1_868_085_600).abs() <= ultimate / 1_000_000
@@ -70,7 +70,7 @@ test "a year on a loss ratio has the share of its expected cost that's still to 
   expect forecast_with(table, [(year_subject(2025), :chain_ladder)]) == forecast_with(table, [])
 }
 
-test "its payments still count in the ratios" {
+test "the payments of a year on a loss ratio still count in the ratios" {
   table = read_table("year,premium,12,24\n2024,100,100,300\n2025,,100")
   expect forecast_with(table, [(year_subject(2024), :loss_ratio(0))]).estimate() == 20_000
 }

@@ -19,19 +19,26 @@ fn judged(subject: Subject, before: Choice?, after: Choice?) -> Cause {
   :judgment(Judgment { subject, before, after })
 }
 
+// The movements from a quarter that was signed with the `decided` choices, to a draft with no
+// answers of its own.
+fn movements_between(
+  signed_csv: Str,
+  draft_csv: Str,
+  decided: [(Subject, Choice)] = [],
+) -> List<(Cause, Int)> {
+  last = read_table(signed_csv)
+  carried = decided.map(((subject, choice)) => decide(last, subject, choice))
+  listed(account_for(baseline_of(Review(last, carried)), Review(read_table(draft_csv), carried)))
+}
+
 // Its factors are 2 and 1.1, and it leaves 0, 20 and 120 unpaid.
 const old_csv = "year,12,24,36\n2023,100,200,220\n2024,100,200\n2025,100"
 
-fn movements_to(new_csv: Str) -> List<(Cause, Int)> {
-  before = Review(read_table(old_csv), [])
-  listed(account_for(baseline_of(before), Review(read_table(new_csv), [])))
-}
-
-test "an unchanged table has no movements" { expect movements_to(old_csv).is_empty() }
+test "an unchanged table has no movements" { expect movements_between(old_csv, old_csv).is_empty() }
 
 test "payments that were expected only run the estimate down" {
   as_expected = "year,12,24,36\n2023,100,200,220\n2024,100,200,220\n2025,100,200"
-  expect movements_to(as_expected) == [(:payments, -12_000)]
+  expect movements_between(old_csv, as_expected) == [(:payments, -12_000)]
 }
 
 // A year that has followed `pattern` for `size` ages. Its premium is all that it will cost.
@@ -64,33 +71,37 @@ test "whatever goes just as it was forecast moves the estimate only by its payme
 }
 
 test "a corrected amount isn't a payment" {
-  expect movements_to(old_csv.replace("2025,100", "2025,110")) == [(:corrections, 1_200)]
+  expect movements_between(old_csv, old_csv.replace("2025,100", "2025,110"))
+    == [(:corrections, 1_200)]
 }
 
 test "an amount that's taken out of the table is a correction, and not a payment" {
-  expect movements_to(old_csv.replace("2024,100,200", "2024,100")) == [(:corrections, 10_000)]
-  expect movements_to("year,12,24\n2023,100,200\n2024,100,200\n2025,100")
+  expect movements_between(old_csv, old_csv.replace("2024,100,200", "2024,100"))
+    == [(:corrections, 10_000)]
+  expect movements_between(old_csv, "year,12,24\n2023,100,200\n2024,100,200\n2025,100")
     == [(:corrections, -4_000)]
 }
 
 test "a year that now ends at an earlier age has paid nothing, though that age is new" {
   // 2024's amount at 24 months is taken out, and one at 18 is put in.
   finer = "year,12,18,24,36\n2023,100,150,200,220\n2024,100,150\n2025,100"
-  expect movements_to(finer).all(((cause, _)) => cause is :corrections | :new_ratios)
+  expect movements_between(old_csv, finer).all(((cause, _)) => cause is :corrections | :new_ratios)
 
   younger = "year,9,21,33\n2023,90,190,210\n2024,90,190\n2025,90"
-  expect movements_to(younger).all(((cause, _)) => cause is :corrections | :new_ratios)
+  expect movements_between(old_csv, younger)
+    .all(((cause, _)) => cause is :corrections | :new_ratios)
 }
 
 test "a dropped year takes its unpaid claims with it" {
-  expect movements_to(old_csv.replace("\n2025,100", "")) == [(:dropped_years, -12_000)]
+  expect movements_between(old_csv, old_csv.replace("\n2025,100", ""))
+    == [(:dropped_years, -12_000)]
 }
 
 test "a new diagonal is split into payments, experience, ratios and new years" {
   // 2023 pays 11 where none was expected. 2024 pays 40 for 20, and 2025 pays 200 for 100, which at
   // 1.1 adds 110. The factors become 2.333333, 1.15 and 1.05.
   later = "year,12,24,36,48\n2023,100,200,220,231\n2024,100,200,240\n2025,100,300\n2026,100"
-  expect movements_to(later) == [
+  expect movements_between(old_csv, later) == [
     (:payments, -25_100),
     (:experience, 1_100 + 2_000 + 11_000),
     (:new_ratios, 1_200 + 6_225 - 3_000),
@@ -98,9 +109,26 @@ test "a new diagonal is split into payments, experience, ratios and new years" {
   ]
 }
 
+test "a correction, a dropped year, payments and a new year together agree with working by hand" {
+  // With 2023's first ratio excluded, the factors are 2 and 1.1, which leaves 0, 30, 20 and 120.
+  last = "year,12,24,36\n2022,100,200,220\n2023,100,300\n2024,100,200\n2025,100"
+
+  // 2022 is corrected, which makes the first factor 2.1. 2024 is dropped, 2023 pays 82 and 2025
+  // pays 180. The factors become 2.5 and 1.2.
+  later = "year,12,24,36\n2022,100,220,242\n2023,100,300,382\n2025,100,280\n2026,100"
+  expect movements_between(last, later, [(ratio_subject(2023, first_span), :exclude)]) == [
+    (:corrections, 13_100 - 12_000),
+    (:dropped_years, -2_000),
+    (:payments, -8_200 - 18_000),
+    (:experience, (38_200 - 33_000) + (30_800 - 23_100)),
+    (:new_ratios, 5_600 - 2_800),
+    (:new_years, 20_000),
+  ]
+}
+
 test "when the ages all shift, the change is put down to payments and new ratios" {
   shifted = "year,15,27,39\n2023,110,210,231\n2024,110,210\n2025,110"
-  causes = movements_to(shifted).map(movement => movement.0)
+  causes = movements_between(old_csv, shifted).map(movement => movement.0)
   expect causes == [:payments, :experience, :new_ratios]
 }
 
@@ -132,17 +160,10 @@ test "a lapsed decision is a movement of its own, until it's made again" {
   expect listed(account_for(baseline, Review(table, [carried, again]))) == [(:new_years, 1_000)]
 }
 
-// The movements from `old_csv`, with these decisions, to a table that they don't stand in.
-fn movements_after(decided: [(Subject, Choice)], new_csv: Str) -> List<(Cause, Int)> {
-  old_table = read_table(old_csv)
-  carried = decided.map(((subject, choice)) => decide(old_table, subject, choice))
-  review = Review(read_table(new_csv), carried)
-  listed(account_for(baseline_of(Review(old_table, carried)), review))
-}
-
 // What the report says was left of a tail of 1.5, once `old_csv` has become this table.
 fn tail_left_in(new_csv: Str) -> Factor? {
-  (cause, _) = movements_after([(:tail, :factor(1.5))], new_csv).last() else panic("it lapsed")
+  (cause, _) =
+    movements_between(old_csv, new_csv, [(:tail, :factor(1.5))]).last() else panic("it lapsed")
   :judgment(change) = cause else panic("the tail comes last")
   change.tail_left
 }
@@ -174,15 +195,14 @@ test "growth that's too large to work out uses up all of a tail" {
 
 test "a decision that's lost when the ages shift is a movement, and not a change in the ratios" {
   // The ratios are still 2 and 1.1. A factor of 3 had added 110 to 2025.
-  expect movements_after(
-    [(:average(first_span), :factor(3))],
-    old_csv.replace("12,24,36", "15,27,36"),
-  ) == [(judged(:average(first_span), :factor(3), none), -11_000)]
+  shifted = old_csv.replace("12,24,36", "15,27,36")
+  expect movements_between(old_csv, shifted, [(:average(first_span), :factor(3))])
+    == [(judged(:average(first_span), :factor(3), none), -11_000)]
 }
 
 test "a decision that goes with its year is listed, and moves nothing" {
   subject = ratio_subject(2024, first_span)
-  expect movements_after([(subject, :exclude)], old_csv.replace("\n2024,100,200", ""))
+  expect movements_between(old_csv, old_csv.replace("\n2024,100,200", ""), [(subject, :exclude)])
     == [(:dropped_years, -2_000), (judged(subject, :exclude, none), 0)]
 }
 
@@ -196,33 +216,24 @@ test "an exclusion that's made again at shifted ages is two movements that cance
 }
 
 test "a lost choice whose worth is too large to work out doesn't stop the quarter" {
-  last = read_table("year,12,24\n2024,0.01,1000000\n2025,1000000000")
-  baseline = baseline_of(Review(last, [decide(last, :average(first_span), :factor(2))]))
-  review = Review(read_table("year,15,27\n2024,500000,1000000\n2025,1000000000"), [])
-  expect listed(account_for(baseline, review))
+  last = "year,12,24\n2024,0.01,1000000\n2025,1000000000"
+  shifted = "year,15,27\n2024,500000,1000000\n2025,1000000000"
+  expect movements_between(last, shifted, [(:average(first_span), :factor(2))])
     == [(judged(:average(first_span), :factor(2), none), 0)]
-}
-
-// The movements from `premium_csv`, with these decisions.
-fn movements_from_premiums(decided: [(Subject, Choice)], new_csv: Str) -> List<(Cause, Int)> {
-  last = read_table(premium_csv)
-  carried = decided.map(((subject, choice)) => decide(last, subject, choice))
-  review = Review(read_table(new_csv), carried)
-  listed(account_for(baseline_of(Review(last, carried)), review))
 }
 
 // This leaves 116,667 cents of 2025's 175,000 unpaid.
 const on_loss_ratio: (Subject, Choice) = (year_subject(2025), :loss_ratio(0.7))
 
 test "a premium moves nothing for a year on the chain ladder" {
-  expect movements_from_premiums([], premium_csv.replace("2500", each("2800", ""))).is_empty()
+  expect movements_between(premium_csv, premium_csv.replace("2500", each("2800", ""))).is_empty()
 }
 
 test "a year on a loss ratio keeps its old premium until the ratios have been accounted for" {
   // Correcting 2024 makes the first factor 3, and 2023's payment then makes the tail's 1.25.
   later =
     "year,premium,12,24,36,48\n2023,2000,400,1000,1200,1500\n2024,2000,500,1700\n2025,5000,800"
-  expect movements_from_premiums([on_loss_ratio], later) == [
+  expect movements_between(premium_csv, later, [on_loss_ratio]) == [
     (:corrections, (34_000 + 126_389) - 141_667),
     (:payments, -30_000),
     (:experience, 30_000),
@@ -234,12 +245,13 @@ test "a year on a loss ratio keeps its old premium until the ratios have been ac
 
 test "a year on a loss ratio has no experience at an age between the last table's" {
   later = "year,premium,12,18,24,36\n2023,2000,400,800,1000,1200\n2024,2000,500,1000,1250\n2025,2500,800,1600"
-  expect movements_from_premiums([on_loss_ratio], later)
+  expect movements_between(premium_csv, later, [on_loss_ratio])
     == [(:payments, -80_000), (:new_ratios, 58_333 - (116_667 - 80_000))]
 }
 
 test "a dropped year takes its share of the expected cost with it, and its choice moves nothing" {
-  expect movements_from_premiums([on_loss_ratio], premium_csv.replace("\n2025,2500,800", ""))
+  dropped = premium_csv.replace("\n2025,2500,800", "")
+  expect movements_between(premium_csv, dropped, [on_loss_ratio])
     == [(:dropped_years, -116_667), (judged(year_subject(2025), :loss_ratio(0.7), none), 0)]
 }
 
@@ -251,7 +263,7 @@ test "years' lost choices come after the others, oldest first" {
     (:average(first_span), :factor(5)),
   ]
   later = "year,15,27,36\n2023,400,1000,1200\n2024,500,1250\n2025,800"
-  expect movements_from_premiums(decided, later) == [
+  expect movements_between(premium_csv, later, decided) == [
     (judged(:average(first_span), :factor(5), none), 116_667 - 145_833),
     (judged(ratio_subject(2024, first_span), :keep, none), 0),
     (judged(year_subject(2023), :chain_ladder, none), 0),
@@ -262,45 +274,32 @@ test "years' lost choices come after the others, oldest first" {
 // With a factor of this, a year that has paid over $1,000,000 is too large to forecast.
 const mistyped: Choice = :factor(1_000_000_001)
 
-fn movements_from(last_csv: Str, decided: Subject, csv: Str) -> List<(Cause, Int)> {
-  last = read_table(last_csv)
-  carried = [decide(last, decided, mistyped)]
-  listed(account_for(baseline_of(Review(last, carried)), Review(read_table(csv), carried)))
-}
-
 test "a correction that's too large to work out falls past the payments, to experience" {
   // 2025 is corrected, and then pays $100,000. It's now past the span that had the factor.
   subject = Subject.average(first_span)
-  expect movements_from(
-    "year,12,24\n2024,100,100\n2025,1000000",
-    subject,
-    "year,12,24\n2024,100,100\n2025,1100000,1200000",
-  )
-    == [
-      (:payments, -10_000_000),
-      (:experience, 10_000_000 - 100_000_000_000_000_000),
-      (judged(subject, mistyped, none), 0),
-    ]
+  last = "year,12,24\n2024,100,100\n2025,1000000"
+  later = "year,12,24\n2024,100,100\n2025,1100000,1200000"
+  expect movements_between(last, later, [(subject, mistyped)]) == [
+    (:payments, -10_000_000),
+    (:experience, 10_000_000 - 100_000_000_000_000_000),
+    (judged(subject, mistyped, none), 0),
+  ]
 }
 
 test "a new year that's too large to work out doesn't hide what the old years did" {
   // The first factor goes from 1 to 2, and 2025 is forecast to cost twice as much.
-  expect movements_from(
-    "year,12,24\n2024,1,1\n2025,1",
-    :tail,
-    "year,12,24\n2023,1,3\n2024,1,1\n2025,1\n2026,2000000",
-  )
-    == [
-      (:new_ratios, 100_000_000_100),
-      (judged(:tail, mistyped, none), 200_000_100 - 300_000_000_100),
-    ]
+  last = "year,12,24\n2024,1,1\n2025,1"
+  later = "year,12,24\n2023,1,3\n2024,1,1\n2025,1\n2026,2000000"
+  expect movements_between(last, later, [(:tail, mistyped)]) == [
+    (:new_ratios, 100_000_000_100),
+    (judged(:tail, mistyped, none), 200_000_100 - 300_000_000_100),
+  ]
 }
 
 test "a ratio that's too large only in the corrected table doesn't stop the quarter" {
   // The corrected table would go from the new 0.01 to the old amount at 24 months.
-  last = Review(read_table("year,12,24\n2025,10000000000000,10000000000000"), [])
-  review = Review(read_table("year,12,36\n2025,0.01,1"), [])
-  expect listed(account_for(baseline_of(last), review))
+  last = "year,12,24\n2025,10000000000000,10000000000000"
+  expect movements_between(last, "year,12,36\n2025,0.01,1")
     == [(:payments, 999_999_999_999_900), (:new_ratios, -999_999_999_999_900)]
 }
 
@@ -391,7 +390,7 @@ test "each movement's cause and amount is exactly the plain model's" (seed: u64)
   for _ in 0..5 { _ = check_against_model(edit rng) }
 }
 
-test "that holds where corrections, dropped years, payments and old exclusions all meet" {
+test "the model agrees where corrections, dropped years, payments and old exclusions all meet" {
   // About one pair of quarters in 60 has them all.
   var rng = random.new(2026), meetings = 0
   for _ in 0..5_000 {
@@ -403,7 +402,7 @@ test "that holds where corrections, dropped years, payments and old exclusions a
   expect meetings == 20
 }
 
-test "and where they meet new premiums" {
+test "the model agrees where new premiums meet an old exclusion and every other cause" {
   var rng = random.new(2028), meetings = 0
   for _ in 0..20_000 {
     if check_against_model(edit rng).count(cause => cause is not :judgment(_)) == 7 {
@@ -448,29 +447,11 @@ test "a table that can be forecast has the model's report, however large its ste
   for _ in 0..10 { _ = check_mistyped_against_model(edit rng) }
 }
 
-test "that holds when each kind of step is too large, and payments never are" {
+test "the model agrees when each kind of step is too large, and payments never are" {
   var rng = random.new(2027), times = Map<Text, Int>()
   for _ in 0..3_000 {
     for cause in check_mistyped_against_model(edit rng) { times.increment(cause) }
   }
 
   expect times.size == 7 and not times.has("payments") and times.all((_, count) => count >= 20)
-}
-
-test "a quarter in which they all meet agrees with working by hand" {
-  // With 2023's first ratio excluded, the factors are 2 and 1.1, which leaves 0, 30, 20 and 120.
-  last = read_table("year,12,24,36\n2022,100,200,220\n2023,100,300\n2024,100,200\n2025,100")
-  excluded = [decide(last, ratio_subject(2023, first_span), :exclude)]
-
-  // 2022 is corrected, which makes the first factor 2.1. 2024 is dropped, 2023 pays 82 and 2025
-  // pays 180. The factors become 2.5 and 1.2.
-  table = read_table("year,12,24,36\n2022,100,220,242\n2023,100,300,382\n2025,100,280\n2026,100")
-  expect listed(account_for(baseline_of(Review(last, excluded)), Review(table, excluded))) == [
-    (:corrections, 13_100 - 12_000),
-    (:dropped_years, -2_000),
-    (:payments, -8_200 - 18_000),
-    (:experience, (38_200 - 33_000) + (30_800 - 23_100)),
-    (:new_ratios, 5_600 - 2_800),
-    (:new_years, 20_000),
-  ]
 }

@@ -256,7 +256,7 @@ test "a member stores at most 640 MiB, in whatever rows and books" {
   expect is_allowed_from(state, "ann", after => after.remove_draft("10"))
 }
 
-test "that's enough for all of a book's quarters, with the largest table and each span and year decided" {
+test "640 MiB holds all of a book's quarters, with the largest table and each span and year decided" {
   ages = List.filled_by(max_ages, i => Age(3 * i + 3))
   rows = List.filled_by(max_years, i => Row {
     year: 1967 + i,
