@@ -7,9 +7,12 @@ import ./triangle { Age, Paid, Premium, Row, Triangle, Year }
 // One cell of a table.
 pub data Figure { year: Year, age: Age, paid_cents: Paid }
 
+// What a decision concerns: some of the table's payments, or for a year's method, its premium.
+pub data Basis { figures: List<Figure>, premium: Premium? }
+
 pub type Note = Text where not it.is_blank() and it.size <= 2_000, "must be 1 to 2,000 bytes"
 
-// The figures that it concerned are the payments in `figures`, or for a year's method, `premium`.
+// Its basis is stored as `figures` and `premium`, since that's how earlier releases saved it.
 pub data Decision {
   subject: Subject,
   choice: Choice,
@@ -21,8 +24,37 @@ pub data Decision {
   premium: Premium? = none,
 } where choice.suits(subject)
 
-pub fn Decision.stands_in(self, table: Triangle) -> Bool {
-  figures_for(table, @subject) == @figures and premium_for(table, @subject) == @premium
+pub fn Decision.new(
+  subject: Subject,
+  choice: Choice,
+  take note: Note?,
+  take basis: Basis,
+  by: Str,
+  at: Moment,
+  take quarter: Quarter,
+) -> Decision {
+  Basis { figures, premium } = take basis
+  Decision { subject, choice, note, figures, by, at, quarter, premium }
+}
+
+pub fn Decision.basis(self) -> Basis { Basis { figures: @figures, premium: @premium } }
+
+pub fn Decision.stands_in(self, table: Triangle) -> Bool { basis_for(table, @subject) == @basis() }
+
+// Returns what a decision on `subject` would concern, or none if the table has no such subject.
+pub fn basis_for(table: Triangle, subject: Subject) -> Basis? {
+  // These pass on the claims of `figures_for` and `premium_for`, which say just what's concerned.
+  claim result?.figures == figures_for(table, subject)
+  claim if result is some(basis) { basis.premium == premium_for(table, subject) }
+
+  Basis { figures: try figures_for(table, subject), premium: premium_for(table, subject) }
+}
+
+// Whether the table has anything to decide about `subject`.
+pub fn has_subject(table: Triangle, subject: Subject) -> Bool {
+  claim result == (basis_for(table, subject) is not none)
+
+  figures_for(table, subject) is not none
 }
 
 // Whether no subject has two different decisions.
@@ -84,7 +116,7 @@ spec fn lists(figures: [Figure], table: Triangle, row: Row, at: Int) -> Bool {
 // - for an average, the two amounts of every year that has both, so a new ratio is a change
 // - for the tail, the same for the table's last span, so a new last age is a change
 // - for a year with a premium, no payments at all
-pub fn figures_for(table: Triangle, subject: Subject) -> List<Figure>? {
+fn figures_for(table: Triangle, subject: Subject) -> List<Figure>? {
   claim if result is some(figures) {
     every figure in figures { is_in(table, figure) }
   }
@@ -141,7 +173,7 @@ pub fn figures_for(table: Triangle, subject: Subject) -> List<Figure>? {
 }
 
 // Only a decision on a year's method concerns a premium.
-pub fn premium_for(table: Triangle, subject: Subject) -> Premium? {
+fn premium_for(table: Triangle, subject: Subject) -> Premium? {
   claim every row in table.rows {
     if subject == year_subject(row.year) { result == row.premium }
   }

@@ -16,8 +16,7 @@
 // - A table takes the premium from a year on a loss ratio. `State.rules`.
 // - A zero in a future cell wipes out a year. triangle_csv.stet, which is only tested.
 // - One year's method moves another year's forecast. `other_years_are_unchanged`.
-// - A decision counts after its figures change. The claims of Review, `figures_for` and
-//   `premium_for`.
+// - A decision counts after its figures change. The claims of Review, and those in decisions.stet.
 // - A question is left out, or is asked out of order. `questions_for`'s claims.
 // - A quarter is signed with questions open, or changed later. `State.sign`, and `State.rules`.
 // - A quarter is signed before it has begun. `State.rules`.

@@ -4,7 +4,7 @@
 // Nobody chose the tables and choices in between, so any of them may be too large to forecast.
 import ./account { Account, Cause, Judgment }
 import ./choices { Choices, ratio_subject, Subject, year_subject }
-import ./decisions { figures_for }
+import ./decisions { has_subject }
 import ./forecast {
   Estimate, estimate_by, expected_cost, factors_for, project, running_products, step_factor,
   tail_factor, unpaid_by_method, unpaid_in,
@@ -39,7 +39,7 @@ spec fn tells_of(
 
 spec fn tells_of_lost(account: Account, old_choices: Choices, table: Triangle) -> Bool {
   every subject: Subject {
-    if old_choices.has(subject) and figures_for(table, subject) is none {
+    if old_choices.has(subject) and not has_subject(table, subject) {
       account.lists(Judgment { subject, before: old_choices.get(subject), after: none })
     }
   }
@@ -295,7 +295,7 @@ fn add_lost_choices(
   claim account.payments() == (old account).payments()
   claim tells_of_lost(account, old_choices, table)
 
-  var lost = old_choices.keys().filter(subject => figures_for(table, subject) is none)
+  var lost = old_choices.keys().filter(subject => not has_subject(table, subject))
   lost.sort_by(
     subject => (
       subject is :year(_),
@@ -357,7 +357,7 @@ fn add_judgments(
   claim account.closing == review.forecast.estimate()
   claim account.keeps_listing(old account)
   claim every subject: Subject {
-    if has_subject(review, subject) { tells_of(account, subject, old_choices, review.choices) }
+    if is_subject_of(review, subject) { tells_of(account, subject, old_choices, review.choices) }
   }
 
   // Each loop keeps what's already listed, and has told of every subject that it has passed.
@@ -460,7 +460,7 @@ spec fn tells_of_ratios(
   }
 }
 
-spec fn has_subject(review: Review, subject: Subject) -> Bool {
+spec fn is_subject_of(review: Review, subject: Subject) -> Bool {
   match subject {
     :ratio(_) => any step in review.steps {
       any ratio in step.ratios { ratio_subject(ratio.year, step.span) == subject }
@@ -472,13 +472,13 @@ spec fn has_subject(review: Review, subject: Subject) -> Bool {
 }
 
 proof fn steps_have_subject(review: Review, subject: Subject) {
-  claim if figures_for(review.table, subject) is none {
-    not review.choices.has(subject)
+  claim if has_subject(review.table, subject) {
+    is_subject_of(review, subject)
   } else {
-    has_subject(review, subject)
+    not review.choices.has(subject)
   }
 
-  if subject is :ratio(id) and figures_for(review.table, subject) is not none {
+  if subject is :ratio(id) and has_subject(review.table, subject) {
     prove any step in review.steps {
       step.span.from == id.from
         and step.span.to == id.to

@@ -353,7 +353,7 @@ test "each choice's movement is what it alone changes in a whole new forecast" (
     if change.after is some(choice) { choices[change.subject] = choice }
 
     // A choice whose subject has gone is measured on the old table, which the model checks below.
-    if figures_for(table, change.subject) is none { continue }
+    if not has_subject(table, change.subject) { continue }
 
     // Until the tail's turn comes, it's what was left of the old one.
     var factors = factors_for(steps_of(table), choices)

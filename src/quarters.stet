@@ -7,7 +7,7 @@ import server/verbs { Verbs }
 import ./access { Viewer }
 import ./calendar { has_begun, Quarter }
 import ./choices { Choice, Subject }
-import ./decisions { Decision, figures_for, Note, premium_for }
+import ./decisions { basis_for, Decision, Note }
 import ./growth { TooLarge }
 import ./questions { questions_for }
 import ./report { Report, report_on }
@@ -219,7 +219,7 @@ fn answer(
 
 fn decision_from(given: Answer, draft: Draft, by: Str, now: Moment) -> Decision {
   Answer { subject, choice, note } = given
-  figures = figures_for(draft.table, subject) else fail error.new(
+  basis = basis_for(draft.table, subject) else fail error.new(
     422,
     "the table has no such ratio, span or year with a premium",
     code: "no_such_subject",
@@ -237,8 +237,7 @@ fn decision_from(given: Answer, draft: Draft, by: Str, now: Moment) -> Decision 
     fail error.new(422, "an explanation needs a note", code: "needs_note")
   }
 
-  premium = premium_for(draft.table, subject)
-  Decision { subject, choice, note, figures, by, at: now, quarter: draft.quarter, premium }
+  Decision(subject, choice, note, basis, by, now, draft.quarter)
 }
 
 // This is read as text, since an Int would take a sign, as in +5 or -0.

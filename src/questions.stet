@@ -1,6 +1,6 @@
 // What the actuary still has to decide, and how far each answer could move the estimate.
 import ./choices { Choice, Choices, max_loss_ratio, ratio_subject, Subject, year_subject }
-import ./decisions { choices_of, Decision, figures_for }
+import ./decisions { choices_of, Decision, has_subject }
 import ./forecast {
   chosen_factor, Estimate, estimate_by, Expected, kept_ratios, unpaid_by_method, YearForecast,
 }
@@ -107,7 +107,7 @@ spec fn asks(questions: [Question], subject: Subject) -> Bool {
 
 // A decision never lapses unnoticed: it's open again, if the table still has its subject.
 pub proof fn lapsed_is_open(review: Review, decision: Decision) {
-  require review.lapsed.has(decision) and figures_for(review.table, decision.subject) is not none
+  require review.lapsed.has(decision) and has_subject(review.table, decision.subject)
   claim is_open(review, decision.subject)
 
   // These steps keep the search short.

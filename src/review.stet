@@ -1,6 +1,6 @@
 // A table, with the decisions that apply to it.
 import ./choices { Choices, ratio_subject, Subject, year_subject }
-import ./decisions { choices_of, Decision, figures_for, has_one_each, is_in, premium_for }
+import ./decisions { basis_for, choices_of, Decision, has_one_each, is_in }
 import ./forecast { factors_for, follows, Forecast, project }
 import ./growth { are_steps_of, Step, steps_of }
 import ./triangle { Triangle, Year }
@@ -15,8 +15,7 @@ pub type Review {
   pub readonly forecast: Forecast,
 }
   // A decision stands only while the figures that it concerned are unchanged.
-  claim every decision in @decisions { figures_for(@table, decision.subject) == decision.figures }
-  claim every decision in @decisions { premium_for(@table, decision.subject) == decision.premium }
+  claim every decision in @decisions { is_unchanged(decision, @table) }
 
   // No decision rests on an amount that the table doesn't have.
   claim every decision in @decisions {
@@ -47,6 +46,12 @@ pub type Review {
   claim every year in @forecast.years {
     if year.expected is some(cost) { year.unpaid <= cost.cents }
   }
+
+spec fn is_unchanged(decision: Decision, table: Triangle) -> Bool {
+  basis_for(table, decision.subject) is some(now)
+    and now.figures == decision.figures
+    and now.premium == decision.premium
+}
 
 // Choosing one year's method changes no other year's forecast.
 pub proof fn other_years_are_unchanged(one: Review, other: Review, year: Year) {
@@ -94,9 +99,7 @@ pub fn Review.new(take table: Triangle, history: [Decision]) -> Review {
   // The latest decision on a subject does stand, if its figures are unchanged.
   claim if succeeds {
     every i in 0..history.size {
-      if is_latest(history, i)
-          and figures_for(old table, history[i].subject) == history[i].figures
-          and premium_for(old table, history[i].subject) == history[i].premium {
+      if is_latest(history, i) and is_unchanged(history[i], old table) {
         result.decisions.has(history[i])
       }
     }
@@ -105,9 +108,7 @@ pub fn Review.new(take table: Triangle, history: [Decision]) -> Review {
   // Otherwise it has lapsed, and no earlier decision takes its place.
   claim if succeeds {
     every i in 0..history.size {
-      if is_latest(history, i)
-          and (figures_for(old table, history[i].subject) != history[i].figures
-            or premium_for(old table, history[i].subject) != history[i].premium) {
+      if is_latest(history, i) and not is_unchanged(history[i], old table) {
         result.lapsed.has(history[i])
       }
     }

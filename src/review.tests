@@ -1,5 +1,6 @@
 import random
 import ./choices { Choice, ratio_subject, year_subject }
+import ./decisions { has_subject }
 import ./growth { Span }
 import ./histories
 import ./model
@@ -54,8 +55,10 @@ test "a later decision replaces an earlier one" {
 
 test "a subject that the table lacks has no figures" {
   table = read_table("year,12,24,36\n2023,0,5,6\n2024,1")
-  expect figures_for(table, ratio_subject(each(2022, 2023, 2024), first_span)) is none
-  expect figures_for(table, :average(Span { from: 12, to: 36 })) is none
+  ratio = ratio_subject(each(2022, 2023, 2024), first_span)
+  for subject in [ratio, :average(Span { from: 12, to: 36 })] {
+    expect basis_for(table, subject) is none and not has_subject(table, subject)
+  }
 }
 
 // Says which decisions stand after this edit: on a ratio, an average, the tail and 2025's method.

@@ -1,6 +1,6 @@
 // Tables and decisions for the tests.
 import ./choices { Choice, Subject }
-import ./decisions { Decision, figures_for, premium_for }
+import ./decisions { basis_for, Decision }
 import ./growth { Span }
 import ./triangle { Paid, Premium, Row, Triangle }
 import ./triangle_csv
@@ -58,15 +58,6 @@ pub fn Sketch.table(self) -> Triangle {
 }
 
 pub fn decide(table: Triangle, subject: Subject, choice: Choice) -> Decision {
-  figures = figures_for(table, subject) else panic("the table has that subject")
-  Decision {
-    subject,
-    choice,
-    note: none,
-    figures,
-    by: "ann",
-    at: Moment.epoch(),
-    quarter: "2025Q4",
-    premium: premium_for(table, subject),
-  }
+  basis = basis_for(table, subject) else panic("the table has that subject")
+  Decision(subject, choice, note: none, basis, by: "ann", at: Moment.epoch(), quarter: "2025Q4")
 }

@@ -3,7 +3,7 @@ import json { Json }
 import ./account { Account, Judgment }
 import ./calendar { Quarter }
 import ./choices { Choice, Choices, ratio_subject, Subject }
-import ./decisions { choices_of, Decision, Figure, figures_for, Note, premium_for }
+import ./decisions { Basis, basis_for, choices_of, Decision, Note }
 import ./forecast { Forecast, YearForecast }
 import ./growth { Factor, Oddity, rated_steps, RatedStep, steps_of, TooLarge }
 import ./questions { beyond_range, is_open, Question, questions_for, Reason }
@@ -34,12 +34,12 @@ pub data FigureView is Json {
   premium_cents: Premium? = none,
 }
 
-fn figure_views(subject: Subject, figures: [Figure], premium: Premium?) -> List<FigureView> {
+fn figure_views(subject: Subject, basis: Basis) -> List<FigureView> {
   if subject is :year(id) {
-    return [FigureView { year: id.year, premium_cents: premium }]
+    return [FigureView { year: id.year, premium_cents: basis.premium }]
   }
 
-  figures.map(it => FigureView { year: it.year, age: it.age, paid_cents: it.paid_cents })
+  basis.figures.map(it => FigureView { year: it.year, age: it.age, paid_cents: it.paid_cents })
 }
 
 pub data DecisionView is Json {
@@ -53,9 +53,9 @@ pub data DecisionView is Json {
 }
 
 fn decision_view(decision: Decision) -> DecisionView {
-  Decision { subject, choice, note, figures, by, at, quarter, premium } = decision
-  shown = figure_views(subject, figures, premium)
-  DecisionView { subject, choice, note, figures: shown, by, at, decided_in: quarter }
+  Decision { subject, choice, note, by, at, quarter, .. } = decision
+  figures = figure_views(subject, decision.basis())
+  DecisionView { subject, choice, note, figures, by, at, decided_in: quarter }
 }
 
 pub data RatioView is Json { year: Year, ratio: Factor, unusual: Oddity?, choice: Choice? }
@@ -156,7 +156,7 @@ pub data QuestionView is Json {
 
 fn question_view(review: Review, question: Question) -> QuestionView {
   present = review.forecast.estimate()
-  figures = figures_for(review.table, question.subject) else panic("a question is about its table")
+  basis = basis_for(review.table, question.subject) else panic("a question is about its table")
   QuestionView {
     subject: question.subject,
     reason: question.reason,
@@ -169,7 +169,7 @@ fn question_view(review: Review, question: Question) -> QuestionView {
       change_cents: outcome.estimate.map(estimate => estimate - present),
     }),
     lapsed_choice: question.lapsed_choice,
-    figures: figure_views(question.subject, figures, premium_for(review.table, question.subject)),
+    figures: figure_views(question.subject, basis),
   }
 }
 
