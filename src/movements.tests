@@ -6,6 +6,7 @@ import ./growth { Average, Millionths, Span, TooLarge }
 import ./histories
 import ./model
 import ./samples { decide, first_span, premium_csv, read_table, Sketch }
+import ./triangle { Paid, Year }
 
 fn baseline_of(review: Review) -> Baseline {
   Baseline { table: review.table, choices: review.choices, estimate: review.forecast.estimate() }
