@@ -3,19 +3,17 @@
 //
 // Nobody chose the tables and choices in between, so any of them may be too large to forecast.
 import ./account { Account, Cause, Judgment }
+import ./baseline { Baseline }
 import ./choices { Choices, ratio_subject, Subject, year_subject }
 import ./corrections { no_year_has_aged, paid_in_year_since, paid_since, with_corrections }
 import ./decisions { has_subject }
 import ./forecast {
-  Estimate, estimate_by, expected_cost, factors_for, project, running_products, step_factor,
-  tail_factor, unpaid_by_method, unpaid_in,
+  estimate_by, expected_cost, factors_for, project, running_products, step_factor, tail_factor,
+  unpaid_by_method, unpaid_in,
 }
-import ./growth { Average, Factor, growth_left, no_growth, Step, steps_of, TooLarge }
+import ./growth { Factor, Step, steps_of, TooLarge }
 import ./review { Review }
-import ./triangle { Age, Row, Triangle }
-
-// The last signed quarter.
-pub data Baseline { table: Triangle, choices: Choices, estimate: Estimate }
+import ./triangle { Row, Triangle }
 
 // Whether the account lists the change in `subject`'s choice, if there was one.
 spec fn tells_of(
@@ -68,35 +66,16 @@ pub fn account_for(baseline: Baseline?, review: Review) -> Account {
 
   // Lapsed choices are still used here, so that one that's made again shows no movement.
   old_choices = baseline?.choices else Choices()
-  var factors = factors_for(review.steps, old_choices), tail_left: Factor? = none
-  if baseline is some(last) {
-    tail_left = tail_left_at(review.steps.size, last, review)
-    if tail_left is some(left) { factors[review.steps.size] = left }
-    add_old_years(edit account, last, factors, review)
-  }
+  factors = baseline?.factors_in(review) else factors_for(review.steps, old_choices)
+  if baseline is some(last) { add_old_years(edit account, last, factors, review) }
 
   add_step(edit account, estimate_by(review.table, factors, old_choices), :new_years)
-  add_judgments(edit account, old_choices, factors, tail_left, review)
+  add_judgments(edit account, old_choices, factors, review)
   prove every subject: Subject { tells_of(account, subject, old_choices, review.choices) } by {
     steps_have_subject(review, subject)
   }
 
   account
-}
-
-// Last quarter's tail allowed for all growth after its last age, so the new table's growth past
-// that age uses it up. Returns what's left at the age in position `at`, or none if that's all of
-// it.
-fn tail_left_at(at: Size, last: Baseline, review: Review) -> Factor? {
-  from = try review.table.ages.find(last.table.ages[last.table.ages.size - 1])
-  if at <= from { return none }
-
-  tail = tail_factor(last.choices)
-  factors = review.steps[from..at].map(step => Average.weighted.over(step.ratios) else no_growth)
-
-  // No tail is larger than growth that's too large to work out.
-  left = growth_left(tail, running_products(factors)[0]) catch TooLarge { no_growth }
-  if left < tail { left } else { none }
 }
 
 // A step that's too large to work out has no estimate, and moves nothing. So its amount falls to
@@ -105,15 +84,38 @@ fn add_step(edit account: Account, estimate: Int?, take cause: Cause) {
   account.move_to(estimate else account.closing, cause)
 }
 
-// A year that's in both quarters. `old_column` says where its present age is in the old table, and
-// `tail_left` is what's left of the old tail at that age, if some is used up.
-data Continued { before: Row, now: Row, old_column: Size?, tail_left: Factor? }
+// Where a year's present age falls in the old table. That table's factors say nothing about an age
+// that it didn't have, unless it's past the end, where what's left of the tail is still to come.
+type Place = in_column(Size) | between_ages | past_the_end(tail_left: Factor)
+
+fn place_of(now: Row, last: Baseline, review: Review) -> Place {
+  at = now.paid.size - 1
+  age = review.table.ages[at]
+  if age > last.table.last_age() { return :past_the_end(last.tail_left_at(at, review)) }
+  :in_column(last.table.ages.find(age) else return :between_ages)
+}
+
+// A year that's in both quarters.
+data Continued { before: Row, now: Row, place: Place }
 
 fn Continued.paid_since(self) -> Int { @now.paid_to_date() - @before.paid_to_date() }
 
 // A year that no longer has a premium has lost its choice, and follows the chain ladder.
 fn Continued.at_old_premium(self) -> Row {
   if @now.premium is none { @now } else { Row { ..@now, premium: @before.premium } }
+}
+
+// What the old table's growth makes of the year's new payments, at its old premium. At an age that
+// it says nothing about, the year's forecast cost is unchanged.
+fn Continued.unpaid_by(self, to_ultimate: [Factor], choices: Choices) -> Int {
+  growth = match @place {
+    :in_column(at) => to_ultimate[at]
+    :past_the_end(tail_left) => tail_left
+    :between_ages => return unpaid_in(@before, to_ultimate, choices) - @paid_since()
+  }
+
+  expected = expected_cost(@before.year, @before.premium, choices)
+  unpaid_by_method(@now.paid_to_date(), expected, growth)
 }
 
 // Ends at what the old choices forecast, on the new table, for the years that are in both quarters.
@@ -137,9 +139,7 @@ fn add_old_years(edit account: Account, last: Baseline, factors: [Factor], revie
       == corrected.rows[..i].sum(row => paid_in_year_since(row, table))
 
     now = table.rows.first_where(row => row.year == before.year) else continue
-    old_column = column_for(table.ages[now.paid.size - 1], last.table)
-    tail_left = tail_left_at(now.paid.size - 1, last, review)
-    years.push(Continued { before, now, old_column, tail_left })
+    years.push(Continued { before, now, place: place_of(now, last, review) })
   }
 
   old_growth = growth_ahead(corrected, last.choices)
@@ -170,25 +170,9 @@ fn unpaid_of(rows: [Row], to_ultimate: List<Factor>?, choices: Choices) -> Int? 
   rows.sum(row => unpaid_in(row, growth, choices)) catch TooLarge { return none }
 }
 
-// Past the old table's end its factors are its tail, and they say nothing about any other age that
-// it didn't have.
-fn column_for(age: Age, old_table: Triangle) -> Size? {
-  old_table.ages.find(min(age, old_table.ages[old_table.ages.size - 1]))
-}
-
-// What the old table's growth makes of the years' new payments, at their old premiums. At an age
-// that it says nothing about, a year's forecast cost is unchanged.
 fn unpaid_at_old_factors(years: [Continued], to_ultimate: List<Factor>?, choices: Choices) -> Int? {
   growth = try to_ultimate
-  years.sum(year => match year.old_column {
-    some(at) => {
-      expected = expected_cost(year.before.year, year.before.premium, choices)
-      unpaid_by_method(year.now.paid_to_date(), expected, year.tail_left else growth[at])
-    }
-    none => unpaid_in(year.before, growth, choices) - year.paid_since()
-  }) catch TooLarge {
-    return none
-  }
+  years.sum(year => year.unpaid_by(growth, choices)) catch TooLarge { return none }
 }
 
 // Takes away each old choice whose subject `table` no longer has. Its worth can only be measured on
@@ -248,8 +232,8 @@ fn estimates_without(
       factors[at] = step_factor(steps[at], choices)
     }
 
-    expected = project(old_table, copy factors, choices) catch TooLarge { return none }
-    unpaid_at_old_factors(years, expected.to_ultimate, choices)
+    forecast = project(old_table, copy factors, choices) catch TooLarge { return none }
+    unpaid_at_old_factors(years, forecast.to_ultimate, choices)
   })
 }
 
@@ -259,7 +243,6 @@ fn add_judgments(
   edit account: Account,
   old_choices: Choices,
   take factors: List<Factor>,
-  tail_left: Factor?,
   review: Review,
 ) {
   claim account.opening == old account.opening
@@ -309,14 +292,14 @@ fn add_judgments(
     add_step(edit account, estimate_by(review.table, factors, choices), :judgment(change))
   }
 
-  add_tail_and_years(edit account, old_choices, tail_left, review)
+  add_tail_and_years(edit account, old_choices, factors[review.steps.size], review)
 }
 
 // The tail is by now the only factor that isn't this quarter's.
 fn add_tail_and_years(
   edit account: Account,
   old_choices: Choices,
-  tail_left: Factor?,
+  tail_left: Factor,
   review: Review,
 ) {
   claim account.opening == old account.opening
@@ -339,7 +322,7 @@ fn add_tail_and_years(
     invariant if done == subjects.size { account.closing == review.forecast.estimate() }
 
     var change = judgment_on(subject, old_choices, review)
-    if subject is :tail { change.tail_left = tail_left }
+    if subject is :tail and tail_left < tail_factor(old_choices) { change.tail_left = tail_left }
     if subject is :year(_) { choices[subject] = change.after else :chain_ladder }
 
     // The last of them leaves nothing that isn't this quarter's.

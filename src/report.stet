@@ -2,10 +2,11 @@
 // later change to the arithmetic can't alter it.
 import server/store
 import ./account { Account }
+import ./baseline { Baseline }
 import ./calendar { Quarter }
 import ./decisions { choices_of, Decision }
 import ./forecast { Forecast }
-import ./movements { account_for, Baseline }
+import ./movements { account_for }
 import ./review { Review }
 import ./triangle { Triangle }
 

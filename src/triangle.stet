@@ -24,3 +24,5 @@ pub data Triangle { ages: List<Age>, rows: List<Row> }
     every i in 1..ages.size { ages[i - 1] < ages[i] },
     every i in 1..rows.size { rows[i - 1].year < rows[i].year },
     every row in rows { row.paid.size <= ages.size }
+
+pub fn Triangle.last_age(self) -> Age { @ages[@ages.size - 1] }
