@@ -83,3 +83,9 @@ pub fn Account.move_to(edit self, estimate: Int, take cause: Cause) {
   @movements.push(Movement { cause, cents: estimate - @closing })
   @closing = estimate
 }
+
+// A step that's too large to work out has no estimate, and moves nothing. So its amount falls to
+// the next step that has one.
+pub fn Account.add_step(edit self, estimate: Int?, take cause: Cause) {
+  @move_to(estimate else @closing, cause)
+}

@@ -2,29 +2,19 @@
 // at a time: first the figures, under the old choices, and then each choice.
 //
 // Nobody chose the tables and choices in between, so any of them may be too large to forecast.
-import ./account { Account, Cause, Judgment }
+import ./account { Account, Judgment }
 import ./baseline { Baseline }
-import ./choices { Choices, ratio_subject, Subject, year_subject }
+import ./choices { Choices, Subject }
 import ./corrections { no_year_has_aged, paid_in_year_since, paid_since, with_corrections }
 import ./decisions { has_subject }
 import ./forecast {
-  estimate_by, expected_cost, factors_for, project, running_products, step_factor, tail_factor,
-  unpaid_by_method, unpaid_in,
+  estimate_by, expected_cost, factors_for, project, running_products, step_factor, unpaid_by_method,
+  unpaid_in,
 }
-import ./growth { Factor, Step, steps_of, TooLarge }
+import ./growth { Factor, steps_of, TooLarge }
+import ./judgments { add_judgments, steps_have_subject, tells_of }
 import ./review { Review }
 import ./triangle { Row, Triangle }
-
-// Whether the account lists the change in `subject`'s choice, if there was one.
-spec fn tells_of(
-  account: Account,
-  subject: Subject,
-  old_choices: Choices,
-  choices: Choices,
-) -> Bool {
-  (before, after) = (old_choices.get(subject), choices.get(subject))
-  before == after or account.lists(Judgment { subject, before, after })
-}
 
 spec fn tells_of_lost(account: Account, old_choices: Choices, table: Triangle) -> Bool {
   every subject: Subject {
@@ -69,19 +59,13 @@ pub fn account_for(baseline: Baseline?, review: Review) -> Account {
   factors = baseline?.factors_in(review) else factors_for(review.steps, old_choices)
   if baseline is some(last) { add_old_years(edit account, last, factors, review) }
 
-  add_step(edit account, estimate_by(review.table, factors, old_choices), :new_years)
+  account.add_step(estimate_by(review.table, factors, old_choices), :new_years)
   add_judgments(edit account, old_choices, factors, review)
   prove every subject: Subject { tells_of(account, subject, old_choices, review.choices) } by {
     steps_have_subject(review, subject)
   }
 
   account
-}
-
-// A step that's too large to work out has no estimate, and moves nothing. So its amount falls to
-// the next step that has one.
-fn add_step(edit account: Account, estimate: Int?, take cause: Cause) {
-  account.move_to(estimate else account.closing, cause)
 }
 
 // Where a year's present age falls in the old table. That table's factors say nothing about an age
@@ -143,21 +127,17 @@ fn add_old_years(edit account: Account, last: Baseline, factors: [Factor], revie
   }
 
   old_growth = growth_ahead(corrected, last.choices)
-  add_step(edit account, unpaid_of(corrected.rows, old_growth, last.choices), :corrections)
+  account.add_step(unpaid_of(corrected.rows, old_growth, last.choices), :corrections)
   remaining = years.map(year => year.before)
-  add_step(edit account, unpaid_of(remaining, old_growth, last.choices), :dropped_years)
+  account.add_step(unpaid_of(remaining, old_growth, last.choices), :dropped_years)
   account.move_to(account.closing - years.sum(year => year.paid_since()), :payments)
-  add_step(edit account, unpaid_at_old_factors(years, old_growth, last.choices), :experience)
+  account.add_step(unpaid_at_old_factors(years, old_growth, last.choices), :experience)
   add_lost_choices(edit account, last.choices, corrected, table, years)
 
   new_growth: List<Factor>? = running_products(factors) catch TooLarge { none }
   at_old_premiums = years.map(year => year.at_old_premium())
-  add_step(edit account, unpaid_of(at_old_premiums, new_growth, last.choices), :new_ratios)
-  add_step(
-    edit account,
-    unpaid_of(years.map(year => year.now), new_growth, last.choices),
-    :premiums,
-  )
+  account.add_step(unpaid_of(at_old_premiums, new_growth, last.choices), :new_ratios)
+  account.add_step(unpaid_of(years.map(year => year.now), new_growth, last.choices), :premiums)
 }
 
 fn growth_ahead(table: Triangle, choices: Choices) -> List<Factor>? {
@@ -206,7 +186,7 @@ fn add_lost_choices(
     }
 
     change = Judgment { subject, before: old_choices.get(subject), after: none }
-    add_step(edit account, estimates[done], :judgment(change))
+    account.add_step(estimates[done], :judgment(change))
   }
 }
 
@@ -235,147 +215,4 @@ fn estimates_without(
     forecast = project(old_table, copy factors, choices) catch TooLarge { return none }
     unpaid_at_old_factors(years, forecast.to_ultimate, choices)
   })
-}
-
-// Changes the choices in the order that they're asked for: ratios, averages, the tail and then
-// years. `factors` are those of the new table under the old choices, with what's left of the tail.
-fn add_judgments(
-  edit account: Account,
-  old_choices: Choices,
-  take factors: List<Factor>,
-  review: Review,
-) {
-  claim account.opening == old account.opening
-  claim account.payments() == (old account).payments()
-  claim account.closing == review.forecast.estimate()
-  claim account.keeps_listing(old account)
-  claim every subject: Subject {
-    if is_subject_of(review, subject) { tells_of(account, subject, old_choices, review.choices) }
-  }
-
-  // Each loop keeps what's already listed, and has told of every subject that it has passed.
-  var choices = copy old_choices
-  for at, step in review.steps {
-    invariant account.keeps_listing(old account)
-    invariant tells_of_ratios(account, review.steps[..at], old_choices, review.choices)
-
-    for done, ratio in step.ratios {
-      invariant account.keeps_listing(old account)
-      invariant tells_of_ratios(account, review.steps[..at], old_choices, review.choices)
-      invariant every i in 0..done {
-        tells_of(
-          account,
-          ratio_subject(step.ratios[i].year, step.span),
-          old_choices,
-          review.choices,
-        )
-      }
-
-      change = judgment_on(ratio_subject(ratio.year, step.span), old_choices, review)
-      if change.before == change.after { continue }
-
-      choices[change.subject] = change.after else :keep
-      factors[at] = step_factor(step, choices)
-      add_step(edit account, estimate_by(review.table, factors, choices), :judgment(change))
-    }
-  }
-
-  for at, step in review.steps {
-    invariant account.keeps_listing(old account)
-    invariant tells_of_ratios(account, review.steps, old_choices, review.choices)
-    invariant every i in 0..at {
-      tells_of(account, :average(review.steps[i].span), old_choices, review.choices)
-    }
-
-    factors[at] = review.forecast.factors[at]
-    change = judgment_on(:average(step.span), old_choices, review)
-    add_step(edit account, estimate_by(review.table, factors, choices), :judgment(change))
-  }
-
-  add_tail_and_years(edit account, old_choices, factors[review.steps.size], review)
-}
-
-// The tail is by now the only factor that isn't this quarter's.
-fn add_tail_and_years(
-  edit account: Account,
-  old_choices: Choices,
-  tail_left: Factor,
-  review: Review,
-) {
-  claim account.opening == old account.opening
-  claim account.payments() == (old account).payments()
-  claim account.closing == review.forecast.estimate()
-  claim account.keeps_listing(old account)
-  claim tells_of(account, :tail, old_choices, review.choices)
-  claim every row in review.table.rows {
-    if row.premium is not none {
-      tells_of(account, year_subject(row.year), old_choices, review.choices)
-    }
-  }
-
-  years =
-    review.table.rows.filter(row => row.premium is not none).map(row => year_subject(row.year))
-  subjects = [Subject.tail] + years
-  var choices = copy old_choices
-  for done, subject in subjects {
-    invariant every i in 0..done { tells_of(account, subjects[i], old_choices, review.choices) }
-    invariant if done == subjects.size { account.closing == review.forecast.estimate() }
-
-    var change = judgment_on(subject, old_choices, review)
-    if subject is :tail and tail_left < tail_factor(old_choices) { change.tail_left = tail_left }
-    if subject is :year(_) { choices[subject] = change.after else :chain_ladder }
-
-    // The last of them leaves nothing that isn't this quarter's.
-    estimate: Int? = if done + 1 == subjects.size {
-      review.forecast.estimate()
-    } else {
-      estimate_by(review.table, review.forecast.factors, choices)
-    }
-
-    add_step(edit account, estimate, :judgment(change))
-  }
-}
-
-fn judgment_on(subject: Subject, old_choices: Choices, review: Review) -> Judgment {
-  Judgment { subject, before: old_choices.get(subject), after: review.choices.get(subject) }
-}
-
-spec fn tells_of_ratios(
-  account: Account,
-  steps: [Step],
-  old_choices: Choices,
-  choices: Choices,
-) -> Bool {
-  every step in steps {
-    every ratio in step.ratios {
-      tells_of(account, ratio_subject(ratio.year, step.span), old_choices, choices)
-    }
-  }
-}
-
-spec fn is_subject_of(review: Review, subject: Subject) -> Bool {
-  match subject {
-    :ratio(_) => any step in review.steps {
-      any ratio in step.ratios { ratio_subject(ratio.year, step.span) == subject }
-    }
-    :average(span) => any step in review.steps { step.span == span }
-    :tail => true
-    :year(id) => any row in review.table.rows { row.year == id.year and row.premium is not none }
-  }
-}
-
-proof fn steps_have_subject(review: Review, subject: Subject) {
-  claim if has_subject(review.table, subject) {
-    is_subject_of(review, subject)
-  } else {
-    not review.choices.has(subject)
-  }
-
-  if subject is :ratio(id) and has_subject(review.table, subject) {
-    prove any step in review.steps {
-      step.span.from == id.from
-        and step.span.to == id.to
-        and any ratio in step.ratios { ratio.year == id.year }
-    }
-  }
 }

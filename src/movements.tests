@@ -1,6 +1,6 @@
 import random { Rng }
 import ./account { Cause }
-import ./choices { Choice }
+import ./choices { Choice, ratio_subject, year_subject }
 import ./decisions { Decision }
 import ./growth { Average, Millionths, Span, TooLarge }
 import ./histories
