@@ -1,12 +1,13 @@
 import random { Rng }
-import ./account { Cause }
+import ./account { Cause, Judgment }
 import ./choices { Choice, ratio_subject, year_subject }
-import ./decisions { Decision }
-import ./growth { Average, Millionths, Span, TooLarge }
+import ./decisions { Decision, has_subject }
+import ./forecast { project }
+import ./growth { Average, Factor, Millionths, Span, steps_of, TooLarge }
 import ./histories
 import ./model
 import ./samples { decide, first_span, premium_csv, read_table, Sketch }
-import ./triangle { Paid, Year }
+import ./triangle { Paid, Row, Triangle, Year }
 
 fn baseline_of(review: Review) -> Baseline {
   Baseline { table: review.table, choices: review.choices, estimate: review.forecast.estimate() }
