@@ -70,8 +70,13 @@ pub fn Expected.new(premium: Premium, loss_ratio: Factor) -> Expected {
 // Returns none if the year follows the chain ladder.
 pub fn expected_cost(year: Year, premium: Premium?, choices: Choices) -> Expected? {
   earned = try premium
-  :loss_ratio(loss_ratio) = try choices.get(year_subject(year)) else return none
-  Expected(earned, loss_ratio)
+  expected_under(try choices.get(year_subject(year)), earned)
+}
+
+// Only a loss ratio gives an expected cost.
+pub fn expected_under(method: Choice, premium: Premium) -> Expected? {
+  :loss_ratio(loss_ratio) = method else return none
+  Expected(premium, loss_ratio)
 }
 
 pub data YearForecast {

@@ -2,9 +2,9 @@
 import ./choices { Choice, Choices, max_loss_ratio, ratio_subject, Subject, year_subject }
 import ./decisions { choices_of, Decision, has_subject }
 import ./forecast {
-  chosen_factor, Estimate, estimate_by, Expected, kept_ratios, unpaid_by_method, YearForecast,
+  chosen_factor, Estimate, estimate_by, expected_under, kept_ratios, unpaid_by_method, YearForecast,
 }
-import ./growth { Average, Factor, Millionths, no_growth, Ratio, Step, TooLarge, Usual, usual_at }
+import ./growth { Average, Factor, Millionths, no_growth, Ratio, TooLarge, Usual, usual_at }
 import ./review { Review }
 import ./triangle { Premium }
 
@@ -40,8 +40,8 @@ pub const beyond_range = Int.max_value()
 pub spec fn is_open(review: Review, subject: Subject) -> Bool {
   match subject {
     :ratio(_) => any at in 0..review.steps.size { is_open_ratio(review, at, subject) }
-    :average(span) => any step in review.steps {
-      step.span == span and is_open_average(review, step)
+    :average(span) => any at in 0..review.steps.size {
+      review.steps[at].span == span and is_open_average(review, at)
     }
     :tail => not review.choices.has(:tail)
     :year(id) => any at in 0..review.table.rows.size {
@@ -50,7 +50,7 @@ pub spec fn is_open(review: Review, subject: Subject) -> Bool {
   }
 }
 
-spec fn is_open_year(review: Review, at: Int) -> Bool {
+spec fn is_open_year(review: Review, at: Size) -> Bool {
   row = review.table.rows.get(at) else return false
   growth = review.forecast.years.get(at)?.to_ultimate else return false
   row.premium is not none
@@ -68,7 +68,8 @@ spec fn is_open_ratio(review: Review, at: Size, subject: Subject) -> Bool {
   }
 }
 
-spec fn is_open_average(review: Review, step: Step) -> Bool {
+spec fn is_open_average(review: Review, at: Size) -> Bool {
+  step = review.steps.get(at) else return false
   subject = Subject.average(step.span)
   kept = kept_ratios(step, review.choices)
   if kept.is_empty() { return review.choices.get(subject) is not some(:factor(_)) }
@@ -103,6 +104,18 @@ spec fn is_measured(question: Question, review: Review) -> Bool {
 
 spec fn asks(questions: [Question], subject: Subject) -> Bool {
   any question in questions { question.subject == subject }
+}
+
+// Ratios come first, then averages and the tail, and then years. Within a stage, no later question
+// could move the estimate more. It doesn't call `stage`, so that one slip can't change both.
+spec fn may_come_before(first: Question, later: Question) -> Bool {
+  is_no_smaller = first.swing >= later.swing
+  match first.subject {
+    :ratio(_) => later.subject is not :ratio(_) or is_no_smaller
+    :average(_) | :tail =>
+      later.subject is :year(_) or (later.subject is :average(_) | :tail and is_no_smaller)
+    :year(_) => later.subject is :year(_) and is_no_smaller
+  }
 }
 
 // A decision never lapses unnoticed: it's open again, if the table still has its subject.
@@ -141,33 +154,9 @@ pub fn questions_for(review: Review) -> List<Question> {
   // Each swing is the furthest that one of its question's answers would move the estimate.
   claim every question in result { is_measured(question, review) }
 
-  // Ratios come first, since an exclusion changes the averages.
   claim if succeeds {
     every i in 0..result.size {
-      every later in i + 1..result.size {
-        if result[later].subject is :ratio(_) { result[i].subject is :ratio(_) }
-      }
-    }
-  }
-
-  // Years come last.
-  claim if succeeds {
-    every i in 0..result.size {
-      every later in i + 1..result.size {
-        if result[i].subject is :year(_) { result[later].subject is :year(_) }
-      }
-    }
-  }
-
-  // Within a stage, no later question could move the estimate more.
-  claim if succeeds {
-    every i in 0..result.size {
-      every later in i + 1..result.size {
-        if (result[i].subject is :ratio(_)) == (result[later].subject is :ratio(_))
-            and (result[i].subject is :year(_)) == (result[later].subject is :year(_)) {
-          result[i].swing >= result[later].swing
-        }
-      }
+      every later in i + 1..result.size { may_come_before(result[i], result[later]) }
     }
   }
 
@@ -183,9 +172,7 @@ pub fn questions_for(review: Review) -> List<Question> {
     }
 
     invariant every i in 0..at {
-      if is_open_average(review, review.steps[i]) {
-        asks(questions, :average(review.steps[i].span))
-      }
+      if is_open_average(review, i) { asks(questions, :average(review.steps[i].span)) }
     }
 
     kept = kept_ratios(review.steps[at], review.choices)
@@ -193,7 +180,7 @@ pub fn questions_for(review: Review) -> List<Question> {
     if average_question(review, at, kept, lapsed) is some(question) { questions.push(question) }
   }
 
-  if not review.choices.has(:tail) { questions.push(tail_question(review, lapsed.get(:tail))) }
+  if not review.choices.has(:tail) { questions.push(tail_question(review, lapsed)) }
 
   questions.append(year_questions(review, lapsed))
 
@@ -248,15 +235,16 @@ fn ratio_question(
   with_it = review.forecast.factors[at]
   others = kept.filter(other => other.year != ratio.year)
   without_it = chosen_factor(others, review.choices.get(:average(span))) else no_growth
-  offers: [Offer; 3] = [(:keep, with_it), (:exclude, without_it), (:explain, with_it)]
-  ask(review, at, subject, reason, lapsed.get(subject), offers)
+  offers = [(Choice.keep, with_it), (Choice.exclude, without_it), (Choice.explain, with_it)]
+  outcomes = offers.map(((choice, factor)) => factor_outcome(review, at, choice, factor))
+  ask(review, subject, reason, lapsed, outcomes)
 }
 
 // Where every average gives the same factor, there's nothing to choose between.
 fn average_question(review: Review, at: Size, kept: [Ratio], lapsed: Choices) -> Question? {
   proved require at < review.steps.size and are_lapsed(lapsed, review)
   proved require kept == kept_ratios(review.steps[at], review.choices)
-  claim (result is not none) == is_open_average(review, review.steps[at])
+  claim (result is not none) == is_open_average(review, at)
   claim if result is some(question) {
     question.subject == :average(review.steps[at].span) and is_measured(question, review)
   }
@@ -275,7 +263,7 @@ fn average_question(review: Review, at: Size, kept: [Ratio], lapsed: Choices) ->
     every average in Average.all { suggested.has(:average(average)) }
   }
 
-  offers = offers_of(suggested, lapsed.get(subject), kept)
+  outcomes = factor_outcomes(review, at, with_lapsed(suggested, lapsed.get(subject)), kept)
   prove lapsed.has(subject) == has_lapsed(review, subject)
   prove if not kept.is_empty() {
     every average in Average.all {
@@ -285,7 +273,7 @@ fn average_question(review: Review, at: Size, kept: [Ratio], lapsed: Choices) ->
 
   prove if not kept.is_empty() {
     every average in Average.all {
-      any offer in offers { average.over(kept) == offer.1 }
+      any outcome in outcomes { average.over(kept) == outcome.factor }
     }
   }
 
@@ -293,13 +281,13 @@ fn average_question(review: Review, at: Size, kept: [Ratio], lapsed: Choices) ->
     :nothing_to_average
   } else if lapsed.has(subject) {
     :figures_changed
-  } else if offers.any(offer => offer.1 != offers[0].1) {
+  } else if outcomes.any(outcome => outcome.factor != outcomes[0].factor) {
     :averages_differ
   } else {
     return none
   }
 
-  ask(review, at, subject, reason, lapsed.get(subject), offers)
+  ask(review, subject, reason, lapsed, outcomes)
 }
 
 // With no ratios of its own, a step's best guides are those on either side of it.
@@ -314,7 +302,7 @@ fn neighbors_factors(review: Review, at: Size) -> List<Choice> {
 }
 
 // Suggests no more growth, or one or two more years of it at the last step's pace.
-fn tail_question(review: Review, lapsed: Choice?) -> Question {
+fn tail_question(review: Review, lapsed: Choices) -> Question {
   claim result.subject == :tail and is_measured(result, review)
 
   var suggested: List<Choice> = [:factor(no_growth)]
@@ -327,8 +315,9 @@ fn tail_question(review: Review, lapsed: Choice?) -> Question {
     }
   }
 
-  reason: Reason = if lapsed is none { :later_growth } else { :figures_changed }
-  ask(review, review.steps.size, :tail, reason, lapsed, offers_of(suggested, lapsed, []))
+  reason: Reason = if lapsed.has(:tail) { :figures_changed } else { :later_growth }
+  offered = with_lapsed(suggested, lapsed.get(:tail))
+  ask(review, :tail, reason, lapsed, factor_outcomes(review, review.steps.size, offered, []))
 }
 
 fn year_questions(review: Review, lapsed: Choices) -> List<Question> {
@@ -392,63 +381,49 @@ fn year_question(review: Review, at: Size, suggested: [Choice], lapsed: Choices)
     return none
   }
 
-  (present, lapsed_choice) = (review.forecast.estimate(), lapsed.get(subject))
-  var offered = copy suggested
-  if lapsed_choice is some(choice) { offered.push_unique(choice) }
-  outcomes = offered.map(choice => Outcome {
-    choice,
-    factor: year.to_ultimate,
-    estimate: unpaid_with(year, premium, choice).map(unpaid => present - year.unpaid + unpaid),
-  })
-
-  Question { subject, reason, lapsed_choice, outcomes, swing: swing_from(present, outcomes) }
+  offered = with_lapsed(suggested, lapsed.get(subject))
+  outcomes = offered.map(method => method_outcome(review, year, premium, method))
+  ask(review, subject, reason, lapsed, outcomes)
 }
 
-fn unpaid_with(year: YearForecast, premium: Premium, choice: Choice) -> Int? {
-  {
-    expected = if choice is :loss_ratio(ratio) { Expected(premium, ratio) } else { none }
-    unpaid_by_method(year.paid, expected, year.to_ultimate)
-  } catch TooLarge {
-    return none
+// Tries `method` in place of the chain ladder, for one year.
+fn method_outcome(review: Review, year: YearForecast, premium: Premium, method: Choice) -> Outcome {
+  factor = year.to_ultimate
+  unpaid = unpaid_by_method(year.paid, expected_under(method, premium), factor) catch TooLarge {
+    return Outcome { choice: method, factor, estimate: none }
   }
-}
 
-// A choice, and the factor that it would give.
-type Offer = (Choice, Factor)
+  Outcome { choice: method, factor, estimate: review.forecast.estimate() - year.unpaid + unpaid }
+}
 
 // A lapsed choice is offered again, so that what it was worth counts toward the swing.
-fn offers_of(take suggested: List<Choice>, lapsed: Choice?, kept: [Ratio]) -> List<Offer> {
-  claim every choice in old suggested {
+fn with_lapsed(suggested: [Choice], lapsed: Choice?) -> List<Choice> {
+  claim every choice in suggested { result.has(choice) }
+  claim every choice in result { suggested.has(choice) or lapsed == choice }
+
+  var offered = copy suggested
+  if lapsed is some(choice) { offered.push_unique(choice) }
+  offered
+}
+
+// An average is left out if there's nothing to average.
+fn factor_outcomes(review: Review, at: Size, offered: [Choice], kept: [Ratio]) -> List<Outcome> {
+  claim every choice in offered {
     if chosen_factor(kept, choice) is some(factor) {
-      any offer in result { offer.1 == factor }
+      any outcome in result { outcome.factor == factor }
     }
   }
 
-  claim every offer in result {
-    chosen_factor(kept, offer.0) == offer.1 and ((old suggested).has(offer.0) or lapsed == offer.0)
+  claim every outcome in result {
+    chosen_factor(kept, outcome.choice) == outcome.factor and offered.has(outcome.choice)
   }
 
-  if lapsed is some(choice) { suggested.push_unique(choice) }
-  suggested.filter_map(choice => (choice, try chosen_factor(kept, choice)))
+  offered.filter_map(choice => factor_outcome(review, at, choice, try chosen_factor(kept, choice)))
 }
 
-// Tries each offer in place of the forecast's factor at position `at`.
-fn ask(
-  review: Review,
-  at: Size,
-  subject: Subject,
-  reason: Reason,
-  lapsed_choice: Choice?,
-  offers: [Offer],
-) -> Question {
-  claim result.subject == subject and is_measured(result, review)
-
-  outcomes = offers.map(((choice, factor)) => {
-    Outcome { choice, factor, estimate: estimate_with(review, at, factor) }
-  })
-
-  swing = swing_from(review.forecast.estimate(), outcomes)
-  Question { subject, reason, lapsed_choice, outcomes, swing }
+// Tries `factor` in place of the forecast's factor at position `at`.
+fn factor_outcome(review: Review, at: Size, choice: Choice, factor: Factor) -> Outcome {
+  Outcome { choice, factor, estimate: estimate_with(review, at, factor) }
 }
 
 fn estimate_with(review: Review, at: Size, factor: Factor) -> Estimate? {
@@ -457,6 +432,19 @@ fn estimate_with(review: Review, at: Size, factor: Factor) -> Estimate? {
   var factors = copy review.forecast.factors
   factors[at] = factor
   estimate_by(review.table, factors, review.choices)
+}
+
+fn ask(
+  review: Review,
+  subject: Subject,
+  reason: Reason,
+  lapsed: Choices,
+  take outcomes: List<Outcome>,
+) -> Question {
+  claim result.subject == subject and is_measured(result, review)
+
+  swing = swing_from(review.forecast.estimate(), outcomes)
+  Question { subject, reason, lapsed_choice: lapsed.get(subject), outcomes, swing }
 }
 
 fn swing_from(present: Estimate, outcomes: [Outcome]) -> Swing {
