@@ -146,12 +146,6 @@ spec fn is_rounded(whole: Int, millionths: Int) -> Bool {
   -500_000 < whole * 1_000_000 - millionths <= 500_000
 }
 
-pub spec fn Forecast.keeps_paid(self, table: Triangle) -> Bool {
-  @years.size == table.rows.size and every i, row in table.rows {
-    @years[i].year == row.year and row.paid.last() == @years[i].paid
-  }
-}
-
 pub fn project(table: Triangle, take factors: List<Factor>, choices: Choices) -> Forecast {
   require factors.size == table.ages.size
   claim if succeeds {

@@ -18,7 +18,8 @@ import ./triangle_csv
 import ./views { Progress, QuestionList, ReportView, TableView, Worksheet }
 
 pub fn add_routes(edit router: http.Router<Text>) {
-  // The largest table, with every question answered at length, takes about a quarter of a second.
+  // The slowest request is signing the largest table, with every question answered at length. That
+  // has taken 1.5 s in all, which is why these need more than the usual CPU time.
   router.with(http.Options { max_body: 1 << 20, cpu: 2s }, group => {
     group.write("PUT /books/:book/quarters/:quarter/table", load_table)
     group.read("GET /books/:book/quarters/:quarter/table", show_table)
@@ -309,6 +310,9 @@ fn sign(
     signature = Signature { by: viewer.own_name(), at: tx.now }
     reply = SignedReply { quarter, estimate_cents: report.forecast.estimate(), signature }
     state.sign(book, review, report, draft.loaded_by, signature)
+
+    // The store's rules check the quotas too, but only after this returns. By then `future_quarter`
+    // would have been sent, and it has to come after every other refusal.
     state.check_signing_quotas(book, viewer.own_name(), edit tx)
     check_has_begun(quarter, tx.now)
     http.json_of(201, reply)

@@ -310,7 +310,8 @@ fn guard_signing_quotas(few_quarters: Bool, few_bytes: Bool, edit tx: Tx) {
   )
 }
 
-// Refuses a new signature now, as the rules would when the change ends.
+// The rules enforce these quotas, but only when the change ends. This gives the same refusal
+// earlier, so that the route can put it ahead of `future_quarter`.
 pub fn State.check_signing_quotas(self, book: Str, signer: Str, edit tx: Tx) {
   guard_signing_quotas(@has_few_quarters(book), @is_within_quota(signer), edit tx)
   if tx.broken_rule is some(refusal) { fail refusal }
