@@ -39,7 +39,10 @@ pub fn Decision.new(
 
 pub fn Decision.basis(self) -> Basis { Basis { figures: @figures, premium: @premium } }
 
-pub fn Decision.stands_in(self, table: Triangle) -> Bool { basis_for(table, @subject) == @basis() }
+pub fn Decision.stands_in(self, table: Triangle) -> Bool {
+  // Every request asks this of each decision, so it doesn't call `basis`, which copies the figures.
+  basis_for(table, @subject) is some(now) and now.figures == @figures and now.premium == @premium
+}
 
 // Returns what a decision on `subject` would concern, or none if the table has no such subject.
 pub fn basis_for(table: Triangle, subject: Subject) -> Basis? {

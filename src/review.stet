@@ -47,6 +47,7 @@ pub type Review {
     if year.expected is some(cost) { year.unpaid <= cost.cents }
   }
 
+// It doesn't call `stands_in`, so that one slip can't change both.
 spec fn is_unchanged(decision: Decision, table: Triangle) -> Bool {
   basis_for(table, decision.subject) is some(now)
     and now.figures == decision.figures
