@@ -4,7 +4,7 @@ import ./choices { Choices, ratio_subject, Subject, year_subject }
 import ./decisions { has_subject }
 import ./forecast { estimate_by, step_factor, tail_factor, unpaid_in }
 import ./growth { Factor, Step, TooLarge }
-import ./review { Review }
+import ./review { ratio_is_in_a_step, Review }
 import ./triangle { Row }
 
 // Whether the account lists the change in `subject`'s choice, if there was one.
@@ -187,11 +187,5 @@ pub proof fn steps_have_subject(review: Review, subject: Subject) {
     not review.choices.has(subject)
   }
 
-  if subject is :ratio(id) and has_subject(review.table, subject) {
-    prove any step in review.steps {
-      step.span.from == id.from
-        and step.span.to == id.to
-        and any ratio in step.ratios { ratio.year == id.year }
-    }
-  }
+  if subject is :ratio(id) and has_subject(review.table, subject) { ratio_is_in_a_step(review, id) }
 }

@@ -5,7 +5,7 @@ import ./forecast {
   chosen_factor, Estimate, estimate_by, expected_under, kept_ratios, unpaid_by_method, YearForecast,
 }
 import ./growth { Average, Factor, Millionths, no_growth, Ratio, TooLarge, Usual, usual_at }
-import ./review { Review }
+import ./review { ratio_is_in_a_step, Review }
 import ./triangle { Premium }
 
 pub type Reason =
@@ -126,13 +126,7 @@ pub proof fn lapsed_is_open(review: Review, decision: Decision) {
   // These steps keep the search short.
   prove has_lapsed(review, decision.subject) and not review.choices.has(decision.subject)
 
-  if decision.subject is :ratio(id) {
-    prove any step in review.steps {
-      step.span.from == id.from
-        and step.span.to == id.to
-        and any ratio in step.ratios { ratio.year == id.year }
-    }
-  }
+  if decision.subject is :ratio(id) { ratio_is_in_a_step(review, id) }
 }
 
 // An exclusion changes the averages, and a year's question rests on all of the factors.
@@ -183,6 +177,13 @@ pub fn questions_for(review: Review) -> List<Question> {
   if not review.choices.has(:tail) { questions.push(tail_question(review, lapsed)) }
 
   questions.append(year_questions(review, lapsed))
+
+  // This step keeps the search short.
+  prove every subject: Subject {
+    if is_open(review, subject) { asks(questions, subject) }
+  } by {
+    cases subject
+  }
 
   // The sort is stable, so years that tie stay oldest first.
   questions.sort_by(question => (stage(question.subject), -question.swing))

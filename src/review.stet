@@ -1,6 +1,6 @@
 // A table, with the decisions that apply to it.
-import ./choices { Choices, ratio_subject, Subject, year_subject }
-import ./decisions { basis_for, choices_of, Decision, has_one_each, is_in }
+import ./choices { Choices, RatioId, ratio_subject, Subject, year_subject }
+import ./decisions { basis_for, choices_of, Decision, has_one_each, has_subject, is_in }
 import ./forecast { factors_for, follows, Forecast, project }
 import ./growth { are_steps_of, Step, steps_of }
 import ./triangle { Triangle, Year }
@@ -52,6 +52,27 @@ spec fn is_unchanged(decision: Decision, table: Triangle) -> Bool {
   basis_for(table, decision.subject) is some(now)
     and now.figures == decision.figures
     and now.premium == decision.premium
+}
+
+// A ratio that the table has is in one of the steps.
+pub proof fn ratio_is_in_a_step(review: Review, id: RatioId) {
+  require has_subject(review.table, :ratio(id))
+  claim any step in review.steps {
+    step.span.from == id.from
+      and step.span.to == id.to
+      and any ratio in step.ratios { ratio.year == id.year }
+  }
+
+  // These steps keep the search short.
+  at = review.table.ages.find(id.to) else 0
+  prove at >= 1
+    and review.steps[at - 1].span.from == id.from
+    and review.steps[at - 1].span.to == id.to
+  prove any row in review.table.rows {
+    row.year == id.year and at < row.paid.size and row.paid[at - 1] > 0
+  }
+
+  prove any ratio in review.steps[at - 1].ratios { ratio.year == id.year }
 }
 
 // Choosing one year's method changes no other year's forecast.
