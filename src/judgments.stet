@@ -45,13 +45,10 @@ fn add_ratios(edit account: Account, old_choices: Choices, edit factors: [Factor
   claim account.keeps_listing(old account)
   claim tells_of_ratios(account, review.steps, old_choices, review.choices)
 
-  // Each loop keeps what's already listed, and has told of every ratio that it has passed.
   var choices = copy old_choices
   for at, step in review.steps {
-    invariant account.keeps_listing(old account)
-    invariant tells_of_ratios(account, review.steps[..at], old_choices, review.choices)
-
     for done, ratio in step.ratios {
+      // The loop keeps what's already listed, and has told of every ratio that it has passed.
       invariant account.keeps_listing(old account)
       invariant tells_of_ratios(account, review.steps[..at], old_choices, review.choices)
       invariant every i in 0..done {
@@ -87,7 +84,6 @@ fn add_averages(
   }
 
   for at, step in review.steps {
-    invariant account.keeps_listing(old account)
     invariant every i in 0..at {
       tells_of(account, :average(review.steps[i].span), old_choices, review.choices)
     }
@@ -122,7 +118,6 @@ fn add_tail_and_years(
   account.add_step(estimate_with_old_methods(years, old_choices, review), :judgment(tail))
 
   for done, row in years {
-    invariant tells_of(account, :tail, old_choices, review.choices)
     invariant every i in 0..done {
       tells_of(account, year_subject(years[i].year), old_choices, review.choices)
     }

@@ -181,8 +181,6 @@ pub fn questions_for(review: Review) -> List<Question> {
   // This step keeps the search short.
   prove every subject: Subject {
     if is_open(review, subject) { asks(questions, subject) }
-  } by {
-    cases subject
   }
 
   // The sort is stable, so years that tie stay oldest first.
@@ -265,7 +263,6 @@ fn average_question(review: Review, at: Size, kept: [Ratio], lapsed: Choices) ->
   }
 
   outcomes = factor_outcomes(review, at, with_lapsed(suggested, lapsed.get(subject)), kept)
-  prove lapsed.has(subject) == has_lapsed(review, subject)
   prove if not kept.is_empty() {
     every average in Average.all {
       chosen_factor(kept, :average(average)) is some(factor) and average.over(kept) == factor
