@@ -1,28 +1,31 @@
 # Claims Reserve Review Guide
 
-An HTTP service that walks an actuary through the judgments behind a claims forecast. An analyst
-loads a table of cumulative payments. The service forecasts unpaid claims by the chain ladder, and
-asks about unusual growth ratios, then averages and the allowance for later growth (the *tail*), and
-then whether to forecast a young year from its premium, each time choosing the question that could
-move the estimate most. When the actuary signs, a reviewer gets the estimate and an account of its
-movement since the last signed quarter.
+This is an HTTP service that helps an insurer estimate its unpaid claims each quarter, and keeps a
+record of the judgments behind that estimate.
 
-## Running it
+An analyst loads a table of what each year's claims had paid in all, at each *age* in months. Two
+neighboring ages are a *span*, and a year's growth over a span is a *ratio*. The service averages
+each span's ratios into a *factor*, and grows each year's payments by the factors still ahead of it.
+That method is called the *chain ladder*.
+
+The service then questions an actuary. It asks first about unusual ratios, then about the averages
+and the allowance for growth after the last age (the *tail*), and then whether to forecast a young
+year from its premium. In each stage it starts with the question whose options are furthest from the
+present estimate. A quarter is a *draft* until the actuary signs it. A reviewer then gets the
+estimate, and a list of the *movements* that led to it from the last signed quarter's.
+
+A decision carries into the next quarter while the figures that it concerned are unchanged. If they
+change, it *lapses*, and the actuary is asked again.
+
+## Reviewing a quarter
+
+Build the service and start it. It listens on 127.0.0.1:8080, and keeps its data in data/.
 
     stet build && tmp/main
 
-It listens on `HOST` and `PORT` (127.0.0.1:8080), and keeps its data in `DATA` (data/). Set `HOSTS`
-to its public names if you deploy it. All of the data is held in memory, and one member may store
-640 MiB, so give it several times that (`STET_MEMORY`). Reading the worksheet of a draft that's near
-its quotas may take up to 1 GiB more.
-
-**Set `JOIN_CODE` before you deploy it,** to a secret of at least 16 bytes. It's read at the start,
-and a shorter one stops the service. Joining then needs that `code`, and gets 403 `wrong_code`
-without it. If it isn't set, anyone who reaches the service can join. Anyone who has the code can
-still take any free name, so check that a name is your colleague's before you add it to a book.
-Changing the code ends nobody's account or session.
-
-With no code set, this takes one small quarter from start to end:
+Then run this in another shell, with curl 7.82 or later. It joins as ann, creates a *book* for one
+line of business, and takes one small quarter from its table to its signature. To run it a second
+time, change the name or use `/login` in place of `/join`.
 
 ```sh
 U=http://127.0.0.1:8080
@@ -44,9 +47,15 @@ api $Q/answers --json '{"version":"'$(api $Q/next | field version)'","answers":[
   {"subject":{"kind":"average","from":12,"to":24},"choice":{"average":"median"}},
   {"subject":{"kind":"tail"},"choice":{"factor":1.05}}]}'
 
-api $Q/signature --json '{"version":"'$(api $Q/next | field version)'"}'
+# Get the version first, then read the report, and then sign. The estimate is 95029 cents.
+VERSION=$(api $Q/next | field version)
 api $Q/report
+api $Q/signature --json '{"version":"'$VERSION'"}'
 ```
+
+Keep those last three steps in that order, because a draft's report has no `version`. If someone
+changes the draft after you get its version, your signature is refused, so what you sign is the
+report that you read. A signature is final, and a mistake is corrected in the next quarter.
 
 ## Forecasting a year from its premium
 
@@ -90,8 +99,9 @@ api $Q/answers --json '{"version":"'$(api $Q/next | field version)'","answers":[
   {"subject":{"kind":"year","year":2025},"choice":{"loss_ratio":0.7}}]}'
 
 # 2025 now has `expected_cents` of 175000, and two thirds of that, 116667, is unpaid.
-api $Q/signature --json '{"version":"'$(api $Q/next | field version)'"}'
+VERSION=$(api $Q/next | field version)
 api $Q/report
+api $Q/signature --json '{"version":"'$VERSION'"}'
 ```
 
 ## Leaving out the small movements
@@ -105,45 +115,48 @@ The listed movements still add up to the change in the estimate. So unless the s
 zero, their total is listed last, with the cause `small_movements`. For the book above:
 
 ```sh
-# `new_years` 185000 and 2025's `judgment` -43333. The tail's `judgment` of 0 is left out.
+# This lists `new_years` 185000 and 2025's `judgment` -43333, but not the tail's `judgment` of 0.
 api "$Q/report?min_cents=1"
 
-# `new_years` 185000 and `small_movements` -43333, with `hidden_movements` 2.
+# This lists `new_years` 185000 and `small_movements` -43333, and `hidden_movements` is 2.
 api "$Q/report?min_cents=50000"
 ```
 
 ## The API
 
-A *book* is one line of business. Whoever creates it is its first actuary, and adds other members as
-an `analyst`, an `actuary` or a `reviewer`. Reviewers see only signed quarters. Amounts in JSON are
-whole cents, and an error has an `error` code and a `message`. `Q` is `/books/:book/quarters/2026Q4`.
+Whoever creates a book is its first actuary, and adds other members as an `analyst`, an `actuary` or
+a `reviewer`. Reviewers see only signed quarters. Amounts in a table's CSV are written as 1234.50,
+and those in JSON are whole cents. An error has an `error` code and a `message`. Below, `Q` stands
+for a quarter's path, such as `/books/:book/quarters/2026Q4`.
 
 | Route | Who | What it does |
 |-|-|-|
-| `POST /join`, `/login`, `/logout` | anyone | The first two take `name` and `password`, and give a bearer `token`. Joining also takes the `code`, if one is set |
-| `POST /books`, `GET /books` | members | Creates a book from a `name`, or lists yours (pass `next` as `?from=`) |
+| `POST /join`, `/login` | anyone | Takes a `name` and a `password`, and gives a bearer `token`. Joining also takes the `code`, if one is set |
+| `POST /logout` | members | Ends the token that it's sent with, and no other |
+| `POST /books` | members | Creates a book from a `name` |
+| `GET /books` | members | Lists your books, 100 at a time. If the reply has a `next`, pass it as `?from=` |
 | `GET /books/:book` | its people | Shows its people and quarters |
 | `POST /books/:book/people` | actuary | Gives the member with that `name` a `role` |
 | `DELETE /books/:book/people/:id` | actuary, or that person | Removes them |
 | `PUT Q/table` | analyst, actuary | Opens the quarter from CSV or replaces its table, and replies as `next` does |
-| `GET Q/next`, `Q/questions` | analyst, actuary | The next question or all of them, with each option's effect |
+| `GET Q/next`, `Q/questions` | analyst, actuary | Shows the next question or all of them, with each option's effect and the draft's `version` |
 | `POST Q/answers` | actuary | Records decisions, all or none, and replies as `next` does |
 | `POST Q/signature` | actuary | Makes the quarter final, once no question is open |
 | `DELETE Q` | actuary | Discards an unsigned quarter and its answers |
-| `GET Q/table`, `Q/worksheet` | its people | The figures; the ratios, factors and decisions |
-| `GET Q/report` | its people | The estimate, its movements, each year's forecast and the decisions. `?min_cents=` leaves out small movements |
+| `GET Q/table`, `Q/worksheet` | its people | Shows the table's figures, or its ratios, factors and decisions |
+| `GET Q/report` | its people | Shows the estimate, its movements, each year's forecast and the decisions. `?min_cents=` leaves out small movements |
 
 Quarters are calendar quarters. Loading or signing one that hasn't begun, by the server's clock in
 UTC, gets 422 `future_quarter`.
 
-Answers and signatures send the `version` that the actuary last saw, and get 409 if it's out of date.
-A ratio takes `"keep"`, `"exclude"` or `"explain"`, which keeps it and needs a `note`. A span of ages
-takes a `factor`, or an `average`: `weighted`, `simple`, `median`, `last_3` or `last_5`. The tail
-takes a `factor` of at least 1. A year with a premium takes `"chain_ladder"`, or a `loss_ratio` from
-0 to 10. An actuary may answer in any order, change an answer, or decide something that wasn't
+Answers and signatures send the `version` that the actuary last saw, and get 409 if it's out of
+date. A ratio takes `"keep"`, `"exclude"` or `"explain"`, which keeps it and needs a `note`. A span
+of ages takes a `factor`, or an `average`: `weighted`, `simple`, `median`, `last_3` or `last_5`. The
+tail takes a `factor` of at least 1. A year with a premium takes `"chain_ladder"`, or a `loss_ratio`
+from 0 to 10. An actuary may answer in any order, change an answer, or decide something that wasn't
 asked. A `note` may have tabs and line breaks, but any other character below U+0020 gets 400. The
-table and the report show a year's `premium_cents`, if it has one, and the report shows the `loss_ratio`
-and `expected_cents` of a year on a loss ratio.
+table and the report show a year's `premium_cents`, if it has one, and the report shows the
+`loss_ratio` and `expected_cents` of a year on a loss ratio.
 
 A report's movements come in this order: `corrections` to old figures, `dropped_years`, `payments`,
 `experience` (payments against what was expected), a `judgment` for each of last quarter's choices
@@ -179,8 +192,44 @@ a changed premium sends a year back to the chain ladder.
   previous span (`growth_sped_up`), so the previous span needs ratios. In the first span, or after
   one with none, only a fall in payments is then unusual. A year's only amount is in no ratio, so
   it's never tested.
+- **A year's method outlasts a correction to its payments.** Nothing is asked, even if they're
+  corrected to 0.
+- **The book's loss ratio can be 0,** if the years with a premium have paid nothing. The question
+  then shows a swing of 0, though another loss ratio would move the estimate.
+- **No movement lists a new year's payments.** `payments` covers only the years in both tables.
+- **A shorter report's running estimates count the hidden movements,** so one line's
+  `estimate_cents` may not follow from the line before it.
+
+## Limits on accounts and drafts
+
+- **A discard takes no `version`,** so it can remove a table or answers that you haven't seen.
+- **No password can be changed, and names can look alike.** A leaked password works for good, and
+  `ann` can join beside an `ann` whose first letter is Cyrillic.
+- **An actuary can put any member in a book, unasked.**
+- **A removed actuary's answers still count.** The report names who made each decision.
+
+## Deploying it
+
+The service listens on `HOST` and `PORT`, and keeps its data in the folder that `DATA` names. Set
+`HOSTS` to its public names. All of the data is held in memory, and one member may store 640 MiB, so
+give it several times that (`STET_MEMORY`). Reading the worksheet of a draft that's near its quotas
+may take up to 1 GiB more.
+
+**Set `JOIN_CODE` before you deploy it,** to a secret of at least 16 bytes. It's read at the start,
+and a shorter one stops the service. Joining then needs that `code`, and gets 403 `wrong_code`
+without it. If it isn't set, anyone who reaches the service can join. Anyone who has the code can
+still take any free name, so check that a name is your colleague's before you add it to a book.
+Changing the code ends nobody's account or session.
+
+**Stop the server before moving or restoring its data,** or it may confirm a change that's then
+lost. Going back to an earlier release needs a backup, since that release may not read what a later
+one has saved.
 
 ## What's proved, and what's tested
+
+A rule that's *proved* has been shown by Stet's prover to hold for every input on which the code
+finishes. One that's only *tested* has been tried on examples, and often on random inputs too.
+`stet prove --thorough` checks the proofs, and `stet test --thorough --scripts` runs the tests.
 
 ### The forecast, the questions and the report
 
@@ -250,8 +299,8 @@ knowing who the caller is. The first five are also checked on every change to th
 The compiler checks that reading a report, full or shorter, saves nothing. That it changes nothing
 that anyone else sees is tested.
 
-Checked on every change, but not proved: a book keeps an actuary, and the quotas on books, people,
-answers, quarters and bytes.
+Every change is checked to leave each book an actuary, and to keep to the quotas on books, people,
+answers, quarters and bytes. Those rules aren't proved.
 
 ### What else is tested
 
